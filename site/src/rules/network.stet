@@ -1,0 +1,130 @@
+// What the gardener has entered: her sensors, how they nest, and the links between them.
+import json { Json }
+import time { Date }
+import ./sensor { Id, Sensor, house }
+import ./settings { Radio }
+
+// The share of tries that get through, in percent.
+pub type Quality = Int where 1 <= it <= 100, "Enter a whole number from 1 to 100."
+
+// A link is the same in both directions, so its ends are kept in order.
+pub data Pair { low: Id, high: Id } where low < high
+pub data Link { quality: Quality, is_working: Bool }
+pub Pair is Json
+pub Link is Json
+
+pub fn pair_of(one: Id, other: Id) -> Pair? {
+  if one == other { return none }
+  Pair { low: min(one, other), high: max(one, other) }
+}
+
+// This leaves room in the calendar for any forecast.
+pub type StartDate = Date where it.year <= 9000
+
+pub type Network {
+  pub readonly sensors: List<Sensor>,
+  pub readonly links: Map<Pair, Link>,
+  // The sensors' charges are those on the morning of this day.
+  pub readonly date: StartDate,
+  pub radio: Radio,
+}
+  claim is_tree(@sensors) and has_all_ends(@sensors, @links)
+
+pub Network is Json
+
+// No id is used twice, and each sensor comes after its relay. So every route ends at the house.
+pub fn is_tree(sensors: [Sensor]) -> Bool {
+  claim result == every i in 0..sensors.size { can_follow(sensors[..i], sensors[i]) }
+
+  for i, sensor in sensors {
+    if not can_follow(sensors[..i], sensor) { return false }
+  }
+
+  true
+}
+
+fn can_follow(earlier: [Sensor], sensor: Sensor) -> Bool {
+  has_place(earlier, sensor.relay) and not has_place(earlier, sensor.id)
+}
+
+fn has_place(sensors: [Sensor], id: Id) -> Bool { id == house or sensors.any(it => it.id == id) }
+
+fn has_all_ends(sensors: [Sensor], links: Map<Pair, Link>) -> Bool {
+  links.all((pair, _) => has_place(sensors, pair.low) and has_place(sensors, pair.high))
+}
+
+pub fn Network.new(date: StartDate) -> Network {
+  Network { sensors: [], links: Map(), date, radio: Radio {} }
+}
+
+pub fn Network.position(self, id: Id) -> Size? { @sensors.find_where(it => it.id == id) }
+
+pub fn Network.sensor(self, id: Id) -> Sensor? { @sensors[try @position(id)] }
+
+pub fn Network.name(self, id: Id) -> Text { @sensor(id)?.name else "House" }
+
+pub fn Network.unused_id(self) -> Id { (@sensors.map(it => it.id).max() else house) + 1 }
+
+pub fn Network.link(self, one: Id, other: Id) -> Link? { @links.get(try pair_of(one, other)) }
+
+// This is none unless the link has been entered, and is marked as working.
+pub fn Network.working_quality(self, one: Id, other: Id) -> Quality? {
+  link = try @link(one, other)
+  if link.is_working { link.quality } else { none }
+}
+
+// A sensor's id, followed by those of all the sensors that report through it.
+pub fn Network.branch(self, id: Id) -> List<Id> {
+  var ids: List<Id> = [id]
+  for sensor in @sensors {
+    if ids.has(sensor.relay) { ids.push(sensor.id) }
+  }
+
+  ids
+}
+
+// Every change to the sensors goes through here, and is refused unless it leaves a tree.
+fn Network.set_sensors(edit self, take sensors: List<Sensor>) -> Bool {
+  if not (is_tree(sensors) and has_all_ends(sensors, @links)) { return false }
+  @sensors = sensors
+  true
+}
+
+// Adds a sensor, or replaces the one that has its id. Returns false if it can't have that relay.
+pub fn Network.put(edit self, sensor: Sensor) -> Bool {
+  current = @sensor(sensor.id) else return @set_sensors(@sensors + [sensor])
+  if current.relay != sensor.relay and not @move(sensor.id, sensor.relay) { return false }
+  @set_sensors(@sensors.map(it => if it.id == sensor.id { sensor } else { it }))
+}
+
+// Nests a sensor under `relay`, with its whole branch, either ahead of the sensor `before` or last.
+// Returns false if either has gone, or if the relay is inside the branch.
+pub fn Network.move(edit self, id: Id, relay: Id, before: Id? = none) -> Bool {
+  claim result or identical(self, old self)
+  claim identical(@links, old @links) and @radio == old @radio and @date == old @date
+
+  moved = Sensor { ..(@sensor(id) else return false), relay }
+  branch = @branch(id)
+  below = @sensors.filter(it => it.id != id and branch.has(it.id))
+  others = @sensors.filter(it => it.id != id and not branch.has(it.id))
+  gap = others.find_where(it => it.id == before) else others.size
+  @set_sensors(others[..gap] + [moved] + below + others[gap..])
+}
+
+// The sensors that reported to the removed one are handed to its own relay.
+pub fn Network.remove(edit self, id: Id) -> Bool {
+  relay = @sensor(id)?.relay else return false
+  kept = @sensors.filter(it => it.id != id)
+  @links.retain((pair, _) => pair.low != id and pair.high != id)
+  @set_sensors(kept.map(it => if it.relay == id { Sensor { ..it, relay } } else { it }))
+}
+
+// Returns false unless the ends are two different places.
+pub fn Network.set_link(edit self, one: Id, other: Id, link: Link) -> Bool {
+  pair = pair_of(one, other) else return false
+  if not (has_place(@sensors, one) and has_place(@sensors, other)) { return false }
+  @links[pair] = link
+  true
+}
+
+pub fn Network.forget_link(edit self, pair: Pair) { @links.retain((other, _) => other != pair) }

@@ -1,0 +1,60 @@
+import ./gardens { Pick, Seeds, fern, grow, pond, shed, small_garden, vine }
+
+fn nesting(network: Network) -> List<Text> {
+  network.sensors.map(it => "{it.name}>{network.name(it.relay)}")
+}
+
+test "a sensor moves with its whole branch" {
+  var network = small_garden()
+  expect network.move(vine, pond)
+  expect nesting(network) == ["Shed>House", "Pond>House", "Vine>Pond", "Fern>Vine"]
+  expect network.move(pond, house, before: shed)
+  expect nesting(network) == ["Pond>House", "Vine>Pond", "Fern>Vine", "Shed>House"]
+}
+
+test "a move is refused just when it makes a loop or names nothing" (
+  seeds: Seeds,
+  id: Pick,
+  relay: Pick,
+) {
+  var network = grow(seeds), above: Id = relay
+  while above != id and network.sensor(above) is some(sensor) { above = sensor.relay }
+  is_possible = network.sensor(id) is not none and above == house
+  expect network.move(id, relay) == is_possible
+}
+
+test "an edit that makes a loop changes nothing" {
+  var network = small_garden()
+  expect not network.put(Sensor { ..network.sensors[0], name: "Hut", relay: fern })
+  expect network == small_garden()
+}
+
+test "removing a relay hands its sensors up, and forgets its links" {
+  var network = small_garden()
+  expect network.remove(vine)
+  expect nesting(network) == ["Shed>House", "Fern>Shed", "Pond>House"]
+  expect network.links.size == 2 and network.working_quality(fern, shed) is none
+  expect not network.remove(vine)
+}
+
+test "a link joins two real places, in both directions" {
+  var network = small_garden()
+  expect network.working_quality(shed, vine) == 50 and network.working_quality(vine, shed) == 50
+  broken = Link { quality: 70, is_working: false }
+  expect network.set_link(shed, vine, broken) and network.working_quality(vine, shed) is none
+  expect not network.set_link(shed, shed, broken) and not network.set_link(shed, 9, broken)
+}
+
+test "a saved network reads back, unless it has been damaged" {
+  saved = json.encode(small_garden())
+  expect json.try_decode<Network>(saved) == small_garden()
+  (good, bad) = each(
+    (`"relay":1`, `"relay":3`),
+    (`"id":4`, `"id":1`),
+    (`"quality":50`, `"quality":0`),
+    (`"high":4`, `"high":9`),
+    (`"capacity_mah":400`, `"capacity_mah":399`),
+    ("2027-", "9999-"),
+  )
+  expect json.try_decode<Network>(saved.replace(good, bad)) is none
+}
