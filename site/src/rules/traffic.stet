@@ -1,0 +1,103 @@
+// Adds up the messages and retries that each sensor handles in a day, and what they cost.
+import ./network { Quality }
+import ./settings { MicroampHours, Radio }
+import ./tree { Node, Tree }
+
+// A battery loses about 2% of its capacity a year by itself, which is this much a day.
+const leak_nah_per_mah = 55
+
+// One sensor's day. Messages are in thousandths.
+pub data Traffic { own: Int = 0, forwarded: Int = 0, retries: Int = 0, drain_nah: Int = 0 }
+
+pub fn Traffic.messages(self) -> Int { @own + @forwarded }
+
+pub fn Traffic.tries(self) -> Int { @messages() + @retries }
+
+// Whether a reading that's at `start` goes on to be sent by `hop`. It stops at a flat battery,
+// or at a link that isn't working.
+pub spec fn is_sent_by(tree: Tree, charges: [Size], start: Int, hop: Int) -> Bool {
+  decreases max(start, 0)
+  claim if result { hop <= start }
+
+  node = tree.nodes.get(start) else return false
+  if (charges.get(start) else 0) == 0 { return false }
+  if start == hop { return true }
+  node.quality is not none and node.relay is some(relay) and is_sent_by(tree, charges, relay, hop)
+}
+
+// The readings of the first `count` sensors that `hop` sends.
+pub spec fn readings_through(tree: Tree, charges: [Size], hop: Int, count: Int) -> Int {
+  decreases max(count, 0)
+  claim result >= 0
+
+  node = tree.nodes.get(count - 1) else return 0
+  share = if is_sent_by(tree, charges, count - 1, hop) { node.sensor.rate() } else { 0 }
+  readings_through(tree, charges, hop, count - 1) + share
+}
+
+// What every sensor does in a day, while the batteries hold these charges.
+pub fn daily_traffic(tree: Tree, charges: [Size]) -> List<Traffic> {
+  require charges.size == tree.nodes.size
+  claim result.size == tree.nodes.size
+
+  // Every forwarded reading is counted at each hop, just once, and nothing else is.
+  claim every hop, day in result {
+    day.own + day.forwarded == readings_through(tree, charges, hop, tree.nodes.size)
+  }
+
+  claim every i, day in result {
+    if charges[i] > 0 { day.drain_nah > 0 } else { day == Traffic {} }
+  }
+
+  var sent = List.filled(tree.nodes.size, 0)
+  for source in 0..tree.nodes.size {
+    invariant sent.size == tree.nodes.size
+    invariant every hop, total in sent { total == readings_through(tree, charges, hop, source) }
+    invariant every hop, total in sent {
+      if charges[hop] == 0 {
+        total == 0
+      } else {
+        hop >= source or total >= tree.nodes[hop].sensor.rate()
+      }
+    }
+
+    carry(tree, charges, source, tree.nodes[source].sensor.rate(), edit sent)
+  }
+
+  List.filled_by(sent.size, i => {
+    if charges[i] > 0 { traffic_of(tree.nodes[i], sent[i], tree.radio) } else { Traffic {} }
+  })
+}
+
+// Follows some readings from `start` toward the house, and counts them at each hop.
+fn carry(tree: Tree, charges: [Size], start: Size, rate: Int, edit sent: List<Int>) {
+  require start < sent.size and sent.size == charges.size and sent.size == tree.nodes.size
+  claim sent.size == old sent.size
+  claim every hop, total in sent {
+    total == (old sent)[hop] + (if is_sent_by(tree, charges, start, hop) { rate } else { 0 })
+  }
+
+  if charges[start] == 0 { return }
+  sent[start] += rate
+  node = tree.nodes[start]
+  if node.quality is not none and node.relay is some(relay) {
+    carry(tree, charges, relay, rate, edit sent)
+  }
+}
+
+fn traffic_of(node: Node, messages: Int, radio: Radio) -> Traffic {
+  own = node.sensor.rate()
+  forwarded = messages - own
+
+  // Over a link that isn't working, each message is tried once and lost.
+  tries = if node.quality is some(quality) { tries_for(messages, quality) } else { messages }
+  idle = radio.sleep_ua * 24 * 1000 + node.sensor.capacity_mah * leak_nah_per_mah
+  drain_nah = idle + cost(tries, radio.send_uah) + cost(forwarded, radio.receive_uah)
+  Traffic { own, forwarded, retries: tries - messages, drain_nah }
+}
+
+// A message is tried until it gets through, so a 50% link takes two tries for each.
+fn tries_for(messages: Int, quality: Quality) -> Int { (messages * 100).ceil_div(quality) }
+
+// A thousandth of a message at one microamp-hour each is one nanoamp-hour.
+fn cost(messages: Int, each_uah: MicroampHours) -> Int { messages * each_uah.units / 100 }

@@ -1,0 +1,46 @@
+// A network with its ids and links looked up, so that the sums can go by position.
+import ./network { Network, Quality }
+import ./sensor { Sensor, house }
+import ./settings { Radio }
+
+pub data Node {
+  sensor: Sensor,
+  // The relay's position, or none for the house.
+  relay: Size?,
+  // The quality of the link to the relay, or none if that isn't working.
+  quality: Quality?,
+}
+
+pub type Tree { pub readonly nodes: List<Node>, pub readonly radio: Radio }
+  claim every i, node in @nodes {
+    if node.relay is some(relay) { relay < i }
+  }
+
+pub fn Tree.new(network: Network) -> Tree {
+  claim result.nodes.size == network.sensors.size and result.radio == network.radio
+  claim every i, node in result.nodes {
+    node.sensor == network.sensors[i]
+      and node.quality == network.working_quality(node.sensor.id, node.sensor.relay)
+  }
+
+  claim every node in result.nodes {
+    node.sensor.relay == if node.relay is some(relay) { network.sensors[relay].id } else { house }
+  }
+
+  sensors = network.sensors
+  nodes = List.filled_by(sensors.size, i => Node {
+    sensor: sensors[i],
+    relay: sensors[..i].find_where(it => it.id == sensors[i].relay),
+    quality: network.working_quality(sensors[i].id, sensors[i].relay),
+  })
+
+  Tree { nodes, radio: network.radio }
+}
+
+// Whether `upper` is one of the relays between `lower` and the house.
+pub spec fn is_above(tree: Tree, upper: Int, lower: Int) -> Bool {
+  decreases max(lower, 0)
+
+  relay = tree.nodes.get(lower)?.relay else return false
+  relay == upper or is_above(tree, upper, relay)
+}
