@@ -1,0 +1,81 @@
+import ./gardens { Seeds, friday, grow, plant, shed, small_garden, vine }
+import ./network { Link, Network }
+import ./sensor { house }
+
+test "Vine dies first and takes Fern with it, which spares Shed" {
+  tree = Tree(small_garden())
+  forecast = Forecast(tree)
+
+  // Vine lasts 200 / 4.811 days. Shed has 400 - 42 × 3.922 mAh left by then, and uses 0.562 a day.
+  expect forecast.flat_days == [461, 42, 577, 1527]
+  expect forecast.silences.map(it => (it.day, it.culprit))
+    == [(461, 0), (42, 1), (42, 1), (1527, 3)]
+  expect [0, 41, 42, 461, 1527].map(day => forecast.arriving(tree, day) / 1000)
+    == [228, 228, 36, 12, 0]
+}
+
+test "a link that isn't working silences its branch from the start" {
+  var network = small_garden()
+  expect network.set_link(vine, shed, Link { quality: 50, is_working: false })
+  expect Forecast(Tree(network)).silences[2] == Silence { day: 0, culprit: 1, fault: :link }
+}
+
+test "an empty garden has no silence" {
+  tree = Tree(Network(friday))
+  expect first_silence(tree) is none and Forecast(tree).arriving(tree, 5) == 0
+}
+
+test "the largest battery, with a radio that draws nothing, leaks away in fifty years" {
+  var network = Network(friday)
+  (network.radio.send_uah, network.radio.receive_uah, network.radio.sleep_ua) = (0.00, 0.00, 0)
+  plant(edit network, "Oak", house, minutes: 10_080, mah: 1_000_000)
+  expect Forecast(Tree(network)).flat_days == [18_182]
+}
+
+// The model lives through one day, by ids, and shares no sums with the forecast. It takes the day's
+// cost from the charges, and returns the ids that the house heard.
+fn live_a_day(network: Network, edit charges: Map<Int, Int>) -> List<Int> {
+  var heard = List<Int>(), handled = Map<Int, Int>()
+  for source in network.sensors {
+    var at = source.id
+    while network.sensor(at) is some(hop) and charges.get(at) != 0 {
+      handled.get_or_insert(at, 0) += 1_440_000 / source.interval_minutes
+      if network.link(at, hop.relay)?.is_working != true { break }
+      at = hop.relay
+    }
+
+    if at == house { heard.push(source.id) }
+  }
+
+  for sensor in network.sensors {
+    messages = handled.get(sensor.id) else continue
+    link = network.link(sensor.id, sensor.relay) else panic("plant adds a link")
+    tries = if link.is_working {
+      (messages * 100 + link.quality - 1) / link.quality
+    } else {
+      messages
+    }
+
+    received = messages - 1_440_000 / sensor.interval_minutes
+    used = tries * 20 + received * 8 + 960_000 + sensor.capacity_mah * 55
+    charges[sensor.id] = max((charges.get(sensor.id) else 0) - used, 0)
+  }
+
+  heard
+}
+
+test "the forecast agrees with living through each day" (seeds: Seeds) {
+  network = grow(seeds)
+  tree = Tree(network)
+  forecast = Forecast(tree)
+  var charges: Map<Int, Int> = Map.of(network.sensors, it => (Int(it.id), Int(it.charge_nah)))
+  for day in 0..=(forecast.flat_days.max() else 0) {
+    expect forecast.stage_on(day).charges_on(day).map(it => Int(it)) == charges.values()
+    expect forecast.flat_days.map(it => it <= day) == charges.values().map(it => it == 0)
+
+    heard = live_a_day(network, edit charges)
+    expect forecast.silences.map(it => day < it.day) == network.sensors.map(it => heard.has(it.id))
+    expect forecast.arriving(tree, day)
+      == network.sensors.filter(it => heard.has(it.id)).sum(it => it.rate())
+  }
+}
