@@ -103,6 +103,15 @@ pub fn Network.move(edit self, id: Id, relay: Id, before: Id? = none) -> Bool {
   claim result or identical(self, old self)
   claim identical(@links, old @links) and @radio == old @radio and @date == old @date
 
+  // It changes that sensor's relay and nothing else, and loses no sensor.
+  claim if result {
+    every it in old @sensors { it.id == id or @sensors.has(it) }
+  }
+
+  claim if result {
+    (old self).sensor(id) is some(it) and @sensors.has(Sensor { ..it, relay })
+  }
+
   moved = Sensor { ..(@sensor(id) else return false), relay }
   branch = @branch(id)
   below = @sensors.filter(it => it.id != id and branch.has(it.id))

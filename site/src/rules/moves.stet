@@ -1,0 +1,57 @@
+// Finds the single moves that postpone the first silence.
+import ./forecast { Forecast, first_silence }
+import ./network { Network }
+import ./sensor { Id, house }
+import ./tree { Tree }
+
+// If `sensor` reports to `relay`, the first silence comes on `day`.
+pub data Suggestion { sensor: Id, relay: Id, day: Int }
+
+// The best comes first.
+pub fn suggest_moves(network: Network) -> List<Suggestion> {
+  // A suggested move uses only a link that's marked as working.
+  claim every it in result {
+    network.link(it.sensor, it.relay) is some(link) and link.is_working
+  }
+
+  // It can be made, it gives the date that it promises, and that's later than the one before.
+  claim every it in result {
+    silence_after(network, it.sensor, it.relay) == it.day
+      and first_silence(Tree(network)) is some(before)
+      and it.day > before
+  }
+
+  claim every i in 1..result.size { result[i - 1].day >= result[i].day }
+
+  current = first_silence(Tree(network)) else return []
+  var found = List<Suggestion>()
+  for pair, link in network.links {
+    if not link.is_working { continue }
+    for (sensor, relay) in [(pair.high, pair.low), (pair.low, pair.high)] {
+      day = silence_after(copy network, sensor, relay) else continue
+      if day > current { found.push(Suggestion { sensor, relay, day }) }
+    }
+  }
+
+  found.sorted_by(it => -it.day)
+}
+
+// Tries a move on a copy of the network. This is none if the move can't be made.
+fn silence_after(take network: Network, sensor: Id, relay: Id) -> Int? {
+  if not network.move(sensor, relay) { return none }
+  first_silence(Tree(network))
+}
+
+// Taking advice never costs her a reading before the date that it promised, by the full forecast.
+pub proof fn advice_silences_nobody_early(network: Network, choice: Size) {
+  claim if suggest_moves(network).get(choice) is some(advice) {
+    every silence in Forecast(Tree(advice.applied_to(network))).silences {
+      silence.day >= advice.day
+    }
+  }
+}
+
+pub fn Suggestion.applied_to(self, take network: Network) -> Network {
+  _ = network.move(@sensor, @relay)
+  network
+}
