@@ -2,7 +2,7 @@
 import json { Json }
 import time { Date }
 import ./sensor { Id, Sensor, house }
-import ./settings { Radio }
+import ./settings { Radio, Routine }
 
 // The share of tries that get through, in percent.
 pub type Quality = Int where 1 <= it <= 100, "Enter a whole number from 1 to 100."
@@ -27,6 +27,7 @@ pub type Network {
   // The sensors' charges are those on the morning of this day.
   pub readonly date: StartDate,
   pub radio: Radio,
+  pub routine: Routine,
 }
   claim is_tree(@sensors) and has_all_ends(@sensors, @links)
 
@@ -54,7 +55,11 @@ fn has_all_ends(sensors: [Sensor], links: Map<Pair, Link>) -> Bool {
 }
 
 pub fn Network.new(date: StartDate) -> Network {
-  Network { sensors: [], links: Map(), date, radio: Radio {} }
+  Network { sensors: [], links: Map(), date, radio: Radio {}, routine: Routine {} }
+}
+
+pub fn Network.date_of(self, day: Int) -> Date {
+  @date.plus_days(day) else panic("no battery lasts a thousand years")
 }
 
 pub fn Network.position(self, id: Id) -> Size? { @sensors.find_where(it => it.id == id) }

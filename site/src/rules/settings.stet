@@ -15,3 +15,23 @@ pub data Radio {
 }
 
 pub Radio is Json
+
+// The number is the day's in the week, as `Date.weekday` gives it.
+pub table ChangeDay | label: Str   | number: Int? {
+  whenever          | "Any day"    | none
+  monday            | "Mondays"    | 1
+  tuesday           | "Tuesdays"   | 2
+  wednesday         | "Wednesdays" | 3
+  thursday          | "Thursdays"  | 4
+  friday            | "Fridays"    | 5
+  saturday          | "Saturdays"  | 6
+  sunday            | "Sundays"    | 7
+}
+
+pub ChangeDay is Json
+
+pub type SpareDays = Int where 1 <= it <= 365, "Enter a whole number from 1 to 365."
+
+// When she likes to change batteries, and how long before they would go flat.
+pub data Routine { change_day: ChangeDay = :saturday, spare_days: SpareDays = 7 }
+pub Routine is Json
