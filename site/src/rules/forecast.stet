@@ -1,5 +1,6 @@
 // Plays the days forward, with nobody changing a battery. Day 0 is the network's own date, and a
 // sensor works on any day that it begins with some charge.
+import ./network { Network, StartDate }
 import ./traffic { Traffic, daily_traffic }
 import ./tree { Tree, is_above }
 
@@ -153,4 +154,13 @@ pub fn Forecast.arriving(self, tree: Tree, day: Int) -> Int {
   }
 
   total
+}
+
+// The network as it will be on a later date, when its batteries have run down that far.
+pub fn aged_to(take network: Network, date: StartDate) -> Network {
+  days = Int(date.day_number()) - network.date.day_number()
+  if days <= 0 { return network }
+  charges = Forecast(Tree(network)).stage_on(days).charges_on(days)
+  network.set_charges(date, charges)
+  network
 }

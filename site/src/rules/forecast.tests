@@ -79,3 +79,15 @@ test "the forecast agrees with living through each day" (seeds: Seeds) {
       == network.sensors.filter(it => heard.has(it.id)).sum(it => it.rate())
   }
 }
+
+test "coming back later changes no battery's date" (seeds: Seeds, away: u8) {
+  network = grow(seeds)
+  later = aged_to(network, network.date_of(away))
+  expect later.date == network.date_of(away)
+  expect Forecast(Tree(later)).flat_days
+    == Forecast(Tree(network)).flat_days.map(day => max(day - away, 0))
+}
+
+test "a clock that's set back recharges nothing" {
+  expect aged_to(small_garden(), small_garden().date_of(-30)) == small_garden()
+}

@@ -133,6 +133,14 @@ pub fn Network.remove(edit self, id: Id) -> Bool {
   @set_sensors(kept.map(it => if it.relay == id { Sensor { ..it, relay } } else { it }))
 }
 
+// Moves the network to another date, on which its sensors have these charges.
+pub fn Network.set_charges(edit self, date: StartDate, charges: [Size]) {
+  require charges.size == @sensors.size
+
+  sensors = List.filled_by(charges.size, i => Sensor { ..@sensors[i], charge_nah: charges[i] })
+  if @set_sensors(sensors) { @date = date }
+}
+
 // Returns false unless the ends are two different places.
 pub fn Network.set_link(edit self, one: Id, other: Id, link: Link) -> Bool {
   pair = pair_of(one, other) else return false
