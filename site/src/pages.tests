@@ -1,0 +1,22 @@
+// Helpers for the page tests. Their clock starts on March 1, 2027, which is a Monday.
+import json
+import test_tabs { BrowserTab, css, open_blank_tab }
+import time
+import ./rules/gardens { small_garden }
+import ./rules/network { Network }
+
+// Opens the page on the small garden, once `prepare` has changed it.
+pub fn open_with(prepare: fn(edit Network)) -> BrowserTab {
+  var network = small_garden(time.date(Clock.now()))
+  prepare(edit network)
+  tab = open_blank_tab()
+  tab.store(:local, "greenhouse-network", json.encode(network))
+  tab.visit("/")
+  tab
+}
+
+pub fn open_small_garden() -> BrowserTab {
+  open_with(_ => {})
+}
+
+pub fn headline(tab: BrowserTab) -> Text { tab.texts(css(".verdict h2")).join("") }

@@ -1,0 +1,12 @@
+// How dates and amounts are written, wherever they show.
+import locale
+import ../garden
+import ../rules/sensor { parts_per_message }
+
+pub fn date(day: Int) -> Text { locale.date(garden.network.date_of(day)) }
+
+pub fn days(count: Int) -> Text { count.with_noun("day", "days") }
+
+pub fn messages(thousandths: Int) -> Text {
+  locale.number(F64(thousandths) / F64(parts_per_message), max_decimals: 1)
+}
