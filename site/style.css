@@ -8,7 +8,8 @@
   --paper: light-dark(#f4f2e9, #131511);
 }
 
-body { background: var(--paper); }
+html, body { background: var(--paper); }
+h2, h3 { font-family: var(--font-heading); }
 
 .page { max-width: 90rem; margin-inline: auto; padding: 0 clamp(0.6rem, 2vw, 1.5rem) 2rem; overflow-wrap: anywhere; }
 .page > main { display: grid; grid-template-columns: minmax(0, 1fr); gap: 1rem; }
@@ -16,3 +17,22 @@ body { background: var(--paper); }
 .masthead { display: flex; flex-wrap: wrap; align-items: center; gap: 0.25rem; padding-block: 0.75rem; }
 .masthead h1 { display: flex; align-items: center; gap: 0.45rem; margin: 0 auto 0 0; font-size: clamp(1rem, 4vw, 1.35rem); }
 .masthead h1 svg { color: var(--primary-text); }
+
+.workbench { display: grid; grid-template-columns: minmax(0, 26rem) minmax(0, 1fr); gap: 1rem; align-items: start; }
+.pile, .panel { display: grid; grid-template-columns: minmax(0, 1fr); gap: 1rem; }
+
+.panel { gap: 0.7rem; padding: 1rem 1.1rem; border: 1px solid var(--border); border-radius: 1rem; background: var(--card); }
+.panel > header { display: flex; align-items: center; justify-content: space-between; gap: 0.5rem; }
+.panel h2 { margin: 0; font-size: 1.15rem; }
+.panel p { margin: 0; }
+.hint { color: var(--muted-foreground); font-size: 0.82rem; }
+
+/* A sensor's state has the same color wherever it's drawn. */
+.is-heard { --state: var(--success-mark); }
+.is-low { --state: var(--warning-mark); }
+.is-flat { --state: var(--destructive); }
+.is-cut_off { --state: var(--input); }
+
+@media (max-width: 62rem) {
+  .workbench { grid-template-columns: minmax(0, 1fr); }
+}

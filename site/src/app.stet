@@ -1,4 +1,5 @@
 import icons { Icon }
+import ./views/outline { Outline }
 import ./views/verdict { Verdict }
 
 view Page() {
@@ -8,6 +9,9 @@ view Page() {
     </header>
     <main>
       <Verdict/>
+      <div class="workbench">
+        <div class="pile"><Outline/></div>
+      </div>
     </main>
   </div>
 }

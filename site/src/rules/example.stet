@@ -4,7 +4,7 @@ import ./sensor { Capacity, Id, Minutes, Percent, Sensor, charge_at, house }
 
 table Spot | title: Str | relay: Spot? | quality: Quality | minutes: Minutes | mah: Capacity
     | left: Percent {
-  porch   | "Porch"        | none    | 98 | 30 | 7000 | 90
+  porch   | "Porch"        | none    | 98 | 10 | 3000 | 100
   shed    | "Potting shed" | :porch  | 70 | 15 | 2400 | 85
   tomato  | "Tomato house" | :shed   | 85 | 5  | 3000 | 100
   chili   | "Chili bench"  | :tomato | 90 | 10 | 2400 | 80
