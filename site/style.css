@@ -36,3 +36,9 @@ h2, h3 { font-family: var(--font-heading); }
 @media (max-width: 62rem) {
   .workbench { grid-template-columns: minmax(0, 1fr); }
 }
+
+/* Fields that sit side by side in a form. */
+.fields { display: flex; flex-wrap: wrap; align-items: end; gap: 0.5rem 0.9rem; }
+.fields > label { flex: 1 1 7.5rem; min-width: 0; }
+.fields > label:has([role="switch"]) { padding-block: 0.45rem; }
+.fields > .hint { flex-basis: 100%; margin: 0; }

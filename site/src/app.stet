@@ -1,17 +1,19 @@
-import icons { Icon }
+import widgets/tooltips
+import ./views/dialogs { Dialogs }
+import ./views/masthead { Masthead, press_shortcut }
 import ./views/outline { Outline }
 import ./views/verdict { Verdict }
 
 view Page() {
-  <div class="page">
-    <header class="masthead">
-      <h1><Icon name={icons.sprout}/>"Greenhouse Relay Tree"</h1>
-    </header>
+  <div class="page" on.keydown={press_shortcut(event)}>
+    <Masthead/>
     <main>
       <Verdict/>
       <div class="workbench">
         <div class="pile"><Outline/></div>
       </div>
     </main>
+    <Dialogs/>
+    <tooltips.Tooltips/>
   </div>
 }

@@ -20,3 +20,12 @@ pub fn open_small_garden() -> BrowserTab {
 }
 
 pub fn headline(tab: BrowserTab) -> Text { tab.texts(css(".verdict h2")).join("") }
+
+pub fn sensor_names(tab: BrowserTab) -> List<Text> { tab.texts(css(".who b")) }
+
+pub fn select_row(tab: BrowserTab, name: Str) { tab.click(css(".who b", text: name)) }
+
+pub fn edit_sensor(tab: BrowserTab, name: Str) {
+  select_row(tab, name)
+  tab.click("Edit {name}")
+}

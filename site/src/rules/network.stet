@@ -68,6 +68,9 @@ pub fn Network.sensor(self, id: Id) -> Sensor? { @sensors[try @position(id)] }
 
 pub fn Network.name(self, id: Id) -> Text { @sensor(id)?.name else "House" }
 
+// The house, and then every sensor.
+pub fn Network.places(self) -> List<Id> { [house] + @sensors.map(it => it.id) }
+
 pub fn Network.unused_id(self) -> Id { (@sensors.map(it => it.id).max() else house) + 1 }
 
 pub fn Network.link(self, one: Id, other: Id) -> Link? { @links.get(try pair_of(one, other)) }

@@ -7,6 +7,7 @@ import ../playback
 import ../rules/sensor { Id, Sensor, house }
 import ../rules/snapshot { Snapshot }
 import ../selection
+import ./dialogs
 import ./words
 
 pub view Outline() {
@@ -19,10 +20,18 @@ pub view Outline() {
   )
 
   <section class="panel" aria-labelledby="outline-title">
-    <header><h2 id="outline-title">"Who relays for whom"</h2></header>
+    <header>
+      <h2 id="outline-title">"Who relays for whom"</h2>
+      <button class="small" on.click={dialogs.open(:new_sensor(selection.snapshot?.id else house))}>
+        <Icon name={icons.plus}/>"Add a sensor"
+      </button>
+    </header>
     <tree_view.Rows tree={@tree} label="Relay tree" class="outline">
       view row(it) {
-        <tree_view.TreeRow tree={@tree} row={it}><RowText id={read_id(it.id)}/></tree_view.TreeRow>
+        <tree_view.TreeRow tree={@tree} row={it}>
+          view buttons() { <RowButtons id={read_id(it.id)} name={it.label}/> }
+          <RowText id={read_id(it.id)}/>
+        </tree_view.TreeRow>
       }
     </tree_view.Rows>
   </section>
@@ -60,6 +69,14 @@ view RowText(id: Id) {
     </span>
   } else {
     <span class="home"><Icon name={icons.house}/><b>"House"</b><small>"Silent from"</small></span>
+  }
+}
+
+view RowButtons(id: Id, name: Str) {
+  if id != house {
+    <button class="icon ghost small" aria-label="Edit {name}" on.click={dialogs.open(:sensor(id))}>
+      <Icon name={icons.pencil}/>
+    </button>
   }
 }
 

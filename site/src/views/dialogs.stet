@@ -1,0 +1,40 @@
+// Which form is open. Any view can open one, and only one is open at a time.
+import widgets/dialog
+import ../garden
+import ../rules/draft { draft_of, draft_under }
+import ../rules/sensor { Id }
+import ./sensor_form { SensorForm }
+
+pub type Form = new_sensor(relay: Id) | sensor(Id)
+
+var form: Form? = none
+
+pub fn open(chosen: Form) { @form = chosen }
+
+pub fn close() { @form = none }
+
+pub view Dialogs() {
+  current = @form else return
+
+  match current {
+    :new_sensor(relay) => <SensorForm start={draft_under(garden.network, relay)}/>
+    :sensor(id) => if garden.network.sensor(id) is some(sensor) {
+      <SensorForm start={draft_of(garden.network, sensor)}/>
+    }
+  }
+}
+
+// A click outside does nothing, so that a slip doesn't lose a half-filled form.
+pub view FormDialog(title: Str, children: view(), other_buttons: view(), on.save) {
+  <dialog.AlertDialog aria-label={title} on.close={close()}>
+    <form on.submit={on.save()}>
+      <h2>{title}</h2>
+      children()
+      <footer>
+        other_buttons()
+        <button type="button" class="end" on.click={close()}>"Cancel"</button>
+        <button class="primary">"Save"</button>
+      </footer>
+    </form>
+  </dialog.AlertDialog>
+}

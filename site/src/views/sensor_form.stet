@@ -1,0 +1,92 @@
+// The form that adds or edits a sensor.
+import ../garden
+import ../rules/batteries { Battery, battery_with }
+import ../rules/draft { Draft }
+import ../rules/network { Quality }
+import ../rules/sensor { Id }
+import ./dialogs { FormDialog }
+
+pub view SensorForm(start: Draft) {
+  var draft = start
+  var was_refused = false
+
+  fn save() {
+    @was_refused = not garden.try_change(it => @draft.save(edit it))
+    if not @was_refused { dialogs.close() }
+  }
+
+  <FormDialog title={if start.id is none { "New sensor" } else { start.name }} on.save={save()}>
+    view other_buttons() {
+      if start.id is some(id) {
+        <button type="button" class="ghost danger" on.click={remove(id)}>"Remove"</button>
+      }
+    }
+    <label>"Name" <input required autofocus value={edit @draft.name}/></label>
+    <div class="fields">
+      <label>
+        "Reports to"
+        <select value={@draft.relay} on.change={@draft = @draft.with_relay(garden.network, value)}>
+          <PlaceOptions ids={possible_relays(start.id)}/>
+        </select>
+      </label>
+      <label>
+        "Minutes between readings" <input required inputmode="numeric" value={edit @draft.minutes}/>
+      </label>
+    </div>
+    <LinkFields quality={edit @draft.quality} is_working={edit @draft.is_working}/>
+    <BatteryFields draft={edit @draft}/>
+    if @draft.is_name_taken(garden.network) {
+      <p class="alert danger" role="alert">"That name is already in use."</p>
+    } else if @was_refused and @draft.name.is_blank() {
+      <p class="alert danger" role="alert">"Give the sensor a name."</p>
+    } else if not possible_relays(start.id).has(@draft.relay) {
+      <p class="alert danger" role="alert">
+        "That relay was changed in another tab. Choose again."
+      </p>
+    }
+  </FormDialog>
+}
+
+fn remove(id: Id) {
+  _ = garden.try_change(it => it.remove(id))
+  dialogs.close()
+}
+
+fn possible_relays(id: Id?) -> List<Id> {
+  branch = id.map(it => garden.network.branch(it)) else []
+  garden.network.places().filter(it => not branch.has(it))
+}
+
+pub view PlaceOptions(ids: [Id]) {
+  for id in ids { <option value="{id}">{garden.network.name(id)}</option> }
+}
+
+pub view LinkFields(edit quality: Quality?, edit is_working: Bool) {
+  <div class="fields">
+    <label>"Link quality (%)" <input required inputmode="numeric" value={edit @quality}/></label>
+    <label>
+      <input type="checkbox" role="switch" checked={edit @is_working}/>"This link works"
+    </label>
+    <p class="hint">
+      "Quality is the share of tries that get through. At 50%, a message takes two."
+    </p>
+  </div>
+}
+
+view BatteryFields(edit draft: Draft) {
+  live battery: Battery? = if @draft.mah is some(mah) { battery_with(mah) } else { none }
+
+  <div class="fields">
+    <label>
+      "Battery"
+      <select value={@battery} on.change={@draft.mah = value?.mah}>
+        for choice in Battery.all { <option value={choice.name}>{choice.label}</option> }
+        <option value="">"Other"</option>
+      </select>
+    </label>
+    <label>"Capacity (mAh)" <input required inputmode="numeric" value={edit @draft.mah}/></label>
+    <label>
+      "Charge today (%)" <input required inputmode="numeric" value={edit @draft.percent}/>
+    </label>
+  </div>
+}

@@ -1,0 +1,87 @@
+import test_tabs { css, open_tab, role, wait }
+import ../pages { edit_sensor, headline, open_small_garden, select_row, sensor_names }
+
+with test_tabs
+
+test "a new sensor goes under the selected one, counts at every hop, and is saved" {
+  tab = open_small_garden()
+  select_row(tab, "Fern")
+  tab.click("Add a sensor")
+  tab.type("Name", " Moss ")
+  tab.type("Link quality (%)", "10")
+  tab.type("Battery", "CR2032")
+  tab.type("Charge today (%)", "50")
+  tab.click("Save")
+  tab.reload()
+  expect tab.texts(css(".who small"))
+    == ["312 a day", "288 a day", "240 a day", "96 a day", "12 a day"]
+
+  // It has 110 mAh, and uses 9.852 a day.
+  expect headline(tab) == "Moss dies first, on Mar 13, 2027"
+}
+
+test "a form with a mistake in it isn't saved" {
+  tab = open_small_garden()
+  mistakes = [
+    ("Name", " "),
+    ("Name", "house"),
+    ("Link quality (%)", "0"),
+    ("Capacity (mAh)", ""),
+    ("Minutes between readings", "often"),
+    ("Charge today (%)", "101"),
+  ]
+  for (field, text) in mistakes {
+    edit_sensor(tab, "Vine")
+    tab.type(field, text)
+    tab.click("Save")
+    tab.click("Cancel")
+    expect tab.is_disabled("Undo")
+  }
+
+  edit_sensor(tab, "Vine")
+  tab.type("Name", "pond")
+  expect tab.texts(css("dialog .alert")) == ["That name is already in use."]
+}
+
+test "the link's fields follow the relay, which can't be in the sensor's own branch" {
+  tab = open_small_garden()
+  edit_sensor(tab, "Vine")
+  expect tab.texts(css("label + .fields option")) == ["House", "Shed", "Pond"]
+  tab.type("Reports to", "Pond")
+  expect tab.value("Link quality (%)") == ""
+  tab.type("Reports to", "Shed")
+  expect tab.value("Link quality (%)") == "50"
+}
+
+test "saving a form untouched doesn't round the charge up" {
+  tab = open_small_garden()
+  wait(16h)
+  edit_sensor(tab, "Vine")
+  expect tab.value("Charge today (%)") == "98"
+  tab.click("Save")
+  expect tab.is_disabled("Undo") and tab.count(css("dialog")) == 0
+}
+
+test "removing a relay can be undone and redone" {
+  tab = open_small_garden()
+  edit_sensor(tab, "Vine")
+  tab.click("Remove")
+  expect headline(tab) == "Fern is silent"
+  tab.press("ctrl+z")
+  expect headline(tab) == "Vine dies first, on Apr 12, 2027"
+  tab.click("Redo")
+  expect sensor_names(tab) == ["Shed", "Fern", "Pond"]
+}
+
+test "two tabs that add a sensor at once both keep theirs" {
+  tabs = [open_small_garden(), open_tab("/")]
+  for i, tab in tabs {
+    tab.click("Add a sensor")
+    tab.type("Name", "Bed {i}")
+    tab.type("Link quality (%)", "90")
+  }
+
+  for tab in tabs { tab.click("Save") }
+  expect sensor_names(tabs[0]) == ["Shed", "Vine", "Fern", "Pond", "Bed 0", "Bed 1"]
+  expect tabs[0].is_disabled("Undo")
+}
