@@ -1,4 +1,5 @@
 import widgets/tooltips
+import ./views/details { Details }
 import ./views/dialogs { Dialogs }
 import ./views/masthead { Masthead, press_shortcut }
 import ./views/outline { Outline }
@@ -11,6 +12,7 @@ view Page() {
       <Verdict/>
       <div class="workbench">
         <div class="pile"><Outline/></div>
+        <Details/>
       </div>
     </main>
     <Dialogs/>

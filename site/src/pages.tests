@@ -1,6 +1,6 @@
 // Helpers for the page tests. Their clock starts on March 1, 2027, which is a Monday.
 import json
-import test_tabs { BrowserTab, css, open_blank_tab }
+import test_tabs { BrowserTab, css, open_blank_tab, role }
 import time
 import ./rules/gardens { small_garden }
 import ./rules/network { Network }
@@ -28,4 +28,11 @@ pub fn select_row(tab: BrowserTab, name: Str) { tab.click(css(".who b", text: na
 pub fn edit_sensor(tab: BrowserTab, name: Str) {
   select_row(tab, name)
   tab.click("Edit {name}")
+}
+
+pub fn open_view(tab: BrowserTab, label: Str) { tab.click(role(:tab, label)) }
+
+// The cells of a table's row, where the first row is 1.
+pub fn cells(tab: BrowserTab, row: Int) -> List<Text> {
+  tab.texts(css("tbody tr:nth-of-type({row}) > *"))
 }

@@ -3,9 +3,11 @@ import widgets/dialog
 import ../garden
 import ../rules/draft { draft_of, draft_under }
 import ../rules/sensor { Id }
+import ../rules/network { Pair }
+import ./link_form { EditLinkForm, NewLinkForm }
 import ./sensor_form { SensorForm }
 
-pub type Form = new_sensor(relay: Id) | sensor(Id)
+pub type Form = new_sensor(relay: Id) | sensor(Id) | new_link(sensor: Id) | link(Pair)
 
 var form: Form? = none
 
@@ -21,6 +23,8 @@ pub view Dialogs() {
     :sensor(id) => if garden.network.sensor(id) is some(sensor) {
       <SensorForm start={draft_of(garden.network, sensor)}/>
     }
+    :new_link(sensor) => <NewLinkForm sensor={sensor}/>
+    :link(pair) => <EditLinkForm pair={pair}/>
   }
 }
 

@@ -1,0 +1,81 @@
+// The forms that add or edit a link.
+import ../garden
+import ../rules/network { Link, Pair, Quality }
+import ../rules/sensor { Id, house }
+import ./dialogs { FormDialog }
+import ./sensor_form { LinkFields, PlaceOptions }
+
+pub view NewLinkForm(sensor: Id) {
+  var one = sensor
+  var other = unlinked_place(sensor)
+  live known = garden.network.link(@one, @other)
+
+  <LinkDialog title="New link" start={none} on.save={save_link(@one, @other, value)}>
+    <div class="fields">
+      <label>
+        "Between"
+        <select value={edit @one}><PlaceOptions ids={garden.network.places()}/></select>
+      </label>
+      <label>
+        "And"
+        <select value={edit @other}><PlaceOptions ids={garden.network.places()}/></select>
+      </label>
+    </div>
+    if @one == @other {
+      <p class="alert danger" role="alert">"Choose two different places."</p>
+    } else if @known is some(link) {
+      <p class="alert warning" role="alert">"Saving will replace their {link.quality}% link."</p>
+    }
+  </LinkDialog>
+}
+
+fn unlinked_place(sensor: Id) -> Id {
+  garden.network.places()
+      .first_where(it => it != sensor and garden.network.link(sensor, it) is none)
+    else house
+}
+
+pub view EditLinkForm(pair: Pair) {
+  fn forget() {
+    garden.change(it => it.forget_link(pair))
+    dialogs.close()
+  }
+
+  <LinkDialog
+    title={pair_name(pair)}
+    start={garden.network.links.get(pair)}
+    on.save={save_link(pair.low, pair.high, value)}
+  >
+    view other_buttons() {
+      <button type="button" class="ghost danger" on.click={forget()}>"Remove"</button>
+    }
+  </LinkDialog>
+}
+
+pub fn pair_name(pair: Pair) -> Text {
+  "{garden.network.name(pair.low)} – {garden.network.name(pair.high)}"
+}
+
+fn save_link(one: Id, other: Id, link: Link) {
+  if garden.try_change(it => it.set_link(one, other, link)) { dialogs.close() }
+}
+
+pub view LinkDialog(
+  title: Str,
+  start: Link?,
+  children: view(),
+  other_buttons: view(),
+  on.save: Link,
+) {
+  var quality: Quality? = start?.quality
+  var is_working = start?.is_working else true
+
+  fn save() {
+    on.save(Link { quality: @quality else return, is_working: @is_working })
+  }
+
+  <FormDialog title={title} other_buttons={other_buttons} on.save={save()}>
+    children()
+    <LinkFields quality={edit @quality} is_working={edit @is_working}/>
+  </FormDialog>
+}

@@ -1,0 +1,40 @@
+import test_tabs { css }
+import ../pages { cells, headline, open_small_garden, open_view }
+
+with test_tabs
+
+test "a link is added, edited, switched off and removed" {
+  tab = open_small_garden()
+  open_view(tab, "Links")
+  tab.click("Add a link")
+  tab.type("Between", "Fern")
+  tab.type("And", "Pond")
+  tab.type("Link quality (%)", "40")
+  tab.click("Save")
+  expect cells(tab, 1)[..4] == ["Fern – Pond", "40%", "2.50", "Spare"]
+  expect cells(tab, 4)[..4] == ["Shed – Vine", "50%", "2.00", "In the tree"]
+
+  // With no retries, Vine uses 2.891 mAh a day, and lasts 70 days.
+  tab.click("Edit Shed – Vine")
+  tab.type("Link quality (%)", "100")
+  tab.click("Save")
+  expect headline(tab) == "Vine dies first, on May 10, 2027"
+
+  tab.click("House – Shed works")
+  expect headline(tab) == "Shed is silent"
+  tab.click("Edit House – Pond")
+  tab.click("Remove")
+  expect headline(tab) == "Shed and Pond are silent"
+}
+
+test "a new link can't join a place to itself, and warns before it replaces one" {
+  tab = open_small_garden()
+  open_view(tab, "Links")
+  tab.click("Add a link")
+  tab.type("Link quality (%)", "40")
+  tab.type("And", "Pond")
+  tab.click("Save")
+  expect tab.texts(css("dialog .alert")) == ["Choose two different places."]
+  tab.type("And", "House")
+  expect tab.texts(css("dialog .alert")) == ["Saving will replace their 100% link."]
+}
