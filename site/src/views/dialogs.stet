@@ -4,10 +4,15 @@ import ../garden
 import ../rules/draft { draft_of, draft_under }
 import ../rules/sensor { Id }
 import ../rules/network { Pair }
-import ./link_form { EditLinkForm, NewLinkForm }
+import ./link_form { EditLinkForm, MoveForm, NewLinkForm }
 import ./sensor_form { SensorForm }
 
-pub type Form = new_sensor(relay: Id) | sensor(Id) | new_link(sensor: Id) | link(Pair)
+pub type Form =
+  | new_sensor(relay: Id)
+  | sensor(Id)
+  | new_link(sensor: Id)
+  | link(Pair)
+  | move(sensor: Id, relay: Id, before: Id?)
 
 var form: Form? = none
 
@@ -25,6 +30,7 @@ pub view Dialogs() {
     }
     :new_link(sensor) => <NewLinkForm sensor={sensor}/>
     :link(pair) => <EditLinkForm pair={pair}/>
+    :move(sensor, relay, before) => <MoveForm sensor={sensor} relay={relay} before={before}/>
   }
 }
 

@@ -52,6 +52,22 @@ pub view EditLinkForm(pair: Pair) {
   </LinkDialog>
 }
 
+// The link and the move are saved together, or not at all.
+pub view MoveForm(sensor: Id, relay: Id, before: Id?) {
+  fn save(link: Link) {
+    _ = garden.try_change(it => it.set_link(sensor, relay, link) and it.move(sensor, relay, before))
+    dialogs.close()
+  }
+
+  title = "Move {garden.network.name(sensor)} under {garden.network.name(relay)}"
+
+  <LinkDialog title={title} start={garden.network.link(sensor, relay)} on.save={save(value)}>
+    <p>
+      "You haven't marked a link between these two as working. How well do they hear each other?"
+    </p>
+  </LinkDialog>
+}
+
 pub fn pair_name(pair: Pair) -> Text {
   "{garden.network.name(pair.low)} – {garden.network.name(pair.high)}"
 }
@@ -60,13 +76,7 @@ fn save_link(one: Id, other: Id, link: Link) {
   if garden.try_change(it => it.set_link(one, other, link)) { dialogs.close() }
 }
 
-pub view LinkDialog(
-  title: Str,
-  start: Link?,
-  children: view(),
-  other_buttons: view(),
-  on.save: Link,
-) {
+view LinkDialog(title: Str, start: Link?, children: view(), other_buttons: view(), on.save: Link) {
   var quality: Quality? = start?.quality
   var is_working = start?.is_working else true
 

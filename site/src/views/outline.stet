@@ -1,6 +1,7 @@
 // The outline of who relays for whom.
 import icons { Icon }
 import extra/tree_view
+import extra/tree_view/movable
 import extra/viewers/trees
 import ../garden
 import ../playback
@@ -26,14 +27,17 @@ pub view Outline() {
         <Icon name={icons.plus}/>"Add a sensor"
       </button>
     </header>
-    <tree_view.Rows tree={@tree} label="Relay tree" class="outline">
-      view row(it) {
-        <tree_view.TreeRow tree={@tree} row={it}>
-          view buttons() { <RowButtons id={read_id(it.id)} name={it.label}/> }
-          <RowText id={read_id(it.id)}/>
-        </tree_view.TreeRow>
-      }
-    </tree_view.Rows>
+    <movable.Movable
+      tree={@tree}
+      label="Relay tree"
+      class="outline"
+      into_leaves
+      on.move={move(value)}
+    >
+      view text(row) { <RowText id={read_id(row.id)}/> }
+      view buttons(row) { <RowButtons id={read_id(row.id)} name={row.label}/> }
+    </movable.Movable>
+    <p class="hint">"Drag a sensor onto its relay, or press Alt, Shift and an arrow."</p>
   </section>
 }
 
@@ -45,6 +49,18 @@ fn outline_of(sensors: [Sensor]) -> trees.Tree {
     ((id, label, _)) => trees.Item { id: "{id}", label, starts_open: true },
     ((_, _, relay)) => relay.map(id => "{id}"),
   )
+}
+
+// A move over a link that isn't known to work waits until she has described that link.
+fn move(drop: movable.Move) {
+  (id, before) = (read_id(drop.id), drop.before.map(it => read_id(it)))
+  relay = drop.parent.map(it => read_id(it)) else house
+  sensor = garden.network.sensor(id) else return
+  if relay == sensor.relay or garden.network.working_quality(id, relay) is not none {
+    _ = garden.try_change(it => it.move(id, relay, before))
+  } else {
+    dialogs.open(:move(id, relay, before))
+  }
 }
 
 fn read_id(text: Str) -> Id { text.to_int() else panic("a row's id is a number") }
