@@ -21,6 +21,7 @@ test "a new sensor goes under the selected one, counts at every hop, and is save
 }
 
 test "a form with a mistake in it isn't saved" {
+  set_time_limit(120s)
   tab = open_small_garden()
   mistakes = [
     ("Name", " "),

@@ -1,0 +1,62 @@
+// The moves that would postpone the first silence.
+import widgets/toasts
+import ../garden
+import ../rules/forecast { first_silence }
+import ../rules/moves { Suggestion, suggest_moves }
+import ../selection
+import ./words
+
+const shortlist_size = 3
+
+pub view Suggestions() {
+  var shows_all = false
+  live suggestions = suggest_moves(garden.network)
+  live shown = if @shows_all { @suggestions.size } else { min(@suggestions.size, shortlist_size) }
+  live current = first_silence(garden.tree) else 0
+
+  <section class="panel" aria-labelledby="moves-title" tabindex="-1">
+    <h2 id="moves-title">"Moves that buy time"</h2>
+    if @suggestions.is_empty() { <p class="no-moves muted">{why_none(@current)}</p> }
+    <ol>
+      for it in @suggestions[..@shown] key "{it.sensor}-{it.relay}" {
+        <Move suggestion={it} current={@current}/>
+      }
+    </ol>
+    if @suggestions.size > shortlist_size {
+      <button class="link" on.click={@shows_all = not @shows_all}>
+        if @shows_all { "Show fewer" } else { "Show all {@suggestions.size}" }
+      </button>
+    }
+  </section>
+}
+
+view Move(suggestion: Suggestion, current: Int) {
+  (sensor, relay) = (garden.network.name(suggestion.sensor), garden.network.name(suggestion.relay))
+  quality = garden.network.working_quality(suggestion.sensor, suggestion.relay) else return
+
+  <li class="move">
+    <strong>"+{words.days(suggestion.day - current)}"</strong>
+    <div>
+      <p><b>{sensor}</b> " under " <b>{relay}</b></p>
+      <p class="hint">"{quality}% link · first silence {words.date(suggestion.day)}"</p>
+    </div>
+    <button class="small" aria-label="Move {sensor} under {relay}" on.click={accept(suggestion)}>
+      "Move"
+    </button>
+  </li>
+}
+
+fn accept(suggestion: Suggestion) {
+  garden.change(it => it = suggestion.applied_to(it))
+  selection.select(suggestion.sensor)
+  toasts.show("Moved. The first silence is now on {words.date(suggestion.day)}.", kind: :success)
+}
+
+fn why_none(day: Int) -> Str {
+  culprits = Set.of(garden.forecast.silences.filter(it => it.day == day).map(it => it.culprit))
+  if culprits.size > 1 {
+    return "Several sensors fail on the same day, and no single move saves them all."
+  }
+
+  "No single move over a working link postpones the first silence. Try another link, a fresh or larger battery, or fewer readings."
+}

@@ -1,0 +1,45 @@
+import test_tabs { BrowserTab, css }
+import ../pages { headline, open_view, open_with }
+import ../rules/gardens { fern, pond, shed }
+import ../rules/network { Link }
+
+with test_tabs
+
+fn open_with_spare_links() -> BrowserTab {
+  open_with(it => {
+    expect it.set_link(fern, shed, Link { quality: 100, is_working: true })
+    expect it.set_link(fern, pond, Link { quality: 90, is_working: true })
+  })
+}
+
+test "a move gives the date that it promised" {
+  tab = open_with_spare_links()
+  expect tab.texts(css(".move :is(strong, p)")) == [
+    "+124 days", "Fern under Pond", "90% link · first silence Aug 14, 2027",
+    "+60 days", "Fern under Shed", "100% link · first silence Jun 11, 2027",
+  ]
+
+  tab.click("Move Fern under Pond")
+  expect headline(tab) == "Vine dies first, on Aug 14, 2027"
+
+  // Now Vine can use its better link, to Fern. Pond then draws 3.273 mAh a day, and lasts 184 days.
+  expect tab.texts(css(".move strong")) == ["+18 days"]
+  tab.click("Move Vine under Fern")
+  expect headline(tab) == "Pond dies first, on Sep 1, 2027"
+  expect tab.has_text(css(".no-moves"), "No single move")
+}
+
+test "a link that's switched off is no longer suggested" {
+  tab = open_with_spare_links()
+  open_view(tab, "Links")
+  tab.click("Fern – Pond works")
+  expect tab.texts(css(".move p:first-child")) == ["Fern under Shed"]
+}
+
+test "a double click makes one move" {
+  tab = test_tabs.open_tab("/")
+  tab.double_click(css(".move:first-child button"))
+  expect tab.count(css(".move")) > 0
+  tab.click("Undo")
+  expect tab.is_disabled("Undo")
+}
