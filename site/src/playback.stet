@@ -2,5 +2,34 @@
 import ./garden
 import ./rules/snapshot { snapshots_on }
 
-pub var day = 0
+const step_time = 50ms
+const most_steps = 400
+
+var wanted_day = 0
+pub var is_playing = false
+
+// The timeline runs a little past the last silence, so that its end can be seen.
+pub live last_day = max(garden.forecast.last_silence() * 21 / 20 + 1, 30)
+pub live day = @wanted_day.clamp(0, @last_day)
 pub live snapshots = snapshots_on(garden.tree, garden.forecast, @day)
+
+pub fn go_to(chosen: Int) {
+  @wanted_day = chosen
+  @is_playing = false
+}
+
+pub fn toggle() {
+  if @day == @last_day { @wanted_day = 0 }
+  @is_playing = not @is_playing
+}
+
+task play {
+  run while @is_playing
+
+  while @day < @last_day {
+    await sleep(step_time)
+    @wanted_day = @day + @last_day.ceil_div(most_steps)
+  }
+
+  go_to(@last_day)
+}

@@ -1,13 +1,16 @@
 // The tabs beside the outline.
 import widgets/tabs
 import ./links { Links }
+import ./player { Player }
+import ./timeline { Timeline }
 
-table Tab | label: Str {
-  links   | "Links"
+table Tab  | label: Str {
+  forecast | "Forecast"
+  links    | "Links"
 }
 
 pub view Details() {
-  var selected = Tab.links
+  var selected = Tab.forecast
 
   <section class="panel details">
     <tabs.Tabs
@@ -21,6 +24,10 @@ pub view Details() {
     </tabs.Tabs>
     <tabs.Panel id="details" class="pile">
       match @selected {
+        :forecast => {
+          <Player/>
+          <Timeline/>
+        }
         :links => <Links/>
       }
     </tabs.Panel>

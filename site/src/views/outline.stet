@@ -37,7 +37,14 @@ pub view Outline() {
       view text(row) { <RowText id={read_id(row.id)}/> }
       view buttons(row) { <RowButtons id={read_id(row.id)} name={row.label}/> }
     </movable.Movable>
-    <p class="hint">"Drag a sensor onto its relay, or press Alt, Shift and an arrow."</p>
+    <p class="hint">
+      if playback.day == 0 {
+        "Drag a sensor onto its relay, or click it to see more."
+      } else {
+        "As it will be on {words.date(playback.day)}. "
+        <button class="link" on.click={playback.go_to(0)}>"Back to today"</button>
+      }
+    </p>
   </section>
 }
 

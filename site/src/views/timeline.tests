@@ -1,0 +1,30 @@
+import test_tabs { css }
+import ../pages { open_small_garden }
+
+with test_tabs
+
+test "each band is as thick as its readings, and ends at its silence" {
+  // There are 228 readings a day, and the timeline has 1,604 days.
+  tab = open_small_garden()
+  bands = ["Pond", "Shed", "Vine", "Fern"].map(
+    name => tab.attribute(css(".band", showing: name), "style") else ""
+  )
+  expect bands == [
+    "bottom: 0%; height: 5.26%; width: 95.2%;",
+    "bottom: 5.26%; height: 10.53%; width: 28.74%;",
+    "bottom: 15.79%; height: 21.05%; width: 2.62%;",
+    "bottom: 36.84%; height: 63.16%; width: 2.62%;",
+  ]
+}
+
+test "the losses are listed in order, and each date goes to its day" {
+  tab = open_small_garden()
+  expect tab.texts(css(".losses li > *")) == [
+    "Apr 12, 2027", "Vine dies, cutting off Fern", "−192 a day",
+    "Jun 4, 2028", "Shed dies", "−24 a day",
+    "May 6, 2031", "Pond dies", "−12 a day",
+  ]
+
+  tab.click(css(".losses button", text: "Jun 4, 2028"))
+  expect tab.attribute(css(".past"), "style") == "width: 28.74%;"
+}
