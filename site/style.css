@@ -39,6 +39,6 @@ h2, h3 { font-family: var(--font-heading); }
 
 /* Fields that sit side by side in a form. */
 .fields { display: flex; flex-wrap: wrap; align-items: end; gap: 0.5rem 0.9rem; }
-.fields > label { flex: 1 1 7.5rem; min-width: 0; }
+.fields > label { flex: 1 1 7rem; min-width: 0; }
 .fields > label:has([role="switch"]) { padding-block: 0.45rem; }
 .fields > .hint { flex-basis: 100%; margin: 0; }

@@ -1,6 +1,7 @@
 // The tabs beside the outline.
 import widgets/tabs
 import ./links { Links }
+import ./picture { Picture }
 import ./player { Player }
 import ./timeline { Timeline }
 
@@ -25,6 +26,7 @@ pub view Details() {
     <tabs.Panel id="details" class="pile">
       match @selected {
         :forecast => {
+          <Picture/>
           <Player/>
           <Timeline/>
         }

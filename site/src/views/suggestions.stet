@@ -34,7 +34,13 @@ view Move(suggestion: Suggestion, current: Int) {
   (sensor, relay) = (garden.network.name(suggestion.sensor), garden.network.name(suggestion.relay))
   quality = garden.network.working_quality(suggestion.sensor, suggestion.relay) else return
 
-  <li class="move">
+  <li
+    class="move"
+    on.pointerenter={selection.set_preview(suggestion)}
+    on.pointerleave={selection.set_preview(none)}
+    on.focusin={selection.set_preview(suggestion)}
+    on.focusout={selection.set_preview(none)}
+  >
     <strong>"+{words.days(suggestion.day - current)}"</strong>
     <div>
       <p><b>{sensor}</b> " under " <b>{relay}</b></p>
