@@ -144,6 +144,11 @@ pub fn Network.set_charges(edit self, date: StartDate, charges: [Size]) {
   if @set_sensors(sensors) { @date = date }
 }
 
+pub fn Network.fit_batteries(edit self, ids: [Id]) {
+  charges = @sensors.map(it => if ids.has(it.id) { it.full_charge() } else { it.charge_nah })
+  @set_charges(@date, charges)
+}
+
 // Returns false unless the ends are two different places.
 pub fn Network.set_link(edit self, one: Id, other: Id, link: Link) -> Bool {
   pair = pair_of(one, other) else return false

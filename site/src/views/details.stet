@@ -4,9 +4,11 @@ import ./links { Links }
 import ./picture { Picture }
 import ./player { Player }
 import ./timeline { Timeline }
+import ./traffic_table { TrafficTable }
 
 table Tab  | label: Str {
   forecast | "Forecast"
+  traffic  | "Traffic"
   links    | "Links"
 }
 
@@ -30,6 +32,7 @@ pub view Details() {
           <Player/>
           <Timeline/>
         }
+        :traffic => <TrafficTable/>
         :links => <Links/>
       }
     </tabs.Panel>

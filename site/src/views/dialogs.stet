@@ -5,6 +5,7 @@ import ../rules/draft { draft_of, draft_under }
 import ../rules/sensor { Id }
 import ../rules/network { Pair }
 import ./link_form { EditLinkForm, MoveForm, NewLinkForm }
+import ./radio_form { RadioForm }
 import ./sensor_form { SensorForm }
 
 pub type Form =
@@ -13,6 +14,7 @@ pub type Form =
   | new_link(sensor: Id)
   | link(Pair)
   | move(sensor: Id, relay: Id, before: Id?)
+  | radio
 
 var form: Form? = none
 
@@ -31,6 +33,7 @@ pub view Dialogs() {
     :new_link(sensor) => <NewLinkForm sensor={sensor}/>
     :link(pair) => <EditLinkForm pair={pair}/>
     :move(sensor, relay, before) => <MoveForm sensor={sensor} relay={relay} before={before}/>
+    :radio => <RadioForm/>
   }
 }
 

@@ -9,6 +9,7 @@ import ../rules/sensor { Id, Sensor, house }
 import ../rules/snapshot { Snapshot }
 import ../selection
 import ./dialogs
+import ./sensor_card { SensorCard }
 import ./words
 
 pub view Outline() {
@@ -37,6 +38,7 @@ pub view Outline() {
       view text(row) { <RowText id={read_id(row.id)}/> }
       view buttons(row) { <RowButtons id={read_id(row.id)} name={row.label}/> }
     </movable.Movable>
+    if selection.snapshot is some(now) { <SensorCard now={now}/> }
     <p class="hint">
       if playback.day == 0 {
         "Drag a sensor onto its relay, or click it to see more."

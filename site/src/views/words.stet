@@ -1,7 +1,8 @@
 // How dates and amounts are written, wherever they show.
 import locale
 import ../garden
-import ../rules/sensor { parts_per_message }
+import ../rules/batteries { battery_with }
+import ../rules/sensor { Capacity, parts_per_message }
 
 pub fn date(day: Int) -> Text { locale.date(garden.network.date_of(day)) }
 
@@ -10,3 +11,5 @@ pub fn days(count: Int) -> Text { count.with_noun("day", "days") }
 pub fn messages(thousandths: Int) -> Text {
   locale.number(F64(thousandths) / F64(parts_per_message), max_decimals: 1)
 }
+
+pub fn battery(mah: Capacity) -> Text { battery_with(mah)?.label else "{mah.with_commas()} mAh" }

@@ -1,0 +1,41 @@
+// What the selected sensor does on the day that's showing, and what depends on it.
+import icons { Icon }
+import locale
+import ../garden
+import ../rules/snapshot { Snapshot }
+import ./dialogs
+import ./words
+
+pub view SensorCard(now: Snapshot) {
+  (sensor, traffic) = (now.sensor, now.traffic)
+  dependents = garden.network.branch(now.id)[1..].map(id => garden.network.name(id))
+
+  <article class="sensor-card" aria-label={sensor.name}>
+    <h3>{sensor.name}</h3>
+    <dl>
+      <dt>"Battery"</dt>
+      <dd>"{words.battery(sensor.capacity_mah)}, flat by {words.date(now.flat_day)}"</dd>
+      <dt>"Each day"</dt>
+      <dd>
+        "{words.messages(traffic.own)} of its own, {words.messages(traffic.forwarded)} forwarded, "
+        "{words.messages(traffic.retries)} retried"
+      </dd>
+      <dt>"Relays for"</dt>
+      <dd>
+        if dependents.is_empty() { "No other sensor" } else { {locale.list(dependents)} }
+      </dd>
+    </dl>
+    <div class="row">
+      <button class="small" on.click={dialogs.open(:sensor(now.id))}>
+        <Icon name={icons.pencil}/>"Edit"
+      </button>
+      <button
+        class="small"
+        disabled={sensor.charge_nah == sensor.full_charge()}
+        on.click={garden.change(it => it.fit_batteries([now.id]))}
+      >
+        <Icon name={icons.battery_charging}/>"Fresh battery today"
+      </button>
+    </div>
+  </article>
+}

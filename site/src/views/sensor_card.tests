@@ -1,0 +1,24 @@
+import test_tabs { css, wait }
+import ../pages { headline, open_small_garden, select_row }
+
+with test_tabs
+
+test "the card has the sensor's sums, and everyone who depends on it" {
+  tab = open_small_garden()
+  select_row(tab, "Shed")
+  expect tab.texts(css(".sensor-card dd"))
+    == ["400 mAh, flat by Jun 4, 2028", "24 of its own, 192 forwarded, 54 retried", "Vine and Fern"]
+
+  // Fern's battery outlasts its silence.
+  select_row(tab, "Fern")
+  expect tab.texts(css(".sensor-card dd"))[0] == "AAA pair, flat by Sep 28, 2028"
+}
+
+test "a fresh battery counts from the day that it's fitted" {
+  tab = open_small_garden()
+  wait(16h)
+  select_row(tab, "Vine")
+  tab.click("Fresh battery today")
+  expect headline(tab) == "Vine dies first, on Apr 13, 2027"
+  expect tab.is_disabled("Fresh battery today")
+}

@@ -1,0 +1,19 @@
+import test_tabs
+import ../pages { cells, open_small_garden, open_view }
+
+with test_tabs
+
+test "the table has the day's sums, which follow the radio's settings" {
+  tab = open_small_garden()
+  open_view(tab, "Traffic")
+  expect cells(tab, 1) == ["Vine", "48", "144", "192", "4.81", "Apr 12, 2027"]
+  expect cells(tab, 2) == ["Shed", "24", "192", "54", "3.92", "Jun 4, 2028"]
+
+  // Vine then uses 384 × 2.5 + 144 × 0.25 + 2,400 + 11 µAh a day, and lasts 59 days.
+  tab.click("Radio settings")
+  tab.type("Each try at sending (µAh)", "2.5")
+  tab.type("Each message received (µAh)", "0.25")
+  tab.type("While asleep (µA)", "100")
+  tab.click("Save")
+  expect cells(tab, 1)[4..] == ["3.41", "Apr 29, 2027"]
+}
