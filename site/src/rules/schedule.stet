@@ -3,7 +3,7 @@
 import time { Date }
 import ./forecast { days_lasting }
 import ./network { Network }
-import ./sensor { Sensor }
+import ./sensor { Capacity, Sensor }
 import ./settings { Routine }
 import ./traffic { daily_traffic }
 import ./tree { Tree }
@@ -59,4 +59,14 @@ fn days_early(life: Int, routine: Routine, flat_weekday: Int) -> Int {
   }
 
   min(spare, life / 2)
+}
+
+// How many batteries of each capacity the rounds need, smallest first.
+pub fn shopping_list(rounds: [Round]) -> List<(Capacity, Int)> {
+  var counts = Map<Capacity, Int>()
+  for round in rounds {
+    for sensor in round.sensors { counts.get_or_insert(sensor.capacity_mah, 0) += 1 }
+  }
+
+  counts.map((mah, count) => (mah, count)).sorted()
 }

@@ -1,5 +1,6 @@
 // The tabs beside the outline.
 import widgets/tabs
+import ./battery_calendar { BatteryCalendar }
 import ./links { Links }
 import ./picture { Picture }
 import ./player { Player }
@@ -10,6 +11,7 @@ table Tab  | label: Str {
   forecast | "Forecast"
   traffic  | "Traffic"
   links    | "Links"
+  calendar | "Calendar"
 }
 
 pub view Details() {
@@ -34,6 +36,7 @@ pub view Details() {
         }
         :traffic => <TrafficTable/>
         :links => <Links/>
+        :calendar => <BatteryCalendar/>
       }
     </tabs.Panel>
   </section>

@@ -1,0 +1,110 @@
+// The battery changing calendar, for this month and the eleven after it.
+import locale
+import time { Date }
+import ../garden
+import ../rules/schedule { Round, plan_rounds, shopping_list }
+import ../rules/settings { ChangeDay }
+import ./words
+
+const month_count = 12
+
+pub view BatteryCalendar() {
+  live days = Int(month_start(month_count).day_number()) - garden.network.date.day_number()
+  live rounds = plan_rounds(garden.network, @days)
+
+  <div class="fields routine">
+    <RoutineFields/>
+  </div>
+  if @rounds.first() is some(next) {
+    <NextRound key={next.date} round={next}/>
+    <p class="shopping">
+      <b>"To buy: "</b>
+      {shopping_list(@rounds).map(((mah, count)) => "{count} × {words.battery(mah)}").join(", ")}
+    </p>
+  } else {
+    <p class="next-round">"No battery needs changing in these twelve months."</p>
+  }
+  <div class="year">
+    for months in 0..month_count { <Month first={month_start(months)} rounds={@rounds}/> }
+  </div>
+  <p class="hint">
+    "Keeping every sensor alive keeps the relays busy, so some are due sooner than the forecast says. "
+    "Your day and margin give way if they'd waste over half a battery, or a change is overdue."
+  </p>
+}
+
+fn month_start(months: Int) -> Date {
+  garden.network.date.with_day(1).plus_months(months) else panic("a start date leaves room")
+}
+
+view RoutineFields() {
+  routine = garden.network.routine
+
+  <label>
+    "Change batteries on"
+    <select
+      value={routine.change_day}
+      on.change={garden.change(it => it.routine.change_day = value)}
+    >
+      for day in ChangeDay.all { <option value={day.name}>{day.label}</option> }
+    </select>
+  </label>
+  <label>
+    "Days to spare"
+    <input
+      inputmode="numeric"
+      value={routine.spare_days}
+      on.change={garden.change(it => it.routine.spare_days = value)}
+    />
+  </label>
+}
+
+view NextRound(round: Round) {
+  when = if round.date == garden.network.date {
+    "Due today"
+  } else {
+    locale.date(round.date, :full)
+  }
+
+  ids = round.sensors.map(it => it.id)
+
+  <div class="next-round">
+    <p><b>"{when}: "</b> {locale.list(round.sensors.map(it => Text(it.name)))}</p>
+    <button
+      class="small"
+      disabled={round.sensors.all(it => it.charge_nah == it.full_charge())}
+      on.click={garden.change(it => it.fit_batteries(ids))}
+    >
+      "Mark as changed today"
+    </button>
+  </div>
+}
+
+view Month(first: Date, rounds: [Round]) {
+  due = rounds.filter(it => it.date.with_day(1) == first)
+
+  <section class="month">
+    <h3>{locale.date(first, :month_and_year)}</h3>
+    <div class="days" aria-hidden="true">
+      for weekday in 1..=7 { <small>{locale.weekday_name(weekday, short: true)}</small> }
+      for blank in 1..first.weekday() { <i></i> }
+      for date in first.through(first.with_day(31)) key date.day {
+        <span class.due={due.any(it => it.date == date)} class.today={date == garden.network.date}>
+          "{date.day}"
+        </span>
+      }
+    </div>
+    for round in due {
+      <div class="round">
+        <time datetime="{round.date}">
+          "{locale.date(round.date, :short_weekday)} {round.date.day}"
+        </time>
+        <ul>
+          for sensor in round.sensors {
+            <li>"{sensor.name} " <small>{words.battery(sensor.capacity_mah)}</small></li>
+          }
+        </ul>
+      </div>
+    }
+  </section>
+}
