@@ -42,3 +42,11 @@ h2, h3 { font-family: var(--font-heading); }
 .fields > label { flex: 1 1 7rem; min-width: 0; }
 .fields > label:has([role="switch"]) { padding-block: 0.45rem; }
 .fields > .hint { flex-basis: 100%; margin: 0; }
+
+/* A printout has just the tab that's open, such as the calendar for the shed door. */
+@media print {
+  :root { --paper: white; }
+  .verdict, .workbench > .pile, .masthead button, [role="tablist"] { display: none !important; }
+  .page > main, .workbench { display: block; }
+  .panel { padding: 0; border: 0; }
+}

@@ -1,4 +1,5 @@
 .routine > label { flex-grow: 0; flex-basis: 9rem; }
+.routine > .ghost { margin-inline-start: auto; }
 b { font-weight: 600; }
 small { color: var(--muted-foreground); white-space: nowrap; }
 

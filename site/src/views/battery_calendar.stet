@@ -1,7 +1,10 @@
 // The battery changing calendar, for this month and the eleven after it.
+import browser
+import icons { Icon }
 import locale
 import time { Date }
 import ../garden
+import ../rules/icalendar { DayEvent }
 import ../rules/schedule { Round, plan_rounds, shopping_list }
 import ../rules/settings { ChangeDay }
 import ./words
@@ -14,6 +17,10 @@ pub view BatteryCalendar() {
 
   <div class="fields routine">
     <RoutineFields/>
+    <button class="ghost" on.click={Window.print()}><Icon name={icons.printer}/>"Print"</button>
+    <button class="primary" disabled={@rounds.is_empty()} on.click={download(@rounds)}>
+      <Icon name={icons.download}/>"Download .ics"
+    </button>
   </div>
   if @rounds.first() is some(next) {
     <NextRound key={next.date} round={next}/>
@@ -36,6 +43,18 @@ pub view BatteryCalendar() {
 fn month_start(months: Int) -> Date {
   garden.network.date.with_day(1).plus_months(months) else panic("a start date leaves room")
 }
+
+fn download(rounds: [Round]) {
+  events = rounds.map(round => DayEvent {
+    date: round.date,
+    summary: "Change batteries: {names(round)}",
+    description: round.sensors.map(it => "{it.name}: {words.battery(it.capacity_mah)}").join("\n"),
+  })
+
+  Files.download(File([icalendar.write(events, garden.network.date)], "battery-changes.ics"))
+}
+
+fn names(round: Round) -> Text { locale.list(round.sensors.map(sensor => Text(sensor.name))) }
 
 view RoutineFields() {
   routine = garden.network.routine
@@ -69,7 +88,7 @@ view NextRound(round: Round) {
   ids = round.sensors.map(it => it.id)
 
   <div class="next-round">
-    <p><b>"{when}: "</b> {locale.list(round.sensors.map(it => Text(it.name)))}</p>
+    <p><b>"{when}: "</b> {names(round)}</p>
     <button
       class="small"
       disabled={round.sensors.all(it => it.charge_nah == it.full_charge())}

@@ -33,3 +33,18 @@ test "a flat battery is due today, and a double click ticks off just that round"
   tab.double_click("Mark as changed today")
   expect tab.texts(css(".next-round p")) == ["Saturday, March 13, 2027: Reed"]
 }
+
+test "the download has an event for each round" {
+  tab = open_small_garden()
+  open_view(tab, "Calendar")
+  tab.click("Download .ics")
+  [file] = tab.downloads() else panic("one file is downloaded")
+  lines = file.text().lines()
+  expect file.name == "battery-changes.ics"
+  expect lines.count(it => it == "BEGIN:VEVENT") == tab.count(css(".round"))
+  expect lines[6..9] == [
+    "DTSTART;VALUE=DATE:20270403",
+    "SUMMARY:Change batteries: Vine",
+    "DESCRIPTION:Vine: 200 mAh",
+  ]
+}

@@ -81,7 +81,9 @@ view Stem(now: Snapshot) {
 view Bud(now: Snapshot) {
   at = point_of(now.id) else return
 
+  // The click is a shortcut for the mouse. The keys select a sensor in the outline.
   <g
+    role="presentation"
     class="bud is-{now.status.name}"
     class.is-low={now.is_low()}
     transform="translate({at.x} {at.y})"

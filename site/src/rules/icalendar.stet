@@ -1,0 +1,57 @@
+// Writes all-day events in the format that calendar apps import (RFC 5545).
+import time { Date }
+
+const longest_line = 75
+
+pub data DayEvent { date: Date, summary: Text, description: Text }
+
+// An event's id comes from its date, so importing a plan twice doesn't double it.
+pub fn write(events: [DayEvent], written_on: Date) -> Text {
+  var lines: List<Text> = ["BEGIN:VCALENDAR", "VERSION:2.0", "PRODID:-//Greenhouse Relay Tree//EN"]
+  for event in events {
+    lines += [
+      "BEGIN:VEVENT",
+      "UID:greenhouse-relay-tree-{digits(event.date)}",
+      "DTSTAMP:{digits(written_on)}T000000Z",
+      "DTSTART;VALUE=DATE:{digits(event.date)}",
+      "SUMMARY:{escaped(event.summary)}",
+      "DESCRIPTION:{escaped(event.description)}",
+      "END:VEVENT",
+    ]
+  }
+
+  lines.push("END:VCALENDAR")
+  lines.map(line => folded(line)).join("")
+}
+
+fn digits(date: Date) -> Text { "{date}".replace("-", "") }
+
+fn escaped(text: Str) -> Text {
+  plain = text.replace("\\", "\\\\").replace(";", "\\;").replace(",", "\\,")
+  plain.replace("\r", "").replace("\n", "\\n")
+}
+
+// A long line goes on after a line break and a space, and is never cut inside a character.
+fn folded(line: Str) -> Text {
+  var output = "", length = 0
+  for char in line.chars {
+    piece = "{char}"
+    if length + piece.size > longest_line {
+      output.add("\r\n ")
+      length = 1
+    }
+
+    output.add(piece)
+    length += piece.size
+  }
+
+  output + "\r\n"
+}
+
+expect escaped("a;b,c\\d\r\ne") == `a\;b\,c\\d\ne`
+
+test "a folded line is short, and unfolds to what it was" (piece: Text, count: u8) {
+  line = escaped("é{piece}").repeat(count % 40)
+  expect folded(line).split_text("\r\n").all(part => part.size <= 75)
+  expect folded(line).replace("\r\n ", "") == line + "\r\n"
+}
