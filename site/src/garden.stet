@@ -7,7 +7,7 @@ import ./rules/forecast { Forecast, aged_to }
 import ./rules/network { Network, StartDate }
 import ./rules/tree { Tree }
 
-var today = current_date()
+pub var today = current_date()
 var history = undo.History<Network>.new()
 
 // Undo mustn't erase what another tab has done.
@@ -18,6 +18,8 @@ pub live network = aged_to(@saved.value, @today)
 pub live tree = Tree(@network)
 pub live forecast = Forecast(@tree)
 
+pub live is_untouched = @saved.found is none
+pub live is_unreadable = @saved.is_unreadable
 pub live can_undo = @history.can_undo()
 pub live can_redo = @history.can_redo()
 

@@ -2,6 +2,8 @@
 import icons { Icon }
 import widgets/shortcuts
 import ../garden
+import ./garden_menu { GardenMenu }
+import ./welcome { ExampleNotice }
 
 type Shortcut = undo | redo
 
@@ -23,6 +25,7 @@ pub fn press_shortcut(event: KeyEvent) {
 pub view Masthead() {
   <header class="masthead">
     <h1><Icon name={icons.sprout}/>"Greenhouse Relay Tree"</h1>
+    if garden.is_untouched { <ExampleNotice/> }
     <button
       class="icon ghost"
       aria-label="Undo"
@@ -41,5 +44,6 @@ pub view Masthead() {
     >
       <Icon name={icons.redo_2}/>
     </button>
+    <GardenMenu/>
   </header>
 }

@@ -1,0 +1,52 @@
+import test_tabs { css, open_tab }
+import ../pages { headline, open_small_garden, sensor_names }
+
+with test_tabs
+
+test "she leaves the example, and plants her first sensor" {
+  tab = open_tab("/")
+  tab.click("Start your own")
+  tab.click("Add the first sensor")
+  tab.type("Name", "Gate")
+  tab.type("Link quality (%)", "100")
+  tab.click("Save")
+
+  // A pair of AAs has 2,400 mAh, and this uses 96 × 20 + 960 + 132 µAh a day.
+  expect tab.texts(css(".countdown strong")) == ["797"]
+  expect not tab.is_visible("Start your own")
+}
+
+test "her garden is replaced only if she agrees, and Undo brings it back" {
+  tab = open_small_garden()
+  for (answer, count) in [("Cancel", 4), ("Replace", 10)] {
+    tab.click("Garden")
+    tab.click("Load the example")
+    tab.click(answer)
+    expect sensor_names(tab).size == count
+  }
+
+  tab.click("Undo")
+  expect headline(tab) == "Vine dies first, on Apr 12, 2027"
+}
+
+test "a saved copy opens in another browser, and a wrong file changes nothing" {
+  first = open_small_garden()
+  first.click("Garden")
+  first.click("Save a copy")
+
+  tab = open_tab("/", browser: "phone")
+  tab.add_file("notes.json", "application/json", "[]".bytes)
+  tab.add_file("garden.json", "application/json", first.downloads()[0].body)
+  tab.type(css("input[type=file]"), "notes.json")
+  expect tab.is_visible("That file isn't a saved garden, so nothing was changed.")
+  expect tab.is_disabled("Undo")
+  tab.type(css("input[type=file]"), "garden.json")
+  expect headline(tab) == "Vine dies first, on Apr 12, 2027"
+}
+
+test "she's told if what was saved can't be read" {
+  tab = open_small_garden()
+  tab.store(:local, "greenhouse-network", "weeds")
+  tab.reload()
+  expect tab.has_text(css(".example-notice"), "Your saved garden couldn't be read.")
+}
