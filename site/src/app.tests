@@ -1,5 +1,6 @@
 import test_tabs { css, open_tab, wait }
-import ./pages { headline, open_small_garden }
+import ./pages { headline, open_small_garden, open_view, open_with }
+import ./rules/gardens { fern, plant }
 
 with test_tabs
 
@@ -13,4 +14,13 @@ test "the countdown follows the days, and the date stays put" {
   wait(25h)
   expect tab.texts(css(".countdown strong")) == ["41"]
   expect headline(tab) == "Vine dies first, on Apr 12, 2027"
+}
+
+test "every tab fits a phone, even with a very long name" {
+  tab = open_with(it => plant(edit it, "Chrysanthemum".repeat(6), fern, mah: 10))
+  tab.resize(360, 740)
+  for label in ["Forecast", "Traffic", "Links", "Calendar"] {
+    open_view(tab, label)
+    expect not tab.overflows_horizontally(css("html"))
+  }
 }

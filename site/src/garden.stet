@@ -3,7 +3,7 @@ import locale
 import storage
 import extra/undo
 import ./rules/example { example }
-import ./rules/forecast { Forecast, aged_to }
+import ./rules/forecast { Forecast, aged_to, first_silence }
 import ./rules/network { Network, StartDate }
 import ./rules/tree { Tree }
 
@@ -17,6 +17,7 @@ live saved =
 pub live network = aged_to(@saved.value, @today)
 pub live tree = Tree(@network)
 pub live forecast = Forecast(@tree)
+pub live first_silent_day = first_silence(@tree)
 
 pub live is_untouched = @saved.found is none
 pub live is_unreadable = @saved.is_unreadable

@@ -31,7 +31,7 @@ pub view Links() {
     </p>
     <button class="small" on.click={add_link()}><Icon name={icons.plus}/>"Add a link"</button>
   </header>
-  <data_table.Table table={@table} label="Links" empty="There are no links yet." class="in-pane">
+  <data_table.Table table={@table} label="Links" empty="There are no links yet.">
     view cell(row, field) { <Cell row={row} field={field}/> }
   </data_table.Table>
   if @table.page_count > 1 { <data_table.Footer table={@table}/> }

@@ -9,6 +9,7 @@ small { color: var(--muted-foreground); font-size: 0.75rem; }
 .who > *, .fate > * { overflow: hidden; text-overflow: ellipsis; white-space: nowrap; }
 .who { flex: 1; }
 .fate { flex: none; max-width: 7.5rem; text-align: end; font-size: 0.82rem; }
+.first span { color: var(--destructive); font-weight: 600; }
 .is-flat .who small { color: var(--destructive); font-weight: 600; }
 .is-cut_off b { color: var(--muted-foreground); font-weight: 400; }
 

@@ -41,6 +41,7 @@ pub view Outline() {
     if selection.snapshot is some(now) { <SensorCard now={now}/> }
     <p class="hint">
       if playback.day == 0 {
+        "Under each name are the readings that it sends. "
         "Drag a sensor onto its relay, or click it to see more."
       } else {
         "As it will be on {words.date(playback.day)}. "
@@ -90,7 +91,9 @@ view RowText(id: Id) {
           }
         </small>
       </span>
-      <span class="fate"><span>{words.date(now.silent_day)}</span><small>{cause(now)}</small></span>
+      <span class="fate" class.first={now.silent_day == garden.first_silent_day}>
+        <span>{words.date(now.silent_day)}</span><small>{cause(now)}</small>
+      </span>
     </span>
   } else {
     <span class="home"><Icon name={icons.house}/><b>"House"</b><small>"Silent from"</small></span>

@@ -12,6 +12,7 @@ test "each row has its messages, the day that it goes silent, and why" {
   expect tab.texts(css(".who small")) == ["216 a day", "192 a day", "144 a day", "12 a day"]
   expect tab.texts(css(".fate span"))
     == ["Jun 4, 2028", "Apr 12, 2027", "Apr 12, 2027", "May 6, 2031"]
+  expect tab.texts(css(".sensor:has(.first) b")) == ["Vine", "Fern"]
   expect tab.texts(css(".fate small")) == ["own battery", "own battery", "with Vine", "own battery"]
 }
 

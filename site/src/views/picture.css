@@ -29,6 +29,11 @@ text { fill: var(--foreground); font-size: 10px; text-anchor: middle; }
 .roof { fill: none; stroke: #b5563a; stroke-width: 6; stroke-linecap: round; stroke-linejoin: round; }
 .openings { fill: #4c7d5a; }
 
+/* On a phone, the zoom buttons would cover a corner of the tree. */
+@media (max-width: 40rem) {
+  svg { box-sizing: content-box; padding-block: 1rem 3rem; }
+}
+
 @media (prefers-reduced-motion: no-preference) {
   .stalk { transition: stroke 0.4s, stroke-width 0.4s; }
   .sap { animation: flow 0.5s linear infinite; }

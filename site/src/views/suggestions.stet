@@ -1,7 +1,6 @@
 // The moves that would postpone the first silence.
 import widgets/toasts
 import ../garden
-import ../rules/forecast { first_silence }
 import ../rules/moves { Suggestion, suggest_moves }
 import ../selection
 import ./words
@@ -12,7 +11,7 @@ pub view Suggestions() {
   var shows_all = false
   live suggestions = suggest_moves(garden.network)
   live shown = if @shows_all { @suggestions.size } else { min(@suggestions.size, shortlist_size) }
-  live current = first_silence(garden.tree) else 0
+  live current = garden.first_silent_day else 0
 
   <section class="panel" aria-labelledby="moves-title" tabindex="-1">
     <h2 id="moves-title">"Moves that buy time"</h2>
@@ -44,7 +43,9 @@ view Move(suggestion: Suggestion, current: Int) {
     <strong>"+{words.days(suggestion.day - current)}"</strong>
     <div>
       <p><b>{sensor}</b> " under " <b>{relay}</b></p>
-      <p class="hint">"{quality}% link · first silence {words.date(suggestion.day)}"</p>
+      <p class="hint">
+        "{quality}% link · " <span>"first silence {words.date(suggestion.day)}"</span>
+      </p>
     </div>
     <button class="small" aria-label="Move {sensor} under {relay}" on.click={accept(suggestion)}>
       "Move"

@@ -39,7 +39,7 @@ pub view TrafficTable() {
     <p class="hint">"The messages that each sensor sends on {words.date(playback.day)}."</p>
     <button class="small" on.click={dialogs.open(:radio)}>"Radio settings"</button>
   </header>
-  <data_table.Table table={@table} label="Traffic" class="in-pane">
+  <data_table.Table table={@table} label="Traffic">
     view cell(row, field) { {cell_text(row, field)} }
   </data_table.Table>
   if @table.page_count > 1 { <data_table.Footer table={@table}/> }

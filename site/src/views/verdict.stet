@@ -1,12 +1,11 @@
 // The answer that she came for: who goes first, and which readings go with it.
 import locale
 import ../garden
-import ../rules/forecast { first_silence }
 import ../rules/tree { Node }
 import ./words
 
 pub view Verdict() {
-  day = first_silence(garden.tree) else return
+  day = garden.first_silent_day else return
   culprits = silenced_on(day, by_own_fault: true)
   cut_off = silenced_on(day, by_own_fault: false)
   total = garden.network.sensors.sum(it => it.rate())

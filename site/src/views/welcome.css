@@ -1,3 +1,4 @@
+.example-notice { margin: 0 0.75rem 0 0; font-size: 0.85rem; }
 .welcome { justify-items: center; gap: 1rem; padding-block: 5rem; text-align: center; }
 .welcome h2 { font-size: 1.6rem; }
 .welcome p { max-width: 30rem; color: var(--muted-foreground); }
