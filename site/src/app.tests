@@ -24,3 +24,8 @@ test "every tab fits a phone, even with a very long name" {
     expect not tab.overflows_horizontally(css("html"))
   }
 }
+
+test "clicking and typing at random breaks nothing" {
+  set_time_limit(120s)
+  open_small_garden().run_random_steps(60)
+}

@@ -22,6 +22,13 @@ pub fn open(chosen: Form) { @form = chosen }
 
 pub fn close() { @form = none }
 
+// Otherwise the form would spring open again if its sensor came back.
+task close_when_removed_elsewhere {
+  run while @form is some(:sensor(id)) and garden.network.sensor(id) is none
+
+  close()
+}
+
 pub view Dialogs() {
   current = @form else return
 

@@ -1,4 +1,5 @@
 // The form that adds or edits a sensor.
+import widgets/toasts
 import ../garden
 import ../rules/batteries { Battery, battery_with }
 import ../rules/draft { Draft }
@@ -48,7 +49,14 @@ pub view SensorForm(start: Draft) {
 }
 
 fn remove(id: Id) {
-  _ = garden.try_change(it => it.remove(id))
+  sensor = garden.network.sensor(id) else return
+  was_relay = garden.network.branch(id).size > 1
+  if garden.try_change(it => it.remove(id)) and was_relay {
+    toasts.show(
+      "The sensors under {sensor.name} now report to {garden.network.name(sensor.relay)}."
+    )
+  }
+
   dialogs.close()
 }
 

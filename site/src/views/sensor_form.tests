@@ -68,6 +68,7 @@ test "removing a relay can be undone and redone" {
   edit_sensor(tab, "Vine")
   tab.click("Remove")
   expect headline(tab) == "Fern is silent"
+  expect tab.is_visible("The sensors under Vine now report to Shed.")
   tab.press("ctrl+z")
   expect headline(tab) == "Vine dies first, on Apr 12, 2027"
   tab.click("Redo")
@@ -85,4 +86,13 @@ test "two tabs that add a sensor at once both keep theirs" {
   for tab in tabs { tab.click("Save") }
   expect sensor_names(tabs[0]) == ["Shed", "Vine", "Fern", "Pond", "Bed 0", "Bed 1"]
   expect tabs[0].is_disabled("Undo")
+}
+
+test "a form closes for good when another tab removes its sensor" {
+  (tab, other) = (open_small_garden(), open_tab("/"))
+  edit_sensor(tab, "Pond")
+  edit_sensor(other, "Pond")
+  other.click("Remove")
+  other.click("Undo")
+  expect sensor_names(tab).has("Pond") and tab.count(css("dialog")) == 0
 }
