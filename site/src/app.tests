@@ -1,6 +1,7 @@
-import test_tabs { css, open_tab, wait }
+import test_tabs { BrowserTab, css, open_tab, wait }
 import ./pages { headline, open_small_garden, open_view, open_with }
 import ./rules/gardens { fern, plant }
+import ./rules/network { Link }
 
 with test_tabs
 
@@ -28,4 +29,24 @@ test "every tab fits a phone, even with a very long name" {
 test "clicking and typing at random breaks nothing" {
   set_time_limit(120s)
   open_small_garden().run_random_steps(60)
+}
+
+// A hundred sensors, where each has links to the three before it.
+fn open_nursery() -> BrowserTab {
+  open_with(it => {
+    for id in 5..=100 {
+      plant(edit it, "Bed {id}", id / 2, mah: 2000 + id * 10, quality: 90)
+      for other in id - 3..id {
+        expect it.set_link(id, other, Link { quality: 70, is_working: true })
+      }
+    }
+  })
+}
+
+test "in a long outline, a drag lands on the row under the pointer" {
+  set_time_limit(120s)
+  tab = open_nursery()
+  tab.press_in(css("[role=tree]"), "end")
+  tab.drag(css(".sensor", showing: "Bed 79"), css(".sensor", showing: "Bed 74"))
+  expect tab.texts(css("dialog h2")) == ["Move Bed 79 under Bed 74"]
 }
