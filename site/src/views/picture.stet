@@ -9,6 +9,7 @@ import ../rules/snapshot { Snapshot }
 import ../selection
 
 const least_width = 860.0
+const least_aspect = 1.35
 const least_column = 125.0
 const margin = 62.0
 const row_gap = 68.0
@@ -17,7 +18,8 @@ const longest_name = 17
 data Point { x: F64, y: F64 }
 
 live layout = lay_out(garden.network.sensors)
-live width = max(least_width, F64(@layout.last_column) * least_column + 2.0 * margin)
+live columns_width = F64(@layout.last_column) * least_column + 2.0 * margin
+live width = max(max(least_width, @columns_width), @height * least_aspect)
 live height = F64(max(@layout.rows, 3)) * row_gap + 24.0
 live total_rate = garden.network.sensors.sum(it => it.rate())
 

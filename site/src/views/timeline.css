@@ -7,6 +7,8 @@
 .color-5 { --color: #a27cc4; }
 
 figure { margin: -0.6rem 0.5rem 0; }
+figcaption { display: flex; align-items: center; justify-content: space-between; gap: 1rem; }
+select { flex: none; width: 8rem; }
 .chart { position: relative; height: 13rem; border-bottom: 1px solid var(--input); }
 
 .band {

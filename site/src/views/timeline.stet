@@ -1,7 +1,7 @@
 // The readings that reach the house over the months, and each loss in turn.
 import locale
 import ../garden
-import ../playback
+import ../playback { Span }
 import ../rules/snapshot { snapshots_on }
 import ../rules/timeline { Band, Loss, bands_of, losses_of, month_marks }
 import ../selection
@@ -27,8 +27,13 @@ pub view Timeline() {
         <span style.left="{along(day)}%">{month_label(day)}</span>
       }
     </div>
-    <figcaption class="hint">
-      "Readings that reach the house if no battery is changed. A thicker band is a sensor that reports more often."
+    <figcaption>
+      <p class="hint">
+        "Readings that reach the house if no battery is changed. A thicker band is a sensor that reports more often."
+      </p>
+      <select aria-label="Look ahead" value={playback.span} on.change={playback.set_span(value)}>
+        for span in Span.all { <option value={span.name}>{span.label}</option> }
+      </select>
     </figcaption>
   </figure>
   <ol class="losses">
@@ -65,7 +70,7 @@ view LossRow(loss: Loss, number: Int) {
 
 fn percent(part: Int, whole: Int) -> F64 { (F64(part) * 10_000.0 / F64(whole)).round() / 100.0 }
 
-fn along(day: Int) -> F64 { percent(day, playback.last_day) }
+fn along(day: Int) -> F64 { percent(min(day, playback.last_day), playback.last_day) }
 
 fn month_label(day: Int) -> Text {
   date = garden.network.date_of(day)

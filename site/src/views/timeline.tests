@@ -28,3 +28,14 @@ test "the losses are listed in order, and each date goes to its day" {
   tab.click(css(".losses button", text: "Jun 4, 2028"))
   expect tab.attribute(css(".past"), "style") == "width: 28.74%;"
 }
+
+test "looking less far ahead spreads out the first months, until she goes past them" {
+  tab = open_small_garden()
+  tab.type("Look ahead", "3 months")
+  expect tab.texts(css(".months span")) == ["Apr", "May", "Jun"]
+  expect tab.texts(css(".band[style*='width: 45.65%']")) == ["Vine", "Fern"]
+  expect tab.texts(css(".band[style*='width: 100%']")) == ["Pond", "Shed"]
+
+  tab.click(css(".losses button", text: "Jun 4, 2028"))
+  expect tab.texts(css(".when dd")) == ["Jun 4, 2028"]
+}
