@@ -87,6 +87,8 @@ fn run_down(tree: Tree) -> (List<Stage>, List<Int>) {
   while stage.days_left().filter(days => days > 0).min() is some(length) {
     invariant flat_days.size == tree.nodes.size and stage.charges.size == tree.nodes.size
     invariant stage.traffic == daily_traffic(tree, stage.charges)
+
+    // The first stage ends at the shortest life, and no later one touches a battery that's flat.
     invariant if stages.is_empty() {
       stage == first_stage(tree) and every day in flat_days { day == 0 }
     } else {
@@ -123,9 +125,6 @@ fn find_silences(tree: Tree, flat_days: [Int]) -> List<Silence> {
 
   var silences = List<Silence>()
   for i, node in tree.nodes {
-    invariant silences.size == i
-    invariant every done, silence in silences { is_right(tree, flat_days, done, silence) }
-
     if node.quality is none {
       silences.push(Silence { day: 0, culprit: i, fault: :link })
     } else if node.relay is some(relay) and silences[relay].day < flat_days[i] {

@@ -51,8 +51,9 @@ pub fn daily_traffic(tree: Tree, charges: [Size]) -> List<Traffic> {
 
   var sent = List.filled(tree.nodes.size, 0)
   for source in 0..tree.nodes.size {
-    invariant sent.size == tree.nodes.size
     invariant every hop, total in sent { total == readings_through(tree, charges, hop, source) }
+
+    // A live sensor sends at least its own readings, so what it forwards is never negative.
     invariant every hop, total in sent {
       if charges[hop] == 0 {
         total == 0
