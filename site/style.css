@@ -5,6 +5,8 @@
 :root {
   --radius: 0.55rem;
   --font-heading: "Iowan Old Style", "Palatino Linotype", Palatino, Georgia, serif;
+  /* Tables take this color, and they all lie on panels. */
+  --background: var(--card);
   --paper: light-dark(#f4f2e9, #131511);
 }
 
@@ -21,7 +23,7 @@ h2, h3 { font-family: var(--font-heading); }
 .workbench { display: grid; grid-template-columns: minmax(0, 26rem) minmax(0, 1fr); gap: 1rem; align-items: start; }
 .pile, .panel { display: grid; grid-template-columns: minmax(0, 1fr); gap: 1rem; }
 
-.panel { --background: var(--card); gap: 0.7rem; padding: 1rem 1.1rem; border: 1px solid var(--border); border-radius: 1rem; background: var(--card); }
+.panel { gap: 0.7rem; padding: 1rem 1.1rem; border: 1px solid var(--border); border-radius: 1rem; background: var(--card); }
 .panel header { display: flex; align-items: center; justify-content: space-between; gap: 0.5rem; }
 .panel h2 { margin: 0; font-size: 1.15rem; }
 .panel p { margin: 0; }

@@ -15,9 +15,9 @@ pub LinkRow is fields.Fields
 pub view Links() {
   live rows = garden.network.links.map((pair, link) => row_for(pair, link))
   live columns = [
-    data_table.column("name", "Between"),
+    data_table.column("name", "Between", cell_class: "wrap"),
     data_table.column("quality", "Quality"),
-    data_table.column("tries", "Tries a message", numeric: true, has_data: false),
+    data_table.column("tries", "Tries", numeric: true, has_data: false),
     data_table.column("is_used", "Use"),
     data_table.column("is_working", "Works"),
     data_table.actions_column("Edit"),

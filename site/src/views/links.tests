@@ -38,3 +38,11 @@ test "a new link can't join a place to itself, and warns before it replaces one"
   tab.type("And", "House")
   expect tab.texts(css("dialog .alert")) == ["Saving will replace their 100% link."]
 }
+
+test "the buttons aren't cut off on a small laptop" {
+  tab = test_tabs.open_tab("/")
+  tab.resize(1100, 700)
+  open_view(tab, "Links")
+  button = tab.bounding_box("Edit House – Porch")
+  expect button.x + button.width < 1070.0
+}
