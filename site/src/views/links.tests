@@ -46,3 +46,17 @@ test "the buttons aren't cut off on a small laptop" {
   button = tab.bounding_box("Edit House – Porch")
   expect button.x + button.width < 1070.0
 }
+
+test "a link that's switched off in a sensor's form stays off when its quality is edited" {
+  tab = open_small_garden()
+  pages.edit_sensor(tab, "Vine")
+  tab.click("This link works")
+  tab.click("Save")
+  expect headline(tab) == "Vine is silent"
+
+  open_view(tab, "Links")
+  tab.click("Edit Shed – Vine")
+  tab.type("Link quality (%)", "20")
+  tab.click("Save")
+  expect cells(tab, 3)[1] == "20%" and headline(tab) == "Vine is silent"
+}

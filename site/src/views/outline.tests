@@ -40,3 +40,10 @@ test "the keys move a sensor at once over a working link" {
   expect tab.texts(css("[aria-level='3'] .who b")) == ["Vine", "Fern"]
   expect headline(tab) == "Shed dies first, on Jun 11, 2027"
 }
+
+test "a sensor can be put ahead of another that has the same relay" {
+  tab = open_small_garden()
+  select_row(tab, "Pond")
+  tab.press("alt+shift+up")
+  expect sensor_names(tab) == ["Pond", "Shed", "Vine", "Fern"]
+}

@@ -1,6 +1,6 @@
 import test_tabs { BrowserTab, css }
 import ../pages { headline, open_view, open_with }
-import ../rules/gardens { fern, pond, shed }
+import ../rules/gardens { fern, plant, pond, shed }
 import ../rules/network { Link }
 
 with test_tabs
@@ -42,4 +42,19 @@ test "a double click makes one move" {
   expect tab.count(css(".move")) > 0
   tab.click("Undo")
   expect tab.is_disabled("Undo")
+}
+
+test "the best three show until she asks for all" {
+  tab = test_tabs.open_tab("/")
+  expect tab.count(css(".move")) == 3
+  tab.click("Show all 4")
+  expect tab.texts(css(".move p:first-child"))[3..] == ["Melon frame under Rain barrel"]
+}
+
+test "it says when a tie is why no move helps" {
+  tab = open_with(it => {
+    for name in ["Moss", "Reed"] { plant(edit it, name, pond, mah: 5) }
+  })
+
+  expect tab.has_text(css(".no-moves"), "Several sensors fail on the same day")
 }
