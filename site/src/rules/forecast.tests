@@ -49,15 +49,15 @@ fn live_a_day(network: Network, edit charges: Map<Int, Int>) -> List<Int> {
 
   for sensor in network.sensors {
     messages = handled.get(sensor.id) else continue
-    link = network.link(sensor.id, sensor.relay) else panic("plant adds a link")
-    tries = if link.is_working {
+    tries = if network.link(sensor.id, sensor.relay) is some(link) and link.is_working {
       (messages * 100 + link.quality - 1) / link.quality
     } else {
       messages
     }
 
-    received = messages - 1_440_000 / sensor.interval_minutes
-    used = tries * 20 + received * 8 + 960_000 + sensor.capacity_mah * 55
+    (radio, received) = (network.radio, messages - 1_440_000 / sensor.interval_minutes)
+    awake = tries * radio.send_uah.units / 100 + received * radio.receive_uah.units / 100
+    used = awake + radio.sleep_ua * 24_000 + sensor.capacity_mah * 55
     charges[sensor.id] = max((charges.get(sensor.id) else 0) - used, 0)
   }
 

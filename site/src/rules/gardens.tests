@@ -1,8 +1,9 @@
 // Networks for the tests to share.
+import random
 import time { Date }
 import ./network { Link, Network, Quality }
 import ./sensor { Capacity, Id, Minutes, Percent, Sensor, charge_at, house }
-import ./settings { Radio }
+import ./settings { Hundredths, Radio }
 
 pub const friday = Date { year: 2027, month: 1, day: 8 }
 
@@ -49,18 +50,110 @@ pub fn small_garden(date: Date = friday) -> Network {
 pub type Pick = Int where 0 <= it <= 11
 pub type SmallCapacity = Int where 1 <= it <= 300
 pub data Seed { relay: Pick, minutes: Minutes, mah: SmallCapacity, quality: Quality, used: Percent }
-pub data Seeds { sensors: List<Seed>, links: List<(Pick, Pick, Link)> }
+
+// A change to the nesting, after which the ids have gaps, or are out of order.
+pub type Rework = move(sensor: Pick, relay: Pick, before: Pick) | remove(Pick)
+
+// This leaves a year for a test to come back in.
+pub type SeedDate = Date where it.year < 9000
+
+pub data Plan {
+  sensors: List<Seed>,
+  reworks: List<Rework>,
+  links: List<(Pick, Pick, Link)>,
+  // Many generated radios flatten every battery in a day, so some gardens keep the default one.
+  radio: Radio?,
+  date: SeedDate,
+}
+
+// Generated values lean to the ends of their ranges, where most gardens are silent from the start.
+// So other gardens are drawn evenly from everyday figures.
+pub type Seeds = extreme(Plan) | everyday(u32)
 
 // Builds a network of any shape from generated values.
 pub fn grow(seeds: Seeds) -> Network {
-  var network = Network(friday)
-  for i, seed in seeds.sensors[..min(seeds.sensors.size, 11)] {
-    relay = i - seed.relay % (i + 1)
+  plan = match seeds {
+    :extreme(generated) => generated
+    :everyday(number) => everyday_plan(number)
+  }
+
+  var network = Network(plan.date)
+  network.radio = plan.radio else Radio {}
+  for i, seed in plan.sensors[..min(plan.sensors.size, 11)] {
+    relay = place(network, seed.relay)
     plant(edit network, "S{i + 1}", relay, seed.minutes, seed.mah, seed.quality, 100 - seed.used)
   }
 
-  places = network.sensors.size + 1
-  for (one, other, link) in seeds.links { _ = network.set_link(one % places, other % places, link) }
+  for rework in plan.reworks[..min(plan.reworks.size, network.sensors.size / 2)] {
+    apply(edit network, rework)
+  }
+
+  for (one, other, link) in plan.links {
+    _ = network.set_link(place(network, one), place(network, other), link)
+  }
 
   network
+}
+
+fn everyday_plan(number: u32) -> Plan {
+  var dice = random.new(number)
+  var plan = Plan {
+    sensors: [],
+    reworks: [:move(dice.below(12), dice.below(12), dice.below(12)), :remove(dice.below(12))],
+    links: [],
+    radio: Radio {
+      send_uah: Hundredths.units(dice.below(3000)),
+      receive_uah: Hundredths.units(dice.below(1500)),
+      sleep_ua: 20 + dice.below(40),
+    },
+    date: friday.plus_days(dice.below(1500)) else panic("it's within five years"),
+  }
+
+  for _ in 0..2 + dice.below(10) {
+    plan.sensors.push(Seed {
+      relay: dice.below(4),
+      minutes: 5 + dice.below(120),
+      mah: 50 + dice.below(250),
+      quality: 40 + dice.below(61),
+      used: dice.below(90),
+    })
+
+    link = Link { quality: 40 + dice.below(61), is_working: dice.below(5) > 0 }
+    plan.links.push((dice.below(12), dice.below(12), link))
+    plan.reworks.push(:move(dice.below(12), dice.below(12), dice.below(12)))
+  }
+
+  plan
+}
+
+test "the everyday gardens are varied" {
+  gardens = List.filled_by(100, number => grow(:everyday(u32(number))))
+  expect Set.of(gardens.map(it => it.date.weekday())).size == 7
+  expect gardens.all(it => it.radio != Radio {})
+  expect gardens.count(it => it.places() != it.places().sorted()) >= 30
+  expect gardens.count(it => it.unused_id() > it.places().size) >= 30
+  expect 30 <= gardens.count(is_connected) <= 70
+}
+
+fn is_connected(network: Network) -> Bool {
+  network.sensors.all(it => network.working_quality(it.id, it.relay) is not none)
+}
+
+// The house or a sensor. Small picks are the likeliest, and take the last, which makes trees deep.
+pub fn place(network: Network, pick: Pick) -> Id {
+  places = network.places().reversed()
+  places[pick % places.size]
+}
+
+// A move gets a working link, as its form asks for one. A removal may leave sensors with none.
+fn apply(edit network: Network, rework: Rework) {
+  match rework {
+    :move(sensor, under, before) => {
+      (id, relay) = (place(network, sensor), place(network, under))
+      if network.move(id, relay, place(network, before)) or network.move(id, relay) {
+        expect network.set_link(id, relay, Link { quality: 90, is_working: true })
+      }
+    }
+    :remove(sensor) => _ = network.remove(place(network, sensor))
+  }
 }

@@ -36,8 +36,8 @@ test "the suggestions are just the moves that a full forecast finds better" (see
   network = grow(seeds)
   suggestions = suggest_moves(network)
   var better = 0
-  for sensor in 1..=network.sensors.size {
-    for relay in 0..=network.sensors.size {
+  for sensor in network.places() {
+    for relay in network.places() {
       var moved = copy network
       if network.working_quality(sensor, relay) is none or not moved.move(sensor, relay) {
         continue

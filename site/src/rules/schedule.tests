@@ -30,7 +30,9 @@ test "if she follows the calendar, no battery begins a day flat" (seeds: Seeds, 
   var charges = network.sensors.map(it => it.charge_nah)
   for day in 0..90 {
     if rounds.first_where(it => it.date == network.date_of(day)) is some(round) {
-      for sensor in round.sensors { charges[sensor.id - 1] = sensor.full_charge() }
+      for i, sensor in network.sensors {
+        if round.sensors.has(sensor) { charges[i] = sensor.full_charge() }
+      }
     }
 
     expect charges.all(charge => charge > 0)
