@@ -1,5 +1,5 @@
-import test_tabs { css }
-import ../pages { open_small_garden, open_view, open_with }
+import test_tabs { BrowserTab, css }
+import ../pages { headline, open_small_garden, open_view, open_with }
 import ../rules/gardens { plant, pond }
 
 with test_tabs
@@ -32,6 +32,70 @@ test "a flat battery is due today, and a double click ticks off just that round"
   expect tab.texts(css(".next-round p")) == ["Due today: Moss"]
   tab.double_click("Mark as changed today")
   expect tab.texts(css(".next-round p")) == ["Saturday, March 13, 2027: Reed"]
+}
+
+test "the next change moves to whichever weekday she chooses" {
+  tab = open_small_garden()
+  open_view(tab, "Calendar")
+
+  // Vine would be flat on Monday, April 12, so April 5 is the last day that leaves a week.
+  choices = [
+    ("Mondays", "Monday, April 5"),
+    ("Tuesdays", "Tuesday, March 30"),
+    ("Wednesdays", "Wednesday, March 31"),
+    ("Thursdays", "Thursday, April 1"),
+    ("Fridays", "Friday, April 2"),
+    ("Saturdays", "Saturday, April 3"),
+    ("Sundays", "Sunday, April 4"),
+  ]
+  for (choice, date) in choices {
+    tab.type("Change batteries on", choice)
+    expect tab.texts(css(".next-round p")) == ["{date}, 2027: Vine"]
+  }
+}
+
+// Moss and Sage are due today, and Reed on March 13.
+fn open_round_of_two() -> BrowserTab {
+  tab = open_with(it => {
+    plant(edit it, "Moss", pond, percent: 0)
+    plant(edit it, "Reed", pond, percent: 10)
+    plant(edit it, "Sage", pond, mah: 220, percent: 1)
+  })
+
+  open_view(tab, "Calendar")
+  tab
+}
+
+test "marking a round renews every battery in it, and no other" {
+  tab = open_round_of_two()
+  expect tab.texts(css(".next-round p")) == ["Due today: Moss and Sage"]
+  tab.click("Mark as changed today")
+  expect tab.texts(css(".next-round p")) == ["Saturday, March 13, 2027: Reed"]
+
+  tab.reload()
+  expect tab.texts(css(".sensor:has([aria-label='100% charged']) b"))
+    == ["Shed", "Vine", "Fern", "Pond", "Moss", "Sage"]
+
+  // Reed still has 10 mAh, and uses 0.4855 a day.
+  expect headline(tab) == "Reed dies first, on Mar 22, 2027"
+}
+
+test "every battery of a round is in its month, the shopping list and the download" {
+  tab = open_round_of_two()
+  expect tab.texts(css(".month:first-child :is(time, li)"))
+    == ["Mon 1", "Moss 100 mAh", "Sage CR2032", "Sat 13", "Reed 100 mAh"]
+
+  // A fresh battery lasts Moss or Reed 206 days, Sage 448 and Pond 408.
+  expect tab.texts(css(".shopping"))
+    == ["To buy: 4 × 100 mAh, 10 × 200 mAh, 1 × CR2032, 4 × 400 mAh"]
+
+  tab.click("Download .ics")
+  lines = tab.downloads()[0].text().lines().map(it => Text(it))
+  expect lines[7..9]
+    == ["SUMMARY:Change batteries: Moss and Sage", `DESCRIPTION:Moss: 100 mAh\nSage: CR2032`]
+
+  // A calendar app would keep only one of two events that had the same id.
+  expect Set.of(lines.filter(it => it.starts_with("UID:"))).size == tab.count(css(".round"))
 }
 
 test "the download has an event for each round" {
