@@ -1,7 +1,7 @@
 // What the gardener has entered: her sensors, how they nest, and the links between them.
 import json { Json }
 import time { Date }
-import ./sensor { Id, Sensor, house }
+import ./sensor { Id, Sensor, house, nah_per_mah }
 import ./settings { Radio, Routine }
 
 // The share of tries that get through, in percent.
@@ -14,6 +14,11 @@ pub Pair is Json
 pub Link is Json
 
 pub fn pair_of(one: Id, other: Id) -> Pair? {
+  claim match result {
+    none => one == other
+    some(it) => (it.low, it.high) == (one, other) or (it.low, it.high) == (other, one)
+  }
+
   if one == other { return none }
   Pair { low: min(one, other), high: max(one, other) }
 }
@@ -77,6 +82,10 @@ pub fn Network.link(self, one: Id, other: Id) -> Link? { @links.get(try pair_of(
 
 // This is none unless the link has been entered, and is marked as working.
 pub fn Network.working_quality(self, one: Id, other: Id) -> Quality? {
+  claim every quality: Quality {
+    (result == quality) == (@link(one, other) == Link { quality, is_working: true })
+  }
+
   link = try @link(one, other)
   if link.is_working { link.quality } else { none }
 }
@@ -98,8 +107,27 @@ fn Network.set_sensors(edit self, take sensors: List<Sensor>) -> Bool {
   true
 }
 
+// Whether `after` has `sensor`, and otherwise just those of `before` that have other ids.
+pub spec fn is_put(before: [Sensor], sensor: Sensor, after: [Sensor]) -> Bool {
+  after.has(sensor)
+    and (every it in before { it.id == sensor.id or after.has(it) })
+    and every it in after {
+      if it.id == sensor.id { it == sensor } else { before.has(it) }
+    }
+}
+
 // Adds a sensor, or replaces the one that has its id. Returns false if it can't have that relay.
 pub fn Network.put(edit self, sensor: Sensor) -> Bool {
+  claim result or identical(self, old self)
+  claim identical(self, Network { ..old self, sensors: @sensors })
+  claim if result { is_put(old @sensors, sensor, @sensors) }
+
+  // A new sensor can go under any place, and an edit that keeps its relay is never refused.
+  claim match (old self).sensor(sensor.id) {
+    none => result == has_place(old @sensors, sensor.relay)
+    some(it) => result or it.relay != sensor.relay
+  }
+
   current = @sensor(sensor.id) else return @set_sensors(@sensors + [sensor])
   if current.relay != sensor.relay and not @move(sensor.id, sensor.relay) { return false }
   @set_sensors(@sensors.map(it => if it.id == sensor.id { sensor } else { it }))
@@ -109,15 +137,11 @@ pub fn Network.put(edit self, sensor: Sensor) -> Bool {
 // Returns false if either has gone, or if the relay is inside the branch.
 pub fn Network.move(edit self, id: Id, relay: Id, before: Id? = none) -> Bool {
   claim result or identical(self, old self)
-  claim identical(@links, old @links) and @radio == old @radio and @date == old @date
+  claim identical(self, Network { ..old self, sensors: @sensors })
 
-  // It changes that sensor's relay and nothing else, and loses no sensor.
+  // It changes that sensor's relay and nothing else, and neither loses nor adds a sensor.
   claim if result {
-    every it in old @sensors { it.id == id or @sensors.has(it) }
-  }
-
-  claim if result {
-    (old self).sensor(id) is some(it) and @sensors.has(Sensor { ..it, relay })
+    (old self).sensor(id) is some(it) and is_put(old @sensors, Sensor { ..it, relay }, @sensors)
   }
 
   moved = Sensor { ..(@sensor(id) else return false), relay }
@@ -130,31 +154,102 @@ pub fn Network.move(edit self, id: Id, relay: Id, before: Id? = none) -> Bool {
 
 // The sensors that reported to the removed one are handed to its own relay.
 pub fn Network.remove(edit self, id: Id) -> Bool {
-  relay = @sensor(id)?.relay else return false
-  kept = @sensors.filter(it => it.id != id)
+  claim result == any it in old @sensors { it.id == id }
+  claim result or identical(self, old self)
+  claim identical(self, Network { ..old self, sensors: @sensors, links: @links })
+
+  // Just that sensor goes, and only those that reported to it change.
+  claim every it in @sensors { it.id != id }
+  claim if result { @sensors.size == old @sensors.size - 1 }
+  claim if (old self).sensor(id) is some(gone) {
+    every it in old @sensors {
+      it.id == id
+        or @sensors.has(if it.relay == id { Sensor { ..it, relay: gone.relay } } else { it })
+    }
+  }
+
+  // Just its own links go, so a new sensor that gets its id has none.
+  claim if result {
+    every pair: Pair {
+      @links.get(pair)
+        == if pair.low == id or pair.high == id { none } else { (old @links).get(pair) }
+    }
+  }
+
+  gap = @position(id) else return false
+  relay = @sensors[gap].relay
+  var kept = @sensors.map(it => if it.relay == id { Sensor { ..it, relay } } else { it })
+  _ = kept.remove(gap)
+  proof removal_leaves_a_tree(@sensors, gap, kept)
   @links.retain((pair, _) => pair.low != id and pair.high != id)
-  @set_sensors(kept.map(it => if it.relay == id { Sensor { ..it, relay } } else { it }))
+  @set_sensors(kept)
+}
+
+// So a removal is never refused after its links have gone.
+proof fn removal_leaves_a_tree(sensors: [Sensor], gap: Int, kept: [Sensor]) {
+  require is_tree(sensors) and 0 <= gap < sensors.size and kept.size == sensors.size - 1
+  require every i, it in kept {
+    was = sensors[if i < gap { i } else { i + 1 }]
+    it.id == was.id
+      and it.relay == if was.relay == sensors[gap].id { sensors[gap].relay } else { was.relay }
+  }
+
+  claim is_tree(kept)
+  claim every it in sensors { it.id == sensors[gap].id or has_place(kept, it.id) }
+
+  prove every i, it in sensors {
+    i == gap or kept[if i < gap { i } else { i - 1 }].id == it.id
+  }
+
+  prove every i, it in kept { not has_place(kept[..i], it.id) }
+  prove every i, it in kept { has_place(kept[..i], it.relay) }
 }
 
 // Moves the network to another date, on which its sensors have these charges.
 pub fn Network.set_charges(edit self, date: StartDate, charges: [Size]) {
   require charges.size == @sensors.size
+  claim identical(self, Network { ..old self, sensors: @sensors, date })
+  claim @sensors.size == old @sensors.size
+  claim every i, it in old @sensors { @sensors[i] == Sensor { ..it, charge_nah: charges[i] } }
 
   sensors = List.filled_by(charges.size, i => Sensor { ..@sensors[i], charge_nah: charges[i] })
   if @set_sensors(sensors) { @date = date }
 }
 
 pub fn Network.fit_batteries(edit self, ids: [Id]) {
+  // Every battery that's named is full afterward, and nothing else changes.
+  claim identical(self, Network { ..old self, sensors: @sensors })
+  claim @sensors.size == old @sensors.size
+  claim every i, it in old @sensors {
+    fresh = Sensor { ..it, charge_nah: it.capacity_mah * nah_per_mah }
+    @sensors[i] == if ids.has(it.id) { fresh } else { it }
+  }
+
   charges = @sensors.map(it => if ids.has(it.id) { it.full_charge() } else { it.charge_nah })
   @set_charges(@date, charges)
 }
 
 // Returns false unless the ends are two different places.
 pub fn Network.set_link(edit self, one: Id, other: Id, link: Link) -> Bool {
+  claim result == (one != other and has_place(@sensors, one) and has_place(@sensors, other))
+  claim result or identical(self, old self)
+  claim identical(self, Network { ..old self, links: @links })
+  claim if result { @link(one, other) == link and @link(other, one) == link }
+  claim every ends: Pair {
+    ends == pair_of(one, other) or @links.get(ends) == (old @links).get(ends)
+  }
+
   pair = pair_of(one, other) else return false
   if not (has_place(@sensors, one) and has_place(@sensors, other)) { return false }
   @links[pair] = link
   true
 }
 
-pub fn Network.forget_link(edit self, pair: Pair) { @links.retain((other, _) => other != pair) }
+pub fn Network.forget_link(edit self, pair: Pair) {
+  claim identical(self, Network { ..old self, links: @links })
+  claim every ends: Pair {
+    @links.get(ends) == if ends == pair { none } else { (old @links).get(ends) }
+  }
+
+  @links.retain((other, _) => other != pair)
+}

@@ -23,6 +23,29 @@ test "a move is refused just when it makes a loop or names nothing" (
   expect network.move(id, relay) == is_possible
 }
 
+// A place, and then each relay on its way to the house.
+fn route(network: Network, start: Id) -> List<Id> {
+  var ids: List<Id> = [start]
+  while network.sensor(ids[ids.size - 1]) is some(sensor) { ids.push(sensor.relay) }
+
+  ids
+}
+
+test "a sensor can be moved or edited to any relay outside its branch" (seeds: Seeds) {
+  network = grow(seeds)
+  for sensor in network.sensors {
+    for relay in network.places() {
+      is_below = route(network, relay).has(sensor.id)
+      expect network.branch(sensor.id).has(relay) == is_below
+
+      var moved = copy network, edited = copy network
+      first_child = network.sensors.first_where(it => it.relay == relay)?.id
+      expect moved.move(sensor.id, relay, before: first_child) == not is_below
+      expect edited.put(Sensor { ..sensor, name: "Moss", relay }) == not is_below
+    }
+  }
+}
+
 test "an edit that makes a loop changes nothing" {
   var network = small_garden()
   expect not network.put(Sensor { ..network.sensors[0], name: "Hut", relay: fern })
