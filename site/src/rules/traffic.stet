@@ -35,6 +35,34 @@ pub spec fn readings_through(tree: Tree, charges: [Size], hop: Int, count: Int) 
   readings_through(tree, charges, hop, count - 1) + share
 }
 
+// Whether `traffic` is what each sensor does in a day that begins with these charges.
+pub spec fn is_traffic_of(tree: Tree, charges: [Size], traffic: [Traffic]) -> Bool {
+  charges.size == tree.nodes.size
+    and traffic.size == tree.nodes.size
+    and every hop, day in traffic {
+      day.own + day.forwarded == readings_through(tree, charges, hop, tree.nodes.size)
+        and if charges[hop] > 0 {
+          day.drain_nah > 0 and is_costed(tree.nodes[hop], tree.radio, day)
+        } else {
+          day == Traffic {}
+        }
+    }
+}
+
+// A live sensor makes the fewest tries that get its messages through. Its battery pays for those,
+// for what it receives, for 24 hours of sleep and for its leak.
+spec fn is_costed(node: Node, radio: Radio, day: Traffic) -> Bool {
+  opaque
+
+  messages = day.own + day.forwarded
+  tries = messages + day.retries
+  quality = node.quality else 100
+  awake = tries * radio.send_uah.units / 100 + day.forwarded * radio.receive_uah.units / 100
+  day.own == 1_440_000 / node.sensor.interval_minutes
+    and (tries - 1) * quality < messages * 100 <= tries * quality
+    and day.drain_nah == awake + radio.sleep_ua * 24_000 + node.sensor.capacity_mah * 55
+}
+
 // What every sensor does in a day, while the batteries hold these charges.
 pub fn daily_traffic(tree: Tree, charges: [Size]) -> List<Traffic> {
   require charges.size == tree.nodes.size
@@ -48,6 +76,8 @@ pub fn daily_traffic(tree: Tree, charges: [Size]) -> List<Traffic> {
   claim every i, day in result {
     if charges[i] > 0 { day.drain_nah > 0 } else { day == Traffic {} }
   }
+
+  claim is_traffic_of(tree, charges, result)
 
   var sent = List.filled(tree.nodes.size, 0)
   for source in 0..tree.nodes.size {
@@ -87,6 +117,9 @@ fn carry(tree: Tree, charges: [Size], start: Size, rate: Int, edit sent: List<In
 }
 
 fn traffic_of(node: Node, messages: Int, radio: Radio) -> Traffic {
+  proved require messages >= node.sensor.rate()
+  claim result.own + result.forwarded == messages and is_costed(node, radio, result)
+
   own = node.sensor.rate()
   forwarded = messages - own
 
