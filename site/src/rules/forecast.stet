@@ -1,7 +1,7 @@
 // Plays the days forward, with nobody changing a battery. Day 0 is the network's own date, and a
 // sensor works on any day that it begins with some charge.
 import ./network { Network, StartDate }
-import ./traffic { Traffic, daily_traffic }
+import ./traffic { Traffic, daily_traffic, is_traffic_of }
 import ./tree { Tree, is_above }
 
 // A run of days on which the traffic stays the same, with the charges on the first of them.
@@ -25,8 +25,21 @@ pub fn Forecast.new(tree: Tree) -> Forecast {
     }
   }
 
+  // A link that isn't working silences its sensor, and every sensor behind it, from the start.
+  claim every i, silence in result.silences {
+    every upper, node in tree.nodes {
+      if node.quality is none and (upper == i or is_above(tree, upper, i)) { silence.day == 0 }
+    }
+  }
+
   // It never goes silent for no reason.
   claim every i, silence in result.silences { is_explained(tree, result.flat_days, i, silence) }
+
+  // In every stage, each reading is counted at each hop, and paid for.
+  claim every stage in result.stages { is_traffic_of(tree, stage.charges, stage.traffic) }
+
+  // The stages run the batteries down, and the flat days are when they run out.
+  claim is_run_down(tree, result.stages, result.flat_days)
 
   // The shortcut that judges moves gives the earliest of these days.
   claim if first_silence(tree) is some(first) {
@@ -36,6 +49,51 @@ pub fn Forecast.new(tree: Tree) -> Forecast {
 
   (stages, flat_days) = run_down(tree)
   Forecast { silences: find_silences(tree, flat_days), stages, flat_days }
+}
+
+// The stages begin on day 0 with the sensors' charges, and follow on until every battery is flat.
+pub spec fn is_run_down(tree: Tree, stages: [Stage], flat_days: [Int]) -> Bool {
+  first = stages.first() else return false
+  is_start(tree, first)
+    and flat_days.size == tree.nodes.size
+    and (every stage in stages { is_traffic_of(tree, stage.charges, stage.traffic) })
+    and (every k in 1..stages.size { stages[k - 1].leads_to(stages[k]) })
+    and (every charge in stages[stages.size - 1].charges { charge == 0 })
+    and (every stage in stages { stage.has_no_late_deaths(flat_days) })
+    and (every k in 1..stages.size {
+      stages[k - 1].has_no_early_deaths(flat_days, stages[k].start)
+    })
+    and every day in flat_days { day >= 0 }
+}
+
+spec fn is_start(tree: Tree, stage: Stage) -> Bool {
+  stage.start == 0
+    and every i, node in tree.nodes { stage.charges.get(i) == node.sensor.charge_nah }
+}
+
+// What's left in a battery on the morning of `day`, at this stage's drain.
+pub spec fn Stage.left_on(self, i: Int, day: Int) -> Int {
+  drain = @traffic.get(i)?.drain_nah else 0
+  max((@charges.get(i) else 0) - (day - @start) * drain, 0)
+}
+
+// The next stage takes over the charges, and no battery is flat before it does.
+spec fn Stage.leads_to(self, next: Stage) -> Bool {
+  @start < next.start and every i, charge in next.charges {
+    charge == @left_on(i, next.start) and (@charges.get(i) == 0 or @left_on(i, next.start - 1) > 0)
+  }
+}
+
+spec fn Stage.has_no_late_deaths(self, flat_days: [Int]) -> Bool {
+  every i, day in flat_days {
+    if @charges.get(i) == 0 { day <= @start }
+  }
+}
+
+spec fn Stage.has_no_early_deaths(self, flat_days: [Int], end: Int) -> Bool {
+  every i, day in flat_days {
+    if @charges.get(i) != 0 { day >= end }
+  }
 }
 
 spec fn is_explained(tree: Tree, flat_days: [Int], position: Int, silence: Silence) -> Bool {
@@ -68,6 +126,13 @@ fn Stage.days_left(self) -> List<Int> {
 }
 
 pub fn days_lasting(charge: Size, drain: Int) -> Int {
+  // It has some charge on the morning of its last day, and none on the next.
+  claim if charge == 0 {
+    result == 0
+  } else if drain > 0 {
+    (result - 1) * drain < charge <= result * drain
+  }
+
   if charge == 0 { 0 } else { charge.ceil_div(drain) }
 }
 
@@ -81,12 +146,30 @@ fn run_down(tree: Tree) -> (List<Stage>, List<Int>) {
   spec shortest = lives.min() else 0
   claim result.1.size == tree.nodes.size
   claim every i, day in result.1 { day >= shortest and (lives[i] > shortest or day == shortest) }
+  claim is_run_down(tree, result.0, result.1)
 
   var stages = List<Stage>(), flat_days = List.filled(tree.nodes.size, 0)
   var stage = first_stage(tree)
   while stage.days_left().filter(days => days > 0).min() is some(length) {
     invariant flat_days.size == tree.nodes.size and stage.charges.size == tree.nodes.size
     invariant stage.traffic == daily_traffic(tree, stage.charges)
+
+    // The stages so far are as is_run_down has them, and lead to this one.
+    invariant is_start(tree, stages.first() else stage) and stage.start >= 0
+    invariant is_traffic_of(tree, stage.charges, stage.traffic)
+    invariant every it in stages { is_traffic_of(tree, it.charges, it.traffic) }
+    invariant every k, it in stages { it.leads_to(stages.get(k + 1) else stage) }
+    invariant every k, it in stages {
+      it.has_no_early_deaths(flat_days, (stages.get(k + 1) else stage).start)
+    }
+
+    invariant every it in stages { it.has_no_late_deaths(flat_days) }
+    invariant every day in flat_days { 0 <= day <= stage.start }
+    invariant every it in stages {
+      every i, charge in stage.charges {
+        if it.charges.get(i) == 0 { charge == 0 }
+      }
+    }
 
     // The first stage ends at the shortest life, and no later one touches a battery that's flat.
     invariant if stages.is_empty() {
@@ -110,9 +193,11 @@ fn run_down(tree: Tree) -> (List<Stage>, List<Int>) {
 
 spec fn is_right(tree: Tree, flat_days: [Int], position: Int, silence: Silence) -> Bool {
   is_explained(tree, flat_days, position, silence)
-    and (tree.nodes.get(position)?.quality is not none or silence.day == 0)
+    and silence.day >= 0
     and every upper, flat_day in flat_days {
-      if upper == position or is_above(tree, upper, position) { silence.day <= flat_day }
+      if upper == position or is_above(tree, upper, position) {
+        silence.day <= flat_day and (tree.nodes.get(upper)?.quality is not none or silence.day == 0)
+      }
     }
 }
 
