@@ -1,8 +1,11 @@
 // Plays the days forward, with nobody changing a battery. Day 0 is the network's own date, and a
 // sensor works on any day that it begins with some charge.
 import ./network { Network, StartDate }
-import ./traffic { Traffic, daily_traffic, is_traffic_of }
+import ./sensor { Sensor }
+import ./traffic { Traffic, daily_traffic, depends_on_who_lives, is_traffic_of }
 import ./tree { Tree, is_above }
+
+part proofs/forecast
 
 // A run of days on which the traffic stays the same, with the charges on the first of them.
 pub data Stage { start: Int, charges: List<Size>, traffic: List<Traffic> }
@@ -39,7 +42,7 @@ pub fn Forecast.new(tree: Tree) -> Forecast {
   claim every stage in result.stages { is_traffic_of(tree, stage.charges, stage.traffic) }
 
   // The stages run the batteries down, and the flat days are when they run out.
-  claim is_run_down(tree, result.stages, result.flat_days)
+  claim result.is_of(tree)
 
   // The shortcut that judges moves gives the earliest of these days.
   claim if first_silence(tree) is some(first) {
@@ -51,8 +54,15 @@ pub fn Forecast.new(tree: Tree) -> Forecast {
   Forecast { silences: find_silences(tree, flat_days), stages, flat_days }
 }
 
+// All that's known of a tree's forecast, for the claims of code that's given one.
+pub spec fn Forecast.is_of(self, tree: Tree) -> Bool {
+  is_run_down(tree, @stages, @flat_days)
+    and @silences.size == tree.nodes.size
+    and every i, silence in @silences { is_right(tree, @flat_days, i, silence) }
+}
+
 // The stages begin on day 0 with the sensors' charges, and follow on until every battery is flat.
-pub spec fn is_run_down(tree: Tree, stages: [Stage], flat_days: [Int]) -> Bool {
+spec fn is_run_down(tree: Tree, stages: [Stage], flat_days: [Int]) -> Bool {
   first = stages.first() else return false
   is_start(tree, first)
     and flat_days.size == tree.nodes.size
@@ -137,6 +147,8 @@ pub fn days_lasting(charge: Size, drain: Int) -> Int {
 }
 
 pub fn Stage.charges_on(self, day: Int) -> List<Size> {
+  claim result.size == @charges.size and every i, charge in result { charge == @left_on(i, day) }
+
   List.filled_by(@charges.size, i => max(@charges[i] - (day - @start) * @traffic[i].drain_nah, 0))
 }
 
@@ -223,7 +235,38 @@ fn find_silences(tree: Tree, flat_days: [Int]) -> List<Silence> {
 }
 
 pub fn Forecast.stage_on(self, day: Int) -> read Stage {
+  claim any k, stage in @stages {
+    result == stage and stage.start <= day and every later in @stages[k + 1..] { day < later.start }
+  }
+
   @stages.last_where(stage => stage.start <= day) else panic("a forecast begins on day 0")
+}
+
+// Skipping from one death to the next gives just what living through each day would.
+pub proof fn agrees_with_each_day(tree: Tree, forecast: Forecast, day: Size) {
+  require forecast.is_of(tree)
+
+  spec today = forecast.stage_on(day)
+
+  // Each morning's charge is the last one's, less that day's drain.
+  claim every i, node in tree.nodes { forecast.stage_on(0).left_on(i, 0) == node.sensor.charge_nah }
+  claim every i, it in today.traffic {
+    forecast.stage_on(day + 1).left_on(i, day + 1) == max(today.left_on(i, day) - it.drain_nah, 0)
+  }
+
+  // The day's traffic is that of the sensors that begin it with some charge.
+  claim if today.charges_on(day) returns charges { is_traffic_of(tree, charges, today.traffic) }
+
+  // A battery is empty on its flat day and after it, and never before.
+  claim every i, flat_day in forecast.flat_days {
+    (today.left_on(i, day) == 0) == (flat_day <= day)
+  }
+
+  stages_are_in_order(tree, forecast)
+  nobody_dies_within_a_stage(tree, forecast, day)
+  if today.charges_on(day) returns charges {
+    depends_on_who_lives(tree, today.charges, charges, today.traffic)
+  }
 }
 
 pub fn Forecast.last_silence(self) -> Int { @silences.map(it => it.day).max() else 0 }
@@ -242,9 +285,29 @@ pub fn Forecast.arriving(self, tree: Tree, day: Int) -> Int {
 
 // The network as it will be on a later date, when its batteries have run down that far.
 pub fn aged_to(take network: Network, date: StartDate) -> Network {
+  spec away = date.day_number() - (old network).date.day_number()
+  claim if away <= 0 { identical(result, old network) }
+  claim result.date == if away > 0 { date } else { (old network).date }
+
+  // The days change nothing that she entered but the charges, and none of those goes up.
+  claim identical(result.links, (old network).links)
+  claim result.radio == (old network).radio and result.routine == (old network).routine
+  claim result.sensors.size == (old network).sensors.size
+  claim every i, it in (old network).sensors {
+    charge_nah = result.sensors[i].charge_nah
+    charge_nah <= it.charge_nah and result.sensors[i] == Sensor { ..it, charge_nah }
+  }
+
+  // Each battery holds what the forecast said that it would.
+  claim if away > 0 and Forecast(Tree(old network)) returns foretold {
+    every i, it in result.sensors { it.charge_nah == foretold.stage_on(away).left_on(i, away) }
+  }
+
   days = Int(date.day_number()) - network.date.day_number()
   if days <= 0 { return network }
-  charges = Forecast(Tree(network)).stage_on(days).charges_on(days)
-  network.set_charges(date, charges)
+  tree = Tree(network)
+  forecast = Forecast(tree)
+  proof charges_never_rise(tree, forecast, days)
+  network.set_charges(date, forecast.stage_on(days).charges_on(days))
   network
 }

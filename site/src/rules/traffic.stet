@@ -63,6 +63,25 @@ spec fn is_costed(node: Node, radio: Radio, day: Traffic) -> Bool {
     and day.drain_nah == awake + radio.sleep_ua * 24_000 + node.sensor.capacity_mah * 55
 }
 
+// A battery that's nearly flat sends as much as a full one.
+pub proof fn depends_on_who_lives(tree: Tree, one: [Size], other: [Size], traffic: [Traffic]) {
+  require one.size == other.size and every i, charge in one { (charge == 0) == (other[i] == 0) }
+  require is_traffic_of(tree, one, traffic)
+  claim is_traffic_of(tree, other, traffic)
+
+  prove every hop in 0..one.size {
+    every start in 0..one.size {
+      is_sent_by(tree, one, start, hop) == is_sent_by(tree, other, start, hop)
+    }
+  }
+
+  prove every hop in 0..one.size {
+    every count in 0..=one.size {
+      readings_through(tree, one, hop, count) == readings_through(tree, other, hop, count)
+    }
+  }
+}
+
 // What every sensor does in a day, while the batteries hold these charges.
 pub fn daily_traffic(tree: Tree, charges: [Size]) -> List<Traffic> {
   require charges.size == tree.nodes.size
