@@ -37,4 +37,8 @@ pub fn charge_at(capacity: Capacity, percent: Percent) -> Size {
 }
 
 // This rounds up, so that only a flat battery reads 0%.
-pub fn Sensor.percent_of(self, charge: Int) -> Int { (charge * 100).ceil_div(@full_charge()) }
+pub fn Sensor.percent_of(self, charge: Int) -> Int {
+  claim (result > 0) == (charge > 0) and (charge != 0 or result == 0)
+
+  (charge * 100).ceil_div(@full_charge())
+}

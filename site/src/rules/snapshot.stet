@@ -1,9 +1,9 @@
 // How every sensor is doing on one day of a forecast.
-import ./forecast { Forecast }
+import ./forecast { Forecast, agrees_with_each_day }
 import ./network { Quality }
 import ./sensor { Id, Sensor }
-import ./traffic { Traffic }
-import ./tree { Tree }
+import ./traffic { Traffic, is_traffic_of }
+import ./tree { Tree, is_above }
 
 pub table Status | label: Str {
   heard          | "Reporting"
@@ -24,7 +24,38 @@ pub data Snapshot {
   culprit: Id,
 }
 
-pub fn snapshots_on(tree: Tree, forecast: Forecast, day: Int) -> List<Snapshot> {
+pub fn snapshots_on(tree: Tree, forecast: Forecast, day: Size) -> List<Snapshot> {
+  spec is_valid = forecast.is_of(tree)
+  claim result.size == tree.nodes.size
+  claim every i, it in result {
+    node = tree.nodes[i]
+    it.id == node.sensor.id and it.sensor == node.sensor and it.quality == node.quality
+  }
+
+  // A sensor shows as reporting just when it and every relay above it have charge and a working
+  // link, which is until the day that's given for its silence.
+  claim if is_valid {
+    every i, it in result {
+      (it.status == :heard) == (day < it.silent_day)
+        and (it.status == :heard) == every upper, hop in result {
+          if upper == i or is_above(tree, upper, i) { hop.percent > 0 and hop.quality is not none }
+        }
+    }
+  }
+
+  // It shows as flat, and at 0%, just from the day that's given for its battery.
+  claim if is_valid {
+    every it in result {
+      (it.status == :flat) == (it.flat_day <= day) and (it.status == :flat) == (it.percent == 0)
+    }
+  }
+
+  // Whatever the day, each reading is counted at each hop that it reaches.
+  claim if is_valid and forecast.stage_on(day).charges_on(day) returns left {
+    is_traffic_of(tree, left, result.map(it => it.traffic))
+  }
+
+  proof if is_valid { agrees_with_each_day(tree, forecast, day) }
   stage = forecast.stage_on(day)
   charges = stage.charges_on(day)
   List.filled_by(tree.nodes.size, i => {
