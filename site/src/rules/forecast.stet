@@ -2,7 +2,9 @@
 // sensor works on any day that it begins with some charge.
 import ./network { Network, StartDate }
 import ./sensor { Sensor }
-import ./traffic { Traffic, daily_traffic, depends_on_who_lives, is_traffic_of }
+import ./traffic {
+  Traffic, daily_traffic, depends_on_who_lives, is_sent_by, is_traffic_of, readings_through,
+}
 import ./tree { Tree, is_above }
 
 part proofs/forecast
@@ -271,10 +273,29 @@ pub proof fn agrees_with_each_day(tree: Tree, forecast: Forecast, day: Size) {
 
 pub fn Forecast.last_silence(self) -> Int { @silences.map(it => it.day).max() else 0 }
 
+// The readings of those among the first `count` sensors that aren't silent on a day.
+pub spec fn Forecast.readings_heard(self, tree: Tree, day: Int, count: Int) -> Int {
+  decreases max(count, 0)
+
+  node = tree.nodes.get(count - 1) else return 0
+  silence = @silences.get(count - 1) else return 0
+  @readings_heard(tree, day, count - 1) + if day < silence.day { node.sensor.rate() } else { 0 }
+}
+
 // The readings that reach the house on a day, in thousandths.
-pub fn Forecast.arriving(self, tree: Tree, day: Int) -> Int {
+pub fn Forecast.arriving(self, tree: Tree, day: Size) -> Int {
+  // They're those of the sensors that aren't silent yet, each counted once.
+  claim if @is_of(tree) { result == @readings_heard(tree, day, tree.nodes.size) }
+
+  stage = @stage_on(day)
+  spec count = tree.nodes.size
+  proof if @is_of(tree) { heard_readings_are_delivered(tree, self, day) }
+
   var total = 0
-  for i, traffic in @stage_on(day).traffic {
+  for i, traffic in stage.traffic {
+    invariant if @is_of(tree) { total == delivered_by(tree, stage.charges, i, count) }
+
+    proof delivered_by_one_more(tree, stage.charges, i, count)
     if tree.nodes[i].relay is none and tree.nodes[i].quality is not none {
       total += traffic.messages()
     }

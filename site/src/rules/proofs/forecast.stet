@@ -27,3 +27,68 @@ proof fn charges_never_rise(tree: Tree, forecast: Forecast, day: Size) {
     every k in 0..forecast.stages.size { forecast.stages[k].charges[i] <= node.sensor.charge_nah }
   }
 }
+
+// The sensor that hands a reading from `start` to the house, or none if it doesn't get that far.
+spec fn last_hop(tree: Tree, charges: [Size], start: Int) -> Int? {
+  decreases max(start, 0)
+  claim if result is some(hop) { 0 <= hop < tree.nodes.size }
+
+  node = try tree.nodes.get(start)
+  if (charges.get(start) else 0) == 0 or node.quality is none { return none }
+  relay = node.relay else return start
+  last_hop(tree, charges, relay)
+}
+
+// The readings of the first `count` sensors that one of the first `hops` hands to the house.
+spec fn delivered_by(tree: Tree, charges: [Size], hops: Int, count: Int) -> Int {
+  decreases max(count, 0)
+  claim hops > 0 or result == 0
+
+  node = tree.nodes.get(count - 1) else return 0
+  is_delivered = last_hop(tree, charges, count - 1) is some(hop) and hop < hops
+  delivered_by(tree, charges, hops, count - 1) + if is_delivered { node.sensor.rate() } else { 0 }
+}
+
+proof fn delivered_by_one_more(tree: Tree, charges: [Size], hop: Size, count: Size) {
+  spec is_last =
+    tree.nodes.get(hop) is some(node) and node.relay is none and node.quality is not none
+  claim delivered_by(tree, charges, hop + 1, count) - delivered_by(tree, charges, hop, count)
+    == if is_last { readings_through(tree, charges, hop, count) } else { 0 }
+
+  prove every start in 0..count {
+    (last_hop(tree, charges, start) == hop) == (is_last and is_sent_by(tree, charges, start, hop))
+  }
+
+  if count > 0 { delivered_by_one_more(tree, charges, hop, count - 1) }
+}
+
+proof fn heard_readings_are_delivered(tree: Tree, forecast: Forecast, day: Size) {
+  require forecast.is_of(tree)
+
+  spec stage = forecast.stage_on(day)
+  spec size = tree.nodes.size
+  claim forecast.readings_heard(tree, day, size) == delivered_by(tree, stage.charges, size, size)
+
+  nobody_dies_within_a_stage(tree, forecast, day)
+  prove every i in 0..size {
+    (last_hop(tree, stage.charges, i) is not none) == (day < forecast.silences[i].day)
+  } by {
+    delivered_over_a_clear_route(tree, stage.charges, i)
+  }
+
+  prove every count in 0..=size {
+    forecast.readings_heard(tree, day, count) == delivered_by(tree, stage.charges, size, count)
+  }
+}
+
+proof fn delivered_over_a_clear_route(tree: Tree, charges: [Size], start: Size) {
+  require start < tree.nodes.size and charges.size == tree.nodes.size
+  decreases start
+  claim (last_hop(tree, charges, start) is not none) == every upper, node in tree.nodes {
+    if upper == start or is_above(tree, upper, start) {
+      charges[upper] > 0 and node.quality is not none
+    }
+  }
+
+  if tree.nodes[start].relay is some(relay) { delivered_over_a_clear_route(tree, charges, relay) }
+}
