@@ -64,6 +64,8 @@ pub fn Network.new(date: StartDate) -> Network {
 }
 
 pub fn Network.date_of(self, day: Int) -> Date {
+  claim time.epoch_day(result) == time.epoch_day(@date) + day
+
   @date.plus_days(day) else panic("no battery lasts a thousand years")
 }
 

@@ -1,29 +1,171 @@
 // Plans battery changes so that none goes flat. With every sensor kept alive, traffic never drops,
 // so each fresh battery in a sensor lasts as long as the one before.
-import time { Date }
+import time { Date, epoch_day }
 import ./forecast { days_lasting }
 import ./network { Network }
-import ./sensor { Capacity, Sensor }
+import ./sensor { Capacity, Sensor, nah_per_mah }
 import ./settings { Routine }
-import ./traffic { daily_traffic }
+import ./traffic { Traffic, daily_traffic, is_traffic_of }
 import ./tree { Tree }
+
+part proofs/schedule
 
 // One walk round the garden, and the sensors that get a battery on it.
 pub data Round { key date: Date, sensors: List<Sensor> }
 
 // The rounds of the next `days` days, in order.
 pub fn plan_rounds(network: Network, days: Size) -> List<Round> {
-  traffic = daily_traffic(Tree(network), network.sensors.map(it => it.full_charge()))
+  spec busiest = full_traffic(network)
+
+  // Each round has a day of its own, and lists some of her sensors, once each.
+  claim every k in 1..result.size { result[k - 1].day(network) < result[k].day(network) }
+  claim every round in result {
+    0 <= round.day(network) < days and is_choice_of(round.sensors, network.sensors)
+  }
+
+  // If she follows it, no battery begins a day flat.
+  claim every i, sensor in network.sensors {
+    stays_charged(network, result, sensor, busiest[i].drain_nah, days, 0)
+  }
+
+  claim every i, sensor in network.sensors {
+    keeps_routine(network, result, sensor, busiest[i].drain_nah, days)
+  }
+
+  claim every i, sensor in network.sensors {
+    is_thrifty(network, result, sensor, busiest[i].drain_nah)
+  }
+
+  traffic = full_traffic(network)
+  changes = List.filled_by(
+    traffic.size,
+    i => days_for(network, network.sensors[i], traffic[i].drain_nah, days),
+  )
+  rounds = gather(network, changes)
+  proof rounds_serve_all(network, rounds, traffic, changes, days)
+  rounds
+}
+
+spec fn is_choice_of(chosen: [Sensor], sensors: [Sensor]) -> Bool {
+  not chosen.is_empty() and every k, it in chosen { sensors.has(it) and not chosen[..k].has(it) }
+}
+
+// On each day, the battery that's in has enough charge to begin the day `margin` days later.
+spec fn stays_charged(
+  network: Network,
+  rounds: [Round],
+  sensor: Sensor,
+  drain: Int,
+  days: Int,
+  margin: Int,
+) -> Bool {
+  opaque
+
+  every day in 0..days {
+    (day + margin) * drain < sensor.charge_nah or any round in rounds {
+      age = day - round.day(network)
+      round.sensors.has(sensor)
+        and age >= 0
+        and (age + margin) * drain < sensor.capacity_mah * nah_per_mah
+    }
+  }
+}
+
+// A battery always has her days to spare, or half of its life if that's less. It's changed on her
+// weekday, unless it's due today or that might waste over half of it.
+spec fn keeps_routine(
+  network: Network,
+  rounds: [Round],
+  sensor: Sensor,
+  drain: Int,
+  days: Int,
+) -> Bool {
+  opaque
+
+  (routine, life) = (network.routine, life_of(sensor, drain))
+  stays_charged(network, rounds, sensor, drain, days, min(routine.spare_days, life / 2))
+    and every round in rounds {
+      if round.sensors.has(sensor)
+          and round.day(network) > 0
+          and life >= 2 * (routine.spare_days + 6) {
+        routine.change_day.allows(round.date.weekday())
+      }
+    }
+}
+
+// No battery is taken out with over half of a fresh one's life left.
+spec fn is_thrifty(network: Network, rounds: [Round], sensor: Sensor, drain: Int) -> Bool {
+  opaque
+
+  life = life_of(sensor, drain)
+  every round in rounds {
+    day = round.day(network)
+    if round.sensors.has(sensor) {
+      2 * (days_in(sensor.charge_nah, drain) - day) <= life and every earlier in rounds {
+        age = day - earlier.day(network)
+        if earlier.sensors.has(sensor) and age > 0 { 2 * age >= life }
+      }
+    }
+  }
+}
+
+spec fn days_in(charge: Int, drain: Int) -> Int { charge.ceil_div(max(drain, 1)) }
+
+spec fn life_of(sensor: Sensor, drain: Int) -> Int {
+  days_in(sensor.capacity_mah * nah_per_mah, drain)
+}
+
+spec fn Round.day(self, network: Network) -> Int { epoch_day(@date) - epoch_day(network.date) }
+
+// The traffic while every sensor is alive.
+fn full_traffic(network: Network) -> List<Traffic> {
+  claim is_traffic_of(Tree(network), network.sensors.map(it => it.full_charge()), result)
+  claim result.size == network.sensors.size and every it in result { it.drain_nah > 0 }
+
+  daily_traffic(Tree(network), network.sensors.map(it => it.full_charge()))
+}
+
+fn days_for(network: Network, sensor: Sensor, drain: Int, days: Size) -> List<Int> {
+  proved require drain > 0
+  claim are_good_days(network, result, sensor, drain, days)
+  claim every k, day in result { 0 <= day < days and not result[..k].has(day) }
+
+  flat_day = days_lasting(sensor.charge_nah, drain)
+  life = days_lasting(sensor.full_charge(), drain)
+  prove flat_day == days_in(sensor.charge_nah, drain) and life == life_of(sensor, drain)
+  change_days(flat_day, life, days, network.routine, network.date.weekday())
+}
+
+// Turns each sensor's days into each day's sensors.
+fn gather(network: Network, changes: [List<Int>]) -> List<Round> {
+  require changes.size == network.sensors.size
+  proved require every days in changes {
+    every k, day in days { not days[..k].has(day) }
+  }
+
+  claim every k in 1..result.size { result[k - 1].day(network) < result[k].day(network) }
+  claim every round in result { is_choice_of(round.sensors, network.sensors) }
+  claim every i, sensor in network.sensors { is_listed_on(network, result, sensor, changes[i]) }
+
   var due = Map<Int, List<Sensor>>()
   for i, sensor in network.sensors {
-    flat_day = days_lasting(sensor.charge_nah, traffic[i].drain_nah)
-    life = days_lasting(sensor.full_charge(), traffic[i].drain_nah)
-    for day in change_days(flat_day, life, days, network.routine, network.date.weekday()) {
+    invariant is_gathered(due, network.sensors, changes, i, [])
+
+    prove every j, other in network.sensors { j == i or other != sensor }
+    for k, day in changes[i] {
+      invariant is_gathered(due, network.sensors, changes, i, changes[i][..k])
+
       due.get_or_insert(day, []).push(sensor)
     }
   }
 
-  due.map((day, sensors) => Round { date: network.date_of(day), sensors }).sorted_by(it => it.date)
+  rounds = due.map((day, sensors) => Round { date: network.date_of(day), sensors })
+  prove every round in rounds { due.get(round.day(network)) == round.sensors }
+  prove every day, _ in due {
+    any round in rounds { round.day(network) == day }
+  }
+
+  rounds.sorted_by(it => it.date)
 }
 
 // The days to change a battery that would be flat on `flat_day`, if a fresh one lasts `life` days.
@@ -39,6 +181,10 @@ fn change_days(flat_day: Int, life: Int, days: Size, routine: Routine, weekday: 
 
   // No fresh battery is thrown away before half of its life is over.
   claim every i in 1..result.size { 2 * (result[i] - result[i - 1]) >= life }
+
+  claim keeps_margin(result, flat_day, life, days, min(routine.spare_days, life / 2))
+  claim wastes_little(result, flat_day, life)
+  claim keeps_weekday(result, life, routine, weekday)
 
   var changes = List<Int>(), next_flat = flat_day
   loop {

@@ -30,6 +30,13 @@ pub table ChangeDay | label: Str   | number: Int? {
 
 pub ChangeDay is Json
 
+// Whether she'd go out on a weekday, where 1 and 8 are Mondays. This goes by the names, so that a
+// claim doesn't trust the numbers above.
+pub spec fn ChangeDay.allows(self, weekday: Int) -> Bool {
+  week = [ChangeDay.monday, :tuesday, :wednesday, :thursday, :friday, :saturday, :sunday]
+  self == :whenever or self == week[(weekday - 1).floor_mod(7)]
+}
+
 pub type SpareDays = Int where 1 <= it <= 365, "Enter a whole number from 1 to 365."
 
 // When she likes to change batteries, and how long before they would go flat.
