@@ -21,6 +21,15 @@ pub fn suggest_moves(network: Network) -> List<Suggestion> {
       and it.day > before
   }
 
+  // No move that would help is left out, in either direction of any working link.
+  claim if first_silence(Tree(network)) is some(before) {
+    every pair, link in network.links {
+      if link.is_working {
+        is_offered(result, network, pair.high, pair.low, before) and is_offered(result, network, pair.low, pair.high, before)
+      }
+    }
+  }
+
   claim every i in 1..result.size { result[i - 1].day >= result[i].day }
 
   current = first_silence(Tree(network)) else return []
@@ -34,6 +43,13 @@ pub fn suggest_moves(network: Network) -> List<Suggestion> {
   }
 
   found.sorted_by(it => -it.day)
+}
+
+// Whether a move is among the suggestions, if it would put the first silence after `before`.
+spec fn is_offered(found: [Suggestion], network: Network, sensor: Id, relay: Id, before: Int) -> Bool {
+  if silence_after(network, sensor, relay) is some(day) and day > before {
+    found.has(Suggestion { sensor, relay, day })
+  }
 }
 
 // Tries a move on a copy of the network. This is none if the move can't be made.
