@@ -1,5 +1,6 @@
 import test_tabs { css, open_tab, role, wait }
-import ../pages { edit_sensor, headline, open_small_garden, select_row, sensor_names }
+import ../pages { edit_sensor, headline, open_small_garden, open_with, select_row, sensor_names }
+import ../rules/gardens { plant, pond }
 
 with test_tabs
 
@@ -61,6 +62,37 @@ test "saving a form untouched doesn't round the charge up" {
   expect tab.value("Charge today (%)") == "98"
   tab.click("Save")
   expect tab.is_disabled("Undo") and tab.count(css("dialog")) == 0
+}
+
+test "a form that's left open overnight doesn't bring back yesterday's charge" {
+  tab = open_small_garden()
+  edit_sensor(tab, "Vine")
+  tab.type("Name", "Grape")
+  wait(16h)
+  tab.click("Save")
+  expect headline(tab) == "Grape dies first, on Apr 12, 2027"
+}
+
+test "a form doesn't take back a battery that another tab has fitted" {
+  tab = open_with(it => plant(edit it, "Moss", pond, percent: 0))
+  other = open_tab("/")
+  edit_sensor(tab, "Moss")
+  select_row(other, "Moss")
+  other.click("Fresh battery today")
+  tab.click("Save")
+  expect headline(tab) == "Vine dies first, on Apr 12, 2027" and tab.count(css("dialog")) == 0
+}
+
+test "an edit to the charge or to the capacity is saved" {
+  // Vine uses 4.811 mAh a day, so half of its 200 lasts 21 days, and half of 100 lasts 11.
+  tab = open_small_garden()
+  edits = [("Charge today (%)", "50", "21"), ("Capacity (mAh)", "100", "11")]
+  for (field, text, days) in edits {
+    edit_sensor(tab, "Vine")
+    tab.type(field, text)
+    tab.click("Save")
+    expect tab.texts(css(".countdown strong")) == [days]
+  }
 }
 
 test "removing a relay can be undone and redone" {
