@@ -1,7 +1,8 @@
 import test_tabs { BrowserTab, css, open_tab, wait }
 import ./pages { headline, open_small_garden, open_view, open_with }
-import ./rules/gardens { fern, plant }
+import ./rules/gardens { fern, plant, pond, shed }
 import ./rules/network { Link }
+import ./rules/sensor { house }
 
 with test_tabs
 
@@ -15,6 +16,21 @@ test "the countdown follows the days, and the date stays put" {
   wait(25h)
   expect tab.texts(css(".countdown strong")) == ["41"]
   expect headline(tab) == "Vine dies first, on Apr 12, 2027"
+}
+
+test "every view names the right sensors once their ids are out of order" {
+  tab = open_with(it => {
+    expect it.move(pond, house, before: shed)
+    expect it.set_link(fern, pond, Link { quality: 90, is_working: true })
+  })
+
+  expect headline(tab) == "Vine dies first, on Apr 12, 2027"
+  expect tab.texts(css(".fate small")) == ["own battery", "own battery", "own battery", "with Vine"]
+  expect tab.texts(css(".losses li > span"))
+    == ["Vine dies, cutting off Fern", "Shed dies", "Pond dies"]
+  expect tab.texts(css(".move p:first-child")) == ["Fern under Pond"]
+  open_view(tab, "Calendar")
+  expect tab.texts(css(".next-round p")) == ["Saturday, April 3, 2027: Vine"]
 }
 
 test "every tab fits a phone, even with a very long name" {

@@ -53,12 +53,17 @@ pub fn Draft.save(self, edit network: Network) -> Bool {
 
   // It keeps what she entered.
   claim if result {
-    network.link(id, @relay) is some(link) and link.quality == @quality and link.is_working == @is_working
+    network.link(id, @relay) is some(link)
+      and link.quality == @quality
+      and link.is_working == @is_working
   }
 
   claim if result {
     any it in network.sensors {
-      it.id == id and it.relay == @relay and it.interval_minutes == @minutes and it.capacity_mah == @mah
+      it.id == id
+        and it.relay == @relay
+        and it.interval_minutes == @minutes
+        and it.capacity_mah == @mah
     }
   }
 
@@ -70,7 +75,8 @@ pub fn Draft.save(self, edit network: Network) -> Bool {
 
   // If she leaves the battery's fields alone, it's neither topped up nor run down.
   claim if result and @percent == @opening_percent and (old network).sensor(id) is some(was) {
-    was.capacity_mah != @mah or any it in network.sensors { it.id == id and it.charge_nah == was.charge_nah }
+    was.capacity_mah != @mah
+      or any it in network.sensors { it.id == id and it.charge_nah == was.charge_nah }
   }
 
   sensor = @sensor(network) else return false

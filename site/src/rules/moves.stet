@@ -25,7 +25,8 @@ pub fn suggest_moves(network: Network) -> List<Suggestion> {
   claim if first_silence(Tree(network)) is some(before) {
     every pair, link in network.links {
       if link.is_working {
-        is_offered(result, network, pair.high, pair.low, before) and is_offered(result, network, pair.low, pair.high, before)
+        is_offered(result, network, pair.high, pair.low, before)
+          and is_offered(result, network, pair.low, pair.high, before)
       }
     }
   }
@@ -46,7 +47,13 @@ pub fn suggest_moves(network: Network) -> List<Suggestion> {
 }
 
 // Whether a move is among the suggestions, if it would put the first silence after `before`.
-spec fn is_offered(found: [Suggestion], network: Network, sensor: Id, relay: Id, before: Int) -> Bool {
+spec fn is_offered(
+  found: [Suggestion],
+  network: Network,
+  sensor: Id,
+  relay: Id,
+  before: Int,
+) -> Bool {
   if silence_after(network, sensor, relay) is some(day) and day > before {
     found.has(Suggestion { sensor, relay, day })
   }

@@ -50,6 +50,17 @@ pub fn snapshots_on(tree: Tree, forecast: Forecast, day: Size) -> List<Snapshot>
     }
   }
 
+  // The sensor that's blamed for a silence is on the route, and fails on that day.
+  claim if is_valid {
+    every i, it in result {
+      any upper, hop in result {
+        hop.id == it.culprit
+          and (upper == i or is_above(tree, upper, i))
+          and it.silent_day == if hop.quality is none { 0 } else { hop.flat_day }
+      }
+    }
+  }
+
   // Whatever the day, each reading is counted at each hop that it reaches.
   claim if is_valid and forecast.stage_on(day).charges_on(day) returns left {
     is_traffic_of(tree, left, result.map(it => it.traffic))

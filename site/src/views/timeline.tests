@@ -1,5 +1,8 @@
 import test_tabs { css }
-import ../pages { open_small_garden }
+import ../pages { open_small_garden, open_with }
+import ../rules/gardens { shed }
+import ../rules/network { Link }
+import ../rules/sensor { house }
 
 with test_tabs
 
@@ -27,6 +30,16 @@ test "the losses are listed in order, and each date goes to its day" {
 
   tab.click(css(".losses button", text: "Jun 4, 2028"))
   expect tab.attribute(css(".past"), "style") == "width: 28.74%;"
+}
+
+test "a link that isn't working is blamed for every sensor behind it" {
+  tab = open_with(it => {
+    expect it.set_link(shed, house, Link { quality: 80, is_working: false })
+  })
+
+  expect tab.texts(css(".losses li:first-child > *"))
+    == ["Mar 1, 2027", "Shed has no working link, cutting off Vine and Fern", "−216 a day"]
+  expect tab.texts(css(".who small")) == ["Cut off", "Cut off", "Cut off", "12 a day"]
 }
 
 test "looking less far ahead spreads out the first months, until she goes past them" {
