@@ -1,4 +1,4 @@
-import test_tabs { BrowserTab, css, open_tab, wait }
+import test_tabs { BrowserTab, css, open_blank_tab, open_tab, wait }
 import ./pages { headline, open_small_garden, open_view, open_with }
 import ./rules/gardens { fern, plant, pond, shed }
 import ./rules/network { Link }
@@ -16,6 +16,37 @@ test "the countdown follows the days, and the date stays put" {
   wait(25h)
   expect tab.texts(css(".countdown strong")) == ["41"]
   expect headline(tab) == "Vine dies first, on Apr 12, 2027"
+}
+
+test "the day turns at her own midnight" {
+  // It's 11 at night in Hawaii.
+  tab = open_blank_tab()
+  tab.set_time_zone("Pacific/Honolulu")
+  tab.visit("/")
+  expect tab.texts(css(".when dd")) == ["Feb 28, 2027"]
+  wait(2h)
+  expect tab.texts(css(".when dd")) == ["Mar 1, 2027"]
+}
+
+test "the date catches up as soon as she comes back to the window" {
+  // The page opens at 9:07, so its timer goes off at 23:52, and she's back at 0:02.
+  wait(7m)
+  tab = open_small_garden()
+  tab.hide()
+  wait(14h + 55m)
+  expect tab.texts(css(".countdown strong")) == ["42"]
+  tab.show()
+  expect tab.texts(css(".countdown strong")) == ["41"]
+}
+
+test "undoing yesterday's change doesn't give the batteries that day back" {
+  tab = open_small_garden()
+  open_view(tab, "Links")
+  tab.click("House – Pond works")
+  wait(25h)
+  tab.click("Undo")
+  expect headline(tab) == "Vine dies first, on Apr 12, 2027"
+  expect tab.texts(css(".countdown strong")) == ["41"]
 }
 
 test "every view names the right sensors once their ids are out of order" {

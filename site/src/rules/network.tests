@@ -81,3 +81,9 @@ test "a saved network reads back, unless it has been damaged" {
   )
   expect json.try_decode<Network>(saved.replace(good, bad)) is none
 }
+
+test "any garden reads back with its radio and her routine" (seeds: Seeds, routine: Routine) {
+  var network = grow(seeds)
+  network.routine = routine
+  expect json.try_decode<Network>(json.encode(network)) == network
+}

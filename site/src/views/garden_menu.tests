@@ -1,5 +1,7 @@
+import json
 import test_tabs { css, open_tab }
 import ../pages { headline, open_small_garden, sensor_names }
+import ../rules/gardens { friday, small_garden }
 
 with test_tabs
 
@@ -42,6 +44,14 @@ test "a saved copy opens in another browser, and a wrong file changes nothing" {
   expect tab.is_disabled("Undo")
   tab.type(css("input[type=file]"), "garden.json")
   expect headline(tab) == "Vine dies first, on Apr 12, 2027"
+}
+
+test "an old copy's batteries have run down since it was saved" {
+  // It's from January 8, so Vine was flat by February 19.
+  tab = open_tab("/")
+  tab.add_file("garden.json", "application/json", json.encode(small_garden(friday)).bytes)
+  tab.type(css("input[type=file]"), "garden.json")
+  expect tab.texts(css(".who small")) == ["24 a day", "Flat", "Cut off", "12 a day"]
 }
 
 test "she's told if what was saved can't be read" {
