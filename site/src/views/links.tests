@@ -60,3 +60,15 @@ test "a link that's switched off in a sensor's form stays off when its quality i
   tab.click("Save")
   expect cells(tab, 3)[1] == "20%" and headline(tab) == "Vine is silent"
 }
+
+test "a link that's switched off keeps its quality, and stays off when its sensor is renamed" {
+  tab = open_small_garden()
+  open_view(tab, "Links")
+  tab.click("Shed – Vine works")
+  pages.edit_sensor(tab, "Vine")
+  tab.type("Name", "Grape")
+  tab.click("Save")
+  expect headline(tab) == "Grape is silent"
+  tab.click("Shed – Grape works")
+  expect headline(tab) == "Grape dies first, on Apr 12, 2027"
+}

@@ -41,6 +41,18 @@ test "the keys move a sensor at once over a working link" {
   expect headline(tab) == "Shed dies first, on Jun 11, 2027"
 }
 
+test "a move over a link that's switched off asks first, and doesn't switch it on" {
+  tab = open_with(it => {
+    expect it.set_link(fern, shed, Link { quality: 60, is_working: false })
+  })
+
+  select_row(tab, "Fern")
+  tab.press("alt+shift+left")
+  expect tab.texts(css("dialog h2")) == ["Move Fern under Shed"]
+  tab.click("Save")
+  expect headline(tab) == "Fern is silent"
+}
+
 test "a sensor can be put ahead of another that has the same relay" {
   tab = open_small_garden()
   select_row(tab, "Pond")
