@@ -50,6 +50,15 @@ fn folded(line: Str) -> Text {
 
 expect escaped("a;b,c\\d\r\ne") == `a\;b\,c\\d\ne`
 
+test "a file has every line that a calendar app requires" {
+  date = Date { year: 2027, month: 4, day: 3 }
+  file = write([DayEvent { date, summary: "Vine, Fern", description: "AA; C" }], date.with_day(1))
+  expect file.replace("\r\n", "|")
+    == "BEGIN:VCALENDAR|VERSION:2.0|PRODID:-//Greenhouse Relay Tree//EN|BEGIN:VEVENT|"
+      + "UID:greenhouse-relay-tree-20270403|DTSTAMP:20270401T000000Z|DTSTART;VALUE=DATE:20270403|"
+      + `SUMMARY:Vine\, Fern|DESCRIPTION:AA\; C|END:VEVENT|END:VCALENDAR|`
+}
+
 test "a folded line is short, and unfolds to what it was" (piece: Text, count: u8) {
   line = escaped("é{piece}").repeat(count % 40)
   expect folded(line).split_text("\r\n").all(part => part.size <= 75)

@@ -1,6 +1,8 @@
 import test_tabs { BrowserTab, css }
 import ../pages { headline, open_small_garden, open_view, open_with }
 import ../rules/gardens { plant, pond }
+import ../rules/sensor { house }
+import ../rules/settings { Routine }
 
 with test_tabs
 
@@ -78,6 +80,31 @@ test "marking a round renews every battery in it, and no other" {
 
   // Reed still has 10 mAh, and uses 0.4855 a day.
   expect headline(tab) == "Reed dies first, on Mar 22, 2027"
+}
+
+test "a round can be marked early, even if one of its batteries is still full" {
+  // Moss would be flat on April 12, as Vine would.
+  tab = open_with(it => plant(edit it, "Moss", pond, percent: 20))
+  open_view(tab, "Calendar")
+  expect tab.texts(css(".next-round p")) == ["Saturday, April 3, 2027: Vine and Moss"]
+  tab.click("Mark as changed today")
+  expect tab.texts(css(".next-round p")) == ["Saturday, April 3, 2027: Vine"]
+}
+
+test "the calendar runs to the last day of its twelfth month, and no further" {
+  // Moss lasts 179 / 0.4898 days and Reed 180 / 0.491, so they're due on February 29 and March 1.
+  tab = open_with(it => {
+    it.routine = Routine { change_day: :whenever, spare_days: 1 }
+    plant(edit it, "Moss", house, mah: 179)
+    plant(edit it, "Reed", house, mah: 200, percent: 90)
+  })
+
+  open_view(tab, "Calendar")
+  expect tab.texts(css(".month:last-child .round:last-child :is(time, li)"))
+    == ["Tue 29", "Moss 179 mAh"]
+
+  // Vine is changed every 41 days, and Shed every 101.
+  expect tab.texts(css(".shopping")) == ["To buy: 1 × 179 mAh, 8 × 200 mAh, 3 × 400 mAh"]
 }
 
 test "every battery of a round is in its month, the shopping list and the download" {
