@@ -195,6 +195,7 @@ fn run_down(tree: Tree) -> (List<Stage>, List<Int>) {
     }
 
     end = stage.start + length
+    proof nobody_dies_sooner(tree, stage, stage.days_left(), length)
     flat_days =
       List.filled_by(flat_days.size, i => if stage.charges[i] > 0 { end } else { flat_days[i] })
     stages.push(stage)

@@ -1,6 +1,18 @@
 // The lemmas that take a forecast's claims from its stages to single days.
 part of forecast
 
+// Every live battery has some charge on the last morning of the shortest life.
+proof fn nobody_dies_sooner(tree: Tree, stage: Stage, lives: [Int], shortest: Int) {
+  require is_traffic_of(tree, stage.charges, stage.traffic) and lives.size == stage.charges.size
+  require every i, charge in stage.charges {
+    charge == 0 or (shortest <= lives[i] and (lives[i] - 1) * stage.traffic[i].drain_nah < charge)
+  }
+
+  claim every i, charge in stage.charges {
+    charge == 0 or stage.left_on(i, stage.start + shortest - 1) > 0
+  }
+}
+
 proof fn stages_are_in_order(tree: Tree, forecast: Forecast) {
   require forecast.is_of(tree)
   claim every later, stage in forecast.stages {
