@@ -202,9 +202,6 @@ proof fn removal_leaves_a_tree(sensors: [Sensor], gap: Int, kept: [Sensor]) {
   prove every i, it in sensors {
     i == gap or kept[if i < gap { i } else { i - 1 }].id == it.id
   }
-
-  prove every i, it in kept { not has_place(kept[..i], it.id) }
-  prove every i, it in kept { has_place(kept[..i], it.relay) }
 }
 
 // Moves the network to another date, on which its sensors have these charges.

@@ -69,15 +69,10 @@ pub proof fn depends_on_who_lives(tree: Tree, one: [Size], other: [Size], traffi
   require is_traffic_of(tree, one, traffic)
   claim is_traffic_of(tree, other, traffic)
 
+  // Each reading gets just as far, so the totals are the same.
   prove every hop in 0..one.size {
     every start in 0..one.size {
       is_sent_by(tree, one, start, hop) == is_sent_by(tree, other, start, hop)
-    }
-  }
-
-  prove every hop in 0..one.size {
-    every count in 0..=one.size {
-      readings_through(tree, one, hop, count) == readings_through(tree, other, hop, count)
     }
   }
 }

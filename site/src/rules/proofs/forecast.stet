@@ -87,10 +87,6 @@ proof fn heard_readings_are_delivered(tree: Tree, forecast: Forecast, day: Size)
   } by {
     delivered_over_a_clear_route(tree, stage.charges, i)
   }
-
-  prove every count in 0..=size {
-    forecast.readings_heard(tree, day, count) == delivered_by(tree, stage.charges, size, count)
-  }
 }
 
 proof fn delivered_over_a_clear_route(tree: Tree, charges: [Size], start: Size) {

@@ -110,7 +110,4 @@ proof fn rounds_serve_one(
 
   spec margin = min(network.routine.spare_days, life_of(sensor, drain) / 2)
   prove stays_charged(network, rounds, sensor, drain, days, margin)
-  prove every round in rounds {
-    round.date.weekday() - 1 == (network.date.weekday() + round.day(network) - 1).floor_mod(7)
-  }
 }
