@@ -23,13 +23,19 @@ Changes can be undone until you reload or edit in another tab, and the menu save
 
 | Rule | Proved | Only tested |
 |-|-|-|
-| A suggested move uses only a link that's marked as working, and always improves the earliest failure date. | Both of those, and that the best is listed first. After the move, the full forecast silences no sensor before the promised date. | That no better move is left out. |
-| A sensor goes silent as soon as any relay above it dies. | It's silent by the day that its own battery or any relay's is flat. It's never silent without a flat battery or a link that isn't working on its route. | The days that batteries go flat, against a model that lives through each day. |
-| Every forwarded reading is counted at each hop. | A sensor's messages are exactly the readings that start at it or get as far as it. | The retries, and what it all costs the battery. |
-| If you follow the calendar, no battery begins a day flat. | Given how long a sensor's batteries last, each change comes in time, and no fresh one is replaced before half its life. | Working out how long they last, the choice of weekday, and gathering changes into rounds. |
-| Every sensor's route leads to the house, with no loops. | This is checked on every change and on every file that's read, and it's proved that no code gets round the check. A move loses no sensor, and alters only the moved one's relay. | That every possible move is allowed. |
+| A suggested move uses only a link that's marked as working, and always improves the earliest failure date. | Both of those, and that the best is listed first. After the move, the full forecast silences no sensor before the promised date. Every allowed move that would help, over a working link, is suggested. | That every move which makes no loop is allowed. |
+| A sensor goes silent as soon as any relay above it dies. | On any day, a sensor is reporting just when it and every relay above it have some charge and a working link. The sensor that's blamed for a silence is on its route, and fails on that day. | Grouping the silences for the headline and the timeline. |
+| Every forwarded reading is counted at each hop. | On any day, a sensor's messages are exactly the readings that start at it or get as far as it. The readings that reach the house are exactly those of the sensors that aren't silent. | The day's total of retries, and the timeline's bands. |
+| Batteries run down as "What it assumes" says. | The retries and each day's drain. Each morning's charge is the last one's less that drain, and a battery is empty, and at 0%, just from its flat day. | The other percentages. |
+| If you follow the calendar, no battery begins a day flat. | That, for every sensor and every day that's planned, at the drain that it has with all of them alive. A battery always has your days to spare, or half of its life if that's less, and none is taken out with over half of a fresh one's life left. The rounds are in order, and list a sensor at most once. | That the plan covers the twelve months, and the list of batteries to buy. |
+| Changes fall on your weekday. | For every change after today, if a fresh battery lasts at least twice your days to spare, plus 12 days. | The weekday for shorter lives, and that a change waits for the last of your days that will do. |
+| Every sensor's route leads to the house, with no loops. | This is checked at run time, on every change and on every file that's read, and it's proved that no code gets round the check. | That a damaged file is refused. |
+| An edit changes only what you asked for. | Adding, editing or moving a sensor alters no other. Removing one always works, takes just it and its links, and hands its sensors up. Setting or removing a link alters no other. Fitting batteries fills all those named, and changes nothing else. A sensor's form saves its relay, link, interval and capacity, and keeps the charge unless you change the charge or the capacity. | The name and a new charge in that form, what it opens with, and that a refused form saves nothing. |
+| The passing days only run the batteries down. | They change nothing but the date and the charges, which become those of the forecast and never rise. A clock that's set back before the garden's saved date changes nothing. | Reading today's date in your time zone. |
 
-The proofs are about calls that return. All that the page draws, its forms, saving, undo and the calendar file are only tested. The printout isn't tested.
+The proofs are about calls that return, and stop at site/src/rules/. So it's only tested that the page passes the rules the right garden, forecast, day and sensors, and draws their answers. The same goes for saving, undo and the calendar file. The printout isn't tested.
+
+The tests also compare the forecast, the moves and the calendar with slow, plain models. They do that on generated gardens with any radio figures and starting weekday, whose sensors have been moved and removed.
 
 ## What it assumes
 
@@ -41,10 +47,11 @@ The brief leaves these open.
 - A sensor that's cut off goes on sending, and never finds another relay by itself.
 - Time goes by whole days, and a sensor works on any day that it begins with some charge. So a battery runs out during the day before the date that's shown, and the calendar can't keep up with one that lasts under a day.
 - The calendar's weekday and margin give way if they would waste over half of a battery, or if a change is overdue.
+- The charge in a sensor's form counts only if you change it or the capacity. So a form that's left open overnight doesn't bring back yesterday's charge.
 - Removing a relay hands its sensors to the one above, where they're silent unless they have a working link.
 
 ## The code
 
-site/src/rules/ has the rules and their claims, with no vars or views. Beside it, garden.stet, playback.stet and selection.stet hold the state, and views/ draws it.
+site/src/rules/ has the rules and their claims, with no vars or views, and its proofs/ has the longer lemmas. Beside it, garden.stet, playback.stet and selection.stet hold the state, and views/ draws it.
 
 The page uses Stet's look, tree_view, data_table, zoomable, undo, uploads, icons, dialog, toasts, tabs, menus, tooltips and shortcuts. It leaves out sortable, since tree_view does the dragging; panes, since the page scrolls as a whole and becomes one column on a phone; and combobox, since a plain select suits a garden's short list of sensors. Stet has no part for charts, so the timeline is drawn here.
