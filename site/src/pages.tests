@@ -15,6 +15,15 @@ pub fn open_with(prepare: fn(edit Network)) -> BrowserTab {
   tab
 }
 
+pub fn saved_garden(tab: BrowserTab) -> Network {
+  json.decode<Network>(tab.stored(:local, "greenhouse-network") else "")
+}
+
+// Saves as another tab would while this one was frozen, so that it isn't told.
+pub fn save_unheard(tab: BrowserTab, network: Network) {
+  tab.store(:local, "greenhouse-network", json.encode(network), is_heard: false)
+}
+
 pub fn open_small_garden() -> BrowserTab {
   open_with(_ => {})
 }
