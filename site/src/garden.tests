@@ -1,6 +1,10 @@
-import test_tabs
-import ./pages { open_small_garden, open_view, save_unheard, saved_garden, sensor_names }
-import ./rules/gardens { plant, pond }
+import test_tabs { BrowserTab, css, open_tab }
+import ./pages {
+  edit_sensor, open_small_garden, open_view, open_with, save_unheard, saved_garden, select_row,
+  sensor_names,
+}
+import ./rules/gardens { fern, plant, pond, small_garden }
+import ./rules/network { Link }
 
 with test_tabs
 
@@ -13,4 +17,112 @@ test "a tab that was frozen doesn't erase a sensor that another has added" {
   tab.click("House – Pond works")
   tab.reload()
   expect sensor_names(tab) == ["Shed", "Vine", "Fern", "Pond", "Moss"]
+}
+
+// The ways to change the garden, and the click that ends each.
+table Command   | last_click: Str {
+  add_sensor    | "Save"
+  remove_sensor | "Remove"
+  nest          | "Save"
+  take_advice   | "Move Fern under Pond"
+  fit_battery   | "Fresh battery today"
+  mark_round    | "Mark as changed today"
+  switch_link   | "House – Pond works"
+  edit_link     | "Save"
+  remove_link   | "Remove"
+  set_radio     | "Save"
+  load_example  | "Replace"
+  undo          | "Undo"
+  redo          | "Redo"
+}
+
+// Opens a garden, and takes all of a command's steps but the last.
+fn begin(command: Command) -> BrowserTab {
+  tab = open_with(it => {
+    expect it.set_link(fern, pond, Link { quality: 90, is_working: true })
+    plant(edit it, "Reed", pond, percent: 22)
+  })
+
+  open_view(tab, "Links")
+  match command {
+    :take_advice | :switch_link => {}
+    :add_sensor => {
+      tab.click("Add a sensor")
+      tab.type("Name", "Sage")
+      tab.type("Link quality (%)", "90")
+    }
+    :remove_sensor => edit_sensor(tab, "Fern")
+    :nest => {
+      select_row(tab, "Fern")
+      tab.press("alt+shift+left")
+      tab.type("Link quality (%)", "90")
+    }
+    :fit_battery => select_row(tab, "Reed")
+    :mark_round => open_view(tab, "Calendar")
+    :edit_link | :remove_link => {
+      tab.click("Edit Shed – Vine")
+      tab.type("Link quality (%)", "90")
+    }
+    :set_radio => {
+      open_view(tab, "Traffic")
+      tab.click("Radio settings")
+      tab.type("While asleep (µA)", "100")
+    }
+    :load_example => {
+      tab.click("Garden")
+      tab.click("Load the example")
+    }
+    :undo | :redo => {
+      tab.click("House – Pond works")
+      if command == :redo { tab.click("Undo") }
+    }
+  }
+
+  tab
+}
+
+test "no command saves over work that the tab hasn't shown her, or loses what she typed" {
+  set_time_limit(240s)
+  command = Command.all[each(0..Command.all.size)]
+  tab = begin(command)
+  var newer = saved_garden(tab)
+  plant(edit newer, "Moss", pond)
+  save_unheard(tab, newer)
+  tab.click(command.last_click)
+  expect saved_garden(tab) == newer and sensor_names(tab).has("Moss")
+  expect tab.has_text(css("body"), "Another tab has changed the garden.")
+  expect tab.count(css("[data-kind=success]")) == 0
+
+  if command.last_click == "Save" {
+    tab.click("Save")
+    expect saved_garden(tab) != newer and sensor_names(tab).has("Moss")
+  }
+}
+
+test "a tab that still shows the example doesn't replace the garden that she has since made" {
+  tab = open_tab("/")
+  save_unheard(tab, small_garden())
+  tab.click("Start your own")
+  expect saved_garden(tab) == small_garden()
+}
+
+test "a tab catches up with the others when she comes back to it" {
+  tab = open_tab("/")
+  tab.hide()
+  save_unheard(tab, small_garden())
+  tab.show()
+  expect sensor_names(tab) == ["Shed", "Vine", "Fern", "Pond"]
+}
+
+test "if the browser can't save, she's told, and her changes stay in the page" {
+  tab = begin(:add_sensor)
+  tab.set_storage_full(true)
+  tab.click("Save")
+  expect tab.has_text(css("body"), "Your changes couldn't be saved on this device.")
+  tab.hide()
+  tab.show()
+  tab.set_storage_full(false)
+  tab.click("House – Pond works")
+  tab.reload()
+  expect sensor_names(tab).has("Sage")
 }
