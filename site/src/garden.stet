@@ -2,6 +2,7 @@
 import locale
 import storage
 import extra/undo
+import widgets/toasts
 import ./rules/example { example }
 import ./rules/forecast { Forecast, aged_to, first_silence }
 import ./rules/network { Network, StartDate }
@@ -24,8 +25,10 @@ pub live is_unreadable = @saved.is_unreadable
 pub live can_undo = @history.can_undo()
 pub live can_redo = @history.can_redo()
 
-// Saves a change as one step. If `make_change` returns false, none of what it did is kept.
+// Saves a change as one step. It keeps nothing, and returns false, if `make_change` returns false
+// or the page was showing an old garden.
 pub fn try_change(make_change: fn(edit Network) -> Bool) -> Bool {
+  if not is_ready_to_save() { return false }
   before = @network
   var changed = copy @network
   if not make_change(edit changed) { return false }
@@ -37,21 +40,32 @@ pub fn try_change(make_change: fn(edit Network) -> Bool) -> Bool {
   true
 }
 
-pub fn change(make_change: fn(edit Network)) {
-  _ = try_change(it => {
+pub fn change(make_change: fn(edit Network)) -> ignorable Bool {
+  try_change(it => {
     make_change(edit it)
     true
   })
 }
 
 pub fn undo_change() {
+  if not is_ready_to_save() { return }
   var restored = copy @network
   if @history.undo(edit restored) { @saved.set(restored) }
 }
 
 pub fn redo_change() {
+  if not is_ready_to_save() { return }
   var restored = copy @network
   if @history.redo(edit restored) { @saved.set(restored) }
+}
+
+// A frozen tab misses what the others save. Her command was then meant for a garden that has gone.
+fn is_ready_to_save() -> Bool {
+  shown = copy @saved.found
+  @saved.read_again()
+  if @saved.found == shown { return true }
+  toasts.show("Another tab has changed the garden. Check it, and try again.", kind: :warning)
+  false
 }
 
 fn current_date() -> StartDate {
@@ -69,6 +83,7 @@ task follow_the_date {
 task catch_up_on_return {
   loop {
     await Window.wait_for(["focus"])
+    @saved.read_again()
     @today = current_date()
   }
 }

@@ -37,8 +37,7 @@ fn unlinked_place(sensor: Id) -> Id {
 
 pub view EditLinkForm(pair: Pair) {
   fn forget() {
-    garden.change(it => it.forget_link(pair))
-    dialogs.close()
+    if garden.change(it => it.forget_link(pair)) { dialogs.close() }
   }
 
   <LinkDialog
@@ -55,8 +54,7 @@ pub view EditLinkForm(pair: Pair) {
 // The link and the move are saved together, or not at all.
 pub view MoveForm(sensor: Id, relay: Id, before: Id?) {
   fn save(link: Link) {
-    _ = garden.try_change(it => it.set_link(sensor, relay, link) and it.move(sensor, relay, before))
-    dialogs.close()
+    if garden.try_change(it => it.set_link(sensor, relay, link) and it.move(sensor, relay, before)) { dialogs.close() }
   }
 
   title = "Move {garden.network.name(sensor)} under {garden.network.name(relay)}"

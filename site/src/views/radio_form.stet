@@ -6,8 +6,7 @@ pub view RadioForm() {
   var radio = garden.network.radio
 
   fn save() {
-    garden.change(it => it.radio = @radio)
-    dialogs.close()
+    if garden.change(it => it.radio = @radio) { dialogs.close() }
   }
 
   <FormDialog title="Radio settings" on.save={save()}>

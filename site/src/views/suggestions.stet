@@ -54,7 +54,7 @@ view Move(suggestion: Suggestion, current: Int) {
 }
 
 fn accept(suggestion: Suggestion) {
-  garden.change(it => it = suggestion.applied_to(it))
+  if not garden.change(it => it = suggestion.applied_to(it)) { return }
   selection.select(suggestion.sensor)
   toasts.show("Moved. The first silence is now on {words.date(suggestion.day)}.", kind: :success)
 }
