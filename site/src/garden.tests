@@ -1,4 +1,4 @@
-import test_tabs { BrowserTab, css, open_tab }
+import test_tabs { BrowserTab, css, open_tab, wait }
 import ./pages {
   edit_sensor, open_small_garden, open_view, open_with, save_unheard, saved_garden, select_row,
   sensor_names,
@@ -125,4 +125,21 @@ test "if the browser can't save, she's told, and her changes stay in the page" {
   tab.click("House – Pond works")
   tab.reload()
   expect sensor_names(tab).has("Sage")
+}
+
+// A page that opens after this, at 23:52, next reads the date at 0:07. The blank tab is there
+// because a wait before the first tab puts a page's clock ahead of the test's.
+fn wait_until_late() {
+  _ = test_tabs.open_blank_tab()
+  wait(14h + 52m)
+}
+
+test "a battery that's fitted before the page has noticed the new day counts from that day" {
+  wait_until_late()
+  tab = begin(:fit_battery)
+  wait(10m)
+  expect tab.texts(css(".countdown strong")) == ["42"]
+  tab.click("Fresh battery today")
+  wait(10m)
+  expect tab.is_disabled("Fresh battery today")
 }
