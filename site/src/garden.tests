@@ -3,7 +3,7 @@ import ./pages {
   edit_sensor, open_small_garden, open_view, open_with, save_unheard, saved_garden, select_row,
   sensor_names,
 }
-import ./rules/gardens { fern, plant, pond, small_garden }
+import ./rules/gardens { fern, plant, pond, small_garden, vine }
 import ./rules/network { Link }
 
 with test_tabs
@@ -142,4 +142,36 @@ test "a battery that's fitted before the page has noticed the new day counts fro
   tab.click("Fresh battery today")
   wait(10m)
   expect tab.is_disabled("Fresh battery today")
+}
+
+test "every change is dated by the clock, whenever the page last read it" {
+  set_time_limit(240s)
+
+  // The three that are left out bring in a whole garden, which has a date of its own.
+  changes = Command.all.filter(it => it is not :undo | :redo | :load_example)
+  command = changes[each(0..changes.size)]
+  wait_until_late()
+  tab = begin(command)
+  wait(10m)
+  tab.click(command.last_click)
+  expect "{saved_garden(tab).date}" == "2027-03-02"
+}
+
+test "yesterday's advice is taken only if it still helps, and then gives the right date" {
+  // Vine uses 4.811 mAh a day, or 1.211 without Fern. So 2% is gone by the morning.
+  (percent, relay, message) = each(
+    ("100", pond, "Moved. The first silence is now on Aug 11, 2027."),
+    ("2", vine, "That move no longer helps."),
+  )
+
+  wait_until_late()
+  tab = begin(:take_advice)
+  edit_sensor(tab, "Reed")
+  tab.click("Remove")
+  edit_sensor(tab, "Vine")
+  tab.type("Charge today (%)", percent)
+  tab.click("Save")
+  wait(10m)
+  tab.click("Move Fern under Pond")
+  expect tab.has_text(css("body"), message) and saved_garden(tab).sensor(fern)?.relay == relay
 }
