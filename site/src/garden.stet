@@ -28,7 +28,7 @@ pub live can_redo = @history.can_redo()
 // Saves a change as one step. It keeps nothing, and returns false, if `make_change` returns false
 // or the page was showing an old garden.
 pub fn try_change(make_change: fn(edit Network) -> Bool) -> Bool {
-  if not is_ready_to_save() { return false }
+  if not catch_up() { return false }
   before = @network
   var changed = copy @network
   if not make_change(edit changed) { return false }
@@ -48,19 +48,21 @@ pub fn change(make_change: fn(edit Network)) -> ignorable Bool {
 }
 
 pub fn undo_change() {
-  if not is_ready_to_save() { return }
+  if not catch_up() { return }
   var restored = copy @network
   if @history.undo(edit restored) { @saved.set(restored) }
 }
 
 pub fn redo_change() {
-  if not is_ready_to_save() { return }
+  if not catch_up() { return }
   var restored = copy @network
   if @history.redo(edit restored) { @saved.set(restored) }
 }
 
-// A frozen tab misses what the others save. Her command was then meant for a garden that has gone.
-fn is_ready_to_save() -> Bool {
+// A tab that has slept misses both the passing days and what other tabs save, so every command
+// begins here. Returns false, and tells her, if she gave it for a garden that has since changed.
+pub fn catch_up() -> Bool {
+  @today = current_date()
   shown = copy @saved.found
   @saved.read_again()
   if @saved.found == shown { return true }

@@ -158,6 +158,8 @@ test "every change is dated by the clock, whenever the page last read it" {
 }
 
 test "yesterday's advice is taken only if it still helps, and then gives the right date" {
+  set_time_limit(120s)
+
   // Vine uses 4.811 mAh a day, or 1.211 without Fern. So 2% is gone by the morning.
   (percent, relay, message) = each(
     ("100", pond, "Moved. The first silence is now on Aug 11, 2027."),

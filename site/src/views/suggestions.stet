@@ -53,7 +53,15 @@ view Move(suggestion: Suggestion, current: Int) {
   </li>
 }
 
-fn accept(suggestion: Suggestion) {
+// The day may have turned since the move was shown, so it's judged again.
+fn accept(shown: Suggestion) {
+  if not garden.catch_up() { return }
+  suggestion = suggest_moves(garden.network)
+      .first_where(it => it.sensor == shown.sensor and it.relay == shown.relay) else {
+    toasts.show("That move no longer helps.", kind: :warning)
+    return
+  }
+
   if not garden.change(it => it = suggestion.applied_to(it)) { return }
   selection.select(suggestion.sensor)
   toasts.show("Moved. The first silence is now on {words.date(suggestion.day)}.", kind: :success)
