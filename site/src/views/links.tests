@@ -1,5 +1,7 @@
 import test_tabs { css }
-import ../pages { cells, headline, open_small_garden, open_view }
+import ../pages { cells, headline, open_small_garden, open_view, open_with }
+import ../rules/gardens { fern, pond }
+import ../rules/network { Link }
 
 with test_tabs
 
@@ -71,4 +73,19 @@ test "a link that's switched off keeps its quality, and stays off when its senso
   expect headline(tab) == "Grape is silent"
   tab.click("Shed – Grape works")
   expect headline(tab) == "Grape dies first, on Apr 12, 2027"
+}
+
+test "a form that was left open doesn't get a move suggested over a link that's now switched off" {
+  tab = open_with(it => {
+    expect it.set_link(fern, pond, Link { quality: 90, is_working: true })
+  })
+
+  other = test_tabs.open_tab("/")
+  for it in [tab, other] { open_view(it, "Links") }
+  expect tab.count(css(".move")) == 1
+  tab.click("Edit Fern – Pond")
+  other.click("Fern – Pond works")
+  tab.type("Link quality (%)", "80")
+  tab.click("Save")
+  expect cells(tab, 1)[..2] == ["Fern – Pond", "80%"] and tab.count(css(".move")) == 0
 }

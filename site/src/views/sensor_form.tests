@@ -128,3 +128,14 @@ test "a form closes for good when another tab removes its sensor" {
   other.click("Undo")
   expect sensor_names(tab).has("Pond") and tab.count(css("dialog")) == 0
 }
+
+test "two tabs that edit different things about a sensor both keep theirs" {
+  (tab, other) = (open_small_garden(), open_tab("/"))
+  edit_sensor(tab, "Vine")
+  edit_sensor(other, "Vine")
+  other.type("Capacity (mAh)", "100")
+  other.click("Save")
+  tab.type("Name", "Grape")
+  tab.click("Save")
+  expect headline(tab) == "Grape dies first, on Mar 22, 2027"
+}

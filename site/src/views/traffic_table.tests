@@ -17,3 +17,23 @@ test "the table has the day's sums, which follow the radio's settings" {
   tab.click("Save")
   expect cells(tab, 1)[4..] == ["3.41", "Apr 29, 2027"]
 }
+
+test "the radio's form saves the figure that she changed, and keeps another tab's others" {
+  set_time_limit(120s)
+  labels = ["Each try at sending (µAh)", "Each message received (µAh)", "While asleep (µA)"]
+  hers = labels[each(0..3)]
+  (tab, other) = (open_small_garden(), test_tabs.open_tab("/"))
+  for it in [tab, other] {
+    open_view(it, "Traffic")
+    it.click("Radio settings")
+  }
+
+  for label in labels { other.type(label, "3") }
+  other.click("Save")
+  tab.type(hers, "7")
+  tab.click("Save")
+  tab.click("Radio settings")
+  for label in labels {
+    expect tab.value(label).to_float() == if label == hers { 7.0 } else { 3.0 }
+  }
+}
