@@ -1,97 +1,120 @@
 // What's in the form for a sensor, which may be half filled.
 import unicode
 import ./batteries { Battery }
-import ./network { Link, Network, Pair, Quality, pair_of }
-import ./sensor { Capacity, Id, Minutes, Name, Percent, Sensor, charge_at, house }
+import ./edits { LinkDraft }
+import ./network { Network, Pair, has_place, pair_of }
+import ./sensor { Capacity, Id, Minutes, Name, Percent, Sensor, charge_at }
 
 pub data Draft {
-  // A sensor has no id until it's added.
-  id: Id? = none,
+  // The sensor as it was when its form opened, or none for a new one.
+  opened: Sensor? = none,
   name: Text = "",
-  relay: Id = house,
-  quality: Quality? = none,
-  is_working: Bool = true,
+  relay: Id,
+  link: LinkDraft,
   minutes: Minutes? = 15,
   mah: Capacity? = Battery.aa.mah,
   percent: Percent? = 100,
-  // What the charge read when an existing sensor's form was opened.
-  opening_percent: Percent? = none,
 }
 
-pub fn draft_under(network: Network, relay: Id) -> Draft { Draft {}.with_relay(network, relay) }
+pub fn draft_under(relay: Id) -> Draft { Draft { relay, link: LinkDraft(none) } }
 
 pub fn draft_of(network: Network, sensor: Sensor) -> Draft {
-  percent = Percent.of(sensor.percent_of(sensor.charge_nah))
-  draft = Draft {
-    id: sensor.id,
+  Draft {
+    opened: sensor,
     name: sensor.name,
+    relay: sensor.relay,
+    link: LinkDraft(network.link(sensor.id, sensor.relay)),
     minutes: sensor.interval_minutes,
     mah: sensor.capacity_mah,
-    percent,
-    opening_percent: percent,
+    percent: sensor.percent(),
   }
-
-  draft.with_relay(network, sensor.relay)
 }
+
+fn Draft.id(self, network: Network) -> Id { @opened?.id else network.unused_id() }
 
 // The link's fields follow the relay, so that one pair's quality is never saved as another's.
 pub fn Draft.with_relay(self, network: Network, relay: Id) -> Draft {
-  link = network.link(@id else network.unused_id(), relay)
-  Draft { ..self, relay, quality: link?.quality, is_working: link?.is_working else true }
+  Draft { ..self, relay, link: LinkDraft(network.link(@id(network), relay)) }
 }
 
 pub fn Draft.is_name_taken(self, network: Network) -> Bool {
   wanted = unicode.name_key(unicode.trim(@name))
-  network.places().any(id => id != @id and unicode.name_key(network.name(id)) == wanted)
+  network.places().any(id => id != @opened?.id and unicode.name_key(network.name(id)) == wanted)
 }
 
 // Returns false if a field is empty or wrong, or the relay has gone.
 pub fn Draft.save(self, edit network: Network) -> Bool {
-  spec id = @id else (old network).unused_id()
+  spec id = @id(old network)
   claim network.date == (old network).date
   claim network.radio == (old network).radio and network.routine == (old network).routine
 
-  // It keeps what she entered.
-  claim if result {
-    network.link(id, @relay) is some(link)
-      and link.quality == @quality
-      and link.is_working == @is_working
-  }
-
-  claim if result {
-    any it in network.sensors {
-      it.id == id
-        and it.relay == @relay
-        and it.interval_minutes == @minutes
-        and it.capacity_mah == @mah
+  // A full form with a free name is saved, if it doesn't move a sensor.
+  claim if @is_filled_in() and not @is_name_taken(old network) {
+    match (old network).sensor(id) {
+      none => result == has_place((old network).sensors, @relay)
+      some(it) => result or it.relay != @relay
     }
   }
 
+  claim if result {
+    any it in network.sensors { it.id == id and @is_saved_as((old network).sensor(id), it) }
+  }
+
+  claim if result {
+    @link.is_saved_as((old network).link(id, @relay), network.link(id, @relay))
+  }
+
   // No other sensor or link changes, and a new sensor never takes the place of one.
-  claim every it in (old network).sensors { it.id == @id or network.sensors.has(it) }
+  claim every it in (old network).sensors { it.id == @opened?.id or network.sensors.has(it) }
   claim every ends: Pair {
     ends == pair_of(id, @relay) or network.links.get(ends) == (old network).links.get(ends)
   }
 
-  // If she leaves the battery's fields alone, it's neither topped up nor run down.
-  claim if result and @percent == @opening_percent and (old network).sensor(id) is some(was) {
-    was.capacity_mah != @mah
-      or any it in network.sensors { it.id == id and it.charge_nah == was.charge_nah }
-  }
-
   sensor = @sensor(network) else return false
-  link = Link { quality: @quality else return false, is_working: @is_working }
-  not @is_name_taken(network) and network.put(sensor) and network.set_link(sensor.id, @relay, link)
+  not @is_name_taken(network)
+    and network.put(sensor)
+    and @link.save(edit network, sensor.id, @relay)
+}
+
+spec fn Draft.is_filled_in(self) -> Bool {
+  not unicode.trim(@name).is_blank()
+    and (@link.quality, @minutes, @mah, @percent) is (some(_), some(_), some(_), some(_))
+}
+
+// A new sensor has all that she entered. An old one has what she changed, and keeps all the rest.
+spec fn Draft.is_saved_as(self, before: Sensor?, after: Sensor) -> Bool {
+  (some(minutes), some(mah), some(percent)) = (@minutes, @mah, @percent) else return false
+  name = unicode.trim(@name)
+  (some(opened), some(was)) = (@opened, before)
+    else return after.name == name
+      and after.relay == @relay
+      and after.interval_minutes == minutes
+      and after.capacity_mah == mah
+      and after.charge_nah == mah * 10_000 * percent
+
+  (if opened.name == name { after.name == was.name } else { after.name == name })
+    and after.relay == (if opened.relay == @relay { was.relay } else { @relay })
+    and after.interval_minutes
+      == (if opened.interval_minutes == minutes { was.interval_minutes } else { minutes })
+    and after.capacity_mah == (if opened.capacity_mah == mah { was.capacity_mah } else { mah })
+    and after.charge_nah
+      == if opened.percent() != percent {
+        after.capacity_mah * 10_000 * percent
+      } else if after.capacity_mah != was.capacity_mah {
+        after.capacity_mah * 10_000 * was.percent()
+      } else {
+        was.charge_nah
+      }
 }
 
 fn Draft.sensor(self, network: Network) -> Sensor? {
-  id = @id else network.unused_id()
+  id = @id(network)
   (mah, percent) = (try @mah, try @percent)
   var charge_nah = charge_at(mah, percent)
 
   // The form's charge is rounded, and may be days old, so it only counts if she has changed it.
   if network.sensor(id) is some(before) and before.capacity_mah == mah {
-    if percent == @opening_percent { charge_nah = before.charge_nah }
+    if @opened is some(opened) and percent == opened.percent() { charge_nah = before.charge_nah }
   }
 
   name = try Name.of(unicode.trim(@name))

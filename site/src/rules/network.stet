@@ -53,7 +53,9 @@ fn can_follow(earlier: [Sensor], sensor: Sensor) -> Bool {
   has_place(earlier, sensor.relay) and not has_place(earlier, sensor.id)
 }
 
-fn has_place(sensors: [Sensor], id: Id) -> Bool { id == house or sensors.any(it => it.id == id) }
+pub fn has_place(sensors: [Sensor], id: Id) -> Bool {
+  id == house or sensors.any(it => it.id == id)
+}
 
 fn has_all_ends(sensors: [Sensor], links: Map<Pair, Link>) -> Bool {
   links.all((pair, _) => has_place(sensors, pair.low) and has_place(sensors, pair.high))

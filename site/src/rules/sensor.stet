@@ -42,3 +42,5 @@ pub fn Sensor.percent_of(self, charge: Int) -> Int {
 
   (charge * 100).ceil_div(@full_charge())
 }
+
+pub fn Sensor.percent(self) -> Percent { @percent_of(@charge_nah) }

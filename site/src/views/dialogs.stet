@@ -33,7 +33,7 @@ pub view Dialogs() {
   current = @form else return
 
   match current {
-    :new_sensor(relay) => <SensorForm start={draft_under(garden.network, relay)}/>
+    :new_sensor(relay) => <SensorForm start={draft_under(relay)}/>
     :sensor(id) => if garden.network.sensor(id) is some(sensor) {
       <SensorForm start={draft_of(garden.network, sensor)}/>
     }

@@ -1,6 +1,7 @@
 // The forms that add or edit a link.
 import ../garden
-import ../rules/network { Link, Pair, Quality }
+import ../rules/edits { LinkDraft }
+import ../rules/network { Link, Pair }
 import ../rules/sensor { Id, house }
 import ./dialogs { FormDialog }
 import ./sensor_form { LinkFields, PlaceOptions }
@@ -53,8 +54,12 @@ pub view EditLinkForm(pair: Pair) {
 
 // The link and the move are saved together, or not at all.
 pub view MoveForm(sensor: Id, relay: Id, before: Id?) {
-  fn save(link: Link) {
-    if garden.try_change(it => it.set_link(sensor, relay, link) and it.move(sensor, relay, before)) { dialogs.close() }
+  fn save(draft: LinkDraft) {
+    if garden.try_change(
+      it => draft.save(edit it, sensor, relay) and it.move(sensor, relay, before)
+    ) {
+      dialogs.close()
+    }
   }
 
   title = "Move {garden.network.name(sensor)} under {garden.network.name(relay)}"
@@ -70,20 +75,21 @@ pub fn pair_name(pair: Pair) -> Text {
   "{garden.network.name(pair.low)} – {garden.network.name(pair.high)}"
 }
 
-fn save_link(one: Id, other: Id, link: Link) {
-  if garden.try_change(it => it.set_link(one, other, link)) { dialogs.close() }
+fn save_link(one: Id, other: Id, draft: LinkDraft) {
+  if garden.try_change(it => draft.save(edit it, one, other)) { dialogs.close() }
 }
 
-view LinkDialog(title: Str, start: Link?, children: view(), other_buttons: view(), on.save: Link) {
-  var quality: Quality? = start?.quality
-  var is_working = start?.is_working else true
+view LinkDialog(
+  title: Str,
+  start: Link?,
+  children: view(),
+  other_buttons: view(),
+  on.save: LinkDraft,
+) {
+  var draft = LinkDraft(start)
 
-  fn save() {
-    on.save(Link { quality: @quality else return, is_working: @is_working })
-  }
-
-  <FormDialog title={title} other_buttons={other_buttons} on.save={save()}>
+  <FormDialog title={title} other_buttons={other_buttons} on.save={on.save(@draft)}>
     children()
-    <LinkFields quality={edit @quality} is_working={edit @is_working}/>
+    <LinkFields draft={edit @draft}/>
   </FormDialog>
 }

@@ -3,7 +3,7 @@ import widgets/toasts
 import ../garden
 import ../rules/batteries { Battery, battery_with }
 import ../rules/draft { Draft }
-import ../rules/network { Quality }
+import ../rules/edits { LinkDraft }
 import ../rules/sensor { Id }
 import ./dialogs { FormDialog }
 
@@ -16,10 +16,10 @@ pub view SensorForm(start: Draft) {
     if not @was_refused { dialogs.close() }
   }
 
-  <FormDialog title={if start.id is none { "New sensor" } else { start.name }} on.save={save()}>
+  <FormDialog title={if start.opened is none { "New sensor" } else { start.name }} on.save={save()}>
     view other_buttons() {
-      if start.id is some(id) {
-        <button type="button" class="ghost danger" on.click={remove(id)}>"Remove"</button>
+      if start.opened is some(sensor) {
+        <button type="button" class="ghost danger" on.click={remove(sensor.id)}>"Remove"</button>
       }
     }
     <label>"Name" <input required autofocus value={edit @draft.name}/></label>
@@ -27,20 +27,20 @@ pub view SensorForm(start: Draft) {
       <label>
         "Reports to"
         <select value={@draft.relay} on.change={@draft = @draft.with_relay(garden.network, value)}>
-          <PlaceOptions ids={possible_relays(start.id)}/>
+          <PlaceOptions ids={possible_relays(start.opened?.id)}/>
         </select>
       </label>
       <label>
         "Minutes between readings" <input required inputmode="numeric" value={edit @draft.minutes}/>
       </label>
     </div>
-    <LinkFields quality={edit @draft.quality} is_working={edit @draft.is_working}/>
+    <LinkFields draft={edit @draft.link}/>
     <BatteryFields draft={edit @draft}/>
     if @draft.is_name_taken(garden.network) {
       <p class="alert danger" role="alert">"That name is already in use."</p>
     } else if @was_refused and @draft.name.is_blank() {
       <p class="alert danger" role="alert">"Give the sensor a name."</p>
-    } else if not possible_relays(start.id).has(@draft.relay) {
+    } else if not possible_relays(start.opened?.id).has(@draft.relay) {
       <p class="alert danger" role="alert">
         "That relay was changed in another tab. Choose again."
       </p>
@@ -69,11 +69,13 @@ pub view PlaceOptions(ids: [Id]) {
   for id in ids { <option value="{id}">{garden.network.name(id)}</option> }
 }
 
-pub view LinkFields(edit quality: Quality?, edit is_working: Bool) {
+pub view LinkFields(edit draft: LinkDraft) {
   <div class="fields">
-    <label>"Link quality (%)" <input required inputmode="numeric" value={edit @quality}/></label>
     <label>
-      <input type="checkbox" role="switch" checked={edit @is_working}/>"This link works"
+      "Link quality (%)" <input required inputmode="numeric" value={edit @draft.quality}/>
+    </label>
+    <label>
+      <input type="checkbox" role="switch" checked={edit @draft.is_working}/>"This link works"
     </label>
     <p class="hint">
       "Quality is the share of tries that get through. At 50%, a message takes two."
