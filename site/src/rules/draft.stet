@@ -1,7 +1,7 @@
 // What's in the form for a sensor, which may be half filled.
 import unicode
 import ./batteries { Battery }
-import ./edits { LinkDraft }
+import ./edits { LinkDraft, merged }
 import ./network { Network, Pair, has_place, pair_of }
 import ./sensor { Capacity, Id, Minutes, Name, Percent, Sensor, charge_at }
 
@@ -108,15 +108,32 @@ spec fn Draft.is_saved_as(self, before: Sensor?, after: Sensor) -> Bool {
 }
 
 fn Draft.sensor(self, network: Network) -> Sensor? {
-  id = @id(network)
-  (mah, percent) = (try @mah, try @percent)
-  var charge_nah = charge_at(mah, percent)
-
-  // The form's charge is rounded, and may be days old, so it only counts if she has changed it.
-  if network.sensor(id) is some(before) and before.capacity_mah == mah {
-    if @opened is some(opened) and percent == opened.percent() { charge_nah = before.charge_nah }
+  (id, name) = (@id(network), try Name.of(unicode.trim(@name)))
+  (minutes, mah, percent) = (try @minutes, try @mah, try @percent)
+  (some(opened), some(current)) = (@opened, network.sensor(id)) else {
+    charge_nah = charge_at(mah, percent)
+    return Sensor {
+      id,
+      name,
+      relay: @relay,
+      interval_minutes: minutes,
+      capacity_mah: mah,
+      charge_nah,
+    }
   }
 
-  name = try Name.of(unicode.trim(@name))
-  Sensor { id, name, relay: @relay, interval_minutes: try @minutes, capacity_mah: mah, charge_nah }
+  capacity_mah = merged(opened.capacity_mah, mah, current.capacity_mah)
+  Sensor {
+    id,
+    name: merged(opened.name, name, current.name),
+    relay: merged(opened.relay, @relay, current.relay),
+    interval_minutes: merged(opened.interval_minutes, minutes, current.interval_minutes),
+    capacity_mah,
+    // A percentage is rounded, so it's only used if the battery has been edited.
+    charge_nah: if percent == opened.percent() and capacity_mah == current.capacity_mah {
+      current.charge_nah
+    } else {
+      charge_at(capacity_mah, merged(opened.percent(), percent, current.percent()))
+    },
+  }
 }

@@ -1,6 +1,20 @@
 // A form can stay open while the garden changes, so it saves only the fields that she has changed.
 import ./network { Link, Network, Pair, Quality, has_place, pair_of }
 import ./sensor { Id }
+import ./settings { Radio }
+
+// What a field saves, given what it opened with, what's in it, and what the garden has by now.
+pub fn merged<T: Equal + Copy>(opened: T, entered: T, current: T) -> T {
+  if entered == opened { current } else { entered }
+}
+
+pub fn merged_radio(opened: Radio, entered: Radio, current: Radio) -> Radio {
+  Radio {
+    send_uah: merged(opened.send_uah, entered.send_uah, current.send_uah),
+    receive_uah: merged(opened.receive_uah, entered.receive_uah, current.receive_uah),
+    sleep_ua: merged(opened.sleep_ua, entered.sleep_ua, current.sleep_ua),
+  }
+}
 
 // What's in the fields for a link, and the link as it was when they were filled in.
 pub data LinkDraft { opened: Link?, quality: Quality?, is_working: Bool }
@@ -34,10 +48,14 @@ pub fn LinkDraft.save(self, edit network: Network, one: Id, other: Id) -> Bool {
     ends == pair_of(one, other) or network.links.get(ends) == (old network).links.get(ends)
   }
 
-  network.set_link(one, other, Link {
-    quality: @quality else return false,
-    is_working: @is_working,
-  })
+  if @is_untouched() { return true }
+  var link = Link { quality: @quality else return false, is_working: @is_working }
+  if @opened is some(opened) and network.link(one, other) is some(current) {
+    link.quality = merged(opened.quality, link.quality, current.quality)
+    link.is_working = merged(opened.is_working, link.is_working, current.is_working)
+  }
+
+  network.set_link(one, other, link)
 }
 
 // A link's switch and its quality each stay as they were, unless she changed that one. If the link

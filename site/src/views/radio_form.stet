@@ -1,12 +1,14 @@
 // The form for what the sensors' radios draw.
 import ../garden
+import ../rules/edits { merged_radio }
 import ./dialogs { FormDialog }
 
 pub view RadioForm() {
+  var opened = garden.network.radio
   var radio = garden.network.radio
 
   fn save() {
-    if garden.change(it => it.radio = @radio) { dialogs.close() }
+    if garden.change(it => it.radio = merged_radio(@opened, @radio, it.radio)) { dialogs.close() }
   }
 
   <FormDialog title="Radio settings" on.save={save()}>
