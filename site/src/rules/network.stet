@@ -75,7 +75,10 @@ pub fn Network.position(self, id: Id) -> Size? { @sensors.find_where(it => it.id
 
 pub fn Network.sensor(self, id: Id) -> Sensor? { @sensors[try @position(id)] }
 
-pub fn Network.name(self, id: Id) -> Text { @sensor(id)?.name else "House" }
+pub fn Network.name(self, id: Id) -> Text {
+  if id == house { return "House" }
+  @sensor(id)?.name else panic("only a place that's in the garden is named")
+}
 
 // The house, and then every sensor.
 pub fn Network.places(self) -> List<Id> { [house] + @sensors.map(it => it.id) }
