@@ -22,15 +22,29 @@ pub fn open(chosen: Form) { @form = chosen }
 
 pub fn close() { @form = none }
 
+// A form lasts only as long as the sensors that it's about, since a new one may get the same id.
+fn Form.is_orphaned(self) -> Bool {
+  subjects: List<Id> = match self {
+    :sensor(id) => [id]
+    :link(pair) => [pair.low, pair.high]
+    :move(sensor, relay, _) => [sensor, relay]
+    :new_sensor(_) | :new_link(_) | :radio => []
+  }
+
+  subjects.any(id => not garden.network.places().has(id))
+}
+
 // Otherwise the form would spring open again if its sensor came back.
 task close_when_removed_elsewhere {
-  run while @form is some(:sensor(id)) and garden.network.sensor(id) is none
+  run while @form is some(current) and current.is_orphaned()
 
   close()
 }
 
 pub view Dialogs() {
   current = @form else return
+
+  if current.is_orphaned() { return }
 
   match current {
     :new_sensor(relay) => <SensorForm start={draft_under(relay)}/>

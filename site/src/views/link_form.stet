@@ -22,7 +22,11 @@ pub view NewLinkForm(sensor: Id) {
         <select value={edit @other}><PlaceOptions ids={garden.network.places()}/></select>
       </label>
     </div>
-    if @one == @other {
+    if [@one, @other].any(id => not garden.network.places().has(id)) {
+      <p class="alert danger" role="alert">
+        "That sensor was removed in another tab. Choose again."
+      </p>
+    } else if @one == @other {
       <p class="alert danger" role="alert">"Choose two different places."</p>
     } else if @known is some(link) {
       <p class="alert warning" role="alert">"Saving will replace their {link.quality}% link."</p>
@@ -68,6 +72,11 @@ pub view MoveForm(sensor: Id, relay: Id, before: Id?) {
     <p>
       "You haven't marked a link between these two as working. How well do they hear each other?"
     </p>
+    if garden.network.branch(sensor).has(relay) {
+      <p class="alert danger" role="alert">
+        "After a change in another tab, this would make a loop."
+      </p>
+    }
   </LinkDialog>
 }
 
