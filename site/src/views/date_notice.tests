@@ -15,3 +15,13 @@ test "she can put right a garden that was saved while the clock was a year fast"
   tab.reload()
   expect headline(tab) == "Vine dies first, on Apr 12, 2027"
 }
+
+test "the page warns her just when what it calls today isn't the clock's day" {
+  set_time_limit(120s)
+  days_ahead = each(-4000, -1, 0, 1, 4000)
+  tab = open_with(it => it = small_garden(it.date_of(days_ahead)))
+  for today in ["Mar 1, 2027", "Mar 2, 2027"] {
+    expect (tab.texts(css(".when dd")) == [today]) != tab.is_visible("Count from today")
+    test_tabs.wait(16h)
+  }
+}
