@@ -2,6 +2,7 @@ import widgets/dialog
 import widgets/toasts
 import widgets/tooltips
 import ./garden
+import ./views/date_notice { DateNotice }
 import ./views/details { Details }
 import ./views/dialogs { Dialogs }
 import ./views/masthead { Masthead, press_shortcut }
@@ -14,6 +15,7 @@ view Page() {
   <div class="page" on.keydown={press_shortcut(event)}>
     <Masthead/>
     <main>
+      <DateNotice/>
       if garden.network.sensors.is_empty() {
         <EmptyGarden/>
       } else {

@@ -11,9 +11,8 @@ import ./rules/tree { Tree }
 pub var today = current_date()
 var history = undo.History<Network>.new()
 
-// Undo mustn't erase what another tab has done.
 live saved =
-  storage.slot("greenhouse-network", example(@today), on.outside_change: @history.clear())
+  storage.slot("greenhouse-network", example(@today), on.outside_change: follow_other_tab())
 
 pub live network = aged_to(@saved.value, @today)
 pub live tree = Tree(@network)
@@ -68,6 +67,12 @@ pub fn catch_up() -> Bool {
   if @saved.found == shown { return true }
   toasts.show("Another tab has changed the garden. Check it, and try again.", kind: :warning)
   false
+}
+
+// Undo mustn't erase what another tab has done, and that tab may have seen the day turn first.
+fn follow_other_tab() {
+  @history.clear()
+  @today = current_date()
 }
 
 fn current_date() -> StartDate {

@@ -177,3 +177,11 @@ test "yesterday's advice is taken only if it still helps, and then gives the rig
   tab.click("Move Fern under Pond")
   expect tab.has_text(css("body"), message) and saved_garden(tab).sensor(fern)?.relay == relay
 }
+
+test "another tab's save just after midnight isn't taken for a wrong clock" {
+  wait_until_late()
+  (tab, other) = (begin(:fit_battery), open_tab("/"))
+  wait(10m)
+  tab.click("Fresh battery today")
+  expect other.texts(css(".when dd, main .alert")) == ["Mar 2, 2027"]
+}
