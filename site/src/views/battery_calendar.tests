@@ -1,6 +1,7 @@
 import test_tabs { BrowserTab, css }
 import ../pages { headline, open_small_garden, open_view, open_with }
-import ../rules/gardens { plant, pond }
+import ../rules/gardens { plant, pond, shed, vine }
+import ../rules/network { Link }
 import ../rules/sensor { house }
 import ../rules/settings { Routine }
 
@@ -138,4 +139,16 @@ test "the download has an event for each round" {
     "SUMMARY:Change batteries: Vine",
     "DESCRIPTION:Vine: 200 mAh",
   ]
+}
+
+test "the printout says that a broken link has left a relay's changes out of it" {
+  // While it forwards nothing, Shed needs none of its four batteries.
+  tab = open_with(it => {
+    expect it.set_link(vine, shed, Link { quality: 50, is_working: false })
+  })
+
+  open_view(tab, "Calendar")
+  tab.set_printing(true)
+  expect tab.texts(css(".shopping")) == ["To buy: 5 × 200 mAh"]
+  expect tab.has_text(css(".details"), "There's no working link for Vine.")
 }
