@@ -1,7 +1,7 @@
 import test_tabs { BrowserTab, css }
 import ../pages { headline, open_small_garden, open_view, open_with }
 import ../rules/gardens { plant, pond, shed, vine }
-import ../rules/network { Link }
+import ../rules/network { Link, pair_of }
 import ../rules/sensor { house }
 import ../rules/settings { Routine }
 
@@ -151,4 +151,30 @@ test "the printout says that a broken link has left a relay's changes out of it"
   tab.set_printing(true)
   expect tab.texts(css(".shopping")) == ["To buy: 5 × 200 mAh"]
   expect tab.has_text(css(".details"), "There's no working link for Vine.")
+}
+
+test "the calendar names just the sensors whose links are off or missing" {
+  set_time_limit(120s)
+  (switched_off, removed, names) =
+    each((0, 2, "Shed and Fern"), (3, 1, "Vine and Pond"), (1, 1, "Vine"))
+  tab = open_with(it => {
+    (one, other) = (it.sensors[switched_off], it.sensors[removed])
+    expect it.set_link(one.id, one.relay, Link { quality: 50, is_working: false })
+    it.forget_link(pair_of(other.id, other.relay) else panic("no sensor is its own relay"))
+  })
+
+  open_view(tab, "Calendar")
+  expect tab.has_text(css(".details .alert"), "There's no working link for {names}.")
+}
+
+test "the printout has the whole year and no controls, and no warning about a spare link" {
+  tab = open_with(it => {
+    expect it.set_link(vine, pond, Link { quality: 50, is_working: false })
+  })
+
+  open_view(tab, "Calendar")
+  on_screen = tab.texts(css(".month, .shopping"))
+  tab.set_printing(true)
+  expect on_screen.size == 13 and tab.texts(css(".month, .shopping")) == on_screen
+  expect tab.texts(css("button, select, input, .verdict, .alert")) == []
 }
