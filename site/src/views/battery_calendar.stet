@@ -22,6 +22,7 @@ pub view BatteryCalendar() {
       <Icon name={icons.download}/>"Download .ics"
     </button>
   </div>
+  <LinkWarning/>
   if @rounds.first() is some(next) {
     <NextRound key={next.date} round={next}/>
     <p class="shopping">
@@ -76,6 +77,17 @@ view RoutineFields() {
       on.change={garden.change(it => it.routine.spare_days = value)}
     />
   </label>
+}
+
+view LinkWarning() {
+  unlinked = garden.tree.nodes.filter(it => it.quality is none).map(it => Text(it.sensor.name))
+
+  if unlinked.is_empty() { return }
+
+  <p class="alert warning">
+    "There's no working link for {locale.list(unlinked)}. "
+    "Once that's mended, some batteries may be due sooner than this calendar says."
+  </p>
 }
 
 view NextRound(round: Round) {
