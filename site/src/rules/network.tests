@@ -87,3 +87,13 @@ test "any garden reads back with its radio and her routine" (seeds: Seeds, routi
   network.routine = routine
   expect json.try_decode<Network>(json.encode(network)) == network
 }
+
+test "a sensor can be added to a file that has the largest id" {
+  saved = json.encode(small_garden())
+  largest = 1 << 56
+  var network = json.decode<Network>(
+    saved.replace(`"id":4`, "\"id\":{largest}").replace(`"high":4`, "\"high\":{largest}")
+  )
+  gardens.plant(edit network, "Moss", fern)
+  expect network.sensors.size == 5
+}
