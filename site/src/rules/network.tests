@@ -97,3 +97,12 @@ test "a sensor can be added to a file that has the largest id" {
   gardens.plant(edit network, "Moss", fern)
   expect network.sensors.size == 5
 }
+
+test "there's an unused id, whichever ones are in use" (ids: List<Id>) {
+  var network = small_garden()
+  for id in ids.filter(it => it != house) {
+    expect network.put(Sensor { ..network.sensors[0], id, relay: house })
+  }
+
+  expect not network.places().has(network.unused_id())
+}
