@@ -83,7 +83,15 @@ pub fn Network.name(self, id: Id) -> Text {
 // The house, and then every sensor.
 pub fn Network.places(self) -> List<Id> { [house] + @sensors.map(it => it.id) }
 
-pub fn Network.unused_id(self) -> Id { (@sensors.map(it => it.id).max() else house) + 1 }
+pub fn Network.unused_id(self) -> Id {
+  claim not has_place(@sensors, result)
+
+  // A file may have the largest id, and then the search starts from the bottom.
+  var id = Id.of((@sensors.map(it => it.id).max() else house) + 1) else house
+  while has_place(@sensors, id) { id += 1 }
+
+  id
+}
 
 pub fn Network.link(self, one: Id, other: Id) -> Link? { @links.get(try pair_of(one, other)) }
 
