@@ -1,6 +1,6 @@
 import test_tabs { BrowserTab, css }
 import ../pages { open_small_garden, open_with }
-import ../rules/gardens { fern, pond }
+import ../rules/gardens { fern, plant, pond }
 import ../rules/network { Link }
 
 with test_tabs
@@ -39,4 +39,15 @@ test "a suggestion is sketched while it's pointed at, and not once it's taken" {
   expect tab.attribute(css(".preview"), "d") == "M 798 72 Q 576 31 307 140"
   tab.click("Move Fern under Pond")
   expect tab.count(css(".preview[d$='307 140']")) == 0
+}
+
+test "a long name gets the same room in any alphabet" {
+  tab = open_with(it => {
+    for name in ["Greenhouse number 12", "Теплица с томатами 1", "北側の温室のトマト棚"] {
+      plant(edit it, name, pond)
+    }
+  })
+
+  expect tab.texts(css(".bud .name"))[4..]
+    == ["Greenhouse numbe…", "Теплица с томата…", "北側の温室のトマ…"]
 }
