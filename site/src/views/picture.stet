@@ -1,5 +1,6 @@
 // The tree as a vine that grows from the house. Its stems thicken with traffic, and wilt in
 // silence.
+import unicode
 import extra/zoomable { Zoomable }
 import ../garden
 import ../playback
@@ -97,7 +98,7 @@ view Bud(now: Snapshot) {
     <text class="percent" y="3.5">
       if now.status == :flat { "flat" } else { "{now.percent}%" }
     </text>
-    <text class="name" y="36">{shortened(now.sensor.name)}</text>
+    <text class="name" y="36">{unicode.truncate(now.sensor.name, longest_name)}</text>
   </g>
 }
 
@@ -110,8 +111,4 @@ view House() {
     <path class="openings" d="M -16 22 V 1 H -4 V 22 Z M 5 0 H 17 V 11 H 5 Z"/>
     <text class="name" y="38">"House"</text>
   </g>
-}
-
-fn shortened(name: Str) -> Text {
-  if name.char_count() <= longest_name { name } else { "{name.first_bytes(longest_name - 1)}…" }
 }
