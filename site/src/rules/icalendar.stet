@@ -49,6 +49,7 @@ fn folded(line: Str) -> Text {
 }
 
 expect escaped("a;b,c\\d\r\ne") == `a\;b\,c\\d\ne`
+expect escaped("Cold\u{b}frame") == "Cold frame"
 
 test "a file has every line that a calendar app requires" {
   date = Date { year: 2027, month: 4, day: 3 }
