@@ -65,3 +65,10 @@ test "a folded line is short, and unfolds to what it was" (piece: Text, count: u
   expect folded(line).split_text("\r\n").all(part => part.size <= 75)
   expect folded(line).replace("\r\n ", "") == line + "\r\n"
 }
+
+test "whatever is in a name, a file has the same lines and no control characters" (name: Text) {
+  date = Date { year: 2027, month: 4, day: 3 }
+  file = write([DayEvent { date, summary: name, description: name }], date)
+  lines = file.replace("\r\n ", "").split_text("\r\n")
+  expect lines.size == 12 and lines.all(line => line.bytes.all(it => it >= 32 and it != 127))
+}
