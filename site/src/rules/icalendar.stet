@@ -26,9 +26,19 @@ pub fn write(events: [DayEvent], written_on: Date) -> Text {
 
 fn digits(date: Date) -> Text { "{date}".replace("-", "") }
 
+// The format has no way to write a control character, apart from a line break.
 fn escaped(text: Str) -> Text {
-  plain = text.replace("\\", "\\\\").replace(";", "\\;").replace(",", "\\,")
-  plain.replace("\r", "").replace("\n", "\\n")
+  var output = ""
+  for char in text.chars {
+    match char {
+      '\\' | ';' | ',' => output.add("\\{char}")
+      '\n' => output.add("\\n")
+      '\r' => {}
+      else => output.push_char(if char < ' ' or char == '\u{7f}' { ' ' } else { char })
+    }
+  }
+
+  output
 }
 
 // A long line goes on after a line break and a space, and is never cut inside a character.
