@@ -120,6 +120,8 @@ spec fn is_explained(tree: Tree, flat_days: [Int], position: Int, silence: Silen
 // The day on which the house first misses a sensor, or none if there are no sensors. Traffic
 // doesn't change until then, so there's no need to play the rest.
 pub fn first_silence(tree: Tree) -> Int? {
+  claim (result is none) == tree.nodes.is_empty()
+
   if tree.nodes.any(node => node.quality is none) { return 0 }
   first_stage(tree).days_left().min()
 }

@@ -4,6 +4,8 @@ import time { Date }
 import ./sensor { Id, Sensor, house, nah_per_mah }
 import ./settings { Radio, Routine }
 
+part proofs/network
+
 // The share of tries that get through, in percent.
 pub type Quality = Int where 1 <= it <= 100, "Enter a whole number from 1 to 100."
 
@@ -107,12 +109,25 @@ pub fn Network.working_quality(self, one: Id, other: Id) -> Quality? {
 
 // A sensor's id, followed by those of all the sensors that report through it.
 pub fn Network.branch(self, id: Id) -> List<Id> {
+  claim is_branch(@sensors, id, result)
+
   var ids: List<Id> = [id]
-  for sensor in @sensors {
+  for i, sensor in @sensors {
+    invariant is_branch(@sensors[..i], id, ids)
+
     if ids.has(sensor.relay) { ids.push(sensor.id) }
   }
 
   ids
+}
+
+// Whether `ids` has just `top` and the sensors whose routes go through it.
+pub spec fn is_branch(sensors: [Sensor], top: Id, ids: [Id]) -> Bool {
+  ids.has(top)
+    and (every id in ids {
+      id == top or any it in sensors { it.id == id }
+    })
+    and every it in sensors { it.id == top or ids.has(it.id) == ids.has(it.relay) }
 }
 
 // Every change to the sensors goes through here, and is refused unless it leaves a tree.
@@ -159,12 +174,22 @@ pub fn Network.move(edit self, id: Id, relay: Id, before: Id? = none) -> Bool {
     (old self).sensor(id) is some(it) and is_put(old @sensors, Sensor { ..it, relay }, @sensors)
   }
 
+  // A sensor can always go last under a place that's outside its own branch.
+  claim if before is none and (old self).sensor(id) is not none and has_place(old @sensors, relay) {
+    result or (old self).branch(id).has(relay)
+  }
+
   moved = Sensor { ..(@sensor(id) else return false), relay }
   branch = @branch(id)
   below = @sensors.filter(it => it.id != id and branch.has(it.id))
   others = @sensors.filter(it => it.id != id and not branch.has(it.id))
   gap = others.find_where(it => it.id == before) else others.size
-  @set_sensors(others[..gap] + [moved] + below + others[gap..])
+  sensors = others[..gap] + [moved] + below + others[gap..]
+  proof if before is none and has_place(@sensors, relay) and not branch.has(relay) {
+    moving_leaves_a_tree(@sensors, sensors[gap], branch, sensors)
+  }
+
+  @set_sensors(sensors)
 }
 
 // The sensors that reported to the removed one are handed to its own relay.
