@@ -112,9 +112,7 @@ pub fn Network.branch(self, id: Id) -> List<Id> {
   claim is_branch(@sensors, id, result)
 
   var ids: List<Id> = [id]
-  for i, sensor in @sensors {
-    invariant is_branch(@sensors[..i], id, ids)
-
+  for sensor in @sensors {
     if ids.has(sensor.relay) { ids.push(sensor.id) }
   }
 

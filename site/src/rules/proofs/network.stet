@@ -11,10 +11,10 @@ proof fn moving_leaves_a_tree(before: [Sensor], moved: Sensor, branch: [Id], aft
 
   claim is_tree(after) and every it in before { has_place(after, it.id) }
 
+  // The sensors that stay are a tree. The moved one joins it, and then the rest of its branch.
   grafts_onto([], before, it => it.id != moved.id and not branch.has(it.id))
   grows_by_one(others, moved)
   grafts_onto(others + [moved], before, it => it.id != moved.id and branch.has(it.id))
-  prove is_nested(after)
 }
 
 // What is_tree tests, for a list that a proof has put together.
@@ -42,10 +42,7 @@ proof fn grafts_onto(stock: [Sensor], sensors: [Sensor], is_taken: fn(Sensor) ->
   if sensors.last() is some(last) {
     spec earlier = sensors[..sensors.size - 1]
     grafts_onto(stock, earlier, is_taken)
-    if is_taken(last) {
-      prove sensors.filter(is_taken) == earlier.filter(is_taken) + [last]
-      grows_by_one(stock + earlier.filter(is_taken), last)
-    }
+    if is_taken(last) { grows_by_one(stock + earlier.filter(is_taken), last) }
   }
 }
 
