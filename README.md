@@ -7,6 +7,18 @@ Far greenhouse sensors reach the house by passing messages through nearer ones. 
     stet test           # runs its tests, and needs Chromium
     stet release        # writes the site to site/dist
 
+## Open questions for the owner
+
+The brief doesn't settle these, and each can do harm as it's built.
+
+1. **Is "the earliest failure" the first silence, or the first flat battery?** It's built as the first silence. So a move that reconnects a silent sensor is suggested even if its new relay then dies in 2 days instead of 11. The other reading would hide such moves.
+2. **Should a date be the day that a battery runs out?** It's the first whole day of silence, which is the day after. So with one day to spare, a battery may run out some hours before its change. Nor can the calendar keep up with one that lasts under a day.
+3. **Should a sensor remember its kind of battery?** Only the capacity is kept, and the name is guessed from that. So any 3,000 mAh battery is on the shopping list as an "18650 cell".
+4. **Should she be able to date a battery change?** It counts from the day that she tells the page. If she's later than her days to spare, the next change is planned too late, unless she corrects the charge.
+5. **Should a new calendar file cancel the last one's events?** It doesn't, so if the plan changes, the old dates stay in her calendar app.
+6. **Should replacing the garden close other tabs' forms?** A form stays open if the new garden has a sensor with the same id. It takes that sensor's name as its title, and saves her edits to it.
+7. **Is the browser's ordinary storage enough?** A browser that's killed can lose the last minute's changes. Stet has a safer store, but gardens that are already saved would have to be moved there.
+
 ## Using it
 
 It opens on an example. Play with that, or choose **Start your own**.
@@ -23,17 +35,17 @@ Changes can be undone until you reload or edit in another tab, and the menu save
 
 | Rule | Proved | Only tested |
 |-|-|-|
-| A suggested move uses only a link that's marked as working, and always improves the earliest failure date. | Both of those, and that the best is listed first. After the move, the full forecast silences no sensor before the promised date. Every working link is tried in both directions, and each move that's found to help is suggested. | That trying a move refuses it only if it makes a loop. |
+| A suggested move uses only a link that's marked as working, and always improves the earliest failure date. | Both of those, and that the best is listed first. After the move, the full forecast silences no sensor before the promised date. Every move over a working link that makes no loop is tried, and is suggested if it helps. | That a move is judged again when you take it. |
 | A sensor goes silent as soon as any relay above it dies. | On any day, a sensor is reporting just when it and every relay above it have some charge and a working link. The sensor that's blamed for a silence is on its route, and fails on that day. | Grouping the silences for the headline and the timeline. |
 | Every forwarded reading is counted at each hop. | On any day, a sensor's messages are exactly the readings that start at it or get as far as it. The readings that reach the house are exactly those of the sensors that aren't silent. | The day's total of retries, and the timeline's bands. |
 | Batteries run down as "What it assumes" says. | The retries and each day's drain. Each morning's charge is the last one's less that drain, and a battery is empty, and at 0%, just from its flat day. | The other percentages. |
-| If you follow the calendar, no battery begins a day flat. | That, for every sensor and every day that's planned, at the drain that it has with all of them alive. A battery always has your days to spare, or half of its life if that's less, and none is taken out with over half of a fresh one's life left. The rounds are in order, and list a sensor at most once. | That the plan covers the twelve months, and the list of batteries to buy. |
+| If you follow the calendar, no battery begins a day flat. | That, for every sensor and every day that's planned, at the drain that it has with all of them alive and the links as they are. A battery always has your days to spare, or half of its life if that's less, and none is taken out with over half of a fresh one's life left. The rounds are in order, and list a sensor at most once. | That the plan covers the twelve months, and the list of batteries to buy. |
 | Changes fall on your weekday. | For every change after today, if a fresh battery lasts at least twice your days to spare, plus 12 days. | The weekday for shorter lives, and that a change waits for the last of your days that will do. |
 | Every sensor's route leads to the house, with no loops. | This is checked at run time, on every change and on every file that's read, and it's proved that no code gets round the check. | That a damaged file is refused. |
-| An edit changes only what you asked for. | Adding, editing or moving a sensor alters no other. Removing one always works, takes just it and its links, and hands its sensors up. Setting or removing a link alters no other. Fitting batteries fills all those named, and changes nothing else. A sensor's form saves its relay, link, interval and capacity, and keeps the charge unless you change the charge or the capacity. | The name and a new charge in that form, what it opens with, and that a refused form saves nothing. |
+| An edit changes only what you asked for. | Adding, editing or moving a sensor alters no other. Removing one always works, takes just it and its links, and hands its sensors up. Setting or removing a link alters no other. Fitting batteries fills all those named, and changes nothing else. A form for a sensor or a link saves the fields that you changed, and leaves the others as they are by then. A full form with a free name and a relay that exists is never refused, unless it moves a sensor. | What a sensor's form opens with, that it can move a sensor, which names are free, that a refused form saves nothing, and the radio's form. |
 | The passing days only run the batteries down. | They change nothing but the date and the charges, which become those of the forecast and never rise. A clock that's set back before the garden's saved date changes nothing. | Reading today's date in your time zone. |
 
-The proofs are about calls that return, and stop at site/src/rules/. So it's only tested that the page passes the rules the right garden, forecast, day and sensors, and draws their answers. The same goes for saving, undo and the calendar file. The printout isn't tested.
+The proofs are about calls that return, and stop at site/src/rules/. So it's only tested that the page passes the rules the right garden, forecast, day and sensors, and draws their answers. The same goes for saving, undo, other tabs, the calendar file and what's on the printout. How that falls on sheets of paper isn't tested.
 
 The tests also compare the forecast, the moves and the calendar with slow, plain models. They do that on generated gardens with any radio figures and starting weekday, whose sensors have been moved and removed.
 
@@ -41,13 +53,15 @@ The tests also compare the forecast, the moves and the calendar with slow, plain
 
 The brief leaves these open.
 
-- **The earliest failure is the first silence,** whether from a flat battery or a link that isn't working. So a move that reconnects a silent sensor is suggested, even though its new relay then dies sooner. If two sensors fail on the same day, a move that saves only one isn't suggested.
-- A link's quality is the share of tries that get through, and is the same both ways. A message is tried until it does. Over a link that isn't working, it's tried once and lost, in the calendar too.
+- **The earliest failure is the first silence,** whether from a flat battery or a link that isn't working. If two sensors fail on the same day, a move that saves only one isn't suggested.
+- A link's quality is the share of tries that get through, and is the same both ways. A message is tried until it does. Over a link that isn't working, it's tried once and lost. That goes for the calendar too, which warns of it.
 - A battery pays for each try, for each message received and for sleeping, and leaks 2% of its capacity a year. Cold weather isn't modeled.
 - A sensor that's cut off goes on sending, and never finds another relay by itself.
-- Time goes by whole days, and a sensor works on any day that it begins with some charge. So a battery runs out during the day before the date that's shown, and the calendar can't keep up with one that lasts under a day.
+- Time goes by whole days, and a sensor works on any day that it begins with some charge. A sensor's readings a day are rounded down to a thousandth, which is 0.6% short for one that reports weekly.
 - The calendar's weekday and margin give way if they would waste over half of a battery, or if a change is overdue.
-- The charge in a sensor's form counts only if you change it or the capacity. So a form that's left open overnight doesn't bring back yesterday's charge.
+- A form saves only the fields that you changed, so one that's left open takes back neither the passing days nor another tab's edits. If both tabs change the same field, the later save wins. A new capacity keeps the battery's percentage.
+- A tab that has missed another's save turns down your next change, shows the newer garden, and asks you to try again.
+- If the garden is dated after today, the page warns you. **Count from today** keeps its charges and changes its date.
 - Removing a relay hands its sensors to the one above, where they're silent unless they have a working link.
 
 ## The code
