@@ -2,7 +2,7 @@
 import json
 import test_tabs { BrowserTab, css, open_blank_tab, role }
 import time
-import ./rules/gardens { small_garden }
+import ./rules/gardens { friday, small_garden }
 import ./rules/network { Network }
 
 // Opens the page on the small garden, once `prepare` has changed it.
@@ -28,6 +28,11 @@ pub fn open_small_garden() -> BrowserTab {
   open_with(_ => {})
 }
 
+// The small garden, as it was saved with full batteries on January 8.
+pub fn open_january_garden() -> BrowserTab {
+  open_with(it => it = small_garden(friday))
+}
+
 pub fn headline(tab: BrowserTab) -> Text { tab.texts(css(".verdict h2")).join("") }
 
 pub fn sensor_names(tab: BrowserTab) -> List<Text> { tab.texts(css(".who b")) }
@@ -37,6 +42,13 @@ pub fn select_row(tab: BrowserTab, name: Str) { tab.click(css(".who b", text: na
 pub fn edit_sensor(tab: BrowserTab, name: Str) {
   select_row(tab, name)
   tab.click("Edit {name}")
+}
+
+// Marks a battery as changed on a day, such as "2027-02-06", from its sensor's card.
+pub fn date_change(tab: BrowserTab, name: Str, day: Str) {
+  select_row(tab, name)
+  tab.type(css(".sensor-card input"), day)
+  tab.click(css(".sensor-card form button"))
 }
 
 pub fn open_view(tab: BrowserTab, label: Str) { tab.click(role(:tab, label)) }

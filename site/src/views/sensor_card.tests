@@ -1,5 +1,5 @@
 import test_tabs { css, wait }
-import ../pages { headline, open_small_garden, select_row }
+import ../pages { date_change, headline, open_january_garden, open_small_garden, select_row }
 
 with test_tabs
 
@@ -21,4 +21,10 @@ test "a fresh battery counts from the day that it's fitted" {
   tab.click("Fresh battery today")
   expect headline(tab) == "Vine dies first, on Apr 13, 2027"
   expect tab.is_disabled("Fresh battery today")
+}
+
+test "a change that she reports late is planned from the day that she made it" {
+  tab = open_january_garden()
+  date_change(tab, "Vine", "2027-02-06")
+  expect headline(tab) == "Vine dies first, on Mar 20, 2027"
 }
