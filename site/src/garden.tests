@@ -1,9 +1,12 @@
-import test_tabs { BrowserTab, css, open_tab, wait }
+import json
+import random
+import test_tabs { BrowserTab, css, open_blank_tab, open_tab, wait }
+import time
 import ./pages {
-  edit_sensor, open_small_garden, open_view, open_with, save_unheard, saved_garden, select_row,
-  sensor_names,
+  date_change, edit_sensor, open_small_garden, open_view, open_with, save_unheard, saved_garden,
+  select_row, sensor_names,
 }
-import ./rules/gardens { fern, plant, pond, small_garden, vine }
+import ./rules/gardens { fern, grow, plant, pond, small_garden, vine }
 import ./rules/network { Link }
 
 with test_tabs
@@ -130,7 +133,7 @@ test "if the browser can't save, she's told, and her changes stay in the page" {
 // A page that opens after this, at 23:52, next reads the date at 0:07. The blank tab is there
 // because a wait before the first tab puts a page's clock ahead of the test's.
 fn wait_until_late() {
-  _ = test_tabs.open_blank_tab()
+  _ = open_blank_tab()
   wait(14h + 52m)
 }
 
@@ -184,4 +187,39 @@ test "another tab's save just after midnight isn't taken for a wrong clock" {
   wait(10m)
   tab.click("Fresh battery today")
   expect other.texts(css(".when dd, main .alert")) == ["Mar 2, 2027"]
+}
+
+// The charges, the forecast and the calendar.
+fn answers(tab: BrowserTab) -> List<Text> {
+  shown = tab.texts(css(".verdict, .sensor, .bud, .losses li"))
+  open_view(tab, "Calendar")
+  shown + tab.texts(css(".next-round p, .shopping, .month"))
+}
+
+test "whatever she changes and when, telling the page late is the same as telling it on the day" {
+  set_time_limit(240s)
+  seed = each(0..5)
+  var dice = random.new(seed), start = grow(:everyday(u32(seed)))
+  start.set_charges(time.date(Clock.now()), start.sensors.map(it => it.charge_nah))
+  for browser in ["prompt", "late"] {
+    open_blank_tab(browser: browser).store(:local, "greenhouse-network", json.encode(start))
+  }
+
+  // In the late browser, she only looks at the page.
+  var changes = List<(Text, Text)>()
+  for _ in 0..3 {
+    wait(24h * (1 + dice.below(30)))
+    name = start.sensors[dice.below(start.sensors.size)].name
+    changes.push((name, "{time.date(Clock.now())}"))
+    open_tab("/", browser: "late").close()
+    tab = open_tab("/", browser: "prompt")
+    select_row(tab, name)
+    tab.click("Fresh battery today")
+    tab.close()
+  }
+
+  wait(24h * dice.below(20))
+  late = open_tab("/", browser: "late")
+  for (name, day) in changes { date_change(late, name, day) }
+  expect answers(late) == answers(open_tab("/", browser: "prompt"))
 }
