@@ -14,10 +14,9 @@ The brief doesn't settle these, and each can do harm as it's built.
 1. **Is "the earliest failure" the first silence, or the first flat battery?** It's built as the first silence. So a move that reconnects a silent sensor is suggested even if its new relay then dies in 2 days instead of 11. The other reading would hide such moves.
 2. **Should a date be the day that a battery runs out?** It's the first whole day of silence, which is the day after. So with one day to spare, a battery may run out some hours before its change. Nor can the calendar keep up with one that lasts under a day.
 3. **Should a sensor remember its kind of battery?** Only the capacity is kept, and the name is guessed from that. So any 3,000 mAh battery is on the shopping list as an "18650 cell".
-4. **Should she be able to date a battery change?** It counts from the day that she tells the page. If she's later than her days to spare, the next change is planned too late, unless she corrects the charge.
-5. **Should a new calendar file cancel the last one's events?** It doesn't, so if the plan changes, the old dates stay in her calendar app.
-6. **Should replacing the garden close other tabs' forms?** A form stays open if the new garden has a sensor with the same id. It takes that sensor's name as its title, and saves her edits to it.
-7. **Is the browser's ordinary storage enough?** A browser that's killed can lose the last minute's changes. Stet has a safer store, but gardens that are already saved would have to be moved there.
+4. **Should a new calendar file cancel the last one's events?** It doesn't, so if the plan changes, the old dates stay in her calendar app.
+5. **Should replacing the garden close other tabs' forms?** A form stays open if the new garden has a sensor with the same id. It takes that sensor's name as its title, and saves her edits to it.
+6. **Is the browser's ordinary storage enough?** A browser that's killed can lose the last minute's changes. Stet has a safer store, but gardens that are already saved would have to be moved there.
 
 ## Using it
 
@@ -27,7 +26,7 @@ It opens on an example. Play with that, or choose **Start your own**.
 - **Forecast** plays the months forward, as batteries die and traffic drops.
 - **Traffic** has each sensor's forwarded messages, retries and drain. Set **Radio settings** there from your sensors' data sheet, since the starting figures are only guesses.
 - **Links** has every pair that you've tried. Spare links that work give you **Moves that buy time**.
-- **Calendar** plans a year of battery changes on the weekday that suits you, to print or download. When you change one, tell the page, which otherwise runs the batteries down as the days pass.
+- **Calendar** plans a year of battery changes on the weekday that suits you, to print or download. When you change one, tell the page, here or on the sensor's card, and give the day if it wasn't today. Otherwise it runs the batteries down as the days pass.
 
 Changes can be undone until you reload or edit in another tab, and the menu saves a copy to a file.
 
@@ -58,10 +57,11 @@ The brief leaves these open.
 - A battery pays for each try, for each message received and for sleeping, and leaks 2% of its capacity a year. Cold weather isn't modeled.
 - A sensor that's cut off goes on sending, and never finds another relay by itself.
 - Time goes by whole days, and a sensor works on any day that it begins with some charge. A sensor's readings a day are rounded down to a thousandth, which is 0.6% short for one that reports weekly.
+- **A battery change can be dated from the garden's last change up to today,** since the page keeps no earlier past. A dated change counts as made on its own day, and any other edit on the day that you make it. Opening the page or saving a copy is no change. So enter late walks first, oldest first. Undo brings the earlier days back, until you reload or edit in another tab.
 - The calendar's weekday and margin give way if they would waste over half of a battery, or if a change is overdue.
 - A form saves only the fields that you changed, so one that's left open takes back neither the passing days nor another tab's edits. If both tabs change the same field, the later save wins. A new capacity keeps the battery's percentage.
 - A tab that has missed another's save turns down your next change, shows the newer garden, and asks you to try again.
-- If the garden is dated after today, the page warns you. **Count from today** keeps its charges and changes its date.
+- If the garden is dated after today, the page warns you, and there's no day for a battery change. **Count from today** keeps its charges and changes its date.
 - Removing a relay hands its sensors to the one above, where they're silent unless they have a working link.
 
 ## The code

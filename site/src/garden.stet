@@ -1,11 +1,13 @@
 // The saved network, brought up to today, and what follows from it.
 import locale
 import storage
+import time { Date }
 import extra/undo
 import widgets/toasts
 import ./rules/example { example }
-import ./rules/forecast { Forecast, aged_to, first_silence }
+import ./rules/forecast { Forecast, aged_to, first_silence, fitted_on }
 import ./rules/network { Network, StartDate }
+import ./rules/sensor { Id }
 import ./rules/tree { Tree }
 
 pub var today = current_date()
@@ -14,7 +16,10 @@ var history = undo.History<Network>.new()
 live saved =
   storage.slot("greenhouse-network", example(@today), on.outside_change: follow_other_tab())
 
-pub live network = aged_to(@saved.value, @today)
+// The garden as its last change left it. Undo and copies keep this one, so that she can still date
+// a battery change on any day since.
+pub live as_last_changed = @saved.value
+pub live network = aged_to(@as_last_changed, @today)
 pub live tree = Tree(@network)
 pub live forecast = Forecast(@tree)
 pub live first_silent_day = first_silence(@tree)
@@ -28,14 +33,9 @@ pub live can_redo = @history.can_redo()
 // or the page was showing an old garden.
 pub fn try_change(make_change: fn(edit Network) -> Bool) -> Bool {
   if not catch_up() { return false }
-  before = @network
   var changed = copy @network
   if not make_change(edit changed) { return false }
-  if changed != before {
-    @history.record(before)
-    @saved.set(changed)
-  }
-
+  if changed != @network { save_step(changed) }
   true
 }
 
@@ -46,15 +46,29 @@ pub fn change(make_change: fn(edit Network)) -> ignorable Bool {
   })
 }
 
+// Saves what she would have by telling the page on `day`. It keeps nothing, and returns false, if
+// she can't give that day or the page was showing an old garden.
+pub fn fit_batteries(ids: [Id], day: Date) -> Bool {
+  if not catch_up() { return false }
+  changed = fitted_on(@as_last_changed, ids, day, @today) else return false
+  if changed != @as_last_changed { save_step(changed) }
+  true
+}
+
+fn save_step(changed: Network) {
+  @history.record(@as_last_changed)
+  @saved.set(changed)
+}
+
 pub fn undo_change() {
   if not catch_up() { return }
-  var restored = copy @network
+  var restored = copy @as_last_changed
   if @history.undo(edit restored) { @saved.set(restored) }
 }
 
 pub fn redo_change() {
   if not catch_up() { return }
-  var restored = copy @network
+  var restored = copy @as_last_changed
   if @history.redo(edit restored) { @saved.set(restored) }
 }
 

@@ -29,9 +29,7 @@ pub fn open_small_garden() -> BrowserTab {
 }
 
 // The small garden, as it was saved with full batteries on January 8.
-pub fn open_january_garden() -> BrowserTab {
-  open_with(it => it = small_garden(friday))
-}
+pub fn open_january_garden() -> BrowserTab { open_with(it => it = small_garden(friday)) }
 
 pub fn headline(tab: BrowserTab) -> Text { tab.texts(css(".verdict h2")).join("") }
 

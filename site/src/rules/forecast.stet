@@ -1,7 +1,8 @@
 // Plays the days forward, with nobody changing a battery. Day 0 is the network's own date, and a
 // sensor works on any day that it begins with some charge.
+import time { Date }
 import ./network { Network, StartDate }
-import ./sensor { Sensor }
+import ./sensor { Id, Sensor, nah_per_mah }
 import ./traffic {
   Traffic, daily_traffic, depends_on_who_lives, is_sent_by, is_traffic_of, readings_through,
 }
@@ -334,4 +335,34 @@ pub fn aged_to(take network: Network, date: StartDate) -> Network {
   proof charges_never_rise(tree, forecast, days)
   network.set_charges(date, forecast.stage_on(days).charges_on(days))
   network
+}
+
+// The network on `day`, just after she fitted fresh batteries. Its past isn't kept, so this is none
+// for a day before its own date, as well as for one that's still to come.
+pub fn fitted_on(network: Network, ids: [Id], day: Date, today: StartDate) -> Network? {
+  claim (result is not none) == (network.date <= day <= today)
+  claim if result is some(fitted) { fitted.date == day }
+
+  // The batteries that she names are full on that day, and all the rest is as the days left it.
+  claim if result is some(fitted) and aged_to(network, fitted.date) returns aged {
+    identical(fitted.links, aged.links)
+      and (fitted.radio, fitted.routine) == (aged.radio, aged.routine)
+      and fitted.sensors.size == aged.sensors.size
+      and every i, it in aged.sensors {
+        fresh = Sensor { ..it, charge_nah: it.capacity_mah * nah_per_mah }
+        fitted.sensors[i] == if ids.has(it.id) { fresh } else { it }
+      }
+  }
+
+  // No battery that she didn't name gains any charge.
+  claim if result is some(fitted) {
+    every i, it in network.sensors {
+      ids.has(it.id) or fitted.sensors[i].charge_nah <= it.charge_nah
+    }
+  }
+
+  if day < network.date or day > today { return none }
+  var fitted = aged_to(network, day)
+  fitted.fit_batteries(ids)
+  fitted
 }

@@ -1,4 +1,4 @@
-import ./gardens { Seeds, friday, grow, plant, shed, small_garden, vine }
+import ./gardens { Pick, Seeds, friday, grow, place, plant, shed, small_garden, vine }
 import ./network { Link, Network }
 import ./sensor { house }
 
@@ -90,4 +90,24 @@ test "coming back later changes no battery's date" (seeds: Seeds, away: u8) {
 
 test "a clock that's set back recharges nothing" {
   expect aged_to(small_garden(), small_garden().date_of(-30)) == small_garden()
+}
+
+test "changes that are told late leave what living through each day would" (
+  seeds: Seeds,
+  walks: List<(Pick, Pick)>,
+) {
+  var told = grow(seeds)
+  (start, today) = (copy told, told.date_of(120))
+  var charges: Map<Int, Int> = Map.of(start.sensors, it => (Int(it.id), Int(it.charge_nah)))
+  var day = 0
+  for (gap, pick) in walks[..min(walks.size, 10)] {
+    for _ in 0..gap { _ = live_a_day(start, edit charges) }
+    day += gap
+    id = place(start, pick)
+    if start.sensor(id) is some(sensor) { charges[id] = sensor.capacity_mah * 1_000_000 }
+    told = fitted_on(told, [id], start.date_of(day), today) else panic("they're oldest first")
+  }
+
+  for _ in day..120 { _ = live_a_day(start, edit charges) }
+  expect aged_to(told, today).sensors.map(it => Int(it.charge_nah)) == charges.values()
 }

@@ -4,7 +4,6 @@ b { font-weight: 600; }
 small { color: var(--muted-foreground); white-space: nowrap; }
 
 .next-round { display: flex; flex-wrap: wrap; align-items: center; justify-content: space-between; gap: 0.5rem; padding: 0.7rem 0.9rem; border-radius: 0.7rem; background: var(--selected); }
-.next-round button { border: 1px solid var(--border); background: var(--card); }
 
 .year { display: grid; grid-template-columns: repeat(auto-fill, minmax(12.5rem, 1fr)); gap: 0.6rem; }
 .month { padding: 0.6rem; border: 1px solid var(--border); border-radius: 0.7rem; break-inside: avoid; }

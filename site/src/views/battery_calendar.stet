@@ -7,6 +7,7 @@ import ../garden
 import ../rules/icalendar { DayEvent }
 import ../rules/schedule { Round, plan_rounds, shopping_list }
 import ../rules/settings { ChangeDay }
+import ./battery_change { BatteryChange }
 import ./words
 
 const month_count = 12
@@ -24,7 +25,8 @@ pub view BatteryCalendar() {
   </div>
   <LinkWarning/>
   if @rounds.first() is some(next) {
-    <NextRound key={next.date} round={next}/>
+    // A day that she gave for one round isn't kept for the next.
+    <NextRound key="{next.date} {names(next)}" round={next}/>
     <p class="shopping">
       <b>"To buy: "</b>
       {shopping_list(@rounds).map(((mah, count)) => "{count} × {words.battery(mah)}").join(", ")}
@@ -97,17 +99,9 @@ view NextRound(round: Round) {
     locale.date(round.date, :full)
   }
 
-  ids = round.sensors.map(it => it.id)
-
   <div class="next-round">
     <p><b>"{when}: "</b> {names(round)}</p>
-    <button
-      class="small"
-      disabled={round.sensors.all(it => it.charge_nah == it.full_charge())}
-      on.click={garden.change(it => it.fit_batteries(ids))}
-    >
-      "Mark as changed today"
-    </button>
+    <BatteryChange sensors={round.sensors} label="Mark as changed"/>
   </div>
 }
 

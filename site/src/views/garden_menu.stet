@@ -37,7 +37,7 @@ pub fn start_empty() { replace_garden(Network(garden.today)) }
 pub fn load_example() { replace_garden(example(garden.today)) }
 
 fn save_copy() {
-  Files.download(File([json.encode(garden.network)], "greenhouse-{garden.today}.json"))
+  Files.download(File([json.encode(garden.as_last_changed)], "greenhouse-{garden.today}.json"))
 }
 
 action open_copy(file: File) {

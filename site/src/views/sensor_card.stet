@@ -3,6 +3,7 @@ import icons { Icon }
 import locale
 import ../garden
 import ../rules/snapshot { Snapshot }
+import ./battery_change { BatteryChange }
 import ./dialogs
 import ./words
 
@@ -11,7 +12,12 @@ pub view SensorCard(now: Snapshot) {
   dependents = garden.network.branch(now.id)[1..].map(id => garden.network.name(id))
 
   <article class="sensor-card" aria-label={sensor.name}>
-    <h3>{sensor.name}</h3>
+    <header>
+      <h3>{sensor.name}</h3>
+      <button class="small" on.click={dialogs.open(:sensor(now.id))}>
+        <Icon name={icons.pencil}/>"Edit"
+      </button>
+    </header>
     <dl>
       <dt>"Battery"</dt>
       <dd>"{words.battery(sensor.capacity_mah)}, flat by {words.date(now.flat_day)}"</dd>
@@ -25,17 +31,6 @@ pub view SensorCard(now: Snapshot) {
         if dependents.is_empty() { "No other sensor" } else { {locale.list(dependents)} }
       </dd>
     </dl>
-    <div class="row">
-      <button class="small" on.click={dialogs.open(:sensor(now.id))}>
-        <Icon name={icons.pencil}/>"Edit"
-      </button>
-      <button
-        class="small"
-        disabled={sensor.charge_nah == sensor.full_charge()}
-        on.click={garden.change(it => it.fit_batteries([now.id]))}
-      >
-        <Icon name={icons.battery_charging}/>"Fresh battery today"
-      </button>
-    </div>
+    <BatteryChange key={now.id} sensors={[sensor]} label="Fresh battery"/>
   </article>
 }
