@@ -1,5 +1,5 @@
 import test_tabs { BrowserTab, css }
-import ../pages { headline, open_small_garden, open_view, open_with }
+import ../pages { edit_sensor, headline, open_small_garden, open_view, open_with }
 import ../rules/gardens { plant, pond, shed, vine }
 import ../rules/network { Link, pair_of }
 import ../rules/sensor { house }
@@ -177,4 +177,19 @@ test "the printout has the whole year and no controls, and no warning about a sp
   tab.set_printing(true)
   expect on_screen.size == 13 and tab.texts(css(".month, .shopping")) == on_screen
   expect tab.texts(css("button, select, input, .verdict, .alert")) == []
+}
+
+fn fit(tab: BrowserTab, name: Str, kind: Str, mah: Str, percent: Str) {
+  edit_sensor(tab, name)
+  tab.type("Battery", kind)
+  tab.type("Capacity (mAh)", mah)
+  tab.type("Charge today (%)", percent)
+  tab.click("Save")
+}
+
+test "lithium AAs are listed as an AA pair" {
+  tab = open_small_garden()
+  fit(tab, "Vine", "AA pair", "3000", "5")
+  open_view(tab, "Calendar")
+  expect tab.texts(css(".shopping")) == ["To buy: 4 × 400 mAh, 1 × AA pair (3,000 mAh)"]
 }
