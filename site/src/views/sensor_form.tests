@@ -139,3 +139,37 @@ test "two tabs that edit different things about a sensor both keep theirs" {
   tab.click("Save")
   expect headline(tab) == "Grape dies first, on Mar 22, 2027"
 }
+
+const usual_capacities: List<(Text, Text)> = [
+  ("CR2032", "220"), ("CR2450", "600"), ("AAA pair", "1,000"), ("CR123A", "1,500"),
+  ("AA pair", "2,400"), ("18650 cell", "3,000"), ("C pair", "7,000"), ("D pair", "15,000"),
+  ("Other", ""),
+]
+
+test "a battery is named as the kind that she chose, at its own capacity or another's" {
+  set_time_limit(240s)
+  tab = open_small_garden()
+  for i, (kind, usual) in usual_capacities {
+    edit_sensor(tab, "Fern")
+    tab.type("Battery", kind)
+    expect tab.value("Capacity (mAh)") == usual.replace(",", "")
+
+    // The form is opened again in between, so it has to remember the kind.
+    for mah in [usual_capacities[(i + 3) % 8].1, usual].filter(it => it != "") {
+      tab.type("Capacity (mAh)", mah.replace(",", ""))
+      tab.click("Save")
+      name = if kind == "Other" {
+        "{mah} mAh"
+      } else if mah == usual {
+        kind
+      } else {
+        "{kind} ({mah} mAh)"
+      }
+
+      expect tab.texts(css(".sensor-card dd"))[0].cut_text(", flat by").0 == name
+      tab.click("Edit")
+    }
+
+    tab.click("Cancel")
+  }
+}
