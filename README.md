@@ -13,10 +13,9 @@ The brief doesn't settle these, and each can do harm as it's built.
 
 1. **Is "the earliest failure" the first silence, or the first flat battery?** It's built as the first silence. So a move that reconnects a silent sensor is suggested even if its new relay then dies in 2 days instead of 11. The other reading would hide such moves.
 2. **Should a date be the day that a battery runs out?** It's the first whole day of silence, which is the day after. So with one day to spare, a battery may run out some hours before its change. Nor can the calendar keep up with one that lasts under a day.
-3. **Should a sensor remember its kind of battery?** Only the capacity is kept, and the name is guessed from that. So any 3,000 mAh battery is on the shopping list as an "18650 cell".
-4. **Should a new calendar file cancel the last one's events?** It doesn't, so if the plan changes, the old dates stay in her calendar app.
-5. **Should replacing the garden close other tabs' forms?** A form stays open if the new garden has a sensor with the same id. It takes that sensor's name as its title, and saves her edits to it.
-6. **Is the browser's ordinary storage enough?** A browser that's killed can lose the last minute's changes. Stet has a safer store, but gardens that are already saved would have to be moved there.
+3. **Should a new calendar file cancel the last one's events?** It doesn't, so if the plan changes, the old dates stay in her calendar app.
+4. **Should replacing the garden close other tabs' forms?** A form stays open if the new garden has a sensor with the same id. It takes that sensor's name as its title, and saves her edits to it.
+5. **Is the browser's ordinary storage enough?** A browser that's killed can lose the last minute's changes. Stet has a safer store, but gardens that are already saved would have to be moved there.
 
 ## Using it
 
@@ -55,6 +54,7 @@ The brief leaves these open.
 - **The earliest failure is the first silence,** whether from a flat battery or a link that isn't working. If two sensors fail on the same day, a move that saves only one isn't suggested.
 - A link's quality is the share of tries that get through, and is the same both ways. A message is tried until it does. Over a link that isn't working, it's tried once and lost. That goes for the calendar too, which warns of it.
 - A battery pays for each try, for each message received and for sleeping, and leaks 2% of its capacity a year. Cold weather isn't modeled.
+- A battery is named by the kind that you chose, with its capacity if that isn't the usual one. In a garden or a copy from before kinds were kept, the kind is guessed from the capacity, and stays until you choose another.
 - A sensor that's cut off goes on sending, and never finds another relay by itself.
 - Time goes by whole days, and a sensor works on any day that it begins with some charge. A sensor's readings a day are rounded down to a thousandth, which is 0.6% short for one that reports weekly.
 - **A battery change can be dated from the garden's last change up to today,** since the page keeps no earlier past. A dated change counts as made on its own day, and any other edit on the day that you make it. Opening the page or saving a copy is no change. So enter late walks first, oldest first. Undo brings the earlier days back, until you reload or edit in another tab.

@@ -31,6 +31,18 @@ pub fn open_small_garden() -> BrowserTab {
 // The small garden, as it was saved with full batteries on January 8.
 pub fn open_january_garden() -> BrowserTab { open_with(it => it = small_garden(friday)) }
 
+// Returns the file that's downloaded.
+pub fn save_copy(tab: BrowserTab) -> List<u8> {
+  tab.click("Garden")
+  tab.click("Save a copy")
+  tab.downloads().last()?.body else panic("a file is downloaded")
+}
+
+pub fn open_copy(tab: BrowserTab, file: [u8]) {
+  tab.add_file("garden.json", "application/json", file)
+  tab.type(css("input[type=file]"), "garden.json")
+}
+
 pub fn headline(tab: BrowserTab) -> Text { tab.texts(css(".verdict h2")).join("") }
 
 pub fn sensor_names(tab: BrowserTab) -> List<Text> { tab.texts(css(".who b")) }

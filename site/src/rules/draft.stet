@@ -12,6 +12,7 @@ pub data Draft {
   relay: Id,
   link: LinkDraft,
   minutes: Minutes? = 15,
+  battery: Battery = :aa,
   mah: Capacity? = Battery.aa.mah,
   percent: Percent? = 100,
 }
@@ -19,12 +20,15 @@ pub data Draft {
 pub fn draft_under(relay: Id) -> Draft { Draft { relay, link: LinkDraft(none) } }
 
 pub fn draft_of(network: Network, sensor: Sensor) -> Draft {
+  claim result.opened == sensor and result.battery == sensor.battery
+
   Draft {
     opened: sensor,
     name: sensor.name,
     relay: sensor.relay,
     link: LinkDraft(network.link(sensor.id, sensor.relay)),
     minutes: sensor.interval_minutes,
+    battery: sensor.battery,
     mah: sensor.capacity_mah,
     percent: sensor.percent(),
   }
@@ -89,6 +93,7 @@ spec fn Draft.is_saved_as(self, before: Sensor?, after: Sensor) -> Bool {
     else return after.name == name
       and after.relay == @relay
       and after.interval_minutes == minutes
+      and after.battery == @battery
       and after.capacity_mah == mah
       and after.charge_nah == mah * 10_000 * percent
 
@@ -96,6 +101,7 @@ spec fn Draft.is_saved_as(self, before: Sensor?, after: Sensor) -> Bool {
     and after.relay == (if opened.relay == @relay { was.relay } else { @relay })
     and after.interval_minutes
       == (if opened.interval_minutes == minutes { was.interval_minutes } else { minutes })
+    and after.battery == (if opened.battery == @battery { was.battery } else { @battery })
     and after.capacity_mah == (if opened.capacity_mah == mah { was.capacity_mah } else { mah })
     and after.charge_nah
       == if opened.percent() != percent {
@@ -117,6 +123,7 @@ fn Draft.sensor(self, network: Network) -> Sensor? {
       name,
       relay: @relay,
       interval_minutes: minutes,
+      battery: @battery,
       capacity_mah: mah,
       charge_nah,
     }
@@ -128,6 +135,7 @@ fn Draft.sensor(self, network: Network) -> Sensor? {
     name: merged(opened.name, name, current.name),
     relay: merged(opened.relay, @relay, current.relay),
     interval_minutes: merged(opened.interval_minutes, minutes, current.interval_minutes),
+    battery: merged(opened.battery, @battery, current.battery),
     capacity_mah,
     // A percentage is rounded, so it's only used if the battery has been edited.
     charge_nah: if percent == opened.percent() and capacity_mah == current.capacity_mah {

@@ -1,6 +1,7 @@
 // Networks for the tests to share.
 import random
 import time { Date }
+import ./batteries { Battery }
 import ./network { Link, Network, Quality }
 import ./sensor { Capacity, Id, Minutes, Percent, Sensor, charge_at, house }
 import ./settings { Hundredths, Radio }
@@ -16,6 +17,7 @@ pub fn plant(
   mah: Capacity = 100,
   quality: Quality = 100,
   percent: Percent = 100,
+  battery: Battery = :other,
 ) {
   id = network.unused_id()
   charge_nah = charge_at(mah, percent)
@@ -24,6 +26,7 @@ pub fn plant(
     name,
     relay,
     interval_minutes: minutes,
+    battery,
     capacity_mah: mah,
     charge_nah,
   })
@@ -42,10 +45,27 @@ pub fn small_garden(date: Date = friday) -> Network {
   network.radio = Radio { send_uah: 10.00, receive_uah: 5.00, sleep_ua: 10 }
   plant(edit network, "Shed", house, minutes: 60, mah: 400, quality: 80)
   plant(edit network, "Vine", shed, minutes: 30, mah: 200, quality: 50)
-  plant(edit network, "Fern", vine, minutes: 10, mah: 1000)
-  plant(edit network, "Pond", house, minutes: 120, mah: 600)
+  plant(edit network, "Fern", vine, minutes: 10, mah: 1000, battery: :aaa)
+  plant(edit network, "Pond", house, minutes: 120, mah: 600, battery: :cr2450)
   network
 }
+
+// The small garden, just as the page saved it on March 1 before it kept kinds of battery.
+pub const saved_without_kinds: Text =
+  `{"sensors":[{"id":1,"name":"Shed","relay":0,"interval_minutes":60,`
+    + `"capacity_mah":400,"charge_nah":400000000},`
+    + `{"id":2,"name":"Vine","relay":1,"interval_minutes":30,`
+    + `"capacity_mah":200,"charge_nah":200000000},`
+    + `{"id":3,"name":"Fern","relay":2,"interval_minutes":10,`
+    + `"capacity_mah":1000,"charge_nah":1000000000},`
+    + `{"id":4,"name":"Pond","relay":0,"interval_minutes":120,`
+    + `"capacity_mah":600,"charge_nah":600000000}],`
+    + `"links":[[{"low":0,"high":1},{"quality":80,"is_working":true}],`
+    + `[{"low":1,"high":2},{"quality":50,"is_working":true}],`
+    + `[{"low":2,"high":3},{"quality":100,"is_working":true}],`
+    + `[{"low":0,"high":4},{"quality":100,"is_working":true}]],`
+    + `"date":"2027-03-01","radio":{"send_uah":10.00,"receive_uah":5.00,"sleep_ua":10},`
+    + `"routine":{"change_day":"saturday","spare_days":7}}`
 
 pub type Pick = Int where 0 <= it <= 11
 pub type SmallCapacity = Int where 1 <= it <= 300

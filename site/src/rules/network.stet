@@ -38,7 +38,7 @@ pub type Network {
 }
   claim is_tree(@sensors) and has_all_ends(@sensors, @links)
 
-pub Network is Json
+pub Network is Json { is_saved = true }
 
 // No id is used twice, and each sensor comes after its relay. So every route ends at the house.
 pub fn is_tree(sensors: [Sensor]) -> Bool {

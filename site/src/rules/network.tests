@@ -1,4 +1,5 @@
-import ./gardens { Pick, Seeds, fern, grow, pond, shed, small_garden, vine }
+import ./batteries { Battery }
+import ./gardens { Pick, Seeds, fern, grow, pond, saved_without_kinds, shed, small_garden, vine }
 
 fn nesting(network: Network) -> List<Text> {
   network.sensors.map(it => "{it.name}>{network.name(it.relay)}")
@@ -105,4 +106,32 @@ test "there's an unused id, whichever ones are in use" (ids: List<Id>) {
   }
 
   expect not network.places().has(network.unused_id())
+}
+
+test "a garden from before kinds were kept reads back with the names that it showed" {
+  expect json.try_decode<Network>(saved_without_kinds)
+    == small_garden(Date { year: 2027, month: 3, day: 1 })
+
+  (mah, name) = each(
+    (220, "CR2032"),
+    (600, "CR2450"),
+    (1000, "AAA pair"),
+    (1500, "CR123A"),
+    (2400, "AA pair"),
+    (2401, "2,401 mAh"),
+    (3000, "18650 cell"),
+    (7000, "C pair"),
+    (15_000, "D pair"),
+  )
+  saved = saved_without_kinds.replace(`"capacity_mah":200`, "\"capacity_mah\":{mah}")
+  expect json.decode<Network>(saved).sensors[1].battery.description(mah) == name
+}
+
+test "a kind that she chose reads back, whatever its capacity" (battery: Battery) {
+  var network = small_garden()
+  for it in Battery.all {
+    gardens.plant(edit network, it.name, house, mah: it.mah else 1, battery: battery)
+  }
+
+  expect json.try_decode<Network>(json.encode(network)) == network
 }

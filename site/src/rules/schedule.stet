@@ -1,6 +1,7 @@
 // Plans battery changes so that none goes flat. With every sensor kept alive, traffic never drops,
 // so each fresh battery in a sensor lasts as long as the one before.
 import time { Date, epoch_day }
+import ./batteries { Battery }
 import ./forecast { days_lasting }
 import ./network { Network }
 import ./sensor { Capacity, Sensor, nah_per_mah }
@@ -207,12 +208,27 @@ fn days_early(life: Int, routine: Routine, flat_weekday: Int) -> Int {
   min(spare, life / 2)
 }
 
-// How many batteries of each capacity the rounds need, smallest first.
-pub fn shopping_list(rounds: [Round]) -> List<(Capacity, Int)> {
-  var counts = Map<Capacity, Int>()
-  for round in rounds {
-    for sensor in round.sensors { counts.get_or_insert(sensor.capacity_mah, 0) += 1 }
+// A line of the shopping list.
+pub data Purchase { battery: Battery, mah: Capacity, count: Int }
+
+// How many batteries of each kind and capacity the rounds need. The smallest come first, and ties
+// are in the menu's order.
+pub fn shopping_list(rounds: [Round]) -> List<Purchase> {
+  // She's never told to buy a battery that none of the sensors takes.
+  claim every line in result {
+    any round in rounds {
+      any it in round.sensors { it.battery == line.battery and it.capacity_mah == line.mah }
+    }
   }
 
-  counts.map((mah, count) => (mah, count)).sorted()
+  var counts = Map<(Battery, Capacity), Int>()
+  for round in rounds {
+    for sensor in round.sensors {
+      counts.get_or_insert((sensor.battery, sensor.capacity_mah), 0) += 1
+    }
+  }
+
+  counts
+    .map(((battery, mah), count) => Purchase { battery, mah, count })
+    .sorted_by(it => (it.mah, Int(it.battery)))
 }

@@ -1,6 +1,6 @@
 import zone
 import ./forecast { aged_to }
-import ./gardens { Seeds, grow, small_garden }
+import ./gardens { Seeds, friday, grow, small_garden }
 import ./settings { ChangeDay }
 
 fn summary(network: Network, days: Size) -> List<Text> {
@@ -101,4 +101,30 @@ test "every change is on her weekday, whichever day the calendar starts on" {
   rounds = plan_rounds(network, 365)
   weekdays = Set.of(rounds.map(it => zone.format("%As", it.date.start_of_day())))
   expect weekdays.size == 1 and weekdays.has(network.routine.change_day.label)
+}
+
+test "the shopping list counts together just those that read the same, in order" (
+  walks: List<List<(Battery, Bool)>>,
+) {
+  model = small_garden().sensors[0]
+  rounds = walks.map(walk => Round {
+    date: friday,
+    sensors: walk.map(((battery, is_large)) => Sensor {
+      ..model,
+      battery,
+      capacity_mah: if is_large { 3000 } else { 600 },
+    }),
+  })
+
+  var expected = List<Purchase>()
+  for mah in [600, 3000] {
+    for battery in Battery.all {
+      count = rounds.sum(
+        round => round.sensors.count(it => it.battery == battery and it.capacity_mah == mah)
+      )
+      if count > 0 { expected.push(Purchase { battery, mah, count }) }
+    }
+  }
+
+  expect shopping_list(rounds) == expected
 }

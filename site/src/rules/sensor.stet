@@ -1,5 +1,6 @@
 // One sensor, and the units that its battery and its readings are counted in.
 import json { Json }
+import ./batteries { Battery }
 
 // Charge is counted in nanoamp-hours and messages in thousandths, so that all sums are exact.
 pub const nah_per_mah = 1_000_000
@@ -21,11 +22,39 @@ pub data Sensor {
   name: Name,
   relay: Id,
   interval_minutes: Minutes,
+  battery: Battery,
   capacity_mah: Capacity,
   charge_nah: Size,
 } where id != house and charge_nah <= capacity_mah * nah_per_mah
 
-pub Sensor is Json
+pub Sensor is Json {
+  version = 2
+
+  // It keeps the name that it showed then, which was guessed from its capacity.
+  fn upgrade(take old: SensorV1) -> Sensor {
+    Sensor {
+      id: old.id,
+      name: old.name,
+      relay: old.relay,
+      interval_minutes: old.interval_minutes,
+      battery: Battery.all.first_where(it => it.mah == old.capacity_mah) else :other,
+      capacity_mah: old.capacity_mah,
+      charge_nah: old.charge_nah,
+    }
+  }
+}
+
+// A sensor as it was saved before kinds of battery were kept.
+data SensorV1 {
+  id: Id,
+  name: Name,
+  relay: Id,
+  interval_minutes: Minutes,
+  capacity_mah: Capacity,
+  charge_nah: Size,
+} where id != house and charge_nah <= capacity_mah * nah_per_mah
+
+pub SensorV1 is Json
 
 // The readings that it takes in a day, in thousandths.
 pub fn Sensor.rate(self) -> Int { minutes_per_day * parts_per_message / @interval_minutes }

@@ -29,7 +29,7 @@ pub view BatteryCalendar() {
     <NextRound key="{next.date} {names(next)}" round={next}/>
     <p class="shopping">
       <b>"To buy: "</b>
-      {shopping_list(@rounds).map(((mah, count)) => "{count} × {words.battery(mah)}").join(", ")}
+      {shopping_list(@rounds).map(it => "{it.count} × {it.battery.description(it.mah)}").join(", ")}
     </p>
   } else {
     <p class="next-round">"No battery needs changing in these twelve months."</p>
@@ -51,7 +51,7 @@ fn download(rounds: [Round]) {
   events = rounds.map(round => DayEvent {
     date: round.date,
     summary: "Change batteries: {names(round)}",
-    description: round.sensors.map(it => "{it.name}: {words.battery(it.capacity_mah)}").join("\n"),
+    description: round.sensors.map(it => "{it.name}: {words.battery(it)}").join("\n"),
   })
 
   Files.download(File([icalendar.write(events, garden.network.date)], "battery-changes.ics"))
@@ -126,7 +126,7 @@ view Month(first: Date, rounds: [Round]) {
         </time>
         <ul>
           for sensor in round.sensors {
-            <li>"{sensor.name} " <small>{words.battery(sensor.capacity_mah)}</small></li>
+            <li>"{sensor.name} " <small>{words.battery(sensor)}</small></li>
           }
         </ul>
       </div>

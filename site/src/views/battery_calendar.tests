@@ -1,6 +1,8 @@
-import test_tabs { BrowserTab, css }
-import ../pages { edit_sensor, headline, open_small_garden, open_view, open_with }
-import ../rules/gardens { plant, pond, shed, vine }
+import test_tabs { BrowserTab, css, open_blank_tab, open_tab }
+import ../pages {
+  edit_sensor, headline, open_copy, open_small_garden, open_view, open_with, save_copy, select_row,
+}
+import ../rules/gardens { plant, pond, saved_without_kinds, shed, vine }
 import ../rules/network { Link, pair_of }
 import ../rules/sensor { house }
 import ../rules/settings { Routine }
@@ -62,7 +64,7 @@ fn open_round_of_two() -> BrowserTab {
   tab = open_with(it => {
     plant(edit it, "Moss", pond, percent: 0)
     plant(edit it, "Reed", pond, percent: 10)
-    plant(edit it, "Sage", pond, mah: 220, percent: 1)
+    plant(edit it, "Sage", pond, mah: 220, percent: 1, battery: :cr2032)
   })
 
   open_view(tab, "Calendar")
@@ -192,4 +194,42 @@ test "lithium AAs are listed as an AA pair" {
   fit(tab, "Vine", "AA pair", "3000", "5")
   open_view(tab, "Calendar")
   expect tab.texts(css(".shopping")) == ["To buy: 4 × 400 mAh, 1 × AA pair (3,000 mAh)"]
+}
+
+test "an old garden keeps its batteries' names, and new kinds outlast a reload and a copy" {
+  set_time_limit(120s)
+  tab = open_blank_tab()
+  if each(true, false) {
+    tab.store(:local, "greenhouse-network", saved_without_kinds)
+    tab.visit("/")
+  } else {
+    tab.visit("/")
+    open_copy(tab, saved_without_kinds.bytes)
+  }
+
+  for (name, battery) in [("Vine", "200 mAh"), ("Fern", "AAA pair"), ("Pond", "CR2450")] {
+    select_row(tab, name)
+    expect tab.texts(css(".sensor-card dd"))[0].starts_with("{battery}, flat by")
+  }
+
+  fit(tab, "Vine", "AA pair", "3000", "5")
+  fit(tab, "Fern", "18650 cell", "3000", "1")
+  fit(tab, "Pond", "Other", "3000", "1")
+  phone = open_tab("/", browser: "phone")
+  open_copy(phone, save_copy(tab))
+  for (it, reloads) in [(tab, false), (tab, true), (phone, false)] {
+    if reloads { it.reload() }
+    open_view(it, "Calendar")
+    expect it.texts(css(".shopping"))
+      == ["To buy: 4 × 400 mAh, 1 × AA pair (3,000 mAh), 1 × 18650 cell, 1 × 3,000 mAh"]
+    for (name, kind) in [("Vine", "aa"), ("Pond", "other")] {
+      edit_sensor(it, name)
+      expect it.value("Battery") == kind
+      it.click("Cancel")
+    }
+  }
+
+  expect tab.texts(css(".round li")).has("Vine AA pair (3,000 mAh)")
+  tab.click("Download .ics")
+  expect tab.downloads()[1].text().contains(`Vine: AA pair (3\,000 mAh)`)
 }

@@ -1,8 +1,8 @@
 import test_tabs { BrowserTab, css, open_tab, wait }
 import time { Date }
 import ../pages {
-  date_change, edit_sensor, headline, open_january_garden, open_small_garden, open_view, open_with,
-  saved_garden, select_row,
+  date_change, edit_sensor, headline, open_copy, open_january_garden, open_small_garden, open_view,
+  open_with, save_copy, saved_garden, select_row,
 }
 import ../rules/gardens { friday, plant, pond, small_garden }
 
@@ -135,12 +135,8 @@ test "any other edit is the garden's last change, unless it changed nothing or i
 }
 
 test "a saved copy allows the same days as its garden" {
-  first = open_january_garden()
-  first.click("Garden")
-  first.click("Save a copy")
   tab = open_tab("/", browser: "phone")
-  tab.add_file("garden.json", "application/json", first.downloads()[0].body)
-  tab.type(css("input[type=file]"), "garden.json")
+  open_copy(tab, save_copy(open_january_garden()))
   date_change(tab, "Vine", "2027-02-06")
   expect outlook(tab) == after_february_6
 }

@@ -20,7 +20,7 @@ pub view SensorCard(now: Snapshot) {
     </header>
     <dl>
       <dt>"Battery"</dt>
-      <dd>"{words.battery(sensor.capacity_mah)}, flat by {words.date(now.flat_day)}"</dd>
+      <dd>"{words.battery(sensor)}, flat by {words.date(now.flat_day)}"</dd>
       <dt>"Each day"</dt>
       <dd>
         "{words.messages(traffic.own)} of its own, {words.messages(traffic.forwarded)} forwarded, "

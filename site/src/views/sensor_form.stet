@@ -1,7 +1,7 @@
 // The form that adds or edits a sensor.
 import widgets/toasts
 import ../garden
-import ../rules/batteries { Battery, battery_with }
+import ../rules/batteries { Battery }
 import ../rules/draft { Draft }
 import ../rules/edits { LinkDraft }
 import ../rules/sensor { Id }
@@ -84,14 +84,11 @@ pub view LinkFields(edit draft: LinkDraft) {
 }
 
 view BatteryFields(edit draft: Draft) {
-  live battery: Battery? = if @draft.mah is some(mah) { battery_with(mah) } else { none }
-
   <div class="fields">
     <label>
       "Battery"
-      <select value={@battery} on.change={@draft.mah = value?.mah}>
+      <select value={edit @draft.battery} on.change={@draft.mah = @draft.battery.mah}>
         for choice in Battery.all { <option value={choice.name}>{choice.label}</option> }
-        <option value="">"Other"</option>
       </select>
     </label>
     <label>"Capacity (mAh)" <input required inputmode="numeric" value={edit @draft.mah}/></label>

@@ -1,8 +1,7 @@
 // How dates and amounts are written, wherever they show.
 import locale
 import ../garden
-import ../rules/batteries { battery_with }
-import ../rules/sensor { Capacity, parts_per_message }
+import ../rules/sensor { Sensor, parts_per_message }
 
 pub fn date(day: Int) -> Text { locale.date(garden.network.date_of(day)) }
 
@@ -12,4 +11,4 @@ pub fn messages(thousandths: Int) -> Text {
   locale.number(F64(thousandths) / F64(parts_per_message), max_decimals: 1)
 }
 
-pub fn battery(mah: Capacity) -> Text { battery_with(mah)?.label else "{mah.with_commas()} mAh" }
+pub fn battery(sensor: Sensor) -> Text { sensor.battery.description(sensor.capacity_mah) }
