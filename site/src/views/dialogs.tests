@@ -1,5 +1,5 @@
 import test_tabs { BrowserTab, css, open_tab }
-import ../pages { edit_sensor, open_small_garden, open_view, select_row }
+import ../pages { edit_sensor, open_small_garden, open_view, saved_garden, select_row }
 
 with test_tabs
 
@@ -61,4 +61,33 @@ test "a move's form says so if it would now make a loop" {
   other.click("Save")
   expect tab.texts(css("dialog .alert"))
     == ["After a change in another tab, this would make a loop."]
+}
+
+fn replace_garden(tab: BrowserTab, command: Str) {
+  tab.click("Garden")
+  tab.click(command)
+  tab.click("Replace")
+}
+
+test "a form closes unsaved when another tab loads the example" {
+  (tab, other) = (open_small_garden(), open_tab("/"))
+  edit_sensor(tab, "Vine")
+  tab.type("Minutes between readings", "5")
+  replace_garden(other, "Load the example")
+  expect tab.texts(css("dialog h2")) == []
+  edit_sensor(tab, "Potting shed")
+  expect tab.value("Minutes between readings") == "15"
+}
+
+test "a form stays open, and saves, when another tab only renames a sensor" {
+  (tab, other) = (open_small_garden(), open_tab("/"))
+  edit_sensor(tab, "Vine")
+  tab.type("Minutes between readings", "5")
+  edit_sensor(other, "Pond")
+  other.type("Name", "Pool")
+  other.click("Save")
+  for command in ["Undo", "Redo"] { other.click(command) }
+  tab.click("Save")
+  expect saved_garden(tab).sensors.map(it => "{it.name} {it.interval_minutes}")
+    == ["Shed 60", "Vine 5", "Fern 10", "Pool 120"]
 }
