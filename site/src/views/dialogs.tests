@@ -1,5 +1,8 @@
 import test_tabs { BrowserTab, css, open_tab }
-import ../pages { edit_sensor, open_small_garden, open_view, saved_garden, select_row }
+import ../pages {
+  edit_sensor, open_copy, open_small_garden, open_view, save_unheard, saved_garden, select_row,
+}
+import ../rules/gardens { saved_without_kinds }
 
 with test_tabs
 
@@ -27,6 +30,10 @@ fn open_form(tab: BrowserTab, title: Str) {
     "Move Fern under Shed" => tab.press("alt+shift+left")
     "New link" => tab.click("Add a link")
     "New sensor" => tab.click("Add a sensor")
+    "Radio settings" => {
+      open_view(tab, "Traffic")
+      tab.click(title)
+    }
     else => tab.click("Edit {title}")
   }
 
@@ -90,4 +97,66 @@ test "a form stays open, and saves, when another tab only renames a sensor" {
   tab.click("Save")
   expect saved_garden(tab).sensors.map(it => "{it.name} {it.interval_minutes}")
     == ["Shed 60", "Vine 5", "Fern 10", "Pool 120"]
+}
+
+const titles = [
+  "Fern",
+  "Vine – Fern",
+  "Move Fern under Shed",
+  "New link",
+  "New sensor",
+  "Radio settings",
+]
+
+// A copy of the same garden is the hardest to tell from it, since even its names match.
+fn replace_with_copy(tab: BrowserTab) {
+  open_copy(tab, saved_without_kinds.bytes)
+  tab.click("Replace")
+}
+
+test "every form closes for good, however another tab replaces the garden" {
+  set_time_limit(240s)
+  title = titles[each(0..titles.size)]
+  (tab, other) = (open_small_garden(), open_tab("/"))
+  for way in ["Copy", "Copy", "Undo", "Redo", "Load the example", "Start an empty garden"] {
+    open_form(tab, title)
+    match way {
+      "Copy" => replace_with_copy(other)
+      "Undo" | "Redo" => other.click(way)
+      else => {
+        replace_garden(other, way)
+        expect tab.count(css("dialog")) == 0
+        other.click("Undo")
+      }
+    }
+
+    expect tab.count(css("dialog")) == 0
+  }
+}
+
+test "a tab that slept through a replacement closes its form, and saves nothing" {
+  (tab, elsewhere) = (open_small_garden(), open_tab("/", browser: "phone"))
+  edit_sensor(tab, "Vine")
+  tab.type("Minutes between readings", "5")
+  open_copy(elsewhere, saved_without_kinds.bytes)
+  save_unheard(tab, saved_garden(elsewhere))
+  tab.click("Save")
+  expect tab.count(css("dialog")) == 0 and saved_garden(tab) == saved_garden(elsewhere)
+}
+
+test "what she was typing outside a dialog doesn't pass to a new garden either" {
+  set_time_limit(120s)
+  (field, typed, fresh) = each(
+    (css(".sensor-card input"), "2027-02-06", "2027-03-01"),
+    (css(".next-round input"), "2027-02-06", "2027-03-01"),
+    ("Days to spare", "3", "7"),
+  )
+
+  (tab, other) = (open_small_garden(), open_tab("/"))
+  select_row(tab, "Vine")
+  open_view(tab, "Calendar")
+  tab.type(field, typed)
+  replace_with_copy(other)
+  tab.press("enter")
+  expect tab.value(field) == fresh and tab.is_disabled("Undo")
 }
