@@ -1,5 +1,6 @@
 // The saved network, brought up to today, and what follows from it.
 import locale
+import page
 import storage
 import time { Date }
 import extra/undo
@@ -44,6 +45,13 @@ pub fn change(make_change: fn(edit Network)) -> ignorable Bool {
     make_change(edit it)
     true
   })
+}
+
+// The new garden gets an id of its own, so that no form that was opened on the old one saves into
+// it.
+pub fn replace_with(take other: Network) {
+  other.id = page.uuid()
+  change(it => it = copy other)
 }
 
 // Saves what she would have by telling the page on `day`. It keeps nothing, and returns false, if

@@ -49,7 +49,7 @@ pub fn Draft.is_name_taken(self, network: Network) -> Bool {
 // Returns false if a field is empty or wrong, or the relay has gone.
 pub fn Draft.save(self, edit network: Network) -> Bool {
   spec id = @id(old network)
-  claim network.date == (old network).date
+  claim network.id == (old network).id and network.date == (old network).date
   claim network.radio == (old network).radio and network.routine == (old network).routine
 
   // A full form with a free name is saved, if it doesn't move a sensor.

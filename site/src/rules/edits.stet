@@ -42,6 +42,7 @@ pub fn LinkDraft.save(self, edit network: Network, one: Id, other: Id) -> Bool {
     @is_saved_as((old network).link(one, other), network.link(one, other))
   }
 
+  claim network.id == (old network).id
   claim network.sensors == (old network).sensors and network.date == (old network).date
   claim network.radio == (old network).radio and network.routine == (old network).routine
   claim every ends: Pair {

@@ -30,6 +30,7 @@ fn id_of(spot: Spot?) -> Id { spot.map(it => Int(it) + 1) else house }
 
 pub fn example(date: StartDate) -> Network {
   var network = Network(date)
+  network.id = "example"
   for spot in Spot.all {
     (id, relay) = (id_of(spot), id_of(spot.relay))
     mah = spot.battery.mah else panic("the example has only common batteries")

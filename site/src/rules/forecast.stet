@@ -315,7 +315,7 @@ pub fn aged_to(take network: Network, date: StartDate) -> Network {
   claim result.date == if away > 0 { date } else { (old network).date }
 
   // The days change nothing that she entered but the charges, and none of those goes up.
-  claim identical(result.links, (old network).links)
+  claim result.id == (old network).id and identical(result.links, (old network).links)
   claim result.radio == (old network).radio and result.routine == (old network).routine
   claim result.sensors.size == (old network).sensors.size
   claim every i, it in (old network).sensors {
@@ -346,7 +346,7 @@ pub fn fitted_on(network: Network, ids: [Id], day: Date, today: StartDate) -> Ne
   // The batteries that she names are full on that day, and all the rest is as the days left it.
   claim if result is some(fitted) and aged_to(network, fitted.date) returns aged {
     identical(fitted.links, aged.links)
-      and (fitted.radio, fitted.routine) == (aged.radio, aged.routine)
+      and (fitted.id, fitted.radio, fitted.routine) == (aged.id, aged.radio, aged.routine)
       and fitted.sensors.size == aged.sensors.size
       and every i, it in aged.sensors {
         fresh = Sensor { ..it, charge_nah: it.capacity_mah * nah_per_mah }

@@ -29,6 +29,8 @@ pub fn pair_of(one: Id, other: Id) -> Pair? {
 pub type StartDate = Date where it.year <= 9000
 
 pub type Network {
+  // This tells a garden from one that replaced it, even if that's a copy. Edits leave it alone.
+  pub id: Text = "",
   pub readonly sensors: List<Sensor>,
   pub readonly links: Map<Pair, Link>,
   // The sensors' charges are those on the morning of this day.

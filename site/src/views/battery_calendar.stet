@@ -17,7 +17,7 @@ pub view BatteryCalendar() {
   live rounds = plan_rounds(garden.network, @days)
 
   <div class="fields routine">
-    <RoutineFields/>
+    <RoutineFields key={garden.network.id}/>
     <button class="ghost" on.click={Window.print()}><Icon name={icons.printer}/>"Print"</button>
     <button class="primary" disabled={@rounds.is_empty()} on.click={download(@rounds)}>
       <Icon name={icons.download}/>"Download .ics"
@@ -25,8 +25,8 @@ pub view BatteryCalendar() {
   </div>
   <LinkWarning/>
   if @rounds.first() is some(next) {
-    // A day that she gave for one round isn't kept for the next.
-    <NextRound key="{next.date} {names(next)}" round={next}/>
+    // A day that she gave for one round isn't kept for the next, or for another garden's.
+    <NextRound key="{garden.network.id} {next.date} {names(next)}" round={next}/>
     <p class="shopping">
       <b>"To buy: "</b>
       {shopping_list(@rounds).map(it => "{it.count} × {it.battery.description(it.mah)}").join(", ")}

@@ -17,26 +17,31 @@ pub type Form =
   | radio
 
 var form: Form? = none
+var garden_id = ""
 
-pub fn open(chosen: Form) { @form = chosen }
+pub fn open(chosen: Form) {
+  @form = chosen
+  @garden_id = garden.network.id
+}
 
 pub fn close() { @form = none }
 
-// A form lasts only as long as the sensors that it's about, since a new one may get the same id.
-fn Form.is_orphaned(self) -> Bool {
-  subjects: List<Id> = match self {
+// A form lasts only as long as its garden and the sensors that it's about, since another sensor may
+// get the same id.
+fn is_orphaned(current: Form) -> Bool {
+  subjects: List<Id> = match current {
     :sensor(id) => [id]
     :link(pair) => [pair.low, pair.high]
     :move(sensor, relay, _) => [sensor, relay]
     :new_sensor(_) | :new_link(_) | :radio => []
   }
 
-  subjects.any(id => not garden.network.places().has(id))
+  @garden_id != garden.network.id or subjects.any(id => not garden.network.places().has(id))
 }
 
-// Otherwise the form would spring open again if its sensor came back.
-task close_when_removed_elsewhere {
-  run while @form is some(current) and current.is_orphaned()
+// Otherwise the form would spring open again if its sensor or its garden came back.
+task close_when_orphaned {
+  run while @form is some(current) and is_orphaned(current)
 
   close()
 }
@@ -44,7 +49,7 @@ task close_when_removed_elsewhere {
 pub view Dialogs() {
   current = @form else return
 
-  if current.is_orphaned() { return }
+  if is_orphaned(current) { return }
 
   match current {
     :new_sensor(relay) => <SensorForm start={draft_under(relay)}/>

@@ -61,7 +61,7 @@ action replace_garden(network: Network) {
     if not agrees { return }
   }
 
-  garden.change(it => it = copy network)
+  garden.replace_with(network)
   playback.go_to(0)
   selection.select(house)
 }

@@ -31,6 +31,6 @@ pub view SensorCard(now: Snapshot) {
         if dependents.is_empty() { "No other sensor" } else { {locale.list(dependents)} }
       </dd>
     </dl>
-    <BatteryChange key={now.id} sensors={[sensor]} label="Fresh battery"/>
+    <BatteryChange key="{garden.network.id} {now.id}" sensors={[sensor]} label="Fresh battery"/>
   </article>
 }
