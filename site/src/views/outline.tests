@@ -1,5 +1,7 @@
 import test_tabs { css }
-import ../pages { headline, open_small_garden, open_with, select_row, sensor_names }
+import ../pages {
+  headline, open_january_garden, open_small_garden, open_with, select_row, sensor_names,
+}
 import ../rules/gardens { fern, shed }
 import ../rules/network { Link }
 
@@ -58,4 +60,10 @@ test "a sensor can be put ahead of another that has the same relay" {
   select_row(tab, "Pond")
   tab.press("alt+shift+up")
   expect sensor_names(tab) == ["Pond", "Shed", "Vine", "Fern"]
+}
+
+test "a silence that has begun reads Already, under a heading that isn't the house's" {
+  tab = open_january_garden()
+  expect tab.texts(css(".fate span")) == ["Apr 13, 2028", "Already", "Already", "Mar 15, 2031"]
+  expect tab.texts(css("[role=treeitem]"))[0] == "House" and tab.is_visible("Silent from")
 }

@@ -1,5 +1,5 @@
 import test_tabs
-import ../pages { cells, open_small_garden, open_view }
+import ../pages { cells, open_january_garden, open_small_garden, open_view }
 
 with test_tabs
 
@@ -36,4 +36,11 @@ test "the radio's form saves the figure that she changed, and keeps another tab'
   for label in labels {
     expect tab.value(label).to_float() == if label == hers { 7.0 } else { 3.0 }
   }
+}
+
+test "a flat battery reads Already, and one that's only cut off keeps its date" {
+  tab = open_january_garden()
+  open_view(tab, "Traffic")
+  expect [1, 2, 3].map(row => "{cells(tab, row)[0]}: {cells(tab, row)[5]}")
+    == ["Vine: Already", "Shed: Apr 13, 2028", "Fern: Aug 7, 2028"]
 }
