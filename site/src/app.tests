@@ -1,6 +1,6 @@
 import test_tabs { BrowserTab, css, open_blank_tab, open_tab, wait }
-import ./pages { headline, open_small_garden, open_view, open_with }
-import ./rules/gardens { fern, plant, pond, shed }
+import ./pages { cells, headline, open_small_garden, open_view, open_with, select_row }
+import ./rules/gardens { fern, plant, pond, shed, small_garden }
 import ./rules/network { Link }
 import ./rules/sensor { house }
 
@@ -96,4 +96,23 @@ test "in a long outline, a drag lands on the row under the pointer" {
   tab.press_in(css("[role=tree]"), "end")
   tab.drag(css(".sensor", showing: "Bed 79"), css(".sensor", showing: "Bed 74"))
   expect tab.texts(css("dialog h2")) == ["Move Bed 79 under Bed 74"]
+}
+
+test "every view gives a failure its true date until that day, and then says Already" {
+  set_time_limit(120s)
+
+  // Vine lasts 42 days. The day that she's looking at in the forecast makes no difference.
+  (days_ago, date) =
+    each((40, "Mar 3, 2027"), (41, "Mar 2, 2027"), (42, none), (43, none), (400, none))
+  tab = open_with(it => it = small_garden(it.date_of(-days_ago)))
+  select_row(tab, "Vine")
+  for days_ahead in ["0", "10"] {
+    open_view(tab, "Forecast")
+    tab.type("Days from today", days_ahead)
+    shown = tab.texts(css(".fate span"))[1..3] + tab.texts(css(".losses button"))[..1]
+    open_view(tab, "Traffic")
+    expect (shown + cells(tab, 1)[5..]).all(it => it == (date else "Already"))
+    expect tab.texts(css(".sensor-card dd"))[0]
+      == (date.map(it => "200 mAh, flat by {it}") else "200 mAh. Already flat")
+  }
 }
