@@ -1,7 +1,7 @@
+.panel .headings { display: flex; justify-content: space-between; margin-bottom: -0.6rem; padding-bottom: 0.2rem; border-bottom: 1px solid var(--border); }
 .outline { max-height: 70vh; margin-inline: -0.5rem; border: 0; background: none; }
 .outline :global([role="treeitem"]) { height: 2.5rem; }
 .sensor, .home { display: flex; flex: 1; align-items: center; gap: 0.55rem; min-width: 0; padding-block: 0.2rem; line-height: 1.25; }
-.home small { margin-inline-start: auto; }
 b { font-weight: 600; }
 small { color: var(--muted-foreground); font-size: 0.75rem; }
 

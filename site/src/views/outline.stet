@@ -28,6 +28,7 @@ pub view Outline() {
         <Icon name={icons.plus}/>"Add a sensor"
       </button>
     </header>
+    <p class="headings"><small>"Sensor"</small><small>"Silent from"</small></p>
     <movable.Movable
       tree={@tree}
       label="Relay tree"
@@ -92,11 +93,11 @@ view RowText(id: Id) {
         </small>
       </span>
       <span class="fate" class.first={now.silent_day == garden.first_silent_day}>
-        <span>{words.date(now.silent_day)}</span><small>{cause(now)}</small>
+        <span>{words.failure_date(now.silent_day)}</span><small>{cause(now)}</small>
       </span>
     </span>
   } else {
-    <span class="home"><Icon name={icons.house}/><b>"House"</b><small>"Silent from"</small></span>
+    <span class="home"><Icon name={icons.house}/><b>"House"</b></span>
   }
 }
 

@@ -20,7 +20,10 @@ pub view SensorCard(now: Snapshot) {
     </header>
     <dl>
       <dt>"Battery"</dt>
-      <dd>"{words.battery(sensor)}, flat by {words.date(now.flat_day)}"</dd>
+      <dd>
+        {words.battery(sensor)}
+        if now.flat_day == 0 { ". Already flat" } else { ", flat by {words.date(now.flat_day)}" }
+      </dd>
       <dt>"Each day"</dt>
       <dd>
         "{words.messages(traffic.own)} of its own, {words.messages(traffic.forwarded)} forwarded, "

@@ -56,7 +56,7 @@ view BandBar(band: Band, total: Int) {
 
 view LossRow(loss: Loss, number: Int) {
   <li class="color-{number % color_count}" class.passed={loss.day <= playback.day}>
-    <button class="link" on.click={playback.go_to(loss.day)}>{words.date(loss.day)}</button>
+    <button class="link" on.click={playback.go_to(loss.day)}>{words.failure_date(loss.day)}</button>
     <span>
       <b>{garden.network.name(loss.culprit)}</b>
       if loss.is_link { " has no working link" } else { " dies" }

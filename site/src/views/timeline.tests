@@ -38,7 +38,7 @@ test "a link that isn't working is blamed for every sensor behind it" {
   })
 
   expect tab.texts(css(".losses li:first-child > *"))
-    == ["Mar 1, 2027", "Shed has no working link, cutting off Vine and Fern", "−216 a day"]
+    == ["Already", "Shed has no working link, cutting off Vine and Fern", "−216 a day"]
   expect tab.texts(css(".who small")) == ["Cut off", "Cut off", "Cut off", "12 a day"]
 }
 

@@ -68,7 +68,7 @@ fn cell_text(row: TrafficRow, field: Str) -> Text {
     "forwarded" => words.messages(row.forwarded)
     "retries" => words.messages(row.retries)
     "drain_nah" => locale.number(F64(row.drain_nah) / F64(nah_per_mah), decimals: 2)
-    "flat_day" => words.date(row.flat_day)
+    "flat_day" => words.failure_date(row.flat_day)
     else => row.name
   }
 }

@@ -5,6 +5,11 @@ import ../rules/sensor { Sensor, parts_per_message }
 
 pub fn date(day: Int) -> Text { locale.date(garden.network.date_of(day)) }
 
+// The forecast begins today, so it has no date for a silence or a flat battery that has begun.
+pub fn failure_date(day: Int) -> Text {
+  if day == 0 { "Already" } else { date(day) }
+}
+
 pub fn days(count: Int) -> Text { count.with_noun("day", "days") }
 
 pub fn messages(thousandths: Int) -> Text {
