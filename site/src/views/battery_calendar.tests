@@ -139,8 +139,9 @@ test "the download has an event for each round" {
   expect lines[6..9] == [
     "DTSTART;VALUE=DATE:20270403",
     "SUMMARY:Change batteries: Vine",
-    "DESCRIPTION:Vine: 200 mAh",
+    `DESCRIPTION:Vine: 200 mAh\nPlanned on Mar 1\, 2027`,
   ]
+  expect tab.has_text(css(".details"), "into a calendar of its own, and empty that calendar first")
 }
 
 test "the printout says that a broken link has left a relay's changes out of it" {
