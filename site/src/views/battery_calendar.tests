@@ -1,8 +1,8 @@
-import test_tabs { BrowserTab, css, open_blank_tab, open_tab }
+import test_tabs { BrowserTab, css, open_blank_tab, open_tab, wait }
 import ../pages {
   edit_sensor, headline, open_copy, open_small_garden, open_view, open_with, save_copy, select_row,
 }
-import ../rules/gardens { plant, pond, saved_without_kinds, shed, vine }
+import ../rules/gardens { plant, pond, saved_without_kinds, shed, small_garden, vine }
 import ../rules/network { Link, pair_of }
 import ../rules/sensor { house }
 import ../rules/settings { Routine }
@@ -233,4 +233,19 @@ test "an old garden keeps its batteries' names, and new kinds outlast a reload a
   expect tab.texts(css(".round li")).has("Vine AA pair (3,000 mAh)")
   tab.click("Download .ics")
   expect tab.downloads()[1].text().contains(`Vine: AA pair (3\,000 mAh)`)
+}
+
+test "every event ends with the day of its own plan, whenever the garden was saved" {
+  set_time_limit(120s)
+  days_ahead = each(-52, 0, 366)
+  tab = open_with(it => it = small_garden(it.date_of(days_ahead)))
+  open_view(tab, "Calendar")
+  for i, today in [`Mar 1\, 2027`, `Mar 2\, 2027`] {
+    tab.click("Download .ics")
+    lines = tab.downloads()[i].text().replace("\r\n ", "").lines().map(it => Text(it))
+    expect lines.count(
+      it => it.starts_with("DESCRIPTION:") and it.ends_with("\\nPlanned on {today}")
+    ) == tab.count(css(".round"))
+    wait(24h)
+  }
 }
