@@ -13,8 +13,7 @@ The brief doesn't settle these, and each can do harm as it's built.
 
 1. **Is "the earliest failure" the first silence, or the first flat battery?** It's built as the first silence. So a move that reconnects a silent sensor is suggested even if its new relay then dies in 2 days instead of 11. The other reading would hide such moves.
 2. **Should a date be the day that a battery runs out?** It's the first whole day of silence, which is the day after. So with one day to spare, a battery may run out some hours before its change. Nor can the calendar keep up with one that lasts under a day.
-3. **Should a new calendar file cancel the last one's events?** It doesn't, so if the plan changes, the old dates stay in her calendar app.
-4. **Is the browser's ordinary storage enough?** A browser that's killed can lose the last minute's changes. Stet has a safer store, but gardens that are already saved would have to be moved there.
+3. **Is the browser's ordinary storage enough?** A browser that's killed can lose the last minute's changes. Stet has a safer store, but gardens that are already saved would have to be moved there.
 
 ## Using it
 
@@ -58,6 +57,7 @@ The brief leaves these open.
 - Time goes by whole days, and a sensor works on any day that it begins with some charge. A sensor's readings a day are rounded down to a thousandth, which is 0.6% short for one that reports weekly.
 - **A battery change can be dated from the garden's last change up to today,** since the page keeps no earlier past. A dated change counts as made on its own day, and any other edit on the day that you make it. Opening the page or saving a copy is no change. So enter late walks first, oldest first. Undo brings the earlier days back, until you reload or edit in another tab.
 - The calendar's weekday and margin give way if they would waste over half of a battery, or if a change is overdue.
+- The page can't see your calendar app, so a new file cancels none of the last one's events. Each event says when it was planned. Import the file into a calendar of its own, and empty that first.
 - A form saves only the fields that you changed, so one that's left open takes back neither the passing days nor another tab's edits. If both tabs change the same field, the later save wins. A new capacity keeps the battery's percentage.
 - Replacing the garden, or undoing or redoing that, closes any open form unsaved, in every tab. A tab that sleeps through both a replacement and its undoing keeps its form, since it wakes to the same garden.
 - A tab that has missed another's save turns down your next change, shows the newer garden, and asks you to try again.

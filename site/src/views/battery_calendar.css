@@ -1,5 +1,6 @@
 .routine > label { flex-grow: 0; flex-basis: 9rem; }
 .routine > .ghost { margin-inline-start: auto; }
+.routine > .hint { text-align: end; }
 b { font-weight: 600; }
 small { color: var(--muted-foreground); white-space: nowrap; }
 

@@ -22,6 +22,9 @@ pub view BatteryCalendar() {
     <button class="primary" disabled={@rounds.is_empty()} on.click={download(@rounds)}>
       <Icon name={icons.download}/>"Download .ics"
     </button>
+    <p class="hint">
+      "Import the file into a calendar of its own, and empty that calendar first, or an old plan's events will stay."
+    </p>
   </div>
   <LinkWarning/>
   if @rounds.first() is some(next) {
@@ -48,10 +51,11 @@ fn month_start(months: Int) -> Date {
 }
 
 fn download(rounds: [Round]) {
+  planned = "Planned on {locale.date(garden.today)}"
   events = rounds.map(round => DayEvent {
     date: round.date,
     summary: "Change batteries: {names(round)}",
-    description: round.sensors.map(it => "{it.name}: {words.battery(it)}").join("\n"),
+    description: round.sensors.map(it => "{it.name}: {words.battery(it)}\n").join("") + planned,
   })
 
   Files.download(File([icalendar.write(events, garden.network.date)], "battery-changes.ics"))

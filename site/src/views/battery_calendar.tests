@@ -121,8 +121,10 @@ test "every battery of a round is in its month, the shopping list and the downlo
 
   tab.click("Download .ics")
   lines = tab.downloads()[0].text().lines().map(it => Text(it))
-  expect lines[7..9]
-    == ["SUMMARY:Change batteries: Moss and Sage", `DESCRIPTION:Moss: 100 mAh\nSage: CR2032`]
+  expect lines[7..9] == [
+    "SUMMARY:Change batteries: Moss and Sage",
+    `DESCRIPTION:Moss: 100 mAh\nSage: CR2032\nPlanned on Mar 1\, 2027`,
+  ]
 
   // A calendar app would keep only one of two events that had the same id.
   expect Set.of(lines.filter(it => it.starts_with("UID:"))).size == tab.count(css(".round"))
