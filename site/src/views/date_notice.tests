@@ -1,7 +1,7 @@
 import test_tabs { css }
 import time { Date }
-import ../pages { headline, open_with }
-import ../rules/gardens { small_garden }
+import ../pages { headline, open_with, saved_garden }
+import ../rules/gardens { grow, small_garden }
 
 with test_tabs
 
@@ -24,4 +24,26 @@ test "the page warns her just when what it calls today isn't the clock's day" {
     expect (tab.texts(css(".when dd")) == [today]) != tab.is_visible("Count from today")
     test_tabs.wait(16h)
   }
+}
+
+const next_year = Date { year: 2028, month: 3, day: 1 }
+
+test "counting from today leaves half-used batteries half used" {
+  tab = open_with(
+    it => it.set_charges(next_year, it.sensors.map(sensor => sensor.full_charge() / 2))
+  )
+  tab.click("Count from today")
+  expect tab.texts(css(".bud .percent")) == ["50%", "50%", "50%", "50%"]
+  expect headline(tab) == "Vine dies first, on Mar 22, 2027"
+}
+
+test "counting from today changes nothing in a garden but its date" {
+  set_time_limit(120s)
+  var network = grow(:everyday(u32(each(0..3))))
+  charges = network.sensors.map(it => it.charge_nah)
+  network.set_charges(next_year, charges)
+  tab = open_with(it => it = copy network)
+  tab.click("Count from today")
+  network.set_charges(Date { year: 2027, month: 3, day: 1 }, charges)
+  expect saved_garden(tab) == network
 }
