@@ -7,14 +7,6 @@ Far greenhouse sensors reach the house by passing messages through nearer ones. 
     stet test           # runs its tests, and needs Chromium
     stet release        # writes the site to site/dist
 
-## Open questions for the owner
-
-The brief doesn't settle these, and each can do harm as it's built.
-
-1. **Is "the earliest failure" the first silence, or the first flat battery?** It's built as the first silence. So a move that reconnects a silent sensor is suggested even if its new relay then dies in 2 days instead of 11. The other reading would hide such moves.
-2. **Should a date be the day that a battery runs out?** It's the first whole day of silence, which is the day after. So with one day to spare, a battery may run out some hours before its change. Nor can the calendar keep up with one that lasts under a day.
-3. **Is the browser's ordinary storage enough?** A browser that's killed can lose the last minute's changes. Stet has a safer store, but gardens that are already saved would have to be moved there.
-
 ## Using it
 
 It opens on an example. Play with that, or choose **Start your own**.
@@ -35,11 +27,14 @@ Changes can be undone until you reload or edit in another tab, and the menu save
 | A sensor goes silent as soon as any relay above it dies. | On any day, a sensor is reporting just when it and every relay above it have some charge and a working link. The sensor that's blamed for a silence is on its route, and fails on that day. | Grouping the silences for the headline and the timeline. |
 | Every forwarded reading is counted at each hop. | On any day, a sensor's messages are exactly the readings that start at it or get as far as it. The readings that reach the house are exactly those of the sensors that aren't silent. | The day's total of retries, and the timeline's bands. |
 | Batteries run down as "What it assumes" says. | The retries and each day's drain. Each morning's charge is the last one's less that drain, and a battery is empty, and at 0%, just from its flat day. | The other percentages. |
-| If you follow the calendar, no battery begins a day flat. | That, for every sensor and every day that's planned, at the drain that it has with all of them alive and the links as they are. A battery always has your days to spare, or half of its life if that's less, and none is taken out with over half of a fresh one's life left. The rounds are in order, and list a sensor at most once. | That the plan covers the twelve months, and the list of batteries to buy. |
+| If you follow the calendar, no battery begins a day flat. | That, for every sensor and every day that's planned, at the drain that it has with all of them alive and the links as they are. A battery always has your days to spare, or half of its life if that's less, and none is taken out with over half of a fresh one's life left. The rounds are in order, and list a sensor at most once. | That the plan covers the twelve months, and that the list has every battery to buy. |
 | Changes fall on your weekday. | For every change after today, if a fresh battery lasts at least twice your days to spare, plus 12 days. | The weekday for shorter lives, and that a change waits for the last of your days that will do. |
 | Every sensor's route leads to the house, with no loops. | This is checked at run time, on every change and on every file that's read, and it's proved that no code gets round the check. | That a damaged file is refused. |
-| An edit changes only what you asked for. | Adding, editing or moving a sensor alters no other. Removing one always works, takes just it and its links, and hands its sensors up. Setting or removing a link alters no other. Fitting batteries fills all those named, and changes nothing else. A form for a sensor or a link saves the fields that you changed, and leaves the others as they are by then. A full form with a free name and a relay that exists is never refused, unless it moves a sensor. | What a sensor's form opens with, that it can move a sensor, which names are free, that a refused form saves nothing, and the radio's form. |
-| The passing days only run the batteries down. | They change nothing but the date and the charges, which become those of the forecast and never rise. A clock that's set back before the garden's saved date changes nothing. | Reading today's date in your time zone. |
+| Telling the page late about a battery change gives the same charges, forecast and calendar as telling it on the day. | A change is taken just for a day from the garden's date up to today. On that day, the batteries that you name are full, and all the rest is as the passing days left it. No other battery gains any charge. | That the garden's date is that of its last change, after an Undo or in a copy too, and that the page then shows the same as if you'd told it on the day. |
+| A battery is never named as a kind that you didn't choose, except in a garden saved before kinds were kept. | A sensor's form opens on its kind. It saves the kind that you choose, and a new capacity alone leaves the kind as it is. Each line of the shopping list is the kind and capacity of a sensor in some round. | The wording of the names, the list's counts and order, and the kinds that old gardens get. |
+| An edit is never saved into a garden that replaced the one that you were editing. | Nothing. | All of it, for every form, and for each way of replacing the garden. |
+| An edit changes only what you asked for. | Adding, editing or moving a sensor alters no other. Removing one always works, takes just it and its links, and hands its sensors up. Setting or removing a link alters no other. Fitting batteries fills all those named, and changes nothing else. A form for a sensor or a link saves the fields that you changed, and leaves the others as they are by then. A full form with a free name and a relay that exists is never refused, unless it moves a sensor. | What a sensor's form opens with, apart from its kind of battery, that it can move a sensor, which names are free, that a refused form saves nothing, and the radio's form. |
+| The passing days only run the batteries down. | They change nothing but the date and the charges, which become those of the forecast and never rise. A clock that's set back before the garden's saved date changes nothing. | Reading today's date in your time zone, and that **Count from today** changes only the date. |
 
 The proofs are about calls that return, and stop at site/src/rules/. So it's only tested that the page passes the rules the right garden, forecast, day and sensors, and draws their answers. The same goes for saving, undo, other tabs, the calendar file and what's on the printout. How that falls on sheets of paper isn't tested.
 
@@ -47,9 +42,11 @@ The tests also compare the forecast, the moves and the calendar with slow, plain
 
 ## What it assumes
 
-The brief leaves these open.
+The brief leaves these open, and each has its limits.
 
-- **The earliest failure is the first silence,** whether from a flat battery or a link that isn't working. If two sensors fail on the same day, a move that saves only one isn't suggested.
+- **The earliest failure is the first silence,** whether from a flat battery or a link that isn't working. So a move that reconnects a silent sensor is suggested even if its new relay then dies much sooner. If two sensors fail on the same day, a move that saves only one isn't suggested.
+- **A date is the first whole day of silence,** which is the day after a battery runs out. So with one day to spare, a battery may run out some hours before its change. Nor can the calendar keep up with one that lasts under a day. A failure that has begun by today reads "Already".
+- **The browser's ordinary storage is enough.** A browser that's killed can lose the last minute's changes.
 - A link's quality is the share of tries that get through, and is the same both ways. A message is tried until it does. Over a link that isn't working, it's tried once and lost. That goes for the calendar too, which warns of it.
 - A battery pays for each try, for each message received and for sleeping, and leaks 2% of its capacity a year. Cold weather isn't modeled.
 - A battery is named by the kind that you chose, with its capacity if that isn't the usual one. In a garden or a copy from before kinds were kept, the kind is guessed from the capacity, and stays until you choose another.
