@@ -12,12 +12,32 @@ Far greenhouse sensors reach the house by passing messages through nearer ones. 
 It opens on an example. Play with that, or choose **Start your own**.
 
 - **Add a sensor** with its battery, its reporting interval and the quality of its link. To nest it, drag it onto its relay, press Alt, Shift and an arrow, or change **Reports to**.
-- **Forecast** plays the months forward, as batteries die and traffic drops.
+- **Forecast** plays the months forward, as batteries die and traffic drops. On a phone, its picture starts large enough to read the names, so you may have to pan.
 - **Traffic** has each sensor's forwarded messages, retries and drain. Set **Radio settings** there from your sensors' data sheet, since the starting figures are only guesses.
 - **Links** has every pair that you've tried. Spare links that work give you **Moves that buy time**.
 - **Calendar** plans a year of battery changes on the weekday that suits you, to print or download. When you change one, tell the page, here or on the sensor's card, and give the day if it wasn't today. Otherwise it runs the batteries down as the days pass.
 
 Changes can be undone until you reload or edit in another tab, and the menu saves a copy to a file.
+
+## Trips, sharing and marking
+
+- **Trips** are added and removed in Calendar. One may last up to 365 days, and can't end before it begins or before today. Those that overlap or touch are listed apart, and planned as one. One that's over is neither listed nor marked in the months.
+- **No round falls on a day away.** A change that would moves to the eve, which is the day before the trip. It waits for your first day back instead if the trip has begun, if the battery is full on the eve, or if it will last the trip and has over half of a fresh one's life left on the eve. To last, it needs charge on the morning that you're back.
+- **A battery that won't last even so** is changed on your first day back too. The calendar warns of it, on screen and on paper, for each trip whose eve is in its twelve months. Until the trip begins, it gives the least capacity that would last if fitted on the eve.
+- **Days early to share a round** is from 0 to 90. Rounds are planned earliest first, and a battery joins one if its own change, after any move for a trip, is at most that many days later, unless it has over half of a fresh one's life left. Its next change counts from that round. The cost is beside the shopping list.
+- **Marking** the next round changes only the batteries that are ticked.
+
+Trips and sharing are saved, copied, undone and replaced with the garden. The forecast and the moves ignore them, and you can still date a change on a day away.
+
+The calendar's older rules give way like this. With no trips and no sharing, the rounds are as they always were.
+
+| Rule | Gives way |
+|-|-|
+| No battery begins a day flat. | Only as a warning says, from its date until you're back. |
+| A battery has your days to spare. | While you're away, up to the change on your first day back. And as before, when a change is overdue, or the margin is over half of the battery's life. |
+| Changes fall on your weekday. | On a trip's eve and your first day back, and for a battery that joins a round that's off your weekday. And as before, when a change is overdue, or your weekday would waste over half of the battery. |
+| A change waits for the last of your days that will do. | When it moves for a trip, or joins an earlier round. |
+| No battery is taken out with over half of its life left. | Only on the eve of a trip that it wouldn't last. Never for sharing. |
 
 ## Its rules, and what's proved
 
@@ -53,7 +73,6 @@ The brief leaves these open, and each has its limits.
 - A sensor that's cut off goes on sending, and never finds another relay by itself.
 - Time goes by whole days, and a sensor works on any day that it begins with some charge. A sensor's readings a day are rounded down to a thousandth, which is 0.6% short for one that reports weekly.
 - **A battery change can be dated from the garden's last change up to today,** since the page keeps no earlier past. A dated change counts as made on its own day, and any other edit on the day that you make it. Opening the page or saving a copy is no change. So enter late walks first, oldest first. Undo brings the earlier days back, until you reload or edit in another tab.
-- The calendar's weekday and margin give way if they would waste over half of a battery, or if a change is overdue.
 - The page can't see your calendar app, so a new file cancels none of the last one's events. Each event says when it was planned. Import the file into a calendar of its own, and empty that first.
 - A form saves only the fields that you changed, so one that's left open takes back neither the passing days nor another tab's edits. If both tabs change the same field, the later save wins. A new capacity keeps the battery's percentage.
 - Replacing the garden, or undoing or redoing that, closes any open form unsaved, in every tab. A tab that sleeps through both a replacement and its undoing keeps its form, since it wakes to the same garden.
