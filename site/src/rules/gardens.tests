@@ -7,6 +7,7 @@ import ./sensor { Capacity, Id, Minutes, Percent, Sensor, charge_at, house }
 import ./settings { Hundredths, Radio }
 
 pub const friday = Date { year: 2027, month: 1, day: 8 }
+pub const march_1 = Date { year: 2027, month: 3, day: 1 }
 
 // Adds a sensor, and a working link to its relay.
 pub fn plant(

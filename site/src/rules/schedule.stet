@@ -5,16 +5,14 @@ import ./batteries { Battery }
 import ./forecast { days_lasting }
 import ./network { Network }
 import ./sensor { Capacity, Sensor, nah_per_mah }
-import ./settings { Routine }
+import ./settings { Routine, ShareDays }
 import ./traffic { Traffic, daily_traffic, is_traffic_of }
 import ./tree { Tree }
-
-part proofs/schedule
 
 // One walk round the garden, and the sensors that get a battery on it.
 pub data Round { key date: Date, sensors: List<Sensor> }
 
-// The rounds of the next `days` days, in order.
+// The rounds of the next `days` days, in order. There's one on each day that some battery is due.
 pub fn plan_rounds(network: Network, days: Size) -> List<Round> {
   spec busiest = full_traffic(network)
 
@@ -38,12 +36,22 @@ pub fn plan_rounds(network: Network, days: Size) -> List<Round> {
   }
 
   traffic = full_traffic(network)
-  changes = List.filled_by(
-    traffic.size,
-    i => days_for(network, network.sensors[i], traffic[i].drain_nah, days),
-  )
-  rounds = gather(network, changes)
-  proof rounds_serve_all(network, rounds, traffic, changes, days)
+  var cells =
+    List.filled_by(traffic.size, i => first_cell(network, network.sensors[i], traffic[i].drain_nah))
+  var rounds = List<Round>()
+  for day in 0..days {
+    if not cells.any(it => it.due_day == day) { continue }
+    var sensors = List<Sensor>()
+    for i, sensor in network.sensors {
+      if cells[i].joins(day, network.routine.share_days) {
+        sensors.push(sensor)
+        cells[i] = fresh_cell(network, cells[i].life, day)
+      }
+    }
+
+    rounds.push(Round { date: network.date_of(day), sensors })
+  }
+
   rounds
 }
 
@@ -73,7 +81,7 @@ spec fn stays_charged(
 }
 
 // A battery always has her days to spare, or half of its life if that's less. It's changed on her
-// weekday, unless it's due today or that might waste over half of it.
+// weekday, unless it's due today, that might waste over half of it, or it shares a round.
 spec fn keeps_routine(
   network: Network,
   rounds: [Round],
@@ -88,6 +96,7 @@ spec fn keeps_routine(
     and every round in rounds {
       if round.sensors.has(sensor)
           and round.day(network) > 0
+          and routine.share_days == 0
           and life >= 2 * (routine.spare_days + 6) {
         routine.change_day.allows(round.date.weekday())
       }
@@ -126,74 +135,25 @@ fn full_traffic(network: Network) -> List<Traffic> {
   daily_traffic(Tree(network), network.sensors.map(it => it.full_charge()))
 }
 
-fn days_for(network: Network, sensor: Sensor, drain: Int, days: Size) -> List<Int> {
-  proved require drain > 0
-  claim are_good_days(network, result, sensor, drain, days)
-  claim every k, day in result { 0 <= day < days and not result[..k].has(day) }
+// The battery that's in a sensor, once the rounds so far are done. A fresh one lasts `life` days,
+// and `due_day` is that of its own change.
+data Cell { life: Int, flat_day: Int, due_day: Int }
 
-  flat_day = days_lasting(sensor.charge_nah, drain)
+fn first_cell(network: Network, sensor: Sensor, drain: Int) -> Cell {
   life = days_lasting(sensor.full_charge(), drain)
-  prove flat_day == days_in(sensor.charge_nah, drain) and life == life_of(sensor, drain)
-  change_days(flat_day, life, days, network.routine, network.date.weekday())
+  cell_of(network, life, days_lasting(sensor.charge_nah, drain))
 }
 
-// Turns each sensor's days into each day's sensors.
-fn gather(network: Network, changes: [List<Int>]) -> List<Round> {
-  require changes.size == network.sensors.size
-  proved require every days in changes {
-    every k, day in days { not days[..k].has(day) }
-  }
+fn fresh_cell(network: Network, life: Int, day: Int) -> Cell { cell_of(network, life, day + life) }
 
-  claim every k in 1..result.size { result[k - 1].day(network) < result[k].day(network) }
-  claim every round in result { is_choice_of(round.sensors, network.sensors) }
-  claim every i, sensor in network.sensors { is_listed_on(network, result, sensor, changes[i]) }
-
-  var due = Map<Int, List<Sensor>>()
-  for i, sensor in network.sensors {
-    invariant is_gathered(due, network.sensors, changes, i, [])
-
-    prove every j, other in network.sensors { j == i or other != sensor }
-    for k, day in changes[i] {
-      invariant is_gathered(due, network.sensors, changes, i, changes[i][..k])
-
-      due.get_or_insert(day, []).push(sensor)
-    }
-  }
-
-  rounds = due.map((day, sensors) => Round { date: network.date_of(day), sensors })
-  prove every round in rounds { due.get(round.day(network)) == round.sensors }
-  prove every day, _ in due {
-    any round in rounds { round.day(network) == day }
-  }
-
-  rounds.sorted_by(it => it.date)
+fn cell_of(network: Network, life: Int, flat_day: Int) -> Cell {
+  early = days_early(life, network.routine, network.date.weekday() + flat_day)
+  Cell { life, flat_day, due_day: max(flat_day - early, 0) }
 }
 
-// The days to change a battery that would be flat on `flat_day`, if a fresh one lasts `life` days.
-// Day 0 falls on `weekday`.
-fn change_days(flat_day: Int, life: Int, days: Size, routine: Routine, weekday: Int) -> List<Int> {
-  require flat_day >= 0 and life >= 1
-  claim every day in result { 0 <= day < days }
-
-  // Each battery is changed by the day that it would be flat, or else outlasts the calendar.
-  claim (result.first() else days) <= flat_day
-  claim every i in 1..result.size { result[i] <= result[i - 1] + life }
-  claim if result.last() is some(last) { days <= last + life }
-
-  // No fresh battery is thrown away before half of its life is over.
-  claim every i in 1..result.size { 2 * (result[i] - result[i - 1]) >= life }
-
-  claim keeps_margin(result, flat_day, life, days, min(routine.spare_days, life / 2))
-  claim wastes_little(result, flat_day, life)
-  claim keeps_weekday(result, life, routine, weekday)
-
-  var changes = List<Int>(), next_flat = flat_day
-  loop {
-    day = max(next_flat - days_early(life, routine, weekday + next_flat), 0)
-    if day >= days { return changes }
-    changes.push(day)
-    next_flat = day + life
-  }
+// Whether it's changed in a round on `day`.
+fn Cell.joins(self, day: Int, share_days: ShareDays) -> Bool {
+  @due_day == day or (@due_day - day <= share_days and 2 * (@flat_day - day) <= @life)
 }
 
 // How long before it's flat a battery is changed. Her routine gives way if it would waste more than

@@ -1,7 +1,9 @@
+import time
 import zone
 import ./forecast { aged_to }
-import ./gardens { Seeds, friday, grow, small_garden }
-import ./settings { ChangeDay }
+import ./gardens { Seeds, friday, grow, march_1, plant, small_garden }
+import ./sensor { Percent, house }
+import ./settings { ChangeDay, Radio }
 
 fn summary(network: Network, days: Size) -> List<Text> {
   plan_rounds(network, days)
@@ -20,10 +22,18 @@ test "on any day, just the spare days are left" {
   expect summary(network, 100) == ["2027-02-17 Vine", "2027-03-29 Vine"]
 }
 
+// The days of a lone sensor's changes, from a Monday. It uses a little over 1 mAh a day.
+fn change_days(life: Capacity, percent: Percent, days: Size) -> List<Int> {
+  var network = Network(march_1)
+  network.radio = Radio { send_uah: 40.00, receive_uah: 0.00, sleep_ua: 2 }
+  plant(edit network, "Moss", house, mah: life, percent: percent)
+  plan_rounds(network, days).map(it => time.days_between(march_1, it.date))
+}
+
 test "flat and short-lived batteries don't wait for Saturday" {
-  expect change_days(0, 100, 30, Routine {}, 1) == [0]
-  expect change_days(4, 4, 7, Routine {}, 1) == [2, 4, 6]
-  expect change_days(1, 1, 3, Routine {}, 1) == [1, 2]
+  expect change_days(100, 0, 30) == [0]
+  expect change_days(4, 100, 7) == [2, 4, 6]
+  expect change_days(1, 100, 3) == [1, 2]
 }
 
 test "if she follows the calendar, no battery begins a day flat" (seeds: Seeds, routine: Routine) {
@@ -52,34 +62,48 @@ fn suits_her(network: Network, day: Int) -> Bool {
   wanted == :whenever or weekday.lower_ascii() == wanted.name
 }
 
-// Whether she would change this battery today, if she looked at it each morning with no calendar.
-fn is_due(network: Network, sensor: Sensor, drain: Int) -> Bool {
-  left = (sensor.charge_nah + drain - 1) / drain
-  life = (sensor.capacity_mah * 1_000_000 + drain - 1) / drain
+// In how many days she would change this battery for its own sake, if she had no calendar.
+fn days_to_wait(network: Network, left: Int, life: Int) -> Int {
   var last_chance = left - network.routine.spare_days
   while not suits_her(network, last_chance) { last_chance -= 1 }
 
-  if 2 * (left - last_chance) <= life { return last_chance <= 0 }
-  left <= network.routine.spare_days and 2 * left <= life
+  if 2 * (left - last_chance) <= life { return max(last_chance, 0) }
+  var day = max(left - network.routine.spare_days, 0)
+  while 2 * (left - day) > life { day += 1 }
+
+  day
 }
 
-test "each change is on the last of her days that leaves her days to spare" (
+// The batteries that she would change today, if she looked at each one every morning.
+fn due_today(network: Network, drains: [Int]) -> List<Size> {
+  var due = List<Size>(), goes_out = false
+  for i, sensor in network.sensors {
+    left = (sensor.charge_nah + drains[i] - 1) / drains[i]
+    life = (sensor.capacity_mah * 1_000_000 + drains[i] - 1) / drains[i]
+    wait = days_to_wait(network, left, life)
+    if wait == 0 { goes_out = true }
+    if wait == 0 or (wait <= network.routine.share_days and 2 * left <= life) {
+      due.push(sensor.id)
+    }
+  }
+
+  if goes_out { due } else { [] }
+}
+
+test "each change is on the last of her days that leaves her days to spare, or shares a round" (
   seeds: Seeds,
   routine: Routine,
 ) {
   var network = grow(seeds)
   network.routine = routine
+  if each(true, false) { network.routine.share_days = 0 }
   drains = daily_traffic(Tree(network), network.sensors.map(_ => 1)).map(it => it.drain_nah)
   var printed = plan_rounds(network, 90)
   for day in 0..90 {
     // As long as she keeps to it, the page goes on showing the calendar that she printed.
     expect plan_rounds(network, 90 - day).map(ids_on) == printed.map(ids_on)
 
-    var due = List<Size>()
-    for i, sensor in network.sensors {
-      if is_due(network, sensor, drains[i]) { due.push(sensor.id) }
-    }
-
+    due = due_today(network, drains)
     if not due.is_empty() {
       expect printed.first().map(ids_on) == (network.date, due)
       _ = printed.remove(0)
@@ -101,6 +125,23 @@ test "every change is on her weekday, whichever day the calendar starts on" {
   rounds = plan_rounds(network, 365)
   weekdays = Set.of(rounds.map(it => zone.format("%As", it.date.start_of_day())))
   expect weekdays.size == 1 and weekdays.has(network.routine.change_day.label)
+}
+
+test "a battery joins a round from just her days later, but not with over half of its life left" {
+  var network = small_garden(march_1)
+  network.routine.share_days = each(21, 90)
+  expect summary(network, 140)
+    == ["2027-04-03 Vine", "2027-05-08 Shed Vine", "2027-06-12 Vine", "2027-07-17 Shed Vine"]
+
+  network.routine.share_days = 20
+  expect summary(network, 140)
+    == ["2027-04-03 Vine", "2027-05-08 Vine", "2027-05-29 Shed Vine", "2027-07-03 Vine"]
+}
+
+test "a battery may join a round from beyond the calendar's end" {
+  var network = small_garden(march_1)
+  network.routine.share_days = 21
+  expect summary(network, 69) == ["2027-04-03 Vine", "2027-05-08 Shed Vine"]
 }
 
 test "the shopping list counts together just those that read the same, in order" (

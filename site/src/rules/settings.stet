@@ -38,7 +38,14 @@ pub spec fn ChangeDay.allows(self, weekday: Int) -> Bool {
 }
 
 pub type SpareDays = Int where 1 <= it <= 365, "Enter a whole number from 1 to 365."
+pub type ShareDays = Int where 0 <= it <= 90, "Enter a whole number from 0 to 90."
 
-// When she likes to change batteries, and how long before they would go flat.
-pub data Routine { change_day: ChangeDay = :saturday, spare_days: SpareDays = 7 }
+// When she likes to change batteries, how long before they would go flat, and how much earlier
+// still she'd change one to save a round.
+pub data Routine {
+  change_day: ChangeDay = :saturday,
+  spare_days: SpareDays = 7,
+  share_days: ShareDays = 0,
+}
+
 pub Routine is Json
