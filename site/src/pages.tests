@@ -63,6 +63,35 @@ pub fn date_change(tab: BrowserTab, name: Str, day: Str) {
 
 pub fn open_view(tab: BrowserTab, label: Str) { tab.click(role(:tab, label)) }
 
+// The calendar's rounds, such as "May 8 Shed, Vine".
+pub fn rounds(tab: BrowserTab) -> List<Text> {
+  var listed = List<Text>(), month = "", separator = ""
+  batteries = tab.texts(css(".round small"))
+  var seen = 0
+  for line in tab.texts(css(".month :is(h3, time, li)")) {
+    (first, rest) = line.cut(' ')
+    if time.month_names.has(first) {
+      month = line.first_bytes(3)
+    } else if rest?.to_int() is some(day) {
+      listed.push("{month} {day}")
+      separator = " "
+    } else {
+      name = line.strip_suffix(" {batteries[seen]}") else panic("a name comes before its battery")
+      listed[listed.size - 1] += separator + name
+      (separator, seen) = (", ", seen + 1)
+    }
+  }
+
+  listed
+}
+
+pub fn cost(tab: BrowserTab) -> Text { tab.texts(css(".cost")).join("") }
+
+pub fn share(tab: BrowserTab, days: Str) {
+  tab.type("Days early to share a round", days)
+  tab.press("enter")
+}
+
 // The cells of a table's row, where the first row is 1.
 pub fn cells(tab: BrowserTab, row: Int) -> List<Text> {
   tab.texts(css("tbody tr:nth-of-type({row}) > *"))

@@ -168,6 +168,13 @@ fn days_early(life: Int, routine: Routine, flat_weekday: Int) -> Int {
   min(spare, life / 2)
 }
 
+pub fn plan_without_sharing(take network: Network, days: Size) -> List<Round> {
+  network.routine.share_days = 0
+  plan_rounds(network, days)
+}
+
+pub fn battery_count(rounds: [Round]) -> Int { rounds.sum(it => it.sensors.size) }
+
 // A line of the shopping list.
 pub data Purchase { battery: Battery, mah: Capacity, count: Int }
 

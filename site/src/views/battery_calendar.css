@@ -1,10 +1,12 @@
 .routine > label { flex-grow: 0; flex-basis: 9rem; }
+.routine > .sharing { flex-basis: 13rem; }
 .routine > .ghost { margin-inline-start: auto; }
 .routine > .hint { text-align: end; }
 b { font-weight: 600; }
 small { color: var(--muted-foreground); white-space: nowrap; }
 
 .next-round { display: flex; flex-wrap: wrap; align-items: center; justify-content: space-between; gap: 0.5rem; padding: 0.7rem 0.9rem; border-radius: 0.7rem; background: var(--selected); }
+.totals { display: flex; flex-wrap: wrap; justify-content: space-between; gap: 0.3rem 1.5rem; }
 
 .year { display: grid; grid-template-columns: repeat(auto-fill, minmax(12.5rem, 1fr)); gap: 0.6rem; }
 .month { padding: 0.6rem; border: 1px solid var(--border); border-radius: 0.7rem; break-inside: avoid; }

@@ -5,7 +5,7 @@ import locale
 import time { Date }
 import ../garden
 import ../rules/icalendar { DayEvent }
-import ../rules/schedule { Round, plan_rounds, shopping_list }
+import ../rules/schedule { Round, battery_count, plan_rounds, plan_without_sharing, shopping_list }
 import ../rules/settings { ChangeDay }
 import ./battery_change { BatteryChange }
 import ./words
@@ -30,10 +30,7 @@ pub view BatteryCalendar() {
   if @rounds.first() is some(next) {
     // A day that she gave for one round isn't kept for the next, or for another garden's.
     <NextRound key="{garden.network.id} {next.date} {names(next)}" round={next}/>
-    <p class="shopping">
-      <b>"To buy: "</b>
-      {shopping_list(@rounds).map(it => "{it.count} × {it.battery.description(it.mah)}").join(", ")}
-    </p>
+    <Shopping rounds={@rounds} days={@days}/>
   } else {
     <p class="next-round">"No battery needs changing in these twelve months."</p>
   }
@@ -83,6 +80,32 @@ view RoutineFields() {
       on.change={garden.change(it => it.routine.spare_days = value)}
     />
   </label>
+  <label class="sharing">
+    "Days early to share a round"
+    <input
+      inputmode="numeric"
+      value={routine.share_days}
+      on.change={garden.change(it => it.routine.share_days = value)}
+    />
+  </label>
+}
+
+view Shopping(rounds: [Round], days: Size) {
+  batteries = battery_count(rounds).with_noun("battery", "batteries")
+
+  <div class="totals">
+    <p class="shopping">
+      <b>"To buy: "</b>
+      {shopping_list(rounds).map(it => "{it.count} × {it.battery.description(it.mah)}").join(", ")}
+    </p>
+    <p class="cost">
+      "{rounds.size.with_noun("round", "rounds")} and {batteries}"
+      if garden.network.routine.share_days > 0 {
+        alone = plan_without_sharing(garden.network, days)
+        " ({alone.size.with_commas()} and {battery_count(alone).with_commas()} without sharing)"
+      }
+    </p>
+  </div>
 }
 
 view LinkWarning() {

@@ -1,8 +1,9 @@
 import test_tabs { BrowserTab, css, open_blank_tab, open_tab, wait }
 import ../pages {
-  edit_sensor, headline, open_copy, open_small_garden, open_view, open_with, save_copy, select_row,
+  cost, edit_sensor, headline, open_copy, open_small_garden, open_view, open_with, rounds,
+  save_copy, saved_garden, select_row, share,
 }
-import ../rules/gardens { plant, pond, saved_without_kinds, shed, small_garden, vine }
+import ../rules/gardens { fern, plant, pond, saved_without_kinds, shed, small_garden, vine }
 import ../rules/network { Link, pair_of }
 import ../rules/sensor { house }
 import ../rules/settings { Routine }
@@ -250,4 +251,55 @@ test "every event ends with the day of its own plan, whenever the garden was sav
     ) == tab.count(css(".round"))
     wait(24h)
   }
+}
+
+test "sharing saves rounds, and the cost is beside the shopping list" {
+  tab = open_small_garden()
+  open_view(tab, "Calendar")
+  expect tab.value("Days early to share a round") == "0"
+  expect rounds(tab)[..4] == ["Apr 3 Vine", "May 8 Vine", "May 29 Shed", "Jun 12 Vine"]
+  expect cost(tab) == "14 rounds and 14 batteries"
+
+  for days in ["21", "90"] {
+    share(tab, days)
+    expect rounds(tab)[..4]
+      == ["Apr 3 Vine", "May 8 Shed, Vine", "Jun 12 Vine", "Jul 17 Shed, Vine"]
+    expect cost(tab) == "10 rounds and 15 batteries (14 and 14 without sharing)"
+    expect tab.texts(css(".shopping")) == ["To buy: 10 × 200 mAh, 5 × 400 mAh"]
+  }
+
+  share(tab, "20")
+  expect rounds(tab)[..4] == ["Apr 3 Vine", "May 8 Vine", "May 29 Shed, Vine", "Jul 3 Vine"]
+  expect cost(tab) == "12 rounds and 16 batteries (14 and 14 without sharing)"
+  tab.click("Download .ics")
+  expect tab.downloads()[0].text().lines().count(it => it == "BEGIN:VEVENT") == 12
+
+  for days in ["91", "-1", "1.5"] {
+    share(tab, days)
+    expect saved_garden(tab).routine.share_days == 20
+  }
+
+  tab.click("Undo")
+  expect tab.value("Days early to share a round") == "90"
+}
+
+test "one round and one battery are in the singular" {
+  tab = open_with(it => {
+    expect it.remove(fern) and it.remove(vine) and it.remove(shed)
+    plant(edit it, "Moss", house, mah: 1000, percent: 0)
+  })
+
+  open_view(tab, "Calendar")
+  expect cost(tab) == "1 round and 1 battery"
+}
+
+test "marking a round on its day leaves a shared round as it was" {
+  tab = open_with(it => it.routine.share_days = 21)
+  tab.close()
+  wait(33 * 24h)
+  later = open_tab("/")
+  open_view(later, "Calendar")
+  expect later.texts(css(".next-round p")) == ["Due today: Vine"]
+  later.click("Mark as changed today")
+  expect later.texts(css(".next-round p")) == ["Saturday, May 8, 2027: Shed and Vine"]
 }
