@@ -51,6 +51,7 @@ pub fn Draft.save(self, edit network: Network) -> Bool {
   spec id = @id(old network)
   claim network.id == (old network).id and network.date == (old network).date
   claim network.radio == (old network).radio and network.routine == (old network).routine
+  claim identical(network.trips, (old network).trips)
 
   // A full form with a free name is saved, if it doesn't move a sensor.
   claim if @is_filled_in() and not @is_name_taken(old network) {

@@ -45,6 +45,7 @@ pub fn LinkDraft.save(self, edit network: Network, one: Id, other: Id) -> Bool {
   claim network.id == (old network).id
   claim network.sensors == (old network).sensors and network.date == (old network).date
   claim network.radio == (old network).radio and network.routine == (old network).routine
+  claim identical(network.trips, (old network).trips)
   claim every ends: Pair {
     ends == pair_of(one, other) or network.links.get(ends) == (old network).links.get(ends)
   }

@@ -317,6 +317,7 @@ pub fn aged_to(take network: Network, date: StartDate) -> Network {
   // The days change nothing that she entered but the charges, and none of those goes up.
   claim result.id == (old network).id and identical(result.links, (old network).links)
   claim result.radio == (old network).radio and result.routine == (old network).routine
+  claim identical(result.trips, (old network).trips)
   claim result.sensors.size == (old network).sensors.size
   claim every i, it in (old network).sensors {
     charge_nah = result.sensors[i].charge_nah
@@ -346,6 +347,7 @@ pub fn fitted_on(network: Network, ids: [Id], day: Date, today: StartDate) -> Ne
   // The batteries that she names are full on that day, and all the rest is as the days left it.
   claim if result is some(fitted) and aged_to(network, fitted.date) returns aged {
     identical(fitted.links, aged.links)
+      and identical(fitted.trips, aged.trips)
       and (fitted.id, fitted.radio, fitted.routine) == (aged.id, aged.radio, aged.routine)
       and fitted.sensors.size == aged.sensors.size
       and every i, it in aged.sensors {

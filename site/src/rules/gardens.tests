@@ -5,6 +5,7 @@ import ./batteries { Battery }
 import ./network { Link, Network, Quality }
 import ./sensor { Capacity, Id, Minutes, Percent, Sensor, charge_at, house }
 import ./settings { Hundredths, Radio }
+import ./trips { Trip }
 
 pub const friday = Date { year: 2027, month: 1, day: 8 }
 pub const march_1 = Date { year: 2027, month: 3, day: 1 }
@@ -67,6 +68,31 @@ pub const saved_without_kinds: Text =
     + `[{"low":0,"high":4},{"quality":100,"is_working":true}]],`
     + `"date":"2027-03-01","radio":{"send_uah":10.00,"receive_uah":5.00,"sleep_ua":10},`
     + `"routine":{"change_day":"saturday","spare_days":7}}`
+
+// The small garden, just as the page saved it on March 1 before it had trips or sharing.
+pub const saved_without_trips: Text =
+  `{"id":"","sensors":[{"stet_version":2,"id":1,"name":"Shed","relay":0,"interval_minutes":60,`
+    + `"battery":"other","capacity_mah":400,"charge_nah":400000000},`
+    + `{"stet_version":2,"id":2,"name":"Vine","relay":1,"interval_minutes":30,`
+    + `"battery":"other","capacity_mah":200,"charge_nah":200000000},`
+    + `{"stet_version":2,"id":3,"name":"Fern","relay":2,"interval_minutes":10,`
+    + `"battery":"aaa","capacity_mah":1000,"charge_nah":1000000000},`
+    + `{"stet_version":2,"id":4,"name":"Pond","relay":0,"interval_minutes":120,`
+    + `"battery":"cr2450","capacity_mah":600,"charge_nah":600000000}],`
+    + `"links":[[{"low":0,"high":1},{"quality":80,"is_working":true}],`
+    + `[{"low":1,"high":2},{"quality":50,"is_working":true}],`
+    + `[{"low":2,"high":3},{"quality":100,"is_working":true}],`
+    + `[{"low":0,"high":4},{"quality":100,"is_working":true}]],`
+    + `"date":"2027-03-01","radio":{"send_uah":10.00,"receive_uah":5.00,"sleep_ua":10},`
+    + `"routine":{"change_day":"saturday","spare_days":7}}`
+
+// A trip whose first and last days are counted from `start`.
+pub fn trip(start: Date, first: Int, last: Int) -> Trip {
+  Trip {
+    first: start.plus_days(first) else panic("it's in the calendar"),
+    last: start.plus_days(last) else panic("it's in the calendar"),
+  }
+}
 
 pub type Pick = Int where 0 <= it <= 11
 pub type SmallCapacity = Int where 1 <= it <= 300

@@ -3,6 +3,7 @@ import json { Json }
 import time { Date }
 import ./sensor { Id, Sensor, house, nah_per_mah }
 import ./settings { Radio, Routine }
+import ./trips { Trip }
 
 part proofs/network
 
@@ -37,6 +38,8 @@ pub type Network {
   pub readonly date: StartDate,
   pub radio: Radio,
   pub routine: Routine,
+  // A trip stays once it's over, since the passing days change nothing that she entered.
+  pub trips: Set<Trip> = Set(),
 }
   claim is_tree(@sensors) and has_all_ends(@sensors, @links)
 

@@ -89,6 +89,21 @@ test "any garden reads back with its radio and her routine" (seeds: Seeds, routi
   expect json.try_decode<Network>(json.encode(network)) == network
 }
 
+test "trips read back, unless one is backward or too long" {
+  var network = small_garden(gardens.march_1)
+  network.trips = Set.of([gardens.trip(network.date, 1, 2), gardens.trip(network.date, -9, -5)])
+  saved = json.encode(network)
+  expect json.try_decode<Network>(saved) == network
+  expect json.try_decode<Network>(saved.replace("2027-03-03", each("2027-03-01", "2028-03-01")))
+    is none
+}
+
+test "a garden from before trips reads back with none, and no sharing" {
+  network = json.decode<Network>(gardens.saved_without_trips)
+  expect network == small_garden(gardens.march_1)
+  expect network.trips.is_empty() and network.routine.share_days == 0
+}
+
 test "a sensor can be added to a file that has the largest id" {
   saved = json.encode(small_garden())
   largest = 1 << 56
