@@ -94,6 +94,19 @@ pub fn trip(start: Date, first: Int, last: Int) -> Trip {
   }
 }
 
+// Adds some trips in the coming months. They often touch, or have one day between them, and the
+// first may have begun or be over.
+pub fn add_trips(edit network: Network, number: u32) {
+  var dice = random.new(number)
+  var first = if dice.below(2) == 0 { dice.below(8) - 5 } else { dice.below(60) - 10 }
+  for _ in 0..1 + dice.below(4) {
+    last = first + dice.below(if dice.below(3) == 0 { 4 } else { 50 })
+    // The calendar has no days before the year 0.
+    if network.date.plus_days(first) is not none { network.trips.add(trip(network.date, first, last)) }
+    first = last + if dice.below(2) == 0 { dice.below(4) } else { dice.below(50) - 10 }
+  }
+}
+
 pub type Pick = Int where 0 <= it <= 11
 pub type SmallCapacity = Int where 1 <= it <= 300
 pub data Seed { relay: Pick, minutes: Minutes, mah: SmallCapacity, quality: Quality, used: Percent }

@@ -1,5 +1,5 @@
-// Plans battery changes so that none goes flat. With every sensor kept alive, traffic never drops,
-// so each fresh battery in a sensor lasts as long as the one before.
+// Plans battery changes around her trips, so that none goes flat if she can help it. With every
+// sensor kept alive, traffic never drops, so each fresh battery lasts as long as the one before.
 import time { Date, epoch_day }
 import ./batteries { Battery }
 import ./forecast { days_lasting }
@@ -8,6 +8,7 @@ import ./sensor { Capacity, Sensor, nah_per_mah }
 import ./settings { Routine, ShareDays }
 import ./traffic { Traffic, daily_traffic, is_traffic_of }
 import ./tree { Tree }
+import ./trips { Absence, absences_of, is_away }
 
 // One walk round the garden, and the sensors that get a battery on it.
 pub data Round { key date: Date, sensors: List<Sensor> }
@@ -22,7 +23,9 @@ pub fn plan_rounds(network: Network, days: Size) -> List<Round> {
     0 <= round.day(network) < days and is_choice_of(round.sensors, network.sensors)
   }
 
-  // If she follows it, no battery begins a day flat.
+  claim every round in result { is_home(network, round.day(network)) }
+
+  // If she follows it, no battery begins a day flat while she's at home.
   claim every i, sensor in network.sensors {
     stays_charged(network, result, sensor, busiest[i].drain_nah, days, 0)
   }
@@ -36,8 +39,14 @@ pub fn plan_rounds(network: Network, days: Size) -> List<Round> {
   }
 
   traffic = full_traffic(network)
+  diary = Diary {
+    routine: network.routine,
+    weekday: network.date.weekday(),
+    absences: absences_of(network.trips, network.date),
+  }
+
   var cells =
-    List.filled_by(traffic.size, i => first_cell(network, network.sensors[i], traffic[i].drain_nah))
+    List.filled_by(traffic.size, i => diary.first_cell(network.sensors[i], traffic[i].drain_nah))
   var rounds = List<Round>()
   for day in 0..days {
     if not cells.any(it => it.due_day == day) { continue }
@@ -45,7 +54,7 @@ pub fn plan_rounds(network: Network, days: Size) -> List<Round> {
     for i, sensor in network.sensors {
       if cells[i].joins(day, network.routine.share_days) {
         sensors.push(sensor)
-        cells[i] = fresh_cell(network, cells[i].life, day)
+        cells[i] = diary.fresh_cell(cells[i].life, day)
       }
     }
 
@@ -59,7 +68,12 @@ spec fn is_choice_of(chosen: [Sensor], sensors: [Sensor]) -> Bool {
   not chosen.is_empty() and every k, it in chosen { sensors.has(it) and not chosen[..k].has(it) }
 }
 
-// On each day, the battery that's in has enough charge to begin the day `margin` days later.
+spec fn is_home(network: Network, day: Int) -> Bool {
+  not is_away(network.trips, network.date, day)
+}
+
+// On each day at home, the battery that's in has enough charge to begin the day `margin` days
+// later.
 spec fn stays_charged(
   network: Network,
   rounds: [Round],
@@ -71,7 +85,7 @@ spec fn stays_charged(
   opaque
 
   every day in 0..days {
-    (day + margin) * drain < sensor.charge_nah or any round in rounds {
+    not is_home(network, day) or (day + margin) * drain < sensor.charge_nah or any round in rounds {
       age = day - round.day(network)
       round.sensors.has(sensor)
         and age >= 0
@@ -80,8 +94,9 @@ spec fn stays_charged(
   }
 }
 
-// A battery always has her days to spare, or half of its life if that's less. It's changed on her
-// weekday, unless it's due today, that might waste over half of it, or it shares a round.
+// While she's at home, a battery has her days to spare, or half of its life if that's less. It's
+// changed on her weekday, unless it's due today, that might waste over half of it, it shares a
+// round, or she's away on the day before or after.
 spec fn keeps_routine(
   network: Network,
   rounds: [Round],
@@ -97,20 +112,22 @@ spec fn keeps_routine(
       if round.sensors.has(sensor)
           and round.day(network) > 0
           and routine.share_days == 0
+          and is_home(network, round.day(network) - 1)
+          and is_home(network, round.day(network) + 1)
           and life >= 2 * (routine.spare_days + 6) {
         routine.change_day.allows(round.date.weekday())
       }
     }
 }
 
-// No battery is taken out with over half of a fresh one's life left.
+// No battery is taken out with over half of a fresh one's life left, except on a trip's eve.
 spec fn is_thrifty(network: Network, rounds: [Round], sensor: Sensor, drain: Int) -> Bool {
   opaque
 
   life = life_of(sensor, drain)
   every round in rounds {
     day = round.day(network)
-    if round.sensors.has(sensor) {
+    if round.sensors.has(sensor) and is_home(network, day + 1) {
       2 * (days_in(sensor.charge_nah, drain) - day) <= life and every earlier in rounds {
         age = day - earlier.day(network)
         if earlier.sensors.has(sensor) and age > 0 { 2 * age >= life }
@@ -139,16 +156,26 @@ fn full_traffic(network: Network) -> List<Traffic> {
 // and `due_day` is that of its own change.
 data Cell { life: Int, flat_day: Int, due_day: Int }
 
-fn first_cell(network: Network, sensor: Sensor, drain: Int) -> Cell {
+// When she can go out, and when she'd like to. Day 0 falls on `weekday`.
+data Diary { routine: Routine, weekday: Int, absences: List<Absence> }
+
+fn Diary.first_cell(self, sensor: Sensor, drain: Int) -> Cell {
   life = days_lasting(sensor.full_charge(), drain)
-  cell_of(network, life, days_lasting(sensor.charge_nah, drain))
+  if sensor.charge_nah == sensor.full_charge() { return @fresh_cell(life, 0) }
+  @cell(life, days_lasting(sensor.charge_nah, drain), none)
 }
 
-fn fresh_cell(network: Network, life: Int, day: Int) -> Cell { cell_of(network, life, day + life) }
+fn Diary.fresh_cell(self, life: Int, day: Int) -> Cell { @cell(life, day + life, day) }
 
-fn cell_of(network: Network, life: Int, flat_day: Int) -> Cell {
-  early = days_early(life, network.routine, network.date.weekday() + flat_day)
-  Cell { life, flat_day, due_day: max(flat_day - early, 0) }
+// `full_day` is the day on whose morning the battery is full, if there is one.
+fn Diary.cell(self, life: Int, flat_day: Int, full_day: Int?) -> Cell {
+  usual = max(flat_day - days_early(life, @routine, @weekday + flat_day), 0)
+  trip = @absences.first_where(it => it.covers(usual))
+    else return Cell { life, flat_day, due_day: usual }
+
+  can_wait = flat_day > trip.back and 2 * (flat_day - trip.eve) > life
+  waits = trip.has_begun() or full_day == trip.eve or can_wait
+  Cell { life, flat_day, due_day: if waits { trip.back } else { trip.eve } }
 }
 
 // Whether it's changed in a round on `day`.

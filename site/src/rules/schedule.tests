@@ -1,7 +1,7 @@
 import time
 import zone
 import ./forecast { aged_to }
-import ./gardens { Seeds, friday, grow, march_1, plant, small_garden }
+import ./gardens { Seeds, add_trips, friday, grow, march_1, plant, small_garden, trip }
 import ./sensor { Percent, house }
 import ./settings { ChangeDay, Radio }
 
@@ -74,13 +74,31 @@ fn days_to_wait(network: Network, left: Int, life: Int) -> Int {
   day
 }
 
+fn is_out(network: Network, day: Int) -> Bool {
+  date = network.date_of(day)
+  network.trips.any(it => it.first <= date <= it.last)
+}
+
+// The same wait, once it has been moved out of any trip. She's at home today.
+fn moved_for_trip(network: Network, wait: Int, left: Int, life: Int, is_full: Bool) -> Int {
+  var eve = wait, back = wait
+  while is_out(network, eve) { eve -= 1 }
+
+  while is_out(network, back) { back += 1 }
+
+  if (is_full and eve == 0) or (left > back and 2 * (left - eve) > life) { back } else { eve }
+}
+
 // The batteries that she would change today, if she looked at each one every morning.
 fn due_today(network: Network, drains: [Int]) -> List<Size> {
+  if is_out(network, 0) { return [] }
   var due = List<Size>(), goes_out = false
   for i, sensor in network.sensors {
-    left = (sensor.charge_nah + drains[i] - 1) / drains[i]
-    life = (sensor.capacity_mah * 1_000_000 + drains[i] - 1) / drains[i]
-    wait = days_to_wait(network, left, life)
+    full = sensor.capacity_mah * 1_000_000
+    (left, life) =
+      ((sensor.charge_nah + drains[i] - 1) / drains[i], (full + drains[i] - 1) / drains[i])
+    usual = days_to_wait(network, left, life)
+    wait = moved_for_trip(network, usual, left, life, sensor.charge_nah == full)
     if wait == 0 { goes_out = true }
     if wait == 0 or (wait <= network.routine.share_days and 2 * left <= life) {
       due.push(sensor.id)
@@ -90,17 +108,22 @@ fn due_today(network: Network, drains: [Int]) -> List<Size> {
   if goes_out { due } else { [] }
 }
 
-test "each change is on the last of her days that leaves her days to spare, or shares a round" (
+test "each change is on the last of her days that will do, unless it's shared or moved for a trip" (
   seeds: Seeds,
   routine: Routine,
+  travel: u32,
 ) {
+  set_time_limit(120s)
   var network = grow(seeds)
   network.routine = routine
   if each(true, false) { network.routine.share_days = 0 }
+  if each(true, false) { add_trips(edit network, travel) }
   drains = daily_traffic(Tree(network), network.sensors.map(_ => 1)).map(it => it.drain_nah)
-  var printed = plan_rounds(network, 90)
+  var printed = plan_rounds(network, 90), went_flat = false
   for day in 0..90 {
-    // As long as she keeps to it, the page goes on showing the calendar that she printed.
+    // As long as she keeps to it, the page goes on showing the calendar that she printed. A battery
+    // that goes flat on a trip eases the drain on its relays, and then she prints it again.
+    if went_flat { printed = plan_rounds(network, 90 - day) }
     expect plan_rounds(network, 90 - day).map(ids_on) == printed.map(ids_on)
 
     due = due_today(network, drains)
@@ -109,8 +132,10 @@ test "each change is on the last of her days that leaves her days to spare, or s
       _ = printed.remove(0)
     }
 
+    expect printed.all(it => it.date > network.date)
     network.fit_batteries(due)
-    expect network.sensors.all(it => it.charge_nah > 0)
+    went_flat = network.sensors.any(it => it.charge_nah == 0)
+    expect not went_flat or is_out(network, 0)
     network = aged_to(network, network.date_of(1))
   }
 
@@ -142,6 +167,41 @@ test "a battery may join a round from beyond the calendar's end" {
   var network = small_garden(march_1)
   network.routine.share_days = 21
   expect summary(network, 69) == ["2027-04-03 Vine", "2027-05-08 Shed Vine"]
+}
+
+// The small garden on March 1, with a trip whose days are counted from then.
+fn away(first: Int, last: Int) -> Network {
+  var network = small_garden(march_1)
+  network.trips.add(trip(march_1, first, last))
+  network
+}
+
+test "a change on a day away moves to the eve, unless the battery is over half full and will last" {
+  // Vine has 21 of its 42 days left on March 22, and would be flat on April 12.
+  expect summary(away(22, 40), 90) == ["2027-03-22 Vine", "2027-04-24 Vine", "2027-05-29 Shed Vine"]
+  expect summary(away(21, 40), 90) == ["2027-04-11 Vine", "2027-05-15 Vine", "2027-05-29 Shed"]
+  expect summary(away(14, 41), 85) == ["2027-03-14 Vine", "2027-04-17 Vine", "2027-05-22 Vine"]
+}
+
+test "a change waits for her if the trip has begun, or the battery is full on the eve" {
+  expect summary(away(each(-4, 0, 1), 50), 90)
+    == ["2027-04-21 Vine", "2027-05-22 Vine", "2027-05-29 Shed"]
+}
+
+test "a battery that's nearly full is still changed on the eve of a trip that it won't last" {
+  var network = away(1, 50)
+  network.set_charges(march_1, network.sensors.map(it => it.charge_nah - 1))
+  expect summary(network, 52) == ["2027-03-01 Vine", "2027-04-21 Vine"]
+}
+
+test "a change moves to the eve from beyond the calendar's end" {
+  expect summary(away(22, 40), 22) == ["2027-03-22 Vine"] and summary(away(22, 40), 21) == []
+}
+
+test "one day at home between two trips is both a first day back and an eve" {
+  var network = away(1, 39)
+  network.trips.add(trip(march_1, 41, 105))
+  expect summary(network, 107) == ["2027-04-10 Shed Vine", "2027-06-15 Vine"]
 }
 
 test "the shopping list counts together just those that read the same, in order" (

@@ -36,6 +36,8 @@ pub data Absence { eve: Int, back: Int }
 
 pub fn Absence.covers(self, day: Int) -> Bool { @eve < day < @back }
 
+pub fn Absence.has_begun(self) -> Bool { @eve < 0 }
+
 // Trips that overlap or touch are one absence. Its days are counted from `start`.
 pub fn absences_of(trips: Set<Trip>, start: Date) -> List<Absence> {
   claim are_in_order(result)
