@@ -92,6 +92,12 @@ pub fn share(tab: BrowserTab, days: Str) {
   tab.press("enter")
 }
 
+pub fn add_trip(tab: BrowserTab, first: Str, last: Str) {
+  tab.type("First day away", first)
+  tab.type("Last day away", last)
+  tab.click("Add a trip")
+}
+
 // The cells of a table's row, where the first row is 1.
 pub fn cells(tab: BrowserTab, row: Int) -> List<Text> {
   tab.texts(css("tbody tr:nth-of-type({row}) > *"))

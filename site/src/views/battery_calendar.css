@@ -16,6 +16,7 @@ h3 { margin: 0 0 0.4rem; font-size: 1rem; }
 .days small { font-size: 0.62rem; }
 .days span { width: 1.35rem; border-radius: 50%; line-height: 1.35rem; text-align: center; }
 .today { outline: 1px solid var(--foreground); }
+.days .away { width: 100%; border-radius: 0; background: color-mix(in oklab, var(--warning-mark) 22%, transparent); text-decoration: line-through; print-color-adjust: exact; }
 .due { color: var(--primary-foreground); background: var(--primary); font-weight: 700; print-color-adjust: exact; }
 
 .round { display: grid; grid-template-columns: auto 1fr; gap: 0.4rem; margin-top: 0.3rem; padding-top: 0.3rem; border-top: 1px solid var(--border); font-size: 0.78rem; }

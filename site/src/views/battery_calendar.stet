@@ -8,6 +8,7 @@ import ../rules/icalendar { DayEvent }
 import ../rules/schedule { Round, battery_count, plan_rounds, plan_without_sharing, shopping_list }
 import ../rules/settings { ChangeDay }
 import ./battery_change { BatteryChange }
+import ./trips { Trips }
 import ./words
 
 const month_count = 12
@@ -26,6 +27,7 @@ pub view BatteryCalendar() {
       "Import the file into a calendar of its own, and empty that calendar first, or an old plan's events will stay."
     </p>
   </div>
+  <Trips/>
   <LinkWarning/>
   if @rounds.first() is some(next) {
     // A day that she gave for one round isn't kept for the next, or for another garden's.
@@ -39,7 +41,8 @@ pub view BatteryCalendar() {
   </div>
   <p class="hint">
     "Keeping every sensor alive keeps the relays busy, so some are due sooner than the forecast says. "
-    "Your day and margin give way if they'd waste over half a battery, or a change is overdue."
+    "Your day and margin give way if they'd waste over half a battery, a change is overdue, or you're away. "
+    "Days away are struck through."
   </p>
 }
 
@@ -141,7 +144,7 @@ view Month(first: Date, rounds: [Round]) {
       for weekday in 1..=7 { <small>{locale.weekday_name(weekday, short: true)}</small> }
       for blank in 1..first.weekday() { <i></i> }
       for date in first.through(first.with_day(31)) key date.day {
-        <span class.due={due.any(it => it.date == date)} class.today={date == garden.network.date}>
+        <span class.due={due.any(it => it.date == date)} class.today={date == garden.network.date} class.away={trips.listed.any(it => it.first <= date <= it.last)}>
           "{date.day}"
         </span>
       }

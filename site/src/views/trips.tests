@@ -1,0 +1,164 @@
+import test_tabs { BrowserTab, css, open_blank_tab, open_tab, wait }
+import ../pages {
+  add_trip, cost, date_change, headline, open_copy, open_small_garden, open_view, rounds, save_copy,
+  save_unheard, saved_garden, share,
+}
+import ../rules/gardens { saved_without_trips, trip }
+
+with test_tabs
+
+fn open_calendar() -> BrowserTab {
+  tab = open_small_garden()
+  open_view(tab, "Calendar")
+  tab
+}
+
+fn trips(tab: BrowserTab) -> List<Text> { tab.texts(css(".trips span")) }
+
+test "a trip moves the rounds until she removes it" {
+  set_time_limit(120s)
+  tab = open_calendar()
+  for (first, last, dates, expected) in [
+    (
+      "2027-03-23",
+      "2027-04-10",
+      "Mar 23, 2027 to Apr 10",
+      ["Mar 22 Vine", "Apr 24 Vine", "May 29 Shed, Vine"],
+    ),
+    (
+      "2027-03-22",
+      "2027-04-10",
+      "Mar 22, 2027 to Apr 10",
+      ["Apr 11 Vine", "May 15 Vine", "May 29 Shed"],
+    ),
+    (
+      "2027-03-15",
+      "2027-04-11",
+      "Mar 15, 2027 to Apr 11",
+      ["Mar 14 Vine", "Apr 17 Vine", "May 22 Vine"],
+    ),
+  ] {
+    add_trip(tab, first, last)
+    expect trips(tab) == ["Away from {dates}, 2027"] and tab.value("First day away") == ""
+    expect rounds(tab)[..3].join("; ") == expected.join("; ")
+      and tab.count(css(".details .alert")) == 0
+    tab.click("Remove the trip from {dates}, 2027")
+    expect trips(tab) == [] and cost(tab) == "14 rounds and 14 batteries"
+  }
+}
+
+test "trips are listed in order and once each, and a double click removes just one" {
+  tab = open_calendar()
+  for day in ["2027-06-09", "2027-06-01", "2027-06-05", "2027-06-01"] { add_trip(tab, day, day) }
+  expect trips(tab) == ["Away on Jun 1, 2027", "Away on Jun 5, 2027", "Away on Jun 9, 2027"]
+  tab.double_click("Remove the trip on Jun 1, 2027")
+  expect trips(tab) == ["Away on Jun 5, 2027", "Away on Jun 9, 2027"]
+}
+
+test "a trip is refused with its reason" {
+  tab = open_calendar()
+  for (first, last, reason) in [
+    ("2027-05-09", "", "Give the trip's first and last day away."),
+    ("2027-05-09", "2027-05-08", "A trip can't end before it begins."),
+    ("2027-02-20", "2027-02-28", "A trip can't end before today."),
+    ("2027-04-01", "2028-03-31", "A trip can't last over 365 days."),
+  ] {
+    add_trip(tab, first, last)
+    expect tab.texts(css(".trip-form .alert")) == [reason] and tab.is_disabled("Undo")
+  }
+
+  add_trip(tab, "2027-04-01", "2028-03-30")
+  expect tab.count(css(".trip-form .alert")) == 0 and trips(tab).size == 1
+}
+
+test "the days away are marked in the months, on paper too" {
+  tab = open_calendar()
+  add_trip(tab, "2027-03-30", "2027-04-02")
+  for is_printing in [false, true] {
+    tab.set_printing(is_printing)
+    expect tab.texts(css(".away")) == ["30", "31", "1", "2"]
+    expect tab.texts(css(".month:nth-child(2) .away")) == ["1", "2"]
+    expect trips(tab) == ["Away from Mar 30, 2027 to Apr 2, 2027"]
+  }
+
+  expect tab.texts(css("button, input")) == []
+}
+
+test "a trip that's over isn't listed, and she can still date a change within it" {
+  set_time_limit(120s)
+  tab = open_calendar()
+  add_trip(tab, "2027-02-25", "2027-04-20")
+  expect rounds(tab)[..3] == ["Apr 21 Vine", "May 22 Vine", "May 29 Shed"]
+  tab.close()
+  wait(50 * 24h)
+
+  later = open_tab("/")
+  open_view(later, "Calendar")
+  expect trips(later).size == 1 and later.count(css(".away")) == 20
+  wait(24h)
+  expect trips(later) == [] and later.count(css(".away")) == 0
+  date_change(later, "Vine", "2027-04-10")
+  expect headline(later) == "Vine dies first, on May 22, 2027"
+}
+
+test "trips and sharing are undone, saved, copied and replaced with the garden" {
+  set_time_limit(120s)
+  tab = open_tab("/")
+  open_view(tab, "Calendar")
+  share(tab, "28")
+  six = rounds(tab)
+  expect cost(tab) == "6 rounds and 16 batteries (11 and 15 without sharing)"
+  expect six.map(it => it.words().list()[..2].join(" "))
+    == ["May 8", "Jun 19", "Jul 24", "Oct 9", "Nov 27", "Jan 22"]
+
+  add_trip(tab, "2027-07-17", "2027-08-08")
+  eight = rounds(tab)
+  expect cost(tab) == "8 rounds and 15 batteries (12 and 15 without sharing)"
+  expect eight[..4] == [
+    "May 8 Potting shed",
+    "Jun 19 Porch, Tomato house",
+    "Jul 16 Potting shed",
+    "Aug 14 Compost heap",
+  ]
+
+  tab.click("Undo")
+  expect rounds(tab) == six
+  tab.click("Redo")
+  tab.reload()
+  phone = open_tab("/", browser: "phone")
+  open_copy(phone, save_copy(tab))
+  for it in [tab, phone] {
+    open_view(it, "Calendar")
+    expect rounds(it) == eight
+  }
+
+  for command in ["Garden", "Load the example", "Replace"] { tab.click(command) }
+  expect trips(tab) == [] and cost(tab) == "11 rounds and 15 batteries"
+}
+
+test "a garden or a copy from before trips opens with none, no sharing and the same rounds" {
+  tab = open_blank_tab()
+  is_copy = each(true, false)
+  if not is_copy { tab.store(:local, "greenhouse-network", saved_without_trips) }
+  tab.visit("/")
+  if is_copy { open_copy(tab, saved_without_trips.bytes) }
+  open_view(tab, "Calendar")
+  expect trips(tab) == [] and tab.value("Days early to share a round") == "0"
+  expect rounds(tab)[..4] == ["Apr 3 Vine", "May 8 Vine", "May 29 Shed", "Jun 12 Vine"]
+  expect cost(tab) == "14 rounds and 14 batteries"
+}
+
+test "two tabs that add trips at once lose neither" {
+  (tab, other) = (open_calendar(), open_tab("/"))
+  open_view(other, "Calendar")
+  tab.type("First day away", "2027-06-01")
+  tab.type("Last day away", "2027-06-01")
+  add_trip(other, "2027-06-05", "2027-06-05")
+  var unheard = saved_garden(other)
+  unheard.trips.add(trip(unheard.date, 100, 100))
+  save_unheard(tab, unheard)
+
+  // The first try is turned down, since this tab has missed a save.
+  for _ in 0..2 { tab.click("Add a trip") }
+  expect trips(other) == ["Away on Jun 1, 2027", "Away on Jun 5, 2027", "Away on Jun 9, 2027"]
+}
