@@ -145,7 +145,7 @@ spec fn life_of(sensor: Sensor, drain: Int) -> Int {
 spec fn Round.day(self, network: Network) -> Int { epoch_day(@date) - epoch_day(network.date) }
 
 // The traffic while every sensor is alive.
-fn full_traffic(network: Network) -> List<Traffic> {
+pub fn full_traffic(network: Network) -> List<Traffic> {
   claim is_traffic_of(Tree(network), network.sensors.map(it => it.full_charge()), result)
   claim result.size == network.sensors.size and every it in result { it.drain_nah > 0 }
 

@@ -4,7 +4,7 @@ import ./settings { MicroampHours, Radio }
 import ./tree { Node, Tree }
 
 // A battery loses about 2% of its capacity a year by itself, which is this much a day.
-const leak_nah_per_mah = 55
+pub const leak_nah_per_mah = 55
 
 // One sensor's day. Messages are in thousandths.
 pub data Traffic { own: Int = 0, forwarded: Int = 0, retries: Int = 0, drain_nah: Int = 0 }

@@ -7,6 +7,7 @@ import ../garden
 import ../rules/icalendar { DayEvent }
 import ../rules/schedule { Round, battery_count, plan_rounds, plan_without_sharing, shopping_list }
 import ../rules/settings { ChangeDay }
+import ../rules/shortfalls { Shortfall, find_shortfalls }
 import ./battery_change { BatteryChange }
 import ./trips { Trips }
 import ./words
@@ -16,6 +17,7 @@ const month_count = 12
 pub view BatteryCalendar() {
   live days = Int(month_start(month_count).day_number()) - garden.network.date.day_number()
   live rounds = plan_rounds(garden.network, @days)
+  live shortfalls = find_shortfalls(garden.network, @days)
 
   <div class="fields routine">
     <RoutineFields key={garden.network.id}/>
@@ -29,11 +31,12 @@ pub view BatteryCalendar() {
   </div>
   <Trips/>
   <LinkWarning/>
+  for i, it in @shortfalls key i { <p class="alert warning shortfall">{warning(it)}</p> }
   if @rounds.first() is some(next) {
     // A day that she gave for one round isn't kept for the next, or for another garden's.
     <NextRound key="{garden.network.id} {next.date} {names(next)}" round={next}/>
     <Shopping rounds={@rounds} days={@days}/>
-  } else {
+  } else if @shortfalls.is_empty() {
     <p class="next-round">"No battery needs changing in these twelve months."</p>
   }
   <div class="year">
@@ -120,6 +123,15 @@ view LinkWarning() {
     "There's no working link for {locale.list(unlinked)}. "
     "Once that's mended, some batteries may be due sooner than this calendar says."
   </p>
+}
+
+fn warning(shortfall: Shortfall) -> Text {
+  (network, sensor) = (garden.network, shortfall.sensor)
+  when = if shortfall.flat_day == 0 { "already flat" } else { "flat by {words.date(shortfall.flat_day)}" }
+  below = network.branch(sensor.id)[1..].map(id => network.name(id))
+  losses = if below.is_empty() { "" } else { ", cutting off {locale.list(below)}" }
+  advice = shortfall.least_mah.map(it => " It needs at least {it.with_commas()} mAh.") else ""
+  "{sensor.name} won't last your trip: {when}{losses}.{advice}"
 }
 
 view NextRound(round: Round) {

@@ -1,9 +1,9 @@
 import test_tabs { BrowserTab, css, open_blank_tab, open_tab, wait }
 import ../pages {
-  add_trip, cost, date_change, headline, open_copy, open_small_garden, open_view, rounds, save_copy,
-  save_unheard, saved_garden, share,
+  add_trip, cost, date_change, edit_sensor, headline, open_with, open_copy, open_small_garden,
+  open_view, rounds, save_copy, save_unheard, saved_garden, share,
 }
-import ../rules/gardens { saved_without_trips, trip }
+import ../rules/gardens { plant, pond, saved_without_trips, trip }
 
 with test_tabs
 
@@ -14,6 +14,8 @@ fn open_calendar() -> BrowserTab {
 }
 
 fn trips(tab: BrowserTab) -> List<Text> { tab.texts(css(".trips span")) }
+
+fn warnings(tab: BrowserTab) -> List<Text> { tab.texts(css(".shortfall")) }
 
 test "a trip moves the rounds until she removes it" {
   set_time_limit(120s)
@@ -89,14 +91,16 @@ test "a trip that's over isn't listed, and she can still date a change within it
   tab = open_calendar()
   add_trip(tab, "2027-02-25", "2027-04-20")
   expect rounds(tab)[..3] == ["Apr 21 Vine", "May 22 Vine", "May 29 Shed"]
+  expect warnings(tab) == ["Vine won't last your trip: flat by Apr 12, 2027, cutting off Fern."]
   tab.close()
   wait(50 * 24h)
 
   later = open_tab("/")
   open_view(later, "Calendar")
   expect trips(later).size == 1 and later.count(css(".away")) == 20
+  expect warnings(later) == ["Vine won't last your trip: already flat, cutting off Fern."]
   wait(24h)
-  expect trips(later) == [] and later.count(css(".away")) == 0
+  expect trips(later) == [] and later.count(css(".away")) == 0 and warnings(later) == []
   date_change(later, "Vine", "2027-04-10")
   expect headline(later) == "Vine dies first, on May 22, 2027"
 }
@@ -161,4 +165,65 @@ test "two tabs that add trips at once lose neither" {
   // The first try is turned down, since this tab has missed a save.
   for _ in 0..2 { tab.click("Add a trip") }
   expect trips(other) == ["Away on Jun 1, 2027", "Away on Jun 5, 2027", "Away on Jun 9, 2027"]
+}
+
+fn edit_vine(tab: BrowserTab, field: Str, value: Str) {
+  edit_sensor(tab, "Vine")
+  tab.type(field, value)
+  tab.click("Save")
+}
+
+test "two trips that touch get one warning, on paper too, with the least capacity that would last" {
+  set_time_limit(120s)
+  tab = open_calendar()
+  add_trip(tab, "2027-07-01", "2027-07-31")
+  add_trip(tab, "2027-08-01", "2027-08-31")
+  expect rounds(tab)[3..7] == ["Jun 12 Vine", "Jun 30 Vine", "Sep 1 Shed, Vine", "Oct 2 Vine"]
+  expect cost(tab) == "12 rounds and 13 batteries"
+  expect headline(tab) == "Vine dies first, on Apr 12, 2027"
+  for is_printing in [true, false] {
+    tab.set_printing(is_printing)
+    expect warnings(tab) == [
+      "Vine won't last your trip: flat by Aug 11, 2027, cutting off Fern. It needs at least 304 mAh.",
+    ]
+  }
+
+  tab.click("Download .ics")
+  days = tab.downloads()[0]
+    .text()
+    .lines()
+    .filter_map(it => it.strip_prefix("DTSTART;VALUE=DATE:").map(day => Text(day)))
+  expect days.size == 12 and days[4..6] == ["20270630", "20270901"]
+
+  edit_vine(tab, "Capacity (mAh)", "303")
+  expect warnings(tab) == [
+    "Vine won't last your trip: flat by Sep 1, 2027, cutting off Fern. It needs at least 304 mAh.",
+  ]
+  edit_vine(tab, "Capacity (mAh)", "304")
+  expect warnings(tab) == []
+}
+
+test "a battery that won't last is changed on the eve, and the warning stays once it's marked" {
+  tab = open_calendar()
+  edit_vine(tab, "Charge today (%)", "90")
+  add_trip(tab, "2027-03-02", "2027-04-20")
+  warning =
+    "Vine won't last your trip: flat by Apr 12, 2027, cutting off Fern. It needs at least 246 mAh."
+  expect tab.texts(css(".next-round p")) == ["Due today: Vine"] and warnings(tab) == [warning]
+  expect rounds(tab)[..2] == ["Mar 1 Vine", "Apr 21 Vine"]
+  tab.click("Mark as changed today")
+  expect rounds(tab)[0] == "Apr 21 Vine" and warnings(tab) == [warning]
+}
+
+test "a warning names every sensor below, if any, even when she's away for the whole calendar" {
+  tab = open_with(it => {
+    plant(edit it, "Moss", pond, percent: 0)
+    it.trips = Set.of([trip(it.date, -1, 200), trip(it.date, 100, 400)])
+  })
+
+  open_view(tab, "Calendar")
+  expect rounds(tab) == [] and tab.count(css(".next-round")) == 0
+  expect warnings(tab)[0]
+    == "Shed won't last your trip: flat by Jun 11, 2027, cutting off Vine and Fern."
+  expect warnings(tab).last() == "Moss won't last your trip: already flat."
 }
