@@ -101,8 +101,12 @@ pub fn add_trips(edit network: Network, number: u32) {
   var first = if dice.below(2) == 0 { dice.below(8) - 5 } else { dice.below(60) - 10 }
   for _ in 0..1 + dice.below(4) {
     last = first + dice.below(if dice.below(3) == 0 { 4 } else { 50 })
+
     // The calendar has no days before the year 0.
-    if network.date.plus_days(first) is not none { network.trips.add(trip(network.date, first, last)) }
+    if network.date.plus_days(first) is not none {
+      network.trips.add(trip(network.date, first, last))
+    }
+
     first = last + if dice.below(2) == 0 { dice.below(4) } else { dice.below(50) - 10 }
   }
 }

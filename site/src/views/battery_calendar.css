@@ -6,6 +6,7 @@ b { font-weight: 600; }
 small { color: var(--muted-foreground); white-space: nowrap; }
 
 .next-round { display: flex; flex-wrap: wrap; align-items: center; justify-content: space-between; gap: 0.5rem; padding: 0.7rem 0.9rem; border-radius: 0.7rem; background: var(--selected); }
+.ticks { display: flex; flex-wrap: wrap; gap: 0.3rem 1rem; width: 100%; }
 .totals { display: flex; flex-wrap: wrap; justify-content: space-between; gap: 0.3rem 1.5rem; }
 
 .year { display: grid; grid-template-columns: repeat(auto-fill, minmax(12.5rem, 1fr)); gap: 0.6rem; }
@@ -25,5 +26,5 @@ h3 { margin: 0 0 0.4rem; font-size: 1rem; }
 .round small { font-size: 0.68rem; }
 
 @media print {
-  .routine, button { display: none; }
+  .routine, .ticks, button { display: none; }
 }

@@ -6,6 +6,7 @@ import time { Date }
 import ../garden
 import ../rules/icalendar { DayEvent }
 import ../rules/schedule { Round, battery_count, plan_rounds, plan_without_sharing, shopping_list }
+import ../rules/sensor { Id }
 import ../rules/settings { ChangeDay }
 import ../rules/shortfalls { Shortfall, find_shortfalls }
 import ./battery_change { BatteryChange }
@@ -18,6 +19,7 @@ pub view BatteryCalendar() {
   live days = Int(month_start(month_count).day_number()) - garden.network.date.day_number()
   live rounds = plan_rounds(garden.network, @days)
   live shortfalls = find_shortfalls(garden.network, @days)
+  var times_marked = 0
 
   <div class="fields routine">
     <RoutineFields key={garden.network.id}/>
@@ -33,8 +35,13 @@ pub view BatteryCalendar() {
   <LinkWarning/>
   for i, it in @shortfalls key i { <p class="alert warning shortfall">{warning(it)}</p> }
   if @rounds.first() is some(next) {
-    // A day that she gave for one round isn't kept for the next, or for another garden's.
-    <NextRound key="{garden.network.id} {next.date} {names(next)}" round={next}/>
+    // Her day and ticks for one round aren't kept for the next, even if it reads the same, or for
+    // another garden's.
+    <NextRound
+      key="{garden.network.id} {@times_marked} {next.date} {names(next)}"
+      round={next}
+      on.mark={@times_marked += 1}
+    />
     <Shopping rounds={@rounds} days={@days}/>
   } else if @shortfalls.is_empty() {
     <p class="next-round">"No battery needs changing in these twelve months."</p>
@@ -127,14 +134,21 @@ view LinkWarning() {
 
 fn warning(shortfall: Shortfall) -> Text {
   (network, sensor) = (garden.network, shortfall.sensor)
-  when = if shortfall.flat_day == 0 { "already flat" } else { "flat by {words.date(shortfall.flat_day)}" }
+  when = if shortfall.flat_day == 0 {
+    "already flat"
+  } else {
+    "flat by {words.date(shortfall.flat_day)}"
+  }
+
   below = network.branch(sensor.id)[1..].map(id => network.name(id))
   losses = if below.is_empty() { "" } else { ", cutting off {locale.list(below)}" }
   advice = shortfall.least_mah.map(it => " It needs at least {it.with_commas()} mAh.") else ""
   "{sensor.name} won't last your trip: {when}{losses}.{advice}"
 }
 
-view NextRound(round: Round) {
+view NextRound(round: Round, on.mark) {
+  var unticked = Set<Id>()
+
   when = if round.date == garden.network.date {
     "Due today"
   } else {
@@ -143,7 +157,25 @@ view NextRound(round: Round) {
 
   <div class="next-round">
     <p><b>"{when}: "</b> {names(round)}</p>
-    <BatteryChange sensors={round.sensors} label="Mark as changed"/>
+    <div class="ticks" role="group" aria-label="Batteries to mark">
+      for sensor in round.sensors {
+        <label>
+          <input
+            type="checkbox"
+            checked={not @unticked.has(sensor.id)}
+            on.change={
+              if checked { @unticked.swap_remove(sensor.id) } else { @unticked.add(sensor.id) }
+            }
+          />
+          {sensor.name}
+        </label>
+      }
+    </div>
+    <BatteryChange
+      sensors={round.sensors.filter(it => not @unticked.has(it.id))}
+      label="Mark as changed"
+      on.mark={on.mark()}
+    />
   </div>
 }
 
@@ -156,7 +188,11 @@ view Month(first: Date, rounds: [Round]) {
       for weekday in 1..=7 { <small>{locale.weekday_name(weekday, short: true)}</small> }
       for blank in 1..first.weekday() { <i></i> }
       for date in first.through(first.with_day(31)) key date.day {
-        <span class.due={due.any(it => it.date == date)} class.today={date == garden.network.date} class.away={trips.listed.any(it => it.first <= date <= it.last)}>
+        <span
+          class.due={due.any(it => it.date == date)}
+          class.today={date == garden.network.date}
+          class.away={trips.listed.any(it => it.first <= date <= it.last)}
+        >
           "{date.day}"
         </span>
       }

@@ -1,12 +1,12 @@
-import test_tabs { BrowserTab, css, open_blank_tab, open_tab, wait }
+import test_tabs { BrowserTab, css, open_blank_tab, open_tab, role, wait }
 import ../pages {
   cost, edit_sensor, headline, open_copy, open_small_garden, open_view, open_with, rounds,
   save_copy, saved_garden, select_row, share,
 }
 import ../rules/gardens { fern, plant, pond, saved_without_kinds, shed, small_garden, vine }
 import ../rules/network { Link, pair_of }
-import ../rules/sensor { house }
-import ../rules/settings { Routine }
+import ../rules/sensor { Percent, charge_at, house }
+import ../rules/settings { Routine, ShareDays }
 
 with test_tabs
 
@@ -302,4 +302,63 @@ test "marking a round on its day leaves a shared round as it was" {
   expect later.texts(css(".next-round p")) == ["Due today: Vine"]
   later.click("Mark as changed today")
   expect later.texts(css(".next-round p")) == ["Saturday, May 8, 2027: Shed and Vine"]
+}
+
+// The small garden with these charges in Shed and Vine, open at its calendar.
+fn open_with_charges(in_shed: Percent, in_vine: Percent, share_days: ShareDays) -> BrowserTab {
+  tab = open_with(it => {
+    it.routine.share_days = share_days
+    it.set_charges(it.date, [
+      charge_at(400, in_shed),
+      charge_at(200, in_vine),
+      charge_at(1000, 100),
+      charge_at(600, 100),
+    ])
+  })
+
+  open_view(tab, "Calendar")
+  tab
+}
+
+fn percents(tab: BrowserTab) -> List<Int> { saved_garden(tab).sensors[..2].map(it => it.percent()) }
+
+test "marking changes only the ticked batteries, and is off if none is" {
+  tab = open_with_charges(40, 0, 56)
+  expect tab.texts(css(".next-round p")) == ["Due today: Shed and Vine"]
+  for name in ["Shed", "Vine"] {
+    expect tab.is_checked(role(:checkbox, name)) and not tab.is_disabled("Mark as changed today")
+    tab.click(role(:checkbox, name))
+  }
+
+  expect tab.is_disabled("Mark as changed today")
+  tab.type("Changed on", "2027-02-28")
+  expect tab.is_disabled("Mark as changed on Feb 28, 2027")
+  tab.type("Changed on", "2027-03-01")
+
+  tab.click(role(:checkbox, "Vine"))
+  tab.click("Mark as changed today")
+  expect percents(tab) == [40, 100]
+  expect tab.texts(css(".next-round p")) == ["Saturday, April 3, 2027: Shed and Vine"]
+  expect tab.is_checked(role(:checkbox, "Shed")) and tab.is_checked(role(:checkbox, "Vine"))
+}
+
+test "the ticks start over if the next round reads the same, and a double click marks no more" {
+  tab = open_with_charges(40, 99, 0)
+  round: List<Text> = ["Saturday, April 3, 2027: Shed and Vine"]
+  expect tab.texts(css(".next-round p")) == round
+  tab.click(role(:checkbox, "Shed"))
+  tab.double_click("Mark as changed today")
+  expect percents(tab) == [40, 100]
+  expect tab.texts(css(".next-round p")) == round and tab.is_checked(role(:checkbox, "Shed"))
+}
+
+test "a refused day keeps her ticks, and another garden doesn't" {
+  tab = open_with_charges(40, 0, 56)
+  tab.click(role(:checkbox, "Shed"))
+  tab.type("Changed on", "2027-02-28")
+  tab.click("Mark as changed on Feb 28, 2027")
+  expect percents(tab) == [40, 0] and not tab.is_checked(role(:checkbox, "Shed"))
+  open_copy(tab, save_copy(tab))
+  tab.click("Replace")
+  expect tab.is_checked(role(:checkbox, "Shed"))
 }

@@ -6,7 +6,7 @@ import ../garden
 import ../rules/sensor { Sensor }
 
 // The button reads `label`, and then the day.
-pub view BatteryChange(sensors: [Sensor], label: Str) {
+pub view BatteryChange(sensors: [Sensor], label: Str, on.mark) {
   var day: Date? = garden.today
   var is_given = false
   var was_refused = false
@@ -23,6 +23,7 @@ pub view BatteryChange(sensors: [Sensor], label: Str) {
     if not @is_given { @day = garden.today }
     ids = sensors.map(it => it.id)
     @was_refused = not (@day is some(given) and garden.fit_batteries(ids, given))
+    if not @was_refused { on.mark() }
   }
 
   is_today = @day == garden.today
@@ -34,7 +35,7 @@ pub view BatteryChange(sensors: [Sensor], label: Str) {
       "Changed on"
       <input type="date" value={edit @day} on.input={(@is_given, @was_refused) = (true, false)}/>
     </label>
-    <button class="small" disabled={is_done}>
+    <button class="small" disabled={sensors.is_empty() or is_done}>
       <Icon name={icons.battery_charging}/>"{label} {when}"
     </button>
     if @was_refused { <p class="alert danger" role="alert">{days_allowed()}</p> }

@@ -148,7 +148,7 @@ test "what she was typing outside a dialog doesn't pass to a new garden either" 
   set_time_limit(120s)
   (field, typed, fresh) = each(
     (css(".sensor-card input"), "2027-02-06", "2027-03-01"),
-    (css(".next-round input"), "2027-02-06", "2027-03-01"),
+    (css(".next-round input[type=date]"), "2027-02-06", "2027-03-01"),
     ("Days to spare", "3", "7"),
     ("Days early to share a round", "21", "0"),
     ("First day away", "2027-06-01", ""),
