@@ -29,9 +29,9 @@ text { fill: var(--foreground); font-size: 10px; text-anchor: middle; }
 .roof { fill: none; stroke: #b5563a; stroke-width: 6; stroke-linecap: round; stroke-linejoin: round; }
 .openings { fill: #4c7d5a; }
 
-/* On a phone, the zoom buttons would cover a corner of the tree. */
+/* On a phone the tree starts enlarged, so its frame is taller than the whole of it needs. */
 @media (max-width: 40rem) {
-  svg { box-sizing: content-box; padding-block: 1rem 3rem; }
+  .picture { min-height: 22rem; }
 }
 
 @media (prefers-reduced-motion: no-preference) {

@@ -1,7 +1,8 @@
 // The tree as a vine that grows from the house. Its stems thicken with traffic, and wilt in
 // silence.
+import browser
 import unicode
-import extra/zoomable { Zoomable }
+import extra/zoomable { Zoom, Zoomable }
 import ../garden
 import ../playback
 import ../rules/layout { lay_out }
@@ -16,6 +17,11 @@ const margin = 62.0
 const row_gap = 68.0
 const longest_name = 17
 
+// A name's size in the picture, as picture.css has it, and in pixels where it starts on a phone.
+const name_size = 12.5
+const readable_size = 12.0
+const phone_screen = "(max-width: 40rem), (max-height: 30rem)"
+
 data Point { x: F64, y: F64 }
 
 live layout = lay_out(garden.network.sensors)
@@ -25,8 +31,41 @@ live height = F64(max(@layout.rows, 3)) * row_gap + 24.0
 live total_rate = garden.network.sensors.sum(it => it.rate())
 
 pub view Picture() {
-  <Zoomable label="Picture of the relay tree" class="picture">
-    <svg viewBox="0 0 {@width} {@height}" role="img" aria-label="The same tree as the outline">
+  // The room for the whole picture, which is none unless it's on a phone.
+  var room: Point? = none
+  var zoom = Zoom()
+  var started_at = 1.0
+  live start = @room.map(readable_start) else Zoom()
+
+  fn measure(svg: Element) {
+    ResizeObserver(entries => {
+      box = entries.last()?.content_rect else return
+      if box.width == 0.0 or box.height == 0.0 { return }
+      is_phone = window.match_media(phone_screen).matches
+      @room = if is_phone { Point { x: box.width, y: box.height } } else { none }
+    }).observe(svg)
+  }
+
+  // It follows the screen and the tree until she zooms.
+  task start_readable {
+    restart on @start.scale
+
+    if @zoom.scale == @started_at { @zoom = @start }
+    @started_at = @start.scale
+  }
+
+  <Zoomable
+    label="Picture of the relay tree"
+    class="picture"
+    zoom={edit @zoom}
+    most={max(8.0, 2.0 * @start.scale)}
+  >
+    <svg
+      viewBox="0 0 {@width} {@height}"
+      role="img"
+      aria-label="The same tree as the outline"
+      on.mount={measure(element)}
+    >
       for now in playback.snapshots { <Stem now={now}/> }
       if selection.preview is some(move) {
         if point_of(move.sensor) is some(from) and point_of(move.relay) is some(to) {
@@ -40,6 +79,14 @@ pub view Picture() {
   <p class="hint legend">
     "A ring is a battery's charge, a leaf is a link's quality, and a thicker stem carries more."
   </p>
+}
+
+// The house is at the left of the frame, with the names large enough to read.
+fn readable_start(room: Point) -> Zoom {
+  fit = min(room.x / @width, room.y / @height)
+  scale = readable_size / (name_size * fit)
+  left_edge = (1.0 - @width * fit / room.x) / 2.0
+  if scale > 1.0 { Zoom(scale, left_edge + 0.5 / scale) } else { Zoom() }
 }
 
 fn point_of(id: Id) -> Point? {

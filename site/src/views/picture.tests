@@ -1,7 +1,8 @@
-import test_tabs { BrowserTab, css }
+import test_tabs { BrowserTab, css, open_blank_tab, wait }
 import ../pages { open_small_garden, open_with }
 import ../rules/gardens { fern, plant, pond }
 import ../rules/network { Link }
+import ../rules/sensor { house }
 
 with test_tabs
 
@@ -50,4 +51,47 @@ test "a long name gets the same room in any alphabet" {
 
   expect tab.texts(css(".bud .name"))[4..]
     == ["Greenhouse numbe…", "Теплица с томата…", "北側の温室のトマ…"]
+}
+
+// A name is 12.5 of the picture's units in size, and the house's walls are 51.5 wide, with their
+// line.
+fn name_pixels(tab: BrowserTab) -> F64 {
+  wait(1s)
+  12.5 * tab.bounding_box(css(".walls")).width / 51.5
+}
+
+fn is_in_frame(tab: BrowserTab, name: Str) -> Bool {
+  (frame, it) = (tab.bounding_box(css(".picture")), tab.bounding_box(css(".name", text: name)))
+  frame.x <= it.x
+    and it.x + it.width <= frame.x + frame.width
+    and frame.y <= it.y
+    and it.y + it.height <= frame.y + frame.height
+}
+
+test "on a phone the names start readable, at the house, and she can pan or see it all" {
+  set_time_limit(120s)
+  (across, down) = each((390, 800), (320, 640), (667, 375))
+  tab = open_blank_tab()
+  tab.resize(across, down)
+  tab.visit("/")
+  expect 11.0 <= name_pixels(tab) <= 13.0 and not tab.overflows_horizontally(css("html"))
+  expect tab.bounding_box(css(".name", text: "Porch")).height >= 13.0
+  expect is_in_frame(tab, "House") and not is_in_frame(tab, "Melon frame")
+
+  for _ in 0..30 { tab.press_in(css(".zoomable-frame"), "right") }
+  expect name_pixels(tab) >= 11.0 and is_in_frame(tab, "Melon frame")
+  tab.press("0")
+  expect name_pixels(tab) < 11.0 and is_in_frame(tab, "House") and is_in_frame(tab, "Melon frame")
+}
+
+test "a large garden starts whole on a wide screen, and readable on a phone" {
+  tab = open_with(it => {
+    for id in 5..=60 { plant(edit it, "Bed {id}", house) }
+  })
+
+  expect name_pixels(tab) < 11.0 and is_in_frame(tab, "Shed") and is_in_frame(tab, "Bed 60")
+  for (across, down) in [(390, 800), (667, 375)] {
+    tab.resize(across, down)
+    expect 11.0 <= name_pixels(tab) <= 13.0 and is_in_frame(tab, "House")
+  }
 }
