@@ -25,6 +25,10 @@ h3 { margin: 0 0 0.4rem; font-size: 1rem; }
 .round ul { margin: 0; padding: 0; list-style: none; }
 .round small { font-size: 0.68rem; }
 
+@media (max-width: 40rem) {
+  .routine > .sharing { flex-basis: 100%; }
+}
+
 @media print {
   .routine, .ticks, button { display: none; }
 }
