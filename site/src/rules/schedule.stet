@@ -8,7 +8,9 @@ import ./sensor { Capacity, Sensor, nah_per_mah }
 import ./settings { Routine, ShareDays }
 import ./traffic { Traffic, daily_traffic, is_traffic_of }
 import ./tree { Tree }
-import ./trips { Absence, absences_of, is_away }
+import ./trips { Absence, absences_of, are_in_order, is_away, is_covered }
+
+part proofs/schedule
 
 // One walk round the garden, and the sensors that get a battery on it.
 pub data Round { key date: Date, sensors: List<Sensor> }
@@ -23,11 +25,16 @@ pub fn plan_rounds(network: Network, days: Size) -> List<Round> {
     0 <= round.day(network) < days and is_choice_of(round.sensors, network.sensors)
   }
 
+  // No round falls on a day away.
   claim every round in result { is_home(network, round.day(network)) }
 
   // If she follows it, no battery begins a day flat while she's at home.
   claim every i, sensor in network.sensors {
     stays_charged(network, result, sensor, busiest[i].drain_nah, days, 0)
+  }
+
+  claim every i, sensor in network.sensors {
+    is_ready_for_trips(network, result, sensor, busiest[i].drain_nah, days)
   }
 
   claim every i, sensor in network.sensors {
@@ -37,6 +44,9 @@ pub fn plan_rounds(network: Network, days: Size) -> List<Round> {
   claim every i, sensor in network.sensors {
     is_thrifty(network, result, sensor, busiest[i].drain_nah)
   }
+
+  // Sharing never sends her out on another weekday. Some battery in the round needed that day.
+  claim every round in result { has_reason(network, round, busiest) }
 
   traffic = full_traffic(network)
   diary = Diary {
@@ -49,16 +59,16 @@ pub fn plan_rounds(network: Network, days: Size) -> List<Round> {
     List.filled_by(traffic.size, i => diary.first_cell(network.sensors[i], traffic[i].drain_nah))
   var rounds = List<Round>()
   for day in 0..days {
-    if not cells.any(it => it.due_day == day) { continue }
-    var sensors = List<Sensor>()
-    for i, sensor in network.sensors {
-      if cells[i].joins(day, network.routine.share_days) {
-        sensors.push(sensor)
-        cells[i] = diary.fresh_cell(cells[i].life, day)
-      }
-    }
+    invariant are_on_track(network, diary, traffic, rounds, cells, day)
 
-    rounds.push(Round { date: network.date_of(day), sensors })
+    spec earlier = rounds
+    spec before = cells
+    if cells.any(it => it.due_day == day) {
+      rounds.push(diary.go_round(network, edit cells, day))
+      proof all_go_round(network, diary, traffic, earlier, rounds, before, cells, day)
+    } else {
+      proof all_rest(network, diary, traffic, rounds, cells, day)
+    }
   }
 
   rounds
@@ -68,13 +78,29 @@ spec fn is_choice_of(chosen: [Sensor], sensors: [Sensor]) -> Bool {
   not chosen.is_empty() and every k, it in chosen { sensors.has(it) and not chosen[..k].has(it) }
 }
 
-spec fn is_home(network: Network, day: Int) -> Bool {
+pub spec fn is_home(network: Network, day: Int) -> Bool {
   not is_away(network.trips, network.date, day)
+}
+
+// Whether the battery that's in on the evening of `day` has the charge to begin the day `until`.
+pub spec fn lasts(
+  network: Network,
+  rounds: [Round],
+  sensor: Sensor,
+  drain: Int,
+  day: Int,
+  until: Int,
+) -> Bool {
+  until < days_in(sensor.charge_nah, drain) or any round in rounds {
+    round.sensors.has(sensor)
+      and round.day(network) <= day
+      and until < round.day(network) + life_of(sensor, drain)
+  }
 }
 
 // On each day at home, the battery that's in has enough charge to begin the day `margin` days
 // later.
-spec fn stays_charged(
+pub spec fn stays_charged(
   network: Network,
   rounds: [Round],
   sensor: Sensor,
@@ -85,18 +111,28 @@ spec fn stays_charged(
   opaque
 
   every day in 0..days {
-    not is_home(network, day) or (day + margin) * drain < sensor.charge_nah or any round in rounds {
-      age = day - round.day(network)
-      round.sensors.has(sensor)
-        and age >= 0
-        and (age + margin) * drain < sensor.capacity_mah * nah_per_mah
-    }
+    if is_home(network, day) { lasts(network, rounds, sensor, drain, day, day + margin) }
   }
 }
 
-// While she's at home, a battery has her days to spare, or half of its life if that's less. It's
-// changed on her weekday, unless it's due today, that might waste over half of it, it shares a
-// round, or she's away on the day before or after.
+// The battery that she leaves in lasts the trip, or else as long as one that's fitted on the eve.
+pub spec fn is_ready_for_trips(
+  network: Network,
+  rounds: [Round],
+  sensor: Sensor,
+  drain: Int,
+  days: Int,
+) -> Bool {
+  opaque
+
+  every trip in absences_of(network.trips, network.date) {
+    until = min(trip.back, trip.eve + life_of(sensor, drain) - 1)
+    if 0 <= trip.eve < days { lasts(network, rounds, sensor, drain, trip.eve, until) }
+  }
+}
+
+// While she's at home, a battery has her days to spare, or half of its life if that's less. With no
+// sharing, each one that lasts long enough keeps to her weekday.
 spec fn keeps_routine(
   network: Network,
   rounds: [Round],
@@ -109,45 +145,70 @@ spec fn keeps_routine(
   (routine, life) = (network.routine, life_of(sensor, drain))
   stays_charged(network, rounds, sensor, drain, days, min(routine.spare_days, life / 2))
     and every round in rounds {
-      if round.sensors.has(sensor)
-          and round.day(network) > 0
-          and routine.share_days == 0
-          and is_home(network, round.day(network) - 1)
-          and is_home(network, round.day(network) + 1)
-          and life >= 2 * (routine.spare_days + 6) {
-        routine.change_day.allows(round.date.weekday())
+      if round.sensors.has(sensor) and routine.share_days == 0 {
+        is_fair_day(network, round.day(network), life)
       }
     }
 }
 
-// No battery is taken out with over half of a fresh one's life left, except on a trip's eve.
+// A battery's own change is on her weekday, unless it's due today, she's away on the day before or
+// after, or waiting for her weekday might waste over half of it.
+spec fn is_fair_day(network: Network, day: Int, life: Int) -> Bool {
+  network.routine.change_day.allows(network.date.weekday() + day)
+    or day == 0
+    or not (is_home(network, day - 1) and is_home(network, day + 1))
+    or life < 2 * (network.routine.spare_days + 6)
+}
+
+spec fn has_reason(network: Network, round: Round, traffic: [Traffic]) -> Bool {
+  opaque
+
+  any i, sensor in network.sensors {
+    round.sensors.has(sensor)
+      and traffic.get(i) is some(it)
+      and is_fair_day(network, round.day(network), life_of(sensor, it.drain_nah))
+  }
+}
+
+// No battery is taken out with over half of a fresh one's life left, except on the eve of a trip
+// that it wouldn't last.
 spec fn is_thrifty(network: Network, rounds: [Round], sensor: Sensor, drain: Int) -> Bool {
   opaque
 
   life = life_of(sensor, drain)
   every round in rounds {
     day = round.day(network)
-    if round.sensors.has(sensor) and is_home(network, day + 1) {
-      2 * (days_in(sensor.charge_nah, drain) - day) <= life and every earlier in rounds {
-        age = day - earlier.day(network)
-        if earlier.sensors.has(sensor) and age > 0 { 2 * age >= life }
+    if round.sensors.has(sensor) {
+      may_go(network, day, days_in(sensor.charge_nah, drain), life) and every earlier in rounds {
+        fitted = earlier.day(network)
+        if earlier.sensors.has(sensor) and fitted < day {
+          may_go(network, day, fitted + life, life)
+        }
       }
     }
   }
 }
 
-spec fn days_in(charge: Int, drain: Int) -> Int { charge.ceil_div(max(drain, 1)) }
+spec fn may_go(network: Network, day: Int, flat_day: Int, life: Int) -> Bool {
+  2 * (flat_day - day) <= life or any trip in absences_of(network.trips, network.date) {
+    trip.eve == day and flat_day <= trip.back
+  }
+}
 
-spec fn life_of(sensor: Sensor, drain: Int) -> Int {
+// How many days a battery begins with some charge.
+pub spec fn days_in(charge: Int, drain: Int) -> Int { charge.ceil_div(max(drain, 1)) }
+
+pub spec fn life_of(sensor: Sensor, drain: Int) -> Int {
   days_in(sensor.capacity_mah * nah_per_mah, drain)
 }
 
-spec fn Round.day(self, network: Network) -> Int { epoch_day(@date) - epoch_day(network.date) }
+pub spec fn Round.day(self, network: Network) -> Int { epoch_day(@date) - epoch_day(network.date) }
 
 // The traffic while every sensor is alive.
 pub fn full_traffic(network: Network) -> List<Traffic> {
   claim is_traffic_of(Tree(network), network.sensors.map(it => it.full_charge()), result)
   claim result.size == network.sensors.size and every it in result { it.drain_nah > 0 }
+  claim every i, it in result { it.drain_nah >= network.sensors[i].capacity_mah * 55 }
 
   daily_traffic(Tree(network), network.sensors.map(it => it.full_charge()))
 }
@@ -160,15 +221,29 @@ data Cell { life: Int, flat_day: Int, due_day: Int }
 data Diary { routine: Routine, weekday: Int, absences: List<Absence> }
 
 fn Diary.first_cell(self, sensor: Sensor, drain: Int) -> Cell {
+  proved require drain > 0 and are_in_order(@absences)
+  claim result.life == life_of(sensor, drain)
+    and result.flat_day == days_in(sensor.charge_nah, drain)
+  claim 0 <= result.flat_day <= result.life and result.is_well_timed(self)
+
   life = days_lasting(sensor.full_charge(), drain)
   if sensor.charge_nah == sensor.full_charge() { return @fresh_cell(life, 0) }
   @cell(life, days_lasting(sensor.charge_nah, drain), none)
 }
 
-fn Diary.fresh_cell(self, life: Int, day: Int) -> Cell { @cell(life, day + life, day) }
+fn Diary.fresh_cell(self, life: Int, day: Size) -> Cell {
+  proved require life >= 1 and are_in_order(@absences)
+
+  @cell(life, day + life, day)
+}
 
 // `full_day` is the day on whose morning the battery is full, if there is one.
 fn Diary.cell(self, life: Int, flat_day: Int, full_day: Int?) -> Cell {
+  proved require life >= 1 and flat_day >= 0 and are_in_order(@absences)
+  proved require if full_day is some(day) { day >= 0 and flat_day == day + life }
+  claim result.life == life and result.flat_day == flat_day and result.is_well_timed(self)
+  claim if full_day is some(day) and not @is_away(day) { result.due_day > day }
+
   usual = max(flat_day - days_early(life, @routine, @weekday + flat_day), 0)
   trip = @absences.first_where(it => it.covers(usual))
     else return Cell { life, flat_day, due_day: usual }
@@ -176,6 +251,37 @@ fn Diary.cell(self, life: Int, flat_day: Int, full_day: Int?) -> Cell {
   can_wait = flat_day > trip.back and 2 * (flat_day - trip.eve) > life
   waits = trip.has_begun() or full_day == trip.eve or can_wait
   Cell { life, flat_day, due_day: if waits { trip.back } else { trip.eve } }
+}
+
+// Changes the batteries that are due on `day`, and those that can share their round.
+fn Diary.go_round(self, network: Network, edit cells: List<Cell>, day: Size) -> Round {
+  proved require cells.size == network.sensors.size
+    and are_in_order(@absences)
+    and not @is_away(day)
+  proved require every it in cells { it.life >= 1 }
+  claim @is_round(network, old cells, result, cells, day)
+
+  spec before = cells
+  var sensors = List<Sensor>()
+  for i, sensor in network.sensors {
+    invariant cells.size == before.size
+    invariant sensors.is_empty() or is_choice_of(sensors, network.sensors)
+    invariant every j, other in network.sensors {
+      if j < i {
+        @is_step(before[j], sensors.has(other), cells[j], day)
+      } else {
+        cells[j] == before[j] and not sensors.has(other)
+      }
+    }
+
+    prove every j, other in network.sensors { j == i or other != sensor }
+    if cells[i].joins(day, @routine.share_days) {
+      sensors.push(sensor)
+      cells[i] = @fresh_cell(cells[i].life, day)
+    }
+  }
+
+  Round { date: network.date_of(day), sensors }
 }
 
 // Whether it's changed in a round on `day`.

@@ -41,17 +41,34 @@ pub fn Absence.has_begun(self) -> Bool { @eve < 0 }
 // Trips that overlap or touch are one absence. Its days are counted from `start`.
 pub fn absences_of(trips: Set<Trip>, start: Date) -> List<Absence> {
   claim are_in_order(result)
-  claim every day: Int {
-    is_away(trips, start, day) == any it in result { it.covers(day) }
-  }
+  claim every day: Int { is_away(trips, start, day) == is_covered(result, day) }
 
   each_trip = trips.keys().map(it => Absence {
     eve: it.first.day_number() - start.day_number() - 1,
     back: it.last.day_number() - start.day_number() + 1,
   })
 
+  prove every day: Int { is_away(trips, start, day) == is_covered(each_trip, day) }
+  join(each_trip.sorted_by(it => it.eve))
+}
+
+fn join(sorted: [Absence]) -> List<Absence> {
+  proved require every k, it in sorted {
+    it.eve + 1 < it.back and every earlier in sorted[..k] { earlier.eve <= it.eve }
+  }
+
+  claim are_in_order(result)
+  claim every day: Int { is_covered(result, day) == is_covered(sorted, day) }
+
   var joined = List<Absence>()
-  for next in each_trip.sorted_by(it => it.eve) {
+  for k, next in sorted {
+    invariant are_in_order(joined)
+    invariant every it in joined {
+      every later in sorted[k..] { it.eve <= later.eve }
+    }
+
+    invariant every day: Int { is_covered(joined, day) == is_covered(sorted[..k], day) }
+
     if joined.last() is some(last) and next.eve < last.back {
       joined[joined.size - 1].back = max(last.back, next.back)
     } else {
@@ -60,6 +77,10 @@ pub fn absences_of(trips: Set<Trip>, start: Date) -> List<Absence> {
   }
 
   joined
+}
+
+pub spec fn is_covered(absences: [Absence], day: Int) -> Bool {
+  any it in absences { it.eve < day < it.back }
 }
 
 // Each has a day away, and she's at home for at least a day between any two.
