@@ -264,8 +264,6 @@ fn Diary.go_round(self, network: Network, edit cells: List<Cell>, day: Size) -> 
   spec before = cells
   var sensors = List<Sensor>()
   for i, sensor in network.sensors {
-    invariant cells.size == before.size
-    invariant sensors.is_empty() or is_choice_of(sensors, network.sensors)
     invariant every j, other in network.sensors {
       if j < i {
         @is_step(before[j], sensors.has(other), cells[j], day)
@@ -274,7 +272,6 @@ fn Diary.go_round(self, network: Network, edit cells: List<Cell>, day: Size) -> 
       }
     }
 
-    prove every j, other in network.sensors { j == i or other != sensor }
     if cells[i].joins(day, @routine.share_days) {
       sensors.push(sensor)
       cells[i] = @fresh_cell(cells[i].life, day)

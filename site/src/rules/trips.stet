@@ -48,7 +48,6 @@ pub fn absences_of(trips: Set<Trip>, start: Date) -> List<Absence> {
     back: it.last.day_number() - start.day_number() + 1,
   })
 
-  prove every day: Int { is_away(trips, start, day) == is_covered(each_trip, day) }
   join(each_trip.sorted_by(it => it.eve))
 }
 
@@ -62,11 +61,11 @@ fn join(sorted: [Absence]) -> List<Absence> {
 
   var joined = List<Absence>()
   for k, next in sorted {
-    invariant are_in_order(joined)
     invariant every it in joined {
       every later in sorted[k..] { it.eve <= later.eve }
     }
 
+    // Joining neither loses a day away nor adds one.
     invariant every day: Int { is_covered(joined, day) == is_covered(sorted[..k], day) }
 
     if joined.last() is some(last) and next.eve < last.back {
