@@ -142,6 +142,37 @@ test "each change is on the last of her days that will do, unless it's shared or
   expect printed.is_empty()
 }
 
+// Whether she would change this battery today, by the rule from before trips and sharing.
+fn is_due(network: Network, sensor: Sensor, drain: Int) -> Bool {
+  left = (sensor.charge_nah + drain - 1) / drain
+  life = (sensor.capacity_mah * 1_000_000 + drain - 1) / drain
+  var last_chance = left - network.routine.spare_days
+  while not suits_her(network, last_chance) { last_chance -= 1 }
+
+  if 2 * (left - last_chance) <= life { return last_chance <= 0 }
+  left <= network.routine.spare_days and 2 * left <= life
+}
+
+test "with no trips and no sharing, the rounds are as before" (seeds: Seeds, routine: Routine) {
+  var network = grow(seeds)
+  network.routine = Routine { ..routine, share_days: 0 }
+  drains = daily_traffic(Tree(network), network.sensors.map(_ => 1)).map(it => it.drain_nah)
+  planned = plan_rounds(network, 90).map(ids_on)
+  var walked = List<(Date, List<Size>)>()
+  for _ in 0..90 {
+    var due = List<Size>()
+    for i, sensor in network.sensors {
+      if is_due(network, sensor, drains[i]) { due.push(sensor.id) }
+    }
+
+    network.fit_batteries(due)
+    if not due.is_empty() { walked.push((network.date, due)) }
+    network = aged_to(network, network.date_of(1))
+  }
+
+  expect planned == walked
+}
+
 fn ids_on(round: Round) -> (Date, List<Size>) { (round.date, round.sensors.map(it => it.id)) }
 
 test "every change is on her weekday, whichever day the calendar starts on" {

@@ -227,3 +227,28 @@ test "a warning names every sensor below, if any, even when she's away for the w
     == "Shed won't last your trip: flat by Jun 11, 2027, cutting off Vine and Fern."
   expect warnings(tab).last() == "Moss won't last your trip: already flat."
 }
+
+test "the forecast and the moves ignore trips and sharing" {
+  tab = open_tab("/")
+  outlook = css(".verdict h2, .fate, .move, .losses li")
+  before = tab.texts(outlook)
+  open_view(tab, "Calendar")
+  share(tab, "90")
+  add_trip(tab, "2027-03-02", "2027-12-31")
+  open_view(tab, "Forecast")
+  expect tab.count(css(".move")) == 3 and tab.texts(outlook) == before
+}
+
+test "a trip, its warning and the tick boxes fit a phone, even with a very long name" {
+  tab = open_with(it => {
+    plant(edit it, "Chrysanthemum".repeat(6), pond, mah: 10)
+    it.trips.add(trip(it.date, 1, 300))
+    it.trips.add(trip(it.date, 320, 330))
+    it.set_charges(it.date, it.sensors.map(_ => 1))
+  })
+
+  tab.resize(360, 740)
+  open_view(tab, "Calendar")
+  expect warnings(tab).size == 3 and tab.count(css(".ticks input")) == 5
+  expect not tab.overflows_horizontally(css("html"))
+}
