@@ -15,7 +15,7 @@ It opens on an example. Play with that, or choose **Start your own**.
 - **Forecast** plays the months forward, as batteries die and traffic drops. On a phone, its picture starts large enough to read the names, so you may have to pan.
 - **Traffic** has each sensor's forwarded messages, retries and drain. Set **Radio settings** there from your sensors' data sheet, since the starting figures are only guesses.
 - **Links** has every pair that you've tried. Spare links that work give you **Moves that buy time**.
-- **Calendar** plans a year of battery changes on the weekday that suits you, to print or download. When you change one, tell the page, here or on the sensor's card, and give the day if it wasn't today. Otherwise it runs the batteries down as the days pass.
+- **Calendar** plans a year of battery changes on the weekday that suits you, and around your trips, to print or download. When you change one, tell the page, here or on the sensor's card, and give the day if it wasn't today. Otherwise it runs the batteries down as the days pass.
 
 Changes can be undone until you reload or edit in another tab, and the menu saves a copy to a file.
 
@@ -47,8 +47,11 @@ The calendar's older rules give way like this. With no trips and no sharing, the
 | A sensor goes silent as soon as any relay above it dies. | On any day, a sensor is reporting just when it and every relay above it have some charge and a working link. The sensor that's blamed for a silence is on its route, and fails on that day. | Grouping the silences for the headline and the timeline. |
 | Every forwarded reading is counted at each hop. | On any day, a sensor's messages are exactly the readings that start at it or get as far as it. The readings that reach the house are exactly those of the sensors that aren't silent. | The day's total of retries, and the timeline's bands. |
 | Batteries run down as "What it assumes" says. | The retries and each day's drain. Each morning's charge is the last one's less that drain, and a battery is empty, and at 0%, just from its flat day. | The other percentages. |
-| If you follow the calendar, no battery begins a day flat. | That, for every sensor and every day that's planned, at the drain that it has with all of them alive and the links as they are. A battery always has your days to spare, or half of its life if that's less, and none is taken out with over half of a fresh one's life left. The rounds are in order, and list a sensor at most once. | That the plan covers the twelve months, and that the list has every battery to buy. |
-| Changes fall on your weekday. | For every change after today, if a fresh battery lasts at least twice your days to spare, plus 12 days. | The weekday for shorter lives, and that a change waits for the last of your days that will do. |
+| If you follow the calendar, no battery begins a day flat, except as a warning says. | That, for every sensor and every day that's planned, at the drain that it has with all of them alive and the links as they are. A battery that you aren't warned of has charge on the morning that you're back. On every day at home, once its round is done, a battery has your days to spare, or half of its life if that's less. None is taken out with over half of a fresh one's life left, except on the eve of a trip that it wouldn't last. The rounds are in order, and list a sensor at most once. | That the plan covers the twelve months, that the list has every battery to buy, and the cost. |
+| No round falls on a day away. | That, and that the trips are planned as just their days, with those that overlap or touch as one. A trip is refused just when it ends before it begins or before today, or lasts over 365 days. | Whether a change that could do either moves to the eve or waits, the reason for a refusal, and the list and the marks in the months. |
+| You're warned only when no change at home could make a battery last. | That neither the battery that's in, nor one that's fitted on any day at home, would last. The date is that of a battery fitted on the eve, or of the one that's in if the trip has begun. The capacity would last, with its own leak, and 1 mAh less wouldn't. | The wording, the sensors that are cut off, and that each warning shows once. |
+| Changes fall on your weekday. | With no sharing, for every change after today that isn't on a trip's eve or your first day back, if a fresh battery lasts at least twice your days to spare, plus 12 days. With sharing, any other round that's off your weekday has a battery with a shorter life than that. | The weekday for shorter lives, that a change waits for the last of your days that will do, and which batteries share a round. |
+| Marking a whole round on its day leaves the later rounds as they were, unless a battery has gone flat. With no trips and no sharing, the rounds are as before. | Nothing. | Both, by living through generated gardens a day at a time. That only the ticked batteries are marked. |
 | Every sensor's route leads to the house, with no loops. | This is checked at run time, on every change and on every file that's read, and it's proved that no code gets round the check. | That a damaged file is refused. |
 | Telling the page late about a battery change gives the same charges, forecast and calendar as telling it on the day. | A change is taken just for a day from the garden's date up to today. On that day, the batteries that you name are full, and all the rest is as the passing days left it. No other battery gains any charge. | That the garden's date is that of its last change, after an Undo or in a copy too, and that the page then shows the same as if you'd told it on the day. |
 | A battery is never named as a kind that you didn't choose, except in a garden saved before kinds were kept. | A sensor's form opens on its kind. It saves the kind that you choose, and a new capacity alone leaves the kind as it is. Each line of the shopping list is the kind and capacity of a sensor in some round. | The wording of the names, the list's counts and order, and the kinds that old gardens get. |
@@ -58,7 +61,7 @@ The calendar's older rules give way like this. With no trips and no sharing, the
 
 The proofs are about calls that return, and stop at site/src/rules/. So it's only tested that the page passes the rules the right garden, forecast, day and sensors, and draws their answers. The same goes for saving, undo, other tabs, the calendar file and what's on the printout. How that falls on sheets of paper isn't tested.
 
-The tests also compare the forecast, the moves and the calendar with slow, plain models. They do that on generated gardens with any radio figures and starting weekday, whose sensors have been moved and removed.
+The tests also compare the forecast, the moves and the calendar with slow, plain models. They do that on generated gardens with any radio figures and starting weekday, whose sensors have been moved and removed, with and without trips and sharing.
 
 ## What it assumes
 
@@ -73,11 +76,16 @@ The brief leaves these open, and each has its limits.
 - A sensor that's cut off goes on sending, and never finds another relay by itself.
 - Time goes by whole days, and a sensor works on any day that it begins with some charge. A sensor's readings a day are rounded down to a thousandth, which is 0.6% short for one that reports weekly.
 - **A battery change can be dated from the garden's last change up to today,** since the page keeps no earlier past. A dated change counts as made on its own day, and any other edit on the day that you make it. Opening the page or saving a copy is no change. So enter late walks first, oldest first. Undo brings the earlier days back, until you reload or edit in another tab.
+- **Full on the eve** means that the battery has lost nothing since it was fitted. So one that reads 99%, or that rounds up to 100%, is still changed on the eve of a trip that it won't last.
+- A warning's capacity may be more than the form takes. It's left out if trips run on for about fifty years, in which any battery would leak away.
+- A trip that's over stays in the saved garden, unlisted, so its ending is no change to the garden. Adding the same trip twice lists it once.
+- The ticks start over after each marking, and whenever the next round's day or sensors change.
+- The picture starts enlarged on a screen up to 640 pixels wide or 480 high. On a larger one it starts whole, however small the names.
 - The page can't see your calendar app, so a new file cancels none of the last one's events. Each event says when it was planned. Import the file into a calendar of its own, and empty that first.
 - A form saves only the fields that you changed, so one that's left open takes back neither the passing days nor another tab's edits. If both tabs change the same field, the later save wins. A new capacity keeps the battery's percentage.
 - Replacing the garden, or undoing or redoing that, closes any open form unsaved, in every tab. A tab that sleeps through both a replacement and its undoing keeps its form, since it wakes to the same garden.
 - A tab that has missed another's save turns down your next change, shows the newer garden, and asks you to try again.
-- If the garden is dated after today, the page warns you, and there's no day for a battery change. **Count from today** keeps its charges and changes its date.
+- If the garden is dated after today, the page warns you, there's no day for a battery change, and the calendar plans from the garden's date. **Count from today** keeps its charges and changes its date.
 - Removing a relay hands its sensors to the one above, where they're silent unless they have a working link.
 
 ## The code
