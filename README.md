@@ -19,6 +19,19 @@ It opens on an example. Play with that, or choose **Start your own**.
 
 Changes can be undone until you reload or edit in another tab, and the menu saves a copy to a file.
 
+## Switching a sensor off
+
+**Open question: should a relay that's off still pass messages on?** The ticket doesn't say. Its battery loses only its leak, so the page takes it that it doesn't. The sensors behind it are silent from today, until you move them or switch it on. They go on sending, as they do behind a flat relay, and stay in the calendar. The silence is put down to the sensor just behind it, whose "relay is switched off", and the relay isn't named.
+
+**Switch off** and **Switch on** are on a sensor's card. Each is an edit that takes effect today, so enter any late battery changes first. While a sensor is off:
+
+- It takes no readings, and its battery loses only its leak. It keeps its place, its links and its settings, and you can still edit it and mark a fresh battery.
+- It's never a failure, even with a flat battery or no working link. The headline, the timeline and "Sensors heard" leave it out. The outline, the picture and Traffic's "Flat by" read "Off", and its card still says when its battery will have leaked away.
+- It's in no round, shopping list, warning or download, and the others are planned without its readings. A trip's warning doesn't list it, or those behind it, as cut off.
+- The forecast, the moves and the calendar take it to stay off. Switched on, it carries on with the charge that it has by then.
+
+Being off is saved, copied and undone with the garden. New sensors, and those of old gardens, are on.
+
 ## Trips, sharing and marking
 
 - **Trips** are added and removed in Calendar. One may last up to 365 days, and can't end before it begins or before today. Those that overlap or touch are listed apart, and planned as one. One that's over is neither listed nor marked in the months.
