@@ -331,9 +331,9 @@ test "marking changes only the ticked batteries, and is off if none is" {
   }
 
   expect tab.is_disabled("Mark as changed today")
-  tab.type("Changed on", "2027-02-28")
+  tab.type("Day of the change", "2027-02-28")
   expect tab.is_disabled("Mark as changed on Feb 28, 2027")
-  tab.type("Changed on", "2027-03-01")
+  tab.type("Day of the change", "2027-03-01")
 
   tab.click(role(:checkbox, "Vine"))
   tab.click("Mark as changed today")
@@ -355,7 +355,7 @@ test "the ticks start over if the next round reads the same, and a double click 
 test "a refused day keeps her ticks, and another garden doesn't" {
   tab = open_with_charges(40, 0, 56)
   tab.click(role(:checkbox, "Shed"))
-  tab.type("Changed on", "2027-02-28")
+  tab.type("Day of the change", "2027-02-28")
   tab.click("Mark as changed on Feb 28, 2027")
   expect percents(tab) == [40, 0] and not tab.is_checked(role(:checkbox, "Shed"))
   open_copy(tab, save_copy(tab))

@@ -32,7 +32,7 @@ pub view BatteryChange(sensors: [Sensor], label: Str, on.mark) {
 
   <form class="battery-change" novalidate on.submit={save()}>
     <label>
-      "Changed on"
+      "Day of the change"
       <input type="date" value={edit @day} on.input={(@is_given, @was_refused) = (true, false)}/>
     </label>
     <button class="small" disabled={sensors.is_empty() or is_done}>

@@ -42,7 +42,7 @@ test "a dated change runs down the relay above from its own day, and outlasts a 
     date_change(tab, "Vine", "2027-02-06")
   } else {
     open_view(tab, "Calendar")
-    tab.type("Changed on", "2027-02-06")
+    tab.type("Day of the change", "2027-02-06")
     tab.click("Mark as changed on Feb 6, 2027")
   }
 
@@ -55,9 +55,9 @@ test "a dated change runs down the relay above from its own day, and outlasts a 
 test "the day starts as today, for each sensor" {
   tab = open_january_garden()
   select_row(tab, "Shed")
-  tab.type("Changed on", "2027-02-06")
+  tab.type("Day of the change", "2027-02-06")
   select_row(tab, "Vine")
-  expect tab.value("Changed on") == "2027-03-01"
+  expect tab.value("Day of the change") == "2027-03-01"
   tab.click("Fresh battery today")
   expect outlook(tab)[..4] == ["58%", "100%", "Apr 3 Vine 200 mAh", "Apr 17 Shed 400 mAh"]
 
@@ -69,8 +69,8 @@ test "the day follows the clock only until she gives one" {
   tab = open_january_garden()
   select_row(tab, "Vine")
   wait(24h)
-  expect tab.value("Changed on") == "2027-03-02"
-  tab.type("Changed on", "2027-02-06")
+  expect tab.value("Day of the change") == "2027-03-02"
+  tab.type("Day of the change", "2027-02-06")
   wait(24h)
   tab.click("Fresh battery on Feb 6, 2027")
   expect headline(tab) == "Vine dies first, on Mar 20, 2027"
@@ -150,10 +150,10 @@ test "a double click on a dated round changes no other battery" {
 
   open_view(tab, "Calendar")
   expect tab.texts(css(".next-round p")) == ["Due today: Vine"]
-  tab.type("Changed on", "2027-01-30")
+  tab.type("Day of the change", "2027-01-30")
   tab.double_click("Mark as changed on Jan 30, 2027")
   expect tab.texts(css(".next-round p")) == ["Due today: Shed"]
-  expect tab.value("Changed on") == "2027-03-01"
+  expect tab.value("Day of the change") == "2027-03-01"
 }
 
 test "a garden that's dated after today takes no change until it counts from today" {
