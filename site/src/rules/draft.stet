@@ -86,7 +86,8 @@ spec fn Draft.is_filled_in(self) -> Bool {
     and (@link.quality, @minutes, @mah, @percent) is (some(_), some(_), some(_), some(_))
 }
 
-// A new sensor has all that she entered. An old one has what she changed, and keeps all the rest.
+// A new sensor is on, and has all that she entered. An old one has what she changed, and keeps all
+// the rest.
 spec fn Draft.is_saved_as(self, before: Sensor?, after: Sensor) -> Bool {
   (some(minutes), some(mah), some(percent)) = (@minutes, @mah, @percent) else return false
   name = unicode.trim(@name)
@@ -97,6 +98,7 @@ spec fn Draft.is_saved_as(self, before: Sensor?, after: Sensor) -> Bool {
       and after.battery == @battery
       and after.capacity_mah == mah
       and after.charge_nah == mah * 10_000 * percent
+      and not after.is_off
 
   (if opened.name == name { after.name == was.name } else { after.name == name })
     and after.relay == (if opened.relay == @relay { was.relay } else { @relay })
@@ -104,6 +106,7 @@ spec fn Draft.is_saved_as(self, before: Sensor?, after: Sensor) -> Bool {
       == (if opened.interval_minutes == minutes { was.interval_minutes } else { minutes })
     and after.battery == (if opened.battery == @battery { was.battery } else { @battery })
     and after.capacity_mah == (if opened.capacity_mah == mah { was.capacity_mah } else { mah })
+    and after.is_off == was.is_off
     and after.charge_nah
       == if opened.percent() != percent {
         after.capacity_mah * 10_000 * percent
@@ -132,7 +135,7 @@ fn Draft.sensor(self, network: Network) -> Sensor? {
 
   capacity_mah = merged(opened.capacity_mah, mah, current.capacity_mah)
   Sensor {
-    id,
+    ..current,
     name: merged(opened.name, name, current.name),
     relay: merged(opened.relay, @relay, current.relay),
     interval_minutes: merged(opened.interval_minutes, minutes, current.interval_minutes),

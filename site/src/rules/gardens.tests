@@ -86,6 +86,18 @@ pub const saved_without_trips: Text =
     + `"date":"2027-03-01","radio":{"send_uah":10.00,"receive_uah":5.00,"sleep_ua":10},`
     + `"routine":{"change_day":"saturday","spare_days":7}}`
 
+// The small garden, just as the page saved it on March 1 before a sensor could be switched off.
+pub const saved_without_switches: Text =
+  saved_without_trips.replace(`"spare_days":7}`, `"spare_days":7,"share_days":0},"trips":[]`)
+
+// Switches off about a third of the sensors, which may be relays, or all that there are.
+pub fn switch_some_off(edit network: Network, number: u32) {
+  var dice = random.new(number)
+  for id in network.sensors.map(it => it.id) {
+    if dice.below(3) == 0 { network.switch(id, is_off: true) }
+  }
+}
+
 // A trip whose first and last days are counted from `start`.
 pub fn trip(start: Date, first: Int, last: Int) -> Trip {
   Trip {

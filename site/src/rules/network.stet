@@ -269,6 +269,30 @@ pub fn Network.fit_batteries(edit self, ids: [Id]) {
   @set_charges(@date, charges)
 }
 
+pub fn Network.switch(edit self, id: Id, is_off: Bool) {
+  // That sensor keeps its place, its links, its settings and its charge, and no other changes.
+  claim identical(self, Network { ..old self, sensors: @sensors })
+  claim @sensors.size == old @sensors.size
+  claim every i, it in old @sensors {
+    @sensors[i] == if it.id == id { Sensor { ..it, is_off } } else { it }
+  }
+
+  _ = @set_sensors(@sensors.map(it => if it.id == id { Sensor { ..it, is_off } } else { it }))
+}
+
+// Switching a sensor off and on again leaves the garden as it was.
+pub proof fn switches_back(network: Network, id: Id) {
+  claim if network.sensor(id) is some(it) and not it.is_off {
+    identical(switched(switched(network, id, true), id, false), network)
+  }
+}
+
+spec fn switched(network: Network, id: Id, is_off: Bool) -> Network {
+  var changed = copy network
+  changed.switch(id, is_off)
+  changed
+}
+
 // Returns false unless the ends are two different places.
 pub fn Network.set_link(edit self, one: Id, other: Id, link: Link) -> Bool {
   claim result == (one != other and has_place(@sensors, one) and has_place(@sensors, other))

@@ -104,6 +104,25 @@ test "a garden from before trips reads back with none, and no sharing" {
   expect network.trips.is_empty() and network.routine.share_days == 0
 }
 
+test "a garden from before sensors could be switched off reads back with every one on" {
+  network = json.decode<Network>(gardens.saved_without_switches)
+  expect network == small_garden(gardens.march_1) and network.sensors.all(it => not it.is_off)
+}
+
+test "being off reads back" (seeds: Seeds, switches: u32) {
+  var network = grow(seeds)
+  gardens.switch_some_off(edit network, switches)
+  expect json.try_decode<Network>(json.encode(network)) == network
+}
+
+test "a sensor stays off through a move, a fresh battery and the removal of its relay" {
+  var network = small_garden()
+  network.switch(fern, is_off: true)
+  expect network.move(fern, pond) and network.remove(pond)
+  network.fit_batteries([fern])
+  expect network.sensors.filter(it => it.is_off).map(it => it.id) == [fern]
+}
+
 test "a sensor can be added to a file that has the largest id" {
   saved = json.encode(small_garden())
   largest = 1 << 56

@@ -25,6 +25,7 @@ pub data Sensor {
   battery: Battery,
   capacity_mah: Capacity,
   charge_nah: Size,
+  is_off: Bool = false,
 } where id != house and charge_nah <= capacity_mah * nah_per_mah
 
 pub Sensor is Json {
