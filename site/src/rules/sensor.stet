@@ -58,7 +58,9 @@ data SensorV1 {
 pub SensorV1 is Json
 
 // The readings that it takes in a day, in thousandths.
-pub fn Sensor.rate(self) -> Int { minutes_per_day * parts_per_message / @interval_minutes }
+pub fn Sensor.rate(self) -> Int {
+  if @is_off { 0 } else { minutes_per_day * parts_per_message / @interval_minutes }
+}
 
 pub fn Sensor.full_charge(self) -> Size { charge_at(@capacity_mah, 100) }
 

@@ -14,13 +14,13 @@ pub fn Traffic.messages(self) -> Int { @own + @forwarded }
 pub fn Traffic.tries(self) -> Int { @messages() + @retries }
 
 // Whether a reading that's at `start` goes on to be sent by `hop`. It stops at a flat battery,
-// or at a link that isn't working.
+// at a sensor that's off, or at a link that isn't working.
 pub spec fn is_sent_by(tree: Tree, charges: [Size], start: Int, hop: Int) -> Bool {
   decreases max(start, 0)
   claim if result { hop <= start }
 
   node = tree.nodes.get(start) else return false
-  if (charges.get(start) else 0) == 0 { return false }
+  if (charges.get(start) else 0) == 0 or node.sensor.is_off { return false }
   if start == hop { return true }
   node.quality is not none and node.relay is some(relay) and is_sent_by(tree, charges, relay, hop)
 }
@@ -50,9 +50,14 @@ pub spec fn is_traffic_of(tree: Tree, charges: [Size], traffic: [Traffic]) -> Bo
 }
 
 // A live sensor makes the fewest tries that get its messages through. Its battery pays for those,
-// for what it receives, for 24 hours of sleep and for its leak.
+// for what it receives, for 24 hours of sleep and for its leak. One that's off only leaks.
 spec fn is_costed(node: Node, radio: Radio, day: Traffic) -> Bool {
   opaque
+
+  if node.sensor.is_off {
+    return (day.own, day.forwarded, day.retries) == (0, 0, 0)
+      and day.drain_nah == node.sensor.capacity_mah * 55
+  }
 
   messages = day.own + day.forwarded
   tries = messages + day.retries
@@ -99,7 +104,7 @@ pub fn daily_traffic(tree: Tree, charges: [Size]) -> List<Traffic> {
 
     // A live sensor sends at least its own readings, so what it forwards is never negative.
     invariant every hop, total in sent {
-      if charges[hop] == 0 {
+      if charges[hop] == 0 or tree.nodes[hop].sensor.is_off {
         total == 0
       } else {
         hop >= source or total >= tree.nodes[hop].sensor.rate()
@@ -122,24 +127,26 @@ fn carry(tree: Tree, charges: [Size], start: Size, rate: Int, edit sent: List<In
     total == (old sent)[hop] + (if is_sent_by(tree, charges, start, hop) { rate } else { 0 })
   }
 
-  if charges[start] == 0 { return }
-  sent[start] += rate
   node = tree.nodes[start]
+  if charges[start] == 0 or node.sensor.is_off { return }
+  sent[start] += rate
   if node.quality is not none and node.relay is some(relay) {
     carry(tree, charges, relay, rate, edit sent)
   }
 }
 
 fn traffic_of(node: Node, messages: Int, radio: Radio) -> Traffic {
-  proved require messages >= node.sensor.rate()
+  proved require if node.sensor.is_off { messages == 0 } else { messages >= node.sensor.rate() }
   claim result.own + result.forwarded == messages and is_costed(node, radio, result)
 
+  leak = node.sensor.capacity_mah * leak_nah_per_mah
+  if node.sensor.is_off { return Traffic { drain_nah: leak } }
   own = node.sensor.rate()
   forwarded = messages - own
 
   // Over a link that isn't working, each message is tried once and lost.
   tries = if node.quality is some(quality) { tries_for(messages, quality) } else { messages }
-  idle = radio.sleep_ua * 24 * 1000 + node.sensor.capacity_mah * leak_nah_per_mah
+  idle = radio.sleep_ua * 24 * 1000 + leak
   drain_nah = idle + cost(tries, radio.send_uah) + cost(forwarded, radio.receive_uah)
   Traffic { own, forwarded, retries: tries - messages, drain_nah }
 }

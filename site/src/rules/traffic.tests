@@ -1,4 +1,4 @@
-import ./gardens { shed, small_garden, vine }
+import ./gardens { fern, shed, small_garden, vine }
 import ./network { Link, Network }
 
 // Each sensor's own readings, forwarded readings and retries, in whole messages.
@@ -26,4 +26,25 @@ test "nothing crosses a link that isn't working" {
   var network = small_garden()
   expect network.set_link(vine, shed, Link { quality: 50, is_working: false })
   expect counts(network, [1, 1, 1, 1]) == [(24, 0, 6), (48, 144, 0), (144, 0, 0), (12, 0, 0)]
+}
+
+test "a sensor that's off sends nothing, and its battery only leaks" {
+  var network = small_garden()
+  network.switch(fern, is_off: true)
+  expect counts(network, [1, 1, 1, 1]) == [(24, 48, 18), (48, 0, 48), (0, 0, 0), (12, 0, 0)]
+
+  // Shed uses 90 × 10 + 48 × 5 + 240 + 22 µAh, and Vine 96 × 10 + 240 + 11.
+  drains = daily_traffic(Tree(network), [1, 1, 1, 1]).map(it => it.drain_nah)
+  expect drains == [1_402_000, 1_211_000, 55_000, 393_000]
+}
+
+test "a relay that's off forwards nothing, just as if it were flat" {
+  var network = small_garden()
+  network.switch(vine, is_off: true)
+  expect counts(network, [1, 1, 1, 1]) == [(24, 0, 6), (0, 0, 0), (144, 0, 0), (12, 0, 0)]
+
+  // Vine goes on retrying over its poor link.
+  network = small_garden()
+  network.switch(shed, is_off: true)
+  expect counts(network, [1, 1, 1, 1]) == [(0, 0, 0), (48, 144, 192), (144, 0, 0), (12, 0, 0)]
 }
