@@ -33,7 +33,7 @@ h2, h3 { font-family: var(--font-heading); }
 .is-heard { --state: var(--success-mark); }
 .is-low { --state: var(--warning-mark); }
 .is-flat { --state: var(--destructive); }
-.is-cut_off { --state: var(--input); }
+.is-cut_off, .is-off { --state: var(--input); }
 
 @media (max-width: 68rem) {
   .workbench { grid-template-columns: minmax(0, 1fr); }

@@ -1,5 +1,5 @@
-// Plays the days forward, with nobody changing a battery. Day 0 is the network's own date, and a
-// sensor works on any day that it begins with some charge.
+// Plays the days forward, with nobody changing a battery or a switch. Day 0 is the network's own
+// date, and a sensor that's on works on any day that it begins with some charge.
 import time { Date }
 import ./network { Network, StartDate }
 import ./sensor { Id, Sensor, nah_per_mah }
@@ -13,33 +13,48 @@ part proofs/forecast
 // A run of days on which the traffic stays the same, with the charges on the first of them.
 pub data Stage { start: Int, charges: List<Size>, traffic: List<Traffic> }
 
-pub type Fault = battery | link
+pub type Fault = battery | link | relay_off
 
-// The first day that the house doesn't hear a sensor, and whose battery or link is to blame.
+// The first day that the house doesn't hear a sensor, and who is to blame. A sensor that's off
+// never is, so a silence behind it is put down to the sensor that still reports to it.
 pub data Silence { day: Int, culprit: Size, fault: Fault }
 
-// Its lists go by position in the tree. A flat day is the first that a battery begins empty.
-pub data Forecast { stages: List<Stage>, flat_days: List<Int>, silences: List<Silence> }
+// Its lists go by position in the tree. A flat day is the first that a battery begins empty. A
+// sensor that's off has no silence.
+pub data Forecast { stages: List<Stage>, flat_days: List<Int>, silences: List<Silence?> }
 
 pub fn Forecast.new(tree: Tree) -> Forecast {
   claim result.flat_days.size == tree.nodes.size and result.silences.size == tree.nodes.size
 
+  // Just the sensors that are on go silent, and one that's off is never blamed.
+  claim every i, it in result.silences {
+    (it is none) == tree.nodes[i].sensor.is_off
+      and if it is some(silence) { not tree.nodes[silence.culprit].sensor.is_off }
+  }
+
   // A sensor goes silent as soon as it, or any relay above it, dies.
-  claim every i, silence in result.silences {
+  claim every i, it in result.silences {
     every upper, flat_day in result.flat_days {
-      if upper == i or is_above(tree, upper, i) { silence.day <= flat_day }
+      if it is some(silence) and (upper == i or is_above(tree, upper, i)) {
+        silence.day <= flat_day
+      }
     }
   }
 
-  // A link that isn't working silences its sensor, and every sensor behind it, from the start.
-  claim every i, silence in result.silences {
+  // A link that isn't working silences its sensor, and every sensor behind it, from the start. So
+  // does a relay that's off.
+  claim every i, it in result.silences {
     every upper, node in tree.nodes {
-      if node.quality is none and (upper == i or is_above(tree, upper, i)) { silence.day == 0 }
+      if it is some(silence) and (upper == i or is_above(tree, upper, i)) {
+        if node.quality is none or node.sensor.is_off { silence.day == 0 }
+      }
     }
   }
 
   // It never goes silent for no reason.
-  claim every i, silence in result.silences { is_explained(tree, result.flat_days, i, silence) }
+  claim every i, it in result.silences {
+    if it is some(silence) { is_explained(tree, result.flat_days, i, silence) }
+  }
 
   // In every stage, each reading is counted at each hop, and paid for.
   claim every stage in result.stages { is_traffic_of(tree, stage.charges, stage.traffic) }
@@ -49,8 +64,9 @@ pub fn Forecast.new(tree: Tree) -> Forecast {
 
   // The shortcut that judges moves gives the earliest of these days.
   claim if first_silence(tree) is some(first) {
-    (every silence in result.silences { silence.day >= first })
-      and any silence in result.silences { silence.day == first }
+    (every it in result.silences {
+      if it is some(silence) { silence.day >= first }
+    }) and any it in result.silences { it?.day == first }
   }
 
   (stages, flat_days) = run_down(tree)
@@ -112,19 +128,35 @@ spec fn Stage.has_no_early_deaths(self, flat_days: [Int], end: Int) -> Bool {
 spec fn is_explained(tree: Tree, flat_days: [Int], position: Int, silence: Silence) -> Bool {
   culprit = tree.nodes.get(silence.culprit) else return false
   (silence.culprit == position or is_above(tree, silence.culprit, position))
+    and not culprit.sensor.is_off
     and match silence.fault {
       :battery => flat_days.get(silence.culprit) == silence.day
       :link => culprit.quality is none and silence.day == 0
+      :relay_off =>
+        culprit.relay is some(relay) and tree.nodes[relay].sensor.is_off and silence.day == 0
     }
 }
 
-// The day on which the house first misses a sensor, or none if there are no sensors. Traffic
-// doesn't change until then, so there's no need to play the rest.
+// The day on which the house first misses a sensor, or none if no sensor is on. Traffic doesn't
+// change until then, so there's no need to play the rest.
 pub fn first_silence(tree: Tree) -> Int? {
-  claim (result is none) == tree.nodes.is_empty()
+  claim (result is none) == every node in tree.nodes { node.sensor.is_off }
 
-  if tree.nodes.any(node => node.quality is none) { return 0 }
-  first_stage(tree).days_left().min()
+  for i, node in tree.nodes {
+    if not node.sensor.is_off and (node.quality is none or tree.is_relay_off(i)) { return 0 }
+  }
+
+  shortest_life(tree)
+}
+
+// The days until the first battery goes flat in a sensor that's on.
+fn shortest_life(tree: Tree) -> Int? {
+  var shortest: Int? = none
+  for i, days in first_stage(tree).days_left() {
+    if not tree.nodes[i].sensor.is_off { shortest = min(shortest else days, days) }
+  }
+
+  shortest
 }
 
 fn first_stage(tree: Tree) -> Stage {
@@ -209,29 +241,40 @@ fn run_down(tree: Tree) -> (List<Stage>, List<Int>) {
   (stages, flat_days)
 }
 
-spec fn is_right(tree: Tree, flat_days: [Int], position: Int, silence: Silence) -> Bool {
-  is_explained(tree, flat_days, position, silence)
+spec fn is_right(tree: Tree, flat_days: [Int], position: Int, found: Silence?) -> Bool {
+  node = tree.nodes.get(position) else return false
+  silence = found else return node.sensor.is_off
+  not node.sensor.is_off
+    and is_explained(tree, flat_days, position, silence)
     and silence.day >= 0
     and every upper, flat_day in flat_days {
       if upper == position or is_above(tree, upper, position) {
-        silence.day <= flat_day and (tree.nodes.get(upper)?.quality is not none or silence.day == 0)
+        silence.day <= flat_day
+          and tree.nodes.get(upper) is some(hop)
+          and if hop.quality is none or hop.sensor.is_off { silence.day == 0 }
       }
     }
 }
 
 // Relays come before their sensors, so one pass takes each silence all the way down.
-fn find_silences(tree: Tree, flat_days: [Int]) -> List<Silence> {
+fn find_silences(tree: Tree, flat_days: [Int]) -> List<Silence?> {
   require flat_days.size == tree.nodes.size
   proved require every day in flat_days { day >= 0 }
   claim result.size == tree.nodes.size
   claim every i, silence in result { is_right(tree, flat_days, i, silence) }
 
-  var silences = List<Silence>()
+  var silences = List<Silence?>()
   for i, node in tree.nodes {
-    if node.quality is none {
+    if node.sensor.is_off {
+      silences.push(none)
+    } else if node.quality is none {
       silences.push(Silence { day: 0, culprit: i, fault: :link })
-    } else if node.relay is some(relay) and silences[relay].day < flat_days[i] {
-      silences.push(silences[relay])
+    } else if tree.is_relay_off(i) {
+      silences.push(Silence { day: 0, culprit: i, fault: :relay_off })
+    } else if node.relay is some(relay)
+        and silences[relay] is some(above)
+        and above.day < flat_days[i] {
+      silences.push(above)
     } else {
       silences.push(Silence { day: flat_days[i], culprit: i, fault: :battery })
     }
@@ -275,15 +318,16 @@ pub proof fn agrees_with_each_day(tree: Tree, forecast: Forecast, day: Size) {
   }
 }
 
-pub fn Forecast.last_silence(self) -> Int { @silences.map(it => it.day).max() else 0 }
+pub fn Forecast.last_silence(self) -> Int { @silences.filter_map(it => it?.day).max() else 0 }
 
-// The readings of those among the first `count` sensors that aren't silent on a day.
+// The readings of those among the first `count` sensors that are on, and not silent on a day.
 pub spec fn Forecast.readings_heard(self, tree: Tree, day: Int, count: Int) -> Int {
   decreases max(count, 0)
 
   node = tree.nodes.get(count - 1) else return 0
-  silence = @silences.get(count - 1) else return 0
-  @readings_heard(tree, day, count - 1) + if day < silence.day { node.sensor.rate() } else { 0 }
+  found = @silences.get(count - 1) else return 0
+  is_heard = found is some(silence) and day < silence.day
+  @readings_heard(tree, day, count - 1) + if is_heard { node.sensor.rate() } else { 0 }
 }
 
 // The readings that reach the house on a day, in thousandths.

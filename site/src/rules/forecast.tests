@@ -1,4 +1,6 @@
-import ./gardens { Pick, Seeds, friday, grow, place, plant, shed, small_garden, vine }
+import ./gardens {
+  Pick, Seeds, fern, friday, grow, place, plant, pond, shed, small_garden, switch_some_off, vine,
+}
 import ./network { Link, Network }
 import ./sensor { house }
 
@@ -8,7 +10,7 @@ test "Vine dies first and takes Fern with it, which spares Shed" {
 
   // Vine lasts 200 / 4.811 days. Shed has 400 - 42 × 3.922 mAh left by then, and uses 0.562 a day.
   expect forecast.flat_days == [461, 42, 577, 1527]
-  expect forecast.silences.map(it => (it.day, it.culprit))
+  expect forecast.silences.filter_map(it => it.map(silence => (silence.day, silence.culprit)))
     == [(461, 0), (42, 1), (42, 1), (1527, 3)]
   expect [0, 41, 42, 461, 1527].map(day => forecast.arriving(tree, day) / 1000)
     == [228, 228, 36, 12, 0]
@@ -18,6 +20,34 @@ test "a link that isn't working silences its branch from the start" {
   var network = small_garden()
   expect network.set_link(vine, shed, Link { quality: 50, is_working: false })
   expect Forecast(Tree(network)).silences[2] == Silence { day: 0, culprit: 1, fault: :link }
+}
+
+test "a sensor that's off has no silence, even with a flat battery and no working link" {
+  var network = small_garden()
+  network.switch(fern, is_off: true)
+  expect network.put(Sensor { ..network.sensors[2], charge_nah: each(0, 1, 1_000_000_000) })
+  expect network.set_link(fern, vine, Link { quality: 50, is_working: each(true, false) })
+
+  // Vine lasts 200 / 1.211 days. Shed has 400 - 166 × 1.402 mAh left by then.
+  tree = Tree(network)
+  expect Forecast(tree).silences.map(it => it?.day) == [464, 166, none, 1527]
+  expect first_silence(tree) == 166 and Forecast(tree).last_silence() == 1527
+}
+
+test "a relay that's off silences its branch from the start, and isn't blamed" {
+  var network = small_garden()
+  network.switch(shed, is_off: true)
+  silence = Silence { day: 0, culprit: 1, fault: :relay_off }
+  expect Forecast(Tree(network)).silences[..3] == [none, silence, silence]
+  expect first_silence(Tree(network)) == 0
+}
+
+test "with every sensor off there's no silence, and the batteries leak away in fifty years" {
+  var network = small_garden()
+  for id in [shed, vine, fern, pond] { network.switch(id, is_off: true) }
+  tree = Tree(network)
+  expect first_silence(tree) is none and Forecast(tree).arriving(tree, 0) == 0
+  expect Forecast(tree).flat_days == [18_182, 18_182, 18_182, 18_182]
 }
 
 test "an empty garden has no silence" {
@@ -38,7 +68,7 @@ fn live_a_day(network: Network, edit charges: Map<Int, Int>) -> List<Int> {
   var heard = List<Int>(), handled = Map<Int, Int>()
   for source in network.sensors {
     var at = source.id
-    while network.sensor(at) is some(hop) and charges.get(at) != 0 {
+    while network.sensor(at) is some(hop) and charges.get(at) != 0 and not hop.is_off {
       handled.get_or_insert(at, 0) += 1_440_000 / source.interval_minutes
       if network.link(at, hop.relay)?.is_working != true { break }
       at = hop.relay
@@ -48,6 +78,10 @@ fn live_a_day(network: Network, edit charges: Map<Int, Int>) -> List<Int> {
   }
 
   for sensor in network.sensors {
+    if sensor.is_off {
+      charges[sensor.id] = max((charges.get(sensor.id) else 0) - sensor.capacity_mah * 55, 0)
+    }
+
     messages = handled.get(sensor.id) else continue
     tries = if network.link(sensor.id, sensor.relay) is some(link) and link.is_working {
       (messages * 100 + link.quality - 1) / link.quality
@@ -64,8 +98,7 @@ fn live_a_day(network: Network, edit charges: Map<Int, Int>) -> List<Int> {
   heard
 }
 
-test "the forecast agrees with living through each day" (seeds: Seeds) {
-  network = grow(seeds)
+fn expect_as_lived(network: Network) {
   tree = Tree(network)
   forecast = Forecast(tree)
   var charges: Map<Int, Int> = Map.of(network.sensors, it => (Int(it.id), Int(it.charge_nah)))
@@ -74,14 +107,39 @@ test "the forecast agrees with living through each day" (seeds: Seeds) {
     expect forecast.flat_days.map(it => it <= day) == charges.values().map(it => it == 0)
 
     heard = live_a_day(network, edit charges)
-    expect forecast.silences.map(it => day < it.day) == network.sensors.map(it => heard.has(it.id))
+    expect forecast.silences.map(it => it is some(silence) and day < silence.day)
+      == network.sensors.map(it => heard.has(it.id))
     expect forecast.arriving(tree, day)
       == network.sensors.filter(it => heard.has(it.id)).sum(it => it.rate())
   }
 }
 
-test "coming back later changes no battery's date" (seeds: Seeds, away: u8) {
-  network = grow(seeds)
+test "the forecast agrees with living through each day" (seeds: Seeds) {
+  expect_as_lived(grow(seeds))
+}
+
+test "it agrees with some sensors off too, until they have leaked away" (
+  seeds: Seeds,
+  switches: u32,
+) {
+  set_time_limit(120s)
+  var network = grow(seeds)
+  switch_some_off(edit network, switches)
+
+  // A full battery takes fifty years to leak away, so these have 200 days' leak at most, and often
+  // go flat before the first silence.
+  network.set_charges(network.date, network.sensors.map(it => if it.is_off {
+    it.charge_nah / 91
+  } else {
+    it.charge_nah
+  }))
+
+  expect_as_lived(network)
+}
+
+test "coming back later changes no battery's date" (seeds: Seeds, away: u8, switches: u32) {
+  var network = grow(seeds)
+  if each(false, true) { switch_some_off(edit network, switches) }
   later = aged_to(network, network.date_of(away))
   expect later.date == network.date_of(away)
   expect Forecast(Tree(later)).flat_days
@@ -95,8 +153,10 @@ test "a clock that's set back recharges nothing" {
 test "changes that are told late leave what living through each day would" (
   seeds: Seeds,
   walks: List<(Pick, Pick)>,
+  switches: u32,
 ) {
   var told = grow(seeds)
+  if each(false, true) { switch_some_off(edit told, switches) }
   (start, today) = (copy told, told.date_of(120))
   var charges: Map<Int, Int> = Map.of(start.sensors, it => (Int(it.id), Int(it.charge_nah)))
   var day = 0

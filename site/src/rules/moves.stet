@@ -68,8 +68,8 @@ fn silence_after(take network: Network, sensor: Id, relay: Id) -> Int? {
 // Taking advice never costs her a reading before the date that it promised, by the full forecast.
 pub proof fn advice_silences_nobody_early(network: Network, choice: Size) {
   claim if suggest_moves(network).get(choice) is some(advice) {
-    every silence in Forecast(Tree(advice.applied_to(network))).silences {
-      silence.day >= advice.day
+    every it in Forecast(Tree(advice.applied_to(network))).silences {
+      if it is some(silence) { silence.day >= advice.day }
     }
   }
 }

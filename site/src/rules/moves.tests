@@ -1,4 +1,6 @@
-import ./gardens { Seeds, fern, friday, grow, plant, pond, shed, small_garden }
+import ./gardens {
+  Seeds, fern, friday, grow, plant, pond, shed, small_garden, switch_some_off, vine,
+}
 import ./network { Link }
 
 test "moves that relieve Vine are suggested best first, over working links alone" {
@@ -28,12 +30,26 @@ test "a move that helps only one of two that die together isn't suggested" {
   expect suggest_moves(network).is_empty()
 }
 
-fn earliest(network: Network) -> Int {
-  Forecast(Tree(network)).silences.map(it => it.day).min() else 0
+test "a sensor is moved out from behind a relay that's off, and never under one" {
+  var network = small_garden()
+  expect network.set_link(fern, shed, Link { quality: 100, is_working: true })
+  expect network.set_link(fern, pond, Link { quality: 100, is_working: true })
+  for id in [vine, pond] { network.switch(id, is_off: true) }
+
+  // Shed then uses 210 × 10 + 144 × 5 + 240 + 22 µAh a day.
+  expect suggest_moves(network) == [Suggestion { sensor: fern, relay: shed, day: 130 }]
 }
 
-test "the suggestions are just the moves that a full forecast finds better" (seeds: Seeds) {
-  network = grow(seeds)
+fn earliest(network: Network) -> Int {
+  Forecast(Tree(network)).silences.filter_map(it => it?.day).min() else 0
+}
+
+test "the suggestions are just the moves that a full forecast finds better" (
+  seeds: Seeds,
+  switches: u32,
+) {
+  var network = grow(seeds)
+  if each(false, true) { switch_some_off(edit network, switches) }
   suggestions = suggest_moves(network)
   var better = 0
   for sensor in network.places() {
@@ -50,4 +66,9 @@ test "the suggestions are just the moves that a full forecast finds better" (see
   }
 
   expect suggestions.size == better
+  for move in suggestions {
+    expect network.sensors.all(
+      it => not it.is_off or (it.id != move.sensor and it.id != move.relay)
+    )
+  }
 }

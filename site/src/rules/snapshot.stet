@@ -1,5 +1,5 @@
 // How every sensor is doing on one day of a forecast.
-import ./forecast { Forecast, agrees_with_each_day }
+import ./forecast { Fault, Forecast, agrees_with_each_day }
 import ./network { Quality }
 import ./sensor { Id, Sensor }
 import ./traffic { Traffic, is_traffic_of }
@@ -9,7 +9,11 @@ pub table Status | label: Str {
   heard          | "Reporting"
   flat           | "Flat"
   cut_off        | "Cut off"
+  off            | "No readings"
 }
+
+// When a sensor goes silent, and who is to blame.
+pub data Fate { silent_day: Int, culprit: Id, fault: Fault }
 
 pub data Snapshot {
   key id: Id,
@@ -18,10 +22,9 @@ pub data Snapshot {
   status: Status,
   percent: Int,
   traffic: Traffic,
-  // These are the same on every day.
+  // These are the same on every day. A sensor that's off has no fate.
   flat_day: Int,
-  silent_day: Int,
-  culprit: Id,
+  fate: Fate?,
 }
 
 pub fn snapshots_on(tree: Tree, forecast: Forecast, day: Size) -> List<Snapshot> {
@@ -32,31 +35,44 @@ pub fn snapshots_on(tree: Tree, forecast: Forecast, day: Size) -> List<Snapshot>
     it.id == node.sensor.id and it.sensor == node.sensor and it.quality == node.quality
   }
 
-  // A sensor shows as reporting just when it and every relay above it have charge and a working
-  // link, which is until the day that's given for its silence.
+  // A sensor that's off shows as off whatever its charge, and is given no silence.
+  claim every it in result { (it.status == :off) == it.sensor.is_off }
+  claim if is_valid {
+    every it in result { (it.fate is none) == it.sensor.is_off }
+  }
+
+  // A sensor shows as reporting just when it and every relay above it are on, with charge and a
+  // working link, which is until the day that's given for its silence.
   claim if is_valid {
     every i, it in result {
-      (it.status == :heard) == (day < it.silent_day)
+      (it.status == :heard) == (it.fate is some(fate) and day < fate.silent_day)
         and (it.status == :heard) == every upper, hop in result {
-          if upper == i or is_above(tree, upper, i) { hop.percent > 0 and hop.quality is not none }
+          if upper == i or is_above(tree, upper, i) {
+            not hop.sensor.is_off and hop.percent > 0 and hop.quality is not none
+          }
         }
     }
   }
 
-  // It shows as flat, and at 0%, just from the day that's given for its battery.
+  // It's at 0% just from the day that's given for its battery, and then shows as flat if it's on.
   claim if is_valid {
     every it in result {
-      (it.status == :flat) == (it.flat_day <= day) and (it.status == :flat) == (it.percent == 0)
+      (it.percent == 0) == (it.flat_day <= day)
+        and (it.status == :flat) == (it.percent == 0 and not it.sensor.is_off)
     }
   }
 
-  // The sensor that's blamed for a silence is on the route, and fails on that day.
+  // The sensor that's blamed for a silence is on the route, isn't off, and fails on that day.
   claim if is_valid {
     every i, it in result {
-      any upper, hop in result {
-        hop.id == it.culprit
-          and (upper == i or is_above(tree, upper, i))
-          and it.silent_day == if hop.quality is none { 0 } else { hop.flat_day }
+      if it.fate is some(fate) {
+        any upper, hop in result {
+          hop.id == fate.culprit
+            and not hop.sensor.is_off
+            and (upper == i or is_above(tree, upper, i))
+            and fate.silent_day
+              == if hop.quality is none or tree.is_relay_off(upper) { 0 } else { hop.flat_day }
+        }
       }
     }
   }
@@ -70,17 +86,32 @@ pub fn snapshots_on(tree: Tree, forecast: Forecast, day: Size) -> List<Snapshot>
   stage = forecast.stage_on(day)
   charges = stage.charges_on(day)
   List.filled_by(tree.nodes.size, i => {
-    (node, silence) = (tree.nodes[i], forecast.silences[i])
+    node = tree.nodes[i]
+    fate = forecast.silences[i].map(it => Fate {
+      silent_day: it.day,
+      culprit: tree.nodes[it.culprit].sensor.id,
+      fault: it.fault,
+    })
+
+    status: Status = if node.sensor.is_off {
+      :off
+    } else if fate is some(it) and day < it.silent_day {
+      :heard
+    } else if charges[i] == 0 {
+      :flat
+    } else {
+      :cut_off
+    }
+
     Snapshot {
       id: node.sensor.id,
       sensor: node.sensor,
       quality: node.quality,
-      status: if day < silence.day { :heard } else if charges[i] == 0 { :flat } else { :cut_off },
+      status,
       percent: node.sensor.percent_of(charges[i]),
       traffic: stage.traffic[i],
       flat_day: forecast.flat_days[i],
-      silent_day: silence.day,
-      culprit: tree.nodes[silence.culprit].sensor.id,
+      fate,
     }
   })
 }

@@ -1,24 +1,25 @@
 // What the timeline shows: a band for each sensor's readings, the losses, and the months.
 import time { Date }
+import ./forecast { Fault }
 import ./sensor { Id }
 import ./snapshot { Snapshot }
 
 // A band is as thick as its sensor's rate, and lies on `below` readings from the others.
 pub data Band { key id: Id, rate: Int, below: Int, silent_day: Int, loss_number: Int }
 
-// The sensors that go silent together, because of one battery or link.
-pub data Loss { key culprit: Id, day: Int, is_link: Bool, cut_off: List<Id>, rate: Int }
+// The sensors that go silent together, because of one fault.
+pub data Loss { key culprit: Id, day: Int, fault: Fault, cut_off: List<Id>, rate: Int }
 
 // The earliest comes first.
 pub fn losses_of(snapshots: [Snapshot]) -> List<Loss> {
-  culprits = snapshots.filter(it => it.culprit == it.id).sorted_by(it => it.silent_day)
-  culprits.map(culprit => {
-    silenced = snapshots.filter(it => it.culprit == culprit.id)
+  fates = snapshots.filter(it => it.fate?.culprit == it.id).filter_map(it => it.fate)
+  fates.sorted_by(it => it.silent_day).map(fate => {
+    silenced = snapshots.filter(it => it.fate?.culprit == fate.culprit)
     Loss {
-      culprit: culprit.id,
-      day: culprit.silent_day,
-      is_link: culprit.quality is none,
-      cut_off: silenced.map(it => it.id).filter(id => id != culprit.id),
+      culprit: fate.culprit,
+      day: fate.silent_day,
+      fault: fate.fault,
+      cut_off: silenced.map(it => it.id).filter(id => id != fate.culprit),
       rate: silenced.sum(it => it.sensor.rate()),
     }
   })
@@ -29,7 +30,7 @@ pub fn bands_of(snapshots: [Snapshot]) -> List<Band> {
   var bands = List<Band>(), below = 0
   for loss_number, loss in reverse losses_of(snapshots) {
     for it in snapshots {
-      if it.culprit != loss.culprit { continue }
+      if it.fate?.culprit != loss.culprit { continue }
       bands.push(Band {
         id: it.id,
         rate: it.sensor.rate(),

@@ -37,6 +37,10 @@ pub fn Tree.new(network: Network) -> Tree {
   Tree { nodes, radio: network.radio }
 }
 
+pub fn Tree.is_relay_off(self, position: Size) -> Bool {
+  @nodes[position].relay is some(relay) and @nodes[relay].sensor.is_off
+}
+
 // Whether `upper` is one of the relays between `lower` and the house.
 pub spec fn is_above(tree: Tree, upper: Int, lower: Int) -> Bool {
   decreases max(lower, 0)

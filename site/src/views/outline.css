@@ -11,7 +11,7 @@ small { color: var(--muted-foreground); font-size: 0.75rem; }
 .fate { flex: none; max-width: 7.5rem; text-align: end; font-size: 0.82rem; }
 .first span { color: var(--destructive); font-weight: 600; }
 .is-flat .who small { color: var(--destructive); font-weight: 600; }
-.is-cut_off b { color: var(--muted-foreground); font-weight: 400; }
+.is-cut_off b, .is-off b, .is-off .fate { color: var(--muted-foreground); font-weight: 400; }
 
 .battery { position: relative; flex: none; display: flex; width: 1.5rem; height: 0.85rem; padding: 1px; border: 1.5px solid var(--state); border-radius: 3px; }
 .battery span { background: var(--state); border-radius: 1px; }

@@ -6,7 +6,7 @@ import extra/viewers/trees
 import ../garden
 import ../playback
 import ../rules/sensor { Id, Sensor, house }
-import ../rules/snapshot { Snapshot }
+import ../rules/snapshot { Fate }
 import ../selection
 import ./dialogs
 import ./sensor_card { SensorCard }
@@ -92,9 +92,13 @@ view RowText(id: Id) {
           }
         </small>
       </span>
-      <span class="fate" class.first={now.silent_day == garden.first_silent_day}>
-        <span>{words.failure_date(now.silent_day)}</span><small>{cause(now)}</small>
-      </span>
+      if now.fate is some(fate) {
+        <span class="fate" class.first={fate.silent_day == garden.first_silent_day}>
+          <span>{words.failure_date(fate.silent_day)}</span><small>{cause(id, fate)}</small>
+        </span>
+      } else {
+        <span class="fate"><span>"Off"</span></span>
+      }
     </span>
   } else {
     <span class="home"><Icon name={icons.house}/><b>"House"</b></span>
@@ -109,7 +113,11 @@ view RowButtons(id: Id, name: Str) {
   }
 }
 
-fn cause(now: Snapshot) -> Text {
-  if now.culprit != now.id { return "with {garden.network.name(now.culprit)}" }
-  if now.quality is none { "no working link" } else { "own battery" }
+fn cause(id: Id, fate: Fate) -> Text {
+  if fate.culprit != id { return "with {garden.network.name(fate.culprit)}" }
+  match fate.fault {
+    :battery => "own battery"
+    :link => "no working link"
+    :relay_off => "relay is off"
+  }
 }

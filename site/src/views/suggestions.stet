@@ -15,7 +15,7 @@ pub view Suggestions() {
 
   <section class="panel" aria-labelledby="moves-title" tabindex="-1">
     <h2 id="moves-title">"Moves that buy time"</h2>
-    if @suggestions.is_empty() { <p class="no-moves muted">{why_none(@current)}</p> }
+    if @suggestions.is_empty() { <p class="no-moves muted">{why_none()}</p> }
     <ol>
       for it in @suggestions[..@shown] key "{it.sensor}-{it.relay}" {
         <Move suggestion={it} current={@current}/>
@@ -67,8 +67,9 @@ fn accept(shown: Suggestion) {
   toasts.show("Moved. The first silence is now on {words.date(suggestion.day)}.", kind: :success)
 }
 
-fn why_none(day: Int) -> Str {
-  culprits = Set.of(garden.forecast.silences.filter(it => it.day == day).map(it => it.culprit))
+fn why_none() -> Str {
+  day = garden.first_silent_day else return "No sensor is on, so there's no silence to postpone."
+  culprits = Set.of(garden.forecast.silences.filter(it => it?.day == day).map(it => it?.culprit))
   if culprits.size > 1 {
     return "Several sensors fail on the same day, and no single move saves them all."
   }

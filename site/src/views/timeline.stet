@@ -59,7 +59,11 @@ view LossRow(loss: Loss, number: Int) {
     <button class="link" on.click={playback.go_to(loss.day)}>{words.failure_date(loss.day)}</button>
     <span>
       <b>{garden.network.name(loss.culprit)}</b>
-      if loss.is_link { " has no working link" } else { " dies" }
+      match loss.fault {
+        :battery => " dies"
+        :link => " has no working link"
+        :relay_off => "'s relay is switched off"
+      }
       if not loss.cut_off.is_empty() {
         ", cutting off {locale.list(loss.cut_off.map(id => garden.network.name(id)))}"
       }

@@ -27,3 +27,18 @@ test "it says why each sensor is silent already" {
       + "The house loses 216 of its 252 readings a day.",
   ]
 }
+
+test "a relay that's off isn't named, though the sensors behind it are silent" {
+  tab = open_with(it => it.switch(shed, is_off: true))
+  expect tab.texts(css(".verdict :is(strong, h2, .loss)")) == [
+    "Now",
+    "Vine is silent",
+    "Vine's relay is switched off. Readings from Fern vanish too. "
+      + "The house loses 192 of its 204 readings a day.",
+  ]
+
+  expect tab.texts(css(".fate > *"))
+    == ["Off", "Already", "relay is off", "Already", "with Vine", "May 6, 2031", "own battery"]
+  expect tab.texts(css(".losses li > span"))
+    == ["Vine's relay is switched off, cutting off Fern", "Pond dies"]
+}

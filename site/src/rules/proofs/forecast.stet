@@ -46,7 +46,7 @@ spec fn last_hop(tree: Tree, charges: [Size], start: Int) -> Int? {
   claim if result is some(hop) { 0 <= hop < tree.nodes.size }
 
   node = try tree.nodes.get(start)
-  if (charges.get(start) else 0) == 0 or node.quality is none { return none }
+  if (charges.get(start) else 0) == 0 or node.quality is none or node.sensor.is_off { return none }
   relay = node.relay else return start
   last_hop(tree, charges, relay)
 }
@@ -83,7 +83,8 @@ proof fn heard_readings_are_delivered(tree: Tree, forecast: Forecast, day: Size)
 
   nobody_dies_within_a_stage(tree, forecast, day)
   prove every i in 0..size {
-    (last_hop(tree, stage.charges, i) is not none) == (day < forecast.silences[i].day)
+    (last_hop(tree, stage.charges, i) is not none)
+      == (forecast.silences[i] is some(it) and day < it.day)
   } by {
     delivered_over_a_clear_route(tree, stage.charges, i)
   }
@@ -94,7 +95,7 @@ proof fn delivered_over_a_clear_route(tree: Tree, charges: [Size], start: Size) 
   decreases start
   claim (last_hop(tree, charges, start) is not none) == every upper, node in tree.nodes {
     if upper == start or is_above(tree, upper, start) {
-      charges[upper] > 0 and node.quality is not none
+      charges[upper] > 0 and node.quality is not none and not node.sensor.is_off
     }
   }
 
