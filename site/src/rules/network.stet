@@ -124,6 +124,16 @@ pub fn Network.branch(self, id: Id) -> List<Id> {
   ids
 }
 
+// The sensors in its branch that it would cut off, which are neither off nor behind one that is.
+pub fn Network.dependents(self, id: Id) -> List<Id> {
+  var ids = List<Id>()
+  for sensor in @sensors {
+    if not sensor.is_off and (sensor.relay == id or ids.has(sensor.relay)) { ids.push(sensor.id) }
+  }
+
+  ids
+}
+
 // Whether `ids` has just `top` and the sensors whose routes go through it.
 pub spec fn is_branch(sensors: [Sensor], top: Id, ids: [Id]) -> Bool {
   ids.has(top)

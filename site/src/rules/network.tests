@@ -47,6 +47,21 @@ test "a sensor can be moved or edited to any relay outside its branch" (seeds: S
   }
 }
 
+test "a sensor's dependents are those whose routes reach it with nobody off" (
+  seeds: Seeds,
+  switches: u32,
+) {
+  var network = grow(seeds)
+  if each(false, true) { gardens.switch_some_off(edit network, switches) }
+  for relay in network.sensors {
+    expect network.dependents(relay.id) == network.places().filter(id => {
+      hops = route(network, id)
+      at = hops.find(relay.id) else return false
+      at > 0 and hops[..at].all(hop => network.sensor(hop)?.is_off == false)
+    })
+  }
+}
+
 test "an edit that makes a loop changes nothing" {
   var network = small_garden()
   expect not network.put(Sensor { ..network.sensors[0], name: "Hut", relay: fern })

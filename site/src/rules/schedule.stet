@@ -1,5 +1,6 @@
 // Plans battery changes around her trips, so that none goes flat if she can help it. With every
-// sensor kept alive, traffic never drops, so each fresh battery lasts as long as the one before.
+// sensor kept alive, traffic never drops, so each fresh battery lasts as long as the one before. A
+// sensor that's off stays off, and gets none.
 import time { Date, epoch_day }
 import ./batteries { Battery }
 import ./forecast { days_lasting }
@@ -28,21 +29,26 @@ pub fn plan_rounds(network: Network, days: Size) -> List<Round> {
   // No round falls on a day away.
   claim every round in result { is_home(network, round.day(network)) }
 
-  // If she follows it, no battery begins a day flat while she's at home.
+  // A sensor that's off is in no round.
+  claim every round in result {
+    every it in round.sensors { not it.is_off }
+  }
+
+  // If she follows it, no other's battery begins a day flat while she's at home.
   claim every i, sensor in network.sensors {
-    stays_charged(network, result, sensor, busiest[i].drain_nah, days, 0)
+    sensor.is_off or stays_charged(network, result, sensor, busiest[i].drain_nah, days, 0)
   }
 
   claim every i, sensor in network.sensors {
-    is_ready_for_trips(network, result, sensor, busiest[i].drain_nah, days)
+    sensor.is_off or is_ready_for_trips(network, result, sensor, busiest[i].drain_nah, days)
   }
 
   claim every i, sensor in network.sensors {
-    keeps_routine(network, result, sensor, busiest[i].drain_nah, days)
+    sensor.is_off or keeps_routine(network, result, sensor, busiest[i].drain_nah, days)
   }
 
   claim every i, sensor in network.sensors {
-    is_thrifty(network, result, sensor, busiest[i].drain_nah)
+    sensor.is_off or is_thrifty(network, result, sensor, busiest[i].drain_nah)
   }
 
   // Sharing never sends her out on another weekday. Some battery in the round needed that day.
@@ -55,15 +61,18 @@ pub fn plan_rounds(network: Network, days: Size) -> List<Round> {
     absences: absences_of(network.trips, network.date),
   }
 
-  var cells =
-    List.filled_by(traffic.size, i => diary.first_cell(network.sensors[i], traffic[i].drain_nah))
+  var cells: List<Cell?> = List.filled_by(traffic.size, i => {
+    sensor = network.sensors[i]
+    if sensor.is_off { none } else { diary.first_cell(sensor, traffic[i].drain_nah) }
+  })
+
   var rounds = List<Round>()
   for day in 0..days {
     invariant are_on_track(network, diary, traffic, rounds, cells, day)
 
     spec earlier = rounds
     spec before = cells
-    if cells.any(it => it.due_day == day) {
+    if cells.any(it => it?.due_day == day) {
       rounds.push(diary.go_round(network, edit cells, day))
       proof all_go_round(network, diary, traffic, earlier, rounds, before, cells, day)
     } else {
@@ -204,7 +213,7 @@ pub spec fn life_of(sensor: Sensor, drain: Int) -> Int {
 
 pub spec fn Round.day(self, network: Network) -> Int { epoch_day(@date) - epoch_day(network.date) }
 
-// The traffic while every sensor is alive.
+// The traffic while every battery has charge.
 pub fn full_traffic(network: Network) -> List<Traffic> {
   claim is_traffic_of(Tree(network), network.sensors.map(it => it.full_charge()), result)
   claim result.size == network.sensors.size and every it in result { it.drain_nah > 0 }
@@ -213,8 +222,8 @@ pub fn full_traffic(network: Network) -> List<Traffic> {
   daily_traffic(Tree(network), network.sensors.map(it => it.full_charge()))
 }
 
-// The battery that's in a sensor, once the rounds so far are done. A fresh one lasts `life` days,
-// and `due_day` is that of its own change.
+// The battery that's in a sensor that's on, once the rounds so far are done. A fresh one lasts
+// `life` days, and `due_day` is that of its own change.
 data Cell { life: Int, flat_day: Int, due_day: Int }
 
 // When she can go out, and when she'd like to. Day 0 falls on `weekday`.
@@ -254,11 +263,14 @@ fn Diary.cell(self, life: Int, flat_day: Int, full_day: Int?) -> Cell {
 }
 
 // Changes the batteries that are due on `day`, and those that can share their round.
-fn Diary.go_round(self, network: Network, edit cells: List<Cell>, day: Size) -> Round {
+fn Diary.go_round(self, network: Network, edit cells: List<Cell?>, day: Size) -> Round {
   proved require cells.size == network.sensors.size
     and are_in_order(@absences)
     and not @is_away(day)
-  proved require every it in cells { it.life >= 1 }
+  proved require every it in cells {
+    if it is some(cell) { cell.life >= 1 }
+  }
+
   claim @is_round(network, old cells, result, cells, day)
 
   spec before = cells
@@ -272,9 +284,9 @@ fn Diary.go_round(self, network: Network, edit cells: List<Cell>, day: Size) -> 
       }
     }
 
-    if cells[i].joins(day, @routine.share_days) {
+    if cells[i] is some(cell) and cell.joins(day, @routine.share_days) {
       sensors.push(sensor)
-      cells[i] = @fresh_cell(cells[i].life, day)
+      cells[i] = @fresh_cell(cell.life, day)
     }
   }
 

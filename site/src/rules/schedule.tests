@@ -1,7 +1,9 @@
 import time
 import zone
 import ./forecast { aged_to }
-import ./gardens { Seeds, add_trips, friday, grow, march_1, plant, small_garden, trip }
+import ./gardens {
+  Seeds, add_trips, friday, grow, march_1, plant, small_garden, switch_some_off, trip,
+}
 import ./sensor { Percent, house }
 import ./settings { ChangeDay, Radio }
 
@@ -36,9 +38,14 @@ test "flat and short-lived batteries don't wait for Saturday" {
   expect change_days(1, 100, 3) == [1, 2]
 }
 
-test "if she follows the calendar, no battery begins a day flat" (seeds: Seeds, routine: Routine) {
+test "if she follows the calendar, no battery begins a day flat" (
+  seeds: Seeds,
+  routine: Routine,
+  switches: u32,
+) {
   var network = grow(seeds)
   network.routine = routine
+  if each(false, true) { switch_some_off(edit network, switches) }
   (tree, rounds) = (Tree(network), plan_rounds(network, 90))
   var charges = network.sensors.map(it => it.charge_nah)
   for day in 0..90 {
@@ -48,7 +55,7 @@ test "if she follows the calendar, no battery begins a day flat" (seeds: Seeds, 
       }
     }
 
-    expect charges.all(charge => charge > 0)
+    for i, sensor in network.sensors { expect sensor.is_off or charges[i] > 0 }
     for i, traffic in daily_traffic(tree, charges) {
       charges[i] = max(charges[i] - traffic.drain_nah, 0)
     }
@@ -94,6 +101,7 @@ fn due_today(network: Network, drains: [Int]) -> List<Size> {
   if is_out(network, 0) { return [] }
   var due = List<Size>(), goes_out = false
   for i, sensor in network.sensors {
+    if sensor.is_off { continue }
     full = sensor.capacity_mah * 1_000_000
     (left, life) =
       ((sensor.charge_nah + drains[i] - 1) / drains[i], (full + drains[i] - 1) / drains[i])
@@ -118,6 +126,24 @@ test "each change is on the last of her days that will do, unless it's shared or
   network.routine = routine
   if each(true, false) { network.routine.share_days = 0 }
   if each(true, false) { add_trips(edit network, travel) }
+  expect_as_walked(network)
+}
+
+test "a sensor that's off is passed by, and the others' changes follow the same rules" (
+  seeds: Seeds,
+  routine: Routine,
+  travel: u32,
+  switches: u32,
+) {
+  set_time_limit(120s)
+  var network = grow(seeds)
+  network.routine = routine
+  switch_some_off(edit network, switches)
+  if each(true, false) { add_trips(edit network, travel) }
+  expect_as_walked(network)
+}
+
+fn expect_as_walked(take network: Network) {
   drains = daily_traffic(Tree(network), network.sensors.map(_ => 1)).map(it => it.drain_nah)
   var printed = plan_rounds(network, 90), went_flat = false
   for day in 0..90 {
@@ -134,7 +160,7 @@ test "each change is on the last of her days that will do, unless it's shared or
 
     expect printed.all(it => it.date > network.date)
     network.fit_batteries(due)
-    went_flat = network.sensors.any(it => it.charge_nah == 0)
+    went_flat = network.sensors.any(it => it.charge_nah == 0 and not it.is_off)
     expect not went_flat or is_out(network, 0)
     network = aged_to(network, network.date_of(1))
   }

@@ -18,9 +18,10 @@ pub fn find_shortfalls(network: Network, days: Size) -> List<Shortfall> {
   spec busiest = full_traffic(network)
   spec trips = absences_of(network.trips, network.date)
 
-  // Each is of one of her sensors and trips, and has the right day and capacity.
+  // Each is of one of her trips and a sensor that's on, and has the right day and capacity.
   claim every it in result {
-    trips.has(it.trip)
+    not it.sensor.is_off
+      and trips.has(it.trip)
       and it.trip.back > 0
       and it.trip.eve < days
       and any i, sensor in network.sensors {
@@ -37,7 +38,7 @@ pub fn find_shortfalls(network: Network, days: Size) -> List<Shortfall> {
 
   // None is left out.
   claim every i, sensor in network.sensors {
-    has_all_of(network, result, sensor, busiest[i].drain_nah, days)
+    sensor.is_off or has_all_of(network, result, sensor, busiest[i].drain_nah, days)
   }
 
   traffic = full_traffic(network)
@@ -45,6 +46,7 @@ pub fn find_shortfalls(network: Network, days: Size) -> List<Shortfall> {
   for trip in absences_of(network.trips, network.date) {
     if trip.back <= 0 or trip.eve >= days { continue }
     for i, sensor in network.sensors {
+      if sensor.is_off { continue }
       if shortfall_of(sensor, traffic[i].drain_nah, trip) is some(it) { found.push(it) }
     }
   }
@@ -86,14 +88,14 @@ spec fn is_hopeless(network: Network, sensor: Sensor, drain: Int, back: Int) -> 
   }
 }
 
-// If she follows the calendar, no battery begins a day flat except as a warning says. One that she
-// isn't warned of still has charge on the morning that she's back.
+// If she follows the calendar, no sensor that's on begins a day flat except as a warning says. One
+// that she isn't warned of still has charge on the morning that she's back.
 pub proof fn goes_flat_only_as_warned(network: Network, days: Size) {
   claim if plan_rounds(network, days) returns rounds
       and find_shortfalls(network, days) returns warnings
       and full_traffic(network) returns busiest {
     every i, sensor in network.sensors {
-      is_as_warned(network, rounds, warnings, sensor, busiest[i].drain_nah, days)
+      sensor.is_off or is_as_warned(network, rounds, warnings, sensor, busiest[i].drain_nah, days)
     }
   }
 
@@ -101,9 +103,11 @@ pub proof fn goes_flat_only_as_warned(network: Network, days: Size) {
       and find_shortfalls(network, days) returns warnings
       and full_traffic(network) returns busiest {
     prove every i, sensor in network.sensors {
-      is_as_warned(network, rounds, warnings, sensor, busiest[i].drain_nah, days)
+      sensor.is_off or is_as_warned(network, rounds, warnings, sensor, busiest[i].drain_nah, days)
     } by {
-      one_is_as_warned(network, rounds, warnings, sensor, busiest[i].drain_nah, days)
+      if not sensor.is_off {
+        one_is_as_warned(network, rounds, warnings, sensor, busiest[i].drain_nah, days)
+      }
     }
   }
 }

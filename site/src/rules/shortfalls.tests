@@ -1,4 +1,4 @@
-import ./gardens { Seeds, add_trips, grow, march_1, small_garden, trip, vine }
+import ./gardens { Seeds, add_trips, grow, march_1, small_garden, switch_some_off, trip, vine }
 import ./schedule { plan_rounds }
 import ./sensor { Capacity }
 import ./settings { Routine }
@@ -56,8 +56,10 @@ test "if she follows the calendar, the batteries go flat on her trips just as sh
   seeds: Seeds,
   routine: Routine,
   travel: u32,
+  switches: u32,
 ) {
   var network = grow(seeds)
+  if each(false, true) { switch_some_off(edit network, switches) }
   network.routine = routine
   add_trips(edit network, travel)
   (rounds, drain) = (plan_rounds(network, 90), drains(network))
@@ -70,6 +72,7 @@ test "if she follows the calendar, the batteries go flat on her trips just as sh
     round = rounds.first_where(it => it.date == network.date_of(day))
     expect round is none or not is_out(network, day)
     for i, sensor in network.sensors {
+      if sensor.is_off { continue }
       if is_on_trip and charges[i] <= 0 and flat_on_this_trip.add(i) {
         gone_flat.push((sensor.id, day))
       }

@@ -122,7 +122,9 @@ view Shopping(rounds: [Round], days: Size) {
 }
 
 view LinkWarning() {
-  unlinked = garden.tree.nodes.filter(it => it.quality is none).map(it => Text(it.sensor.name))
+  unlinked = garden.tree.nodes
+    .filter(it => it.quality is none and not it.sensor.is_off)
+    .map(it => Text(it.sensor.name))
 
   if unlinked.is_empty() { return }
 
@@ -140,7 +142,7 @@ fn warning(shortfall: Shortfall) -> Text {
     "flat by {words.date(shortfall.flat_day)}"
   }
 
-  below = network.branch(sensor.id)[1..].map(id => network.name(id))
+  below = network.dependents(sensor.id).map(id => network.name(id))
   losses = if below.is_empty() { "" } else { ", cutting off {locale.list(below)}" }
   advice = shortfall.least_mah.map(it => " It needs at least {it.with_commas()} mAh.") else ""
   "{sensor.name} won't last your trip: {when}{losses}.{advice}"

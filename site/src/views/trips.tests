@@ -3,7 +3,8 @@ import ../pages {
   add_trip, cost, date_change, edit_sensor, headline, open_with, open_copy, open_small_garden,
   open_view, rounds, save_copy, save_unheard, saved_garden, share,
 }
-import ../rules/gardens { plant, pond, saved_without_trips, trip }
+import ../rules/gardens { fern, plant, pond, saved_without_trips, shed, trip, vine }
+import ../rules/network { Pair }
 
 with test_tabs
 
@@ -251,4 +252,29 @@ test "a trip, its warning and the tick boxes fit a phone, even with a very long 
   open_view(tab, "Calendar")
   expect warnings(tab).size == 3 and tab.count(css(".ticks input")) == 5
   expect not tab.overflows_horizontally(css("html"))
+}
+
+test "a sensor that's off is in no round and no warning" {
+  tab = open_with(it => it.switch(fern, is_off: true))
+  open_view(tab, "Calendar")
+  add_trip(tab, "2027-03-02", "2027-09-30")
+  expect rounds(tab) == ["Oct 1 Vine", "Dec 4 Shed"]
+  expect warnings(tab)
+    == ["Vine won't last your trip: flat by Aug 14, 2027. It needs at least 260 mAh."]
+}
+
+test "a sensor behind a relay that's off still gets batteries, and the relay isn't warned of" {
+  tab = open_with(it => {
+    it.set_charges(it.date, [1_000_000, 0, 0, 600_000_000])
+    it.forget_link(Pair { low: shed, high: vine })
+    it.switch(vine, is_off: true)
+    it.trips.add(trip(it.date, 0, 9))
+  })
+
+  open_view(tab, "Calendar")
+  expect rounds(tab) == ["Mar 11 Shed, Fern"]
+  expect tab.texts(css(".details .alert")) == [
+    "Shed won't last your trip: flat by Mar 3, 2027.",
+    "Fern won't last your trip: already flat.",
+  ]
 }

@@ -30,8 +30,9 @@ spec fn Cell.is_well_timed(self, diary: Diary) -> Bool {
       or @life < 2 * (routine.spare_days + 6))
 }
 
-// What a round on `day` does to one battery.
-spec fn Diary.is_step(self, before: Cell, is_listed: Bool, after: Cell, day: Int) -> Bool {
+// What a round on `day` does to one battery. It passes by a sensor that's off, which has no cell.
+spec fn Diary.is_step(self, was: Cell?, is_listed: Bool, now: Cell?, day: Int) -> Bool {
+  (some(before), some(after)) = (was, now) else return was == now and not is_listed
   is_listed
       == (before.due_day == day
         or (before.due_day - day <= @routine.share_days
@@ -49,9 +50,9 @@ spec fn Diary.is_step(self, before: Cell, is_listed: Bool, after: Cell, day: Int
 spec fn Diary.is_round(
   self,
   network: Network,
-  before: [Cell],
+  before: [Cell?],
   round: Round,
-  after: [Cell],
+  after: [Cell?],
   day: Int,
 ) -> Bool {
   round.day(network) == day
@@ -63,20 +64,22 @@ spec fn Diary.is_round(
     }
 }
 
-// Whether the rounds serve a sensor on the days before `next`, and leave `cell` in it.
+// Whether the rounds serve a sensor on the days before `next`, and leave `fitted` in it.
 spec fn is_on_track(
   network: Network,
   diary: Diary,
   rounds: [Round],
   sensor: Sensor,
   drain: Int,
-  cell: Cell,
+  fitted: Cell?,
   next: Int,
 ) -> Bool {
   opaque
 
+  cell = fitted else return sensor.is_off
   first_flat_day = days_in(sensor.charge_nah, drain)
-  cell.life == life_of(sensor, drain)
+  not sensor.is_off
+    and cell.life == life_of(sensor, drain)
     and cell.due_day >= next
     and cell.is_well_timed(diary)
     and first_flat_day <= cell.flat_day <= next + cell.life
@@ -96,7 +99,7 @@ spec fn are_on_track(
   diary: Diary,
   traffic: [Traffic],
   rounds: [Round],
-  cells: [Cell],
+  cells: [Cell?],
   next: Int,
 ) -> Bool {
   traffic.size == network.sensors.size
@@ -114,6 +117,7 @@ spec fn are_proper(network: Network, traffic: [Traffic], rounds: [Round], next: 
         and is_home(network, round.day(network))
         and is_choice_of(round.sensors, network.sensors)
         and has_reason(network, round, traffic)
+        and every it in round.sensors { not it.is_off }
     }
 }
 
@@ -123,10 +127,10 @@ proof fn one_rests(
   rounds: [Round],
   sensor: Sensor,
   drain: Int,
-  cell: Cell,
+  cell: Cell?,
   day: Size,
 ) {
-  require diary.is_of(network) and cell.due_day != day
+  require diary.is_of(network) and cell?.due_day != day
   require is_on_track(network, diary, rounds, sensor, drain, cell, day)
   claim is_on_track(network, diary, rounds, sensor, drain, cell, day + 1)
 }
@@ -139,8 +143,8 @@ proof fn one_goes_round(
   rounds: [Round],
   sensor: Sensor,
   drain: Int,
-  before: Cell,
-  after: Cell,
+  before: Cell?,
+  after: Cell?,
   day: Size,
 ) {
   require diary.is_of(network) and rounds == earlier + [round] and round.day(network) == day
@@ -154,11 +158,11 @@ proof fn all_rest(
   diary: Diary,
   traffic: [Traffic],
   rounds: [Round],
-  cells: [Cell],
+  cells: [Cell?],
   day: Size,
 ) {
   require diary.is_of(network) and are_on_track(network, diary, traffic, rounds, cells, day)
-  require every it in cells { it.due_day != day }
+  require every it in cells { it?.due_day != day }
   claim are_on_track(network, diary, traffic, rounds, cells, day + 1)
 
   prove every i, sensor in network.sensors {
@@ -174,12 +178,12 @@ proof fn all_go_round(
   traffic: [Traffic],
   earlier: [Round],
   rounds: [Round],
-  before: [Cell],
-  after: [Cell],
+  before: [Cell?],
+  after: [Cell?],
   day: Size,
 ) {
   require diary.is_of(network) and are_on_track(network, diary, traffic, earlier, before, day)
-  require any it in before { it.due_day == day }
+  require any it in before { it?.due_day == day }
   require rounds.size == earlier.size + 1 and rounds == earlier + [rounds[earlier.size]]
   require diary.is_round(network, before, rounds[earlier.size], after, day)
   claim are_on_track(network, diary, traffic, rounds, after, day + 1)
@@ -203,11 +207,10 @@ proof fn all_go_round(
   }
 
   // The battery that's due gives the round its day.
-  if before.find_where(it => it.due_day == day) is some(i) {
-    prove before[i].is_well_timed(diary)
-      and before[i].life == life_of(network.sensors[i], traffic[i].drain_nah)
+  if before.find_where(it => it?.due_day == day) is some(i) and before[i] is some(due) {
+    prove due.is_well_timed(diary) and due.life == life_of(network.sensors[i], traffic[i].drain_nah)
     prove round.sensors.has(network.sensors[i])
-    prove is_home(network, day) and is_fair_day(network, day, before[i].life)
+    prove is_home(network, day) and is_fair_day(network, day, due.life)
     prove has_reason(network, round, traffic)
   }
 }
