@@ -23,7 +23,9 @@ text { fill: var(--foreground); font-size: 10px; text-anchor: middle; }
 .percent { font-weight: 600; font-size: 9.5px; }
 .is-flat .track { fill: var(--state); opacity: 1; }
 .is-flat .percent { fill: var(--card); font-size: 12px; }
-.is-cut_off text { fill: var(--muted-foreground); font-weight: 400; }
+.is-cut_off text, .is-off text { fill: var(--muted-foreground); font-weight: 400; }
+.stem.is-off, .is-off .charge { opacity: 0.4; }
+.is-off .percent { font-size: 12px; }
 
 .walls { fill: #fbf3df; stroke: #8a6b4a; stroke-width: 1.5; }
 .roof { fill: none; stroke: #b5563a; stroke-width: 6; stroke-linecap: round; stroke-linejoin: round; }

@@ -114,9 +114,13 @@ fn arch(from: Point, to: Point) -> Text {
 view Stem(now: Snapshot) {
   from = point_of(now.id) else return
   to = point_of(now.sensor.relay) else return
-  thickness = 2.0 + 11.0 * F64(now.traffic.messages()) / F64(@total_rate)
+  thickness = if @total_rate == 0 {
+    2.0
+  } else {
+    2.0 + 11.0 * F64(now.traffic.messages()) / F64(@total_rate)
+  }
 
-  <g class="stem is-{now.status.name}" class.broken={now.quality is none}>
+  <g class="stem is-{now.status.name}" class.broken={now.quality is none and now.status != :off}>
     <path class="stalk" d={curve(from, to)} stroke-width={thickness.to_fixed(1)}/>
     if playback.is_playing and now.status == :heard { <path class="sap" d={curve(from, to)}/> }
     <g transform="translate({(from.x + to.x) / 2.0} {(from.y + to.y) / 2.0})">
@@ -143,7 +147,11 @@ view Bud(now: Snapshot) {
     <circle class="track" r="17"/>
     <circle class="charge" r="17" pathLength="100" stroke-dasharray="{now.percent} 100"/>
     <text class="percent" y="3.5">
-      if now.status == :flat { "flat" } else { "{now.percent}%" }
+      match now.status {
+        :off => "Off"
+        :flat => "flat"
+        :heard | :cut_off => "{now.percent}%"
+      }
     </text>
     <text class="name" y="36">{unicode.truncate(now.sensor.name, longest_name)}</text>
   </g>

@@ -95,3 +95,18 @@ test "a large garden starts whole on a wide screen, and readable on a phone" {
     expect 11.0 <= name_pixels(tab) <= 13.0 and is_in_frame(tab, "House")
   }
 }
+
+test "a sensor that's off is dimmed and says so, even if it's flat and has no link" {
+  tab = open_with(it => {
+    plant(edit it, "Moss", pond, percent: 0)
+    expect it.set_link(5, pond, Link { quality: 90, is_working: false })
+    for id in [fern, 5] { it.switch(id, is_off: true) }
+  })
+
+  expect tab.texts(css(".bud .percent")) == ["100%", "100%", "Off", "100%", "Off"]
+  expect tab.texts(css(".bud.is-off .name")) == ["Fern", "Moss"]
+  expect tab.count(css(".is-flat, .is-low, .broken")) == 0
+
+  // Shed sends 72 of the 84 readings.
+  expect tab.attribute(css(".stem:nth-of-type(1) .stalk"), "stroke-width") == "11.4"
+}

@@ -6,6 +6,7 @@ import ./words
 
 pub view Player() {
   live heard = playback.snapshots.count(it => it.status == :heard)
+  live switched_on = playback.snapshots.count(it => it.status != :off)
   live arriving = garden.forecast.arriving(garden.tree, playback.day)
   live retries = playback.snapshots.sum(it => it.traffic.retries)
 
@@ -21,7 +22,7 @@ pub view Player() {
         </dt>
         <dd>{words.date(playback.day)}</dd>
       </div>
-      <div><dt>"Sensors heard"</dt><dd>"{@heard} of {playback.snapshots.size}"</dd></div>
+      <div><dt>"Sensors heard"</dt><dd>"{@heard} of {@switched_on}"</dd></div>
       <div><dt>"Readings a day"</dt><dd>{words.messages(@arriving)}</dd></div>
       <div><dt>"Retries a day"</dt><dd>{words.messages(@retries)}</dd></div>
     </dl>

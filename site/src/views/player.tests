@@ -1,5 +1,6 @@
 import test_tabs { css, wait }
-import ../pages { open_small_garden }
+import ../pages { open_small_garden, open_with }
+import ../rules/gardens { fern }
 
 with test_tabs
 
@@ -32,4 +33,15 @@ test "it plays, pauses, stops at the end, and then starts over" {
   expect tab.texts(css(".player dd"))[1..] == ["0 of 4", "0", "0"]
   tab.click("Play")
   expect tab.texts(css(".player dd"))[1] == "4 of 4"
+}
+
+test "a sensor that's off isn't counted, and its battery doesn't lengthen the timeline" {
+  tab = open_with(it => it.switch(fern, is_off: true))
+  expect tab.texts(css(".player dd")) == ["Mar 1, 2027", "3 of 3", "84", "66"]
+
+  // Pond is the last to go, after 1,527 days.
+  expect tab.attribute("Days from today", "max") == "1604"
+  tab.type("Days from today", "166")
+  expect tab.texts(css(".player dd")) == ["Aug 14, 2027", "2 of 3", "36", "6"]
+  expect tab.texts(css(".who small")) == ["24 a day", "Flat", "No readings", "12 a day"]
 }

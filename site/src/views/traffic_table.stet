@@ -16,7 +16,8 @@ data TrafficRow {
   forwarded: Int,
   retries: Int,
   drain_nah: Int,
-  flat_day: Int,
+  // This is none for a sensor that's off, whose battery is no failure.
+  flat_day: Int?,
 }
 
 pub TrafficRow is fields.Fields
@@ -58,7 +59,7 @@ fn row_for(now: Snapshot) -> TrafficRow {
     forwarded: now.traffic.forwarded,
     retries: now.traffic.retries,
     drain_nah: now.traffic.drain_nah,
-    flat_day: now.flat_day,
+    flat_day: if now.status == :off { none } else { now.flat_day },
   }
 }
 
@@ -68,7 +69,7 @@ fn cell_text(row: TrafficRow, field: Str) -> Text {
     "forwarded" => words.messages(row.forwarded)
     "retries" => words.messages(row.retries)
     "drain_nah" => locale.number(F64(row.drain_nah) / F64(nah_per_mah), decimals: 2)
-    "flat_day" => words.failure_date(row.flat_day)
+    "flat_day" => row.flat_day.map(words.failure_date) else "Off"
     else => row.name
   }
 }

@@ -1,5 +1,6 @@
 import test_tabs
-import ../pages { cells, open_january_garden, open_small_garden, open_view }
+import ../pages { cells, open_january_garden, open_small_garden, open_view, open_with }
+import ../rules/gardens { fern }
 
 with test_tabs
 
@@ -43,4 +44,12 @@ test "a flat battery reads Already, and one that's only cut off keeps its date" 
   open_view(tab, "Traffic")
   expect [1, 2, 3].map(row => "{cells(tab, row)[0]}: {cells(tab, row)[5]}")
     == ["Vine: Already", "Shed: Apr 13, 2028", "Fern: Aug 7, 2028"]
+}
+
+test "a sensor that's off is listed last, with no readings and just its leak" {
+  tab = open_with(it => it.switch(fern, is_off: true))
+  open_view(tab, "Traffic")
+  expect cells(tab, 1) == ["Vine", "48", "0", "48", "1.21", "Aug 14, 2027"]
+  expect cells(tab, 2) == ["Shed", "24", "48", "18", "1.40", "Jun 7, 2028"]
+  expect cells(tab, 4) == ["Fern", "0", "0", "0", "0.06", "Off"]
 }
