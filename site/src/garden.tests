@@ -29,6 +29,7 @@ table Command   | last_click: Str {
   nest          | "Save"
   take_advice   | "Move Fern under Pond"
   fit_battery   | "Fresh battery today"
+  switch_off    | "Switch off"
   mark_round    | "Mark as changed today"
   switch_link   | "House – Pond works"
   edit_link     | "Save"
@@ -60,7 +61,7 @@ fn begin(command: Command) -> BrowserTab {
       tab.press("alt+shift+left")
       tab.type("Link quality (%)", "90")
     }
-    :fit_battery => select_row(tab, "Reed")
+    :fit_battery | :switch_off => select_row(tab, "Reed")
     :mark_round => open_view(tab, "Calendar")
     :edit_link | :remove_link => {
       tab.click("Edit Shed – Vine")
