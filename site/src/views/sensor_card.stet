@@ -14,16 +14,18 @@ pub view SensorCard(now: Snapshot) {
   <article class="sensor-card" aria-label={sensor.name}>
     <header>
       <h3>{sensor.name}</h3>
-      <button
-        class="small"
-        on.click={garden.change(it => it.switch(now.id, is_off: not sensor.is_off))}
-      >
-        <Icon name={icons.power}/>
-        if sensor.is_off { "Switch on" } else { "Switch off" }
-      </button>
-      <button class="small" on.click={dialogs.open(:sensor(now.id))}>
-        <Icon name={icons.pencil}/>"Edit"
-      </button>
+      <div class="buttons">
+        <button
+          class="small"
+          on.click={garden.change(it => it.switch(now.id, is_off: not sensor.is_off))}
+        >
+          <Icon name={icons.power}/>
+          if sensor.is_off { "Switch on" } else { "Switch off" }
+        </button>
+        <button class="small" on.click={dialogs.open(:sensor(now.id))}>
+          <Icon name={icons.pencil}/>"Edit"
+        </button>
+      </div>
     </header>
     <dl>
       <dt>"Battery"</dt>

@@ -192,3 +192,11 @@ test "with every sensor off there's no countdown, no move and no round, and each
   tab.click("Switch on")
   expect headline(tab) == "Pond dies first, on May 6, 2031"
 }
+
+test "on a phone, the card's buttons make room for the name" {
+  tab = open_tab("/")
+  tab.resize(320, 640)
+  switch_off(tab, "Polytunnel")
+  expect tab.bounding_box(css(".sensor-card h3")).height < 30.0
+  expect not tab.overflows_horizontally(css(".sensor-card"))
+}
