@@ -4,7 +4,8 @@ import time { Date }
 import ./network { Network, StartDate }
 import ./sensor { Id, Sensor, nah_per_mah }
 import ./traffic {
-  Traffic, daily_traffic, depends_on_who_lives, is_sent_by, is_traffic_of, readings_through,
+  Traffic, daily_traffic, depends_on_who_lives, ignores_who_is_off, is_sent_by, is_traffic_of,
+  readings_through,
 }
 import ./tree { Tree, is_above }
 
@@ -70,7 +71,13 @@ pub fn Forecast.new(tree: Tree) -> Forecast {
   }
 
   (stages, flat_days) = run_down(tree)
-  Forecast { silences: find_silences(tree, flat_days), stages, flat_days }
+  forecast = Forecast { silences: find_silences(tree, flat_days), stages, flat_days }
+  proof if first_silence(tree) is some(first) and shortest_life(tree) is some(days) {
+    shortest_life_ends_first(tree, forecast, first_stage(tree), first_stage(tree).days_left(), days)
+    earliest_silence(tree, forecast, days, first)
+  }
+
+  forecast
 }
 
 // All that's known of a tree's forecast, for the claims of code that's given one.
@@ -141,22 +148,45 @@ spec fn is_explained(tree: Tree, flat_days: [Int], position: Int, silence: Silen
 // change until then, so there's no need to play the rest.
 pub fn first_silence(tree: Tree) -> Int? {
   claim (result is none) == every node in tree.nodes { node.sensor.is_off }
+  claim result
+    == if any i in 0..tree.nodes.size { is_stranded(tree, i) } { 0 } else { shortest_life(tree) }
 
-  for i, node in tree.nodes {
-    if not node.sensor.is_off and (node.quality is none or tree.is_relay_off(i)) { return 0 }
+  for i in 0..tree.nodes.size {
+    if is_stranded(tree, i) { return 0 }
   }
 
   shortest_life(tree)
 }
 
+// Whether a sensor is on, but can't get a message to its relay.
+fn is_stranded(tree: Tree, position: Size) -> Bool {
+  node = tree.nodes[position]
+  not node.sensor.is_off and (node.quality is none or tree.is_relay_off(position))
+}
+
 // The days until the first battery goes flat in a sensor that's on.
 fn shortest_life(tree: Tree) -> Int? {
+  claim is_shortest(tree, first_stage(tree).days_left(), result)
+
+  lives = first_stage(tree).days_left()
   var shortest: Int? = none
-  for i, days in first_stage(tree).days_left() {
+  for i, days in lives {
+    invariant is_shortest(tree, lives[..i], shortest)
+
     if not tree.nodes[i].sensor.is_off { shortest = min(shortest else days, days) }
   }
 
   shortest
+}
+
+// Whether `shortest` is the least of the lives of the sensors that are on.
+spec fn is_shortest(tree: Tree, lives: [Int], shortest: Int?) -> Bool {
+  (every i, days in lives {
+    tree.nodes.get(i)?.sensor.is_off == true or (shortest is some(least) and least <= days)
+  })
+    and (shortest is none or any i, days in lives {
+      tree.nodes.get(i)?.sensor.is_off == false and days == shortest
+    })
 }
 
 fn first_stage(tree: Tree) -> Stage {
@@ -191,10 +221,7 @@ pub fn Stage.charges_on(self, day: Int) -> List<Size> {
 
 // Skips from each battery's death to the next. Returns the stages, and each sensor's flat day.
 fn run_down(tree: Tree) -> (List<Stage>, List<Int>) {
-  spec lives = first_stage(tree).days_left()
-  spec shortest = lives.min() else 0
   claim result.1.size == tree.nodes.size
-  claim every i, day in result.1 { day >= shortest and (lives[i] > shortest or day == shortest) }
   claim is_run_down(tree, result.0, result.1)
 
   var stages = List<Stage>(), flat_days = List.filled(tree.nodes.size, 0)
@@ -220,13 +247,8 @@ fn run_down(tree: Tree) -> (List<Stage>, List<Int>) {
       }
     }
 
-    // The first stage ends at the shortest life, and no later one touches a battery that's flat.
     invariant if stages.is_empty() {
-      stage == first_stage(tree) and every day in flat_days { day == 0 }
-    } else {
-      stage.start >= shortest and every i, day in flat_days {
-        day >= shortest and (lives[i] > shortest or (day == shortest and stage.charges[i] == 0))
-      }
+      every day in flat_days { day == 0 }
     }
 
     end = stage.start + length

@@ -67,8 +67,9 @@ fn silence_after(take network: Network, sensor: Id, relay: Id) -> Int? {
 
 // Taking advice never costs her a reading before the date that it promised, by the full forecast.
 pub proof fn advice_silences_nobody_early(network: Network, choice: Size) {
-  claim if suggest_moves(network).get(choice) is some(advice) {
-    every it in Forecast(Tree(advice.applied_to(network))).silences {
+  claim if suggest_moves(network).get(choice) is some(advice)
+      and Forecast(Tree(advice.applied_to(network))) returns forecast {
+    every it in forecast.silences {
       if it is some(silence) { silence.day >= advice.day }
     }
   }

@@ -36,9 +36,9 @@ pub fn find_shortfalls(network: Network, days: Size) -> List<Shortfall> {
     }
   }
 
-  // None is left out.
+  // None is left out, for any sensor that's on.
   claim every i, sensor in network.sensors {
-    sensor.is_off or has_all_of(network, result, sensor, busiest[i].drain_nah, days)
+    has_all_of(network, result, sensor, busiest[i].drain_nah, days)
   }
 
   traffic = full_traffic(network)
@@ -46,7 +46,6 @@ pub fn find_shortfalls(network: Network, days: Size) -> List<Shortfall> {
   for trip in absences_of(network.trips, network.date) {
     if trip.back <= 0 or trip.eve >= days { continue }
     for i, sensor in network.sensors {
-      if sensor.is_off { continue }
       if shortfall_of(sensor, traffic[i].drain_nah, trip) is some(it) { found.push(it) }
     }
   }
@@ -144,7 +143,7 @@ proof fn one_is_as_warned(
 ) {
   require stays_charged(network, rounds, sensor, drain, days, 0)
   require is_ready_for_trips(network, rounds, sensor, drain, days)
-  require has_all_of(network, warnings, sensor, drain, days)
+  require not sensor.is_off and has_all_of(network, warnings, sensor, drain, days)
   claim is_as_warned(network, rounds, warnings, sensor, drain, days)
 }
 
@@ -157,7 +156,7 @@ spec fn has_all_of(
 ) -> Bool {
   every trip in absences_of(network.trips, network.date) {
     flat_day = latest_flat_day(sensor, drain, trip)
-    if trip.back > 0 and trip.eve < days and flat_day <= trip.back {
+    if not sensor.is_off and trip.back > 0 and trip.eve < days and flat_day <= trip.back {
       any it in warnings {
         it.sensor == sensor and it.trip == trip and it.flat_day == flat_day
       }
@@ -168,13 +167,15 @@ spec fn has_all_of(
 fn shortfall_of(sensor: Sensor, drain: Int, trip: Absence) -> Shortfall? {
   proved require drain > 0 and drain >= sensor.capacity_mah * 55 and trip.eve < trip.back
   claim match result {
-    none => latest_flat_day(sensor, drain, trip) > trip.back
-    some(it) => it.sensor == sensor
+    none => sensor.is_off or latest_flat_day(sensor, drain, trip) > trip.back
+    some(it) => not sensor.is_off
+      and it.sensor == sensor
       and it.trip == trip
       and it.flat_day == latest_flat_day(sensor, drain, trip)
       and it.is_right(drain)
   }
 
+  if sensor.is_off { return none }
   flat_day = if trip.has_begun() {
     days_lasting(sensor.charge_nah, drain)
   } else {

@@ -1,5 +1,5 @@
 // How every sensor is doing on one day of a forecast.
-import ./forecast { Fault, Forecast, agrees_with_each_day }
+import ./forecast { Fault, Forecast, agrees_with_each_day, heard_over_a_clear_route }
 import ./network { Quality }
 import ./sensor { Id, Sensor }
 import ./traffic { Traffic, is_traffic_of }
@@ -70,8 +70,11 @@ pub fn snapshots_on(tree: Tree, forecast: Forecast, day: Size) -> List<Snapshot>
           hop.id == fate.culprit
             and not hop.sensor.is_off
             and (upper == i or is_above(tree, upper, i))
-            and fate.silent_day
-              == if hop.quality is none or tree.is_relay_off(upper) { 0 } else { hop.flat_day }
+            and match fate.fault {
+              :battery => fate.silent_day == hop.flat_day
+              :link => fate.silent_day == 0 and hop.quality is none
+              :relay_off => fate.silent_day == 0 and tree.is_relay_off(upper)
+            }
         }
       }
     }
@@ -83,6 +86,18 @@ pub fn snapshots_on(tree: Tree, forecast: Forecast, day: Size) -> List<Snapshot>
   }
 
   proof if is_valid { agrees_with_each_day(tree, forecast, day) }
+  proof if is_valid {
+    prove every i, found in forecast.silences {
+      (found is some(it) and day < it.day) == every upper, node in tree.nodes {
+        if upper == i or is_above(tree, upper, i) {
+          day < forecast.flat_days[upper] and node.quality is not none and not node.sensor.is_off
+        }
+      }
+    } by {
+      heard_over_a_clear_route(tree, forecast, day, i)
+    }
+  }
+
   stage = forecast.stage_on(day)
   charges = stage.charges_on(day)
   List.filled_by(tree.nodes.size, i => {

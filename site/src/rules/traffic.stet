@@ -82,6 +82,39 @@ pub proof fn depends_on_who_lives(tree: Tree, one: [Size], other: [Size], traffi
   }
 }
 
+// Whether a sensor that's off has any charge makes no difference to those that are on.
+pub proof fn ignores_who_is_off(
+  tree: Tree,
+  one: [Size],
+  ones: [Traffic],
+  other: [Size],
+  others: [Traffic],
+) {
+  require is_traffic_of(tree, one, ones) and is_traffic_of(tree, other, others)
+  require every i, node in tree.nodes { node.sensor.is_off or (one[i] > 0 and other[i] > 0) }
+  claim every i, node in tree.nodes {
+    node.sensor.is_off or ones[i].drain_nah == others[i].drain_nah
+  }
+
+  prove every hop in 0..one.size {
+    every start in 0..one.size {
+      is_sent_by(tree, one, start, hop) == is_sent_by(tree, other, start, hop)
+    }
+  }
+
+  prove every i, node in tree.nodes {
+    node.sensor.is_off or ones[i].drain_nah == others[i].drain_nah
+  } by {
+    if not node.sensor.is_off { has_one_cost(node, tree.radio, ones[i], others[i]) }
+  }
+}
+
+proof fn has_one_cost(node: Node, radio: Radio, one: Traffic, other: Traffic) {
+  require is_costed(node, radio, one) and is_costed(node, radio, other)
+  require one.own + one.forwarded == other.own + other.forwarded
+  claim one.drain_nah == other.drain_nah
+}
+
 // What every sensor does in a day, while the batteries hold these charges.
 pub fn daily_traffic(tree: Tree, charges: [Size]) -> List<Traffic> {
   require charges.size == tree.nodes.size

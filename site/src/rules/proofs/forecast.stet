@@ -40,6 +40,104 @@ proof fn charges_never_rise(tree: Tree, forecast: Forecast, day: Size) {
   }
 }
 
+// Until the first of them goes flat, the sensors that are on drain as they do on day 0. The stages
+// may change sooner, as the batteries of those that are off leak away.
+proof fn drains_steadily(tree: Tree, forecast: Forecast, first: Stage, day: Size) {
+  require forecast.is_of(tree)
+  require is_start(tree, first) and is_traffic_of(tree, first.charges, first.traffic)
+  require every i, node in tree.nodes {
+    day == 0 or node.sensor.is_off or first.left_on(i, day - 1) > 0
+  }
+
+  decreases day
+  claim every i, node in tree.nodes {
+    node.sensor.is_off or forecast.stage_on(day).left_on(i, day) == first.left_on(i, day)
+  }
+
+  if day == 0 {
+    agrees_with_each_day(tree, forecast, 0)
+  } else {
+    spec eve = forecast.stage_on(day - 1)
+    drains_steadily(tree, forecast, first, day - 1)
+    agrees_with_each_day(tree, forecast, day - 1)
+    nobody_dies_within_a_stage(tree, forecast, day - 1)
+    ignores_who_is_off(tree, first.charges, first.traffic, eve.charges, eve.traffic)
+  }
+}
+
+// So the shortest life at that drain ends on the first flat day of a sensor that's on.
+proof fn shortest_life_ends_first(
+  tree: Tree,
+  forecast: Forecast,
+  first: Stage,
+  lives: [Int],
+  shortest: Size,
+) {
+  require forecast.is_of(tree)
+  require is_start(tree, first) and is_traffic_of(tree, first.charges, first.traffic)
+  require lives.size == tree.nodes.size and is_shortest(tree, lives, shortest)
+  require every i, days in lives {
+    first.left_on(i, days) == 0 and (days == 0 or first.left_on(i, days - 1) > 0)
+  }
+
+  claim is_shortest(tree, forecast.flat_days, shortest)
+
+  drains_steadily(tree, forecast, first, shortest)
+  agrees_with_each_day(tree, forecast, shortest)
+  if shortest > 0 {
+    drains_steadily(tree, forecast, first, shortest - 1)
+    agrees_with_each_day(tree, forecast, shortest - 1)
+  }
+}
+
+// The earliest silence is on day 0 if some sensor is stranded, and otherwise on the first flat day.
+proof fn earliest_silence(tree: Tree, forecast: Forecast, shortest: Size, first: Int) {
+  require forecast.is_of(tree) and is_shortest(tree, forecast.flat_days, shortest)
+  require first == if any i in 0..tree.nodes.size { is_stranded(tree, i) } { 0 } else { shortest }
+  claim every it in forecast.silences {
+    if it is some(silence) { silence.day >= first }
+  }
+
+  claim any it in forecast.silences { it?.day == first }
+
+  prove every i in 0..tree.nodes.size {
+    if is_stranded(tree, i) { forecast.silences[i]?.day == 0 }
+  }
+
+  prove every i, it in forecast.silences {
+    if it is some(silence) {
+      silence.day <= forecast.flat_days[i]
+        and (silence.day >= shortest or is_stranded(tree, silence.culprit))
+    }
+  }
+}
+
+// A sensor is heard just while all of its route is on, with charge and working links.
+pub proof fn heard_over_a_clear_route(tree: Tree, forecast: Forecast, day: Size, start: Size) {
+  require forecast.is_of(tree) and start < tree.nodes.size
+  claim (forecast.silences[start] is some(it) and day < it.day) == every upper, node in tree.nodes {
+    if upper == start or is_above(tree, upper, start) {
+      day < forecast.flat_days[upper] and node.quality is not none and not node.sensor.is_off
+    }
+  }
+
+  if forecast.silences[start] is some(it)
+      and it.fault == :relay_off
+      and tree.nodes[it.culprit].relay is some(relay) {
+    relay_is_above(tree, relay, it.culprit, start)
+  }
+}
+
+proof fn relay_is_above(tree: Tree, relay: Size, hop: Size, start: Size) {
+  require tree.nodes.get(hop)?.relay == relay and (hop == start or is_above(tree, hop, start))
+  decreases start
+  claim is_above(tree, relay, start)
+
+  if hop != start and tree.nodes.get(start)?.relay is some(next) {
+    relay_is_above(tree, relay, hop, next)
+  }
+}
+
 // The sensor that hands a reading from `start` to the house, or none if it doesn't get that far.
 spec fn last_hop(tree: Tree, charges: [Size], start: Int) -> Int? {
   decreases max(start, 0)
@@ -87,6 +185,7 @@ proof fn heard_readings_are_delivered(tree: Tree, forecast: Forecast, day: Size)
       == (forecast.silences[i] is some(it) and day < it.day)
   } by {
     delivered_over_a_clear_route(tree, stage.charges, i)
+    heard_over_a_clear_route(tree, forecast, day, i)
   }
 }
 
