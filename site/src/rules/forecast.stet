@@ -171,8 +171,6 @@ fn shortest_life(tree: Tree) -> Int? {
   lives = first_stage(tree).days_left()
   var shortest: Int? = none
   for i, days in lives {
-    invariant is_shortest(tree, lives[..i], shortest)
-
     if not tree.nodes[i].sensor.is_off { shortest = min(shortest else days, days) }
   }
 

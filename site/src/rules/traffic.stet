@@ -101,18 +101,6 @@ pub proof fn ignores_who_is_off(
       is_sent_by(tree, one, start, hop) == is_sent_by(tree, other, start, hop)
     }
   }
-
-  prove every i, node in tree.nodes {
-    node.sensor.is_off or ones[i].drain_nah == others[i].drain_nah
-  } by {
-    if not node.sensor.is_off { has_one_cost(node, tree.radio, ones[i], others[i]) }
-  }
-}
-
-proof fn has_one_cost(node: Node, radio: Radio, one: Traffic, other: Traffic) {
-  require is_costed(node, radio, one) and is_costed(node, radio, other)
-  require one.own + one.forwarded == other.own + other.forwarded
-  claim one.drain_nah == other.drain_nah
 }
 
 // What every sensor does in a day, while the batteries hold these charges.

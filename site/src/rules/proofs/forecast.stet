@@ -60,7 +60,6 @@ proof fn drains_steadily(tree: Tree, forecast: Forecast, first: Stage, day: Size
     spec eve = forecast.stage_on(day - 1)
     drains_steadily(tree, forecast, first, day - 1)
     agrees_with_each_day(tree, forecast, day - 1)
-    nobody_dies_within_a_stage(tree, forecast, day - 1)
     ignores_who_is_off(tree, first.charges, first.traffic, eve.charges, eve.traffic)
   }
 }
@@ -99,17 +98,6 @@ proof fn earliest_silence(tree: Tree, forecast: Forecast, shortest: Size, first:
   }
 
   claim any it in forecast.silences { it?.day == first }
-
-  prove every i in 0..tree.nodes.size {
-    if is_stranded(tree, i) { forecast.silences[i]?.day == 0 }
-  }
-
-  prove every i, it in forecast.silences {
-    if it is some(silence) {
-      silence.day <= forecast.flat_days[i]
-        and (silence.day >= shortest or is_stranded(tree, silence.culprit))
-    }
-  }
 }
 
 // A sensor is heard just while all of its route is on, with charge and working links.
@@ -179,7 +167,6 @@ proof fn heard_readings_are_delivered(tree: Tree, forecast: Forecast, day: Size)
   spec size = tree.nodes.size
   claim forecast.readings_heard(tree, day, size) == delivered_by(tree, stage.charges, size, size)
 
-  nobody_dies_within_a_stage(tree, forecast, day)
   prove every i in 0..size {
     (last_hop(tree, stage.charges, i) is not none)
       == (forecast.silences[i] is some(it) and day < it.day)

@@ -13,7 +13,7 @@ proof fn moving_leaves_a_tree(before: [Sensor], moved: Sensor, branch: [Id], aft
 
   // The sensors that stay are a tree. The moved one joins it, and then the rest of its branch.
   grafts_onto([], before, it => it.id != moved.id and not branch.has(it.id))
-  grows_by_one(others, moved)
+  grows_by_one(others, moved)  // Its new relay is among those that stay.
   grafts_onto(others + [moved], before, it => it.id != moved.id and branch.has(it.id))
 }
 
