@@ -36,6 +36,14 @@ pub fn suggest_moves(network: Network) -> List<Suggestion> {
   current = first_silence(Tree(network)) else return []
   var found = List<Suggestion>()
   for pair, link in network.links {
+    // Each working link that's done has been tried in both directions.
+    invariant every done, it in network.links {
+      if it.is_working and not _rest.has(done) {
+        is_offered(found, network, done.high, done.low, current)
+          and is_offered(found, network, done.low, done.high, current)
+      }
+    }
+
     if not link.is_working { continue }
     for (sensor, relay) in [(pair.high, pair.low), (pair.low, pair.high)] {
       day = silence_after(copy network, sensor, relay) else continue
