@@ -54,28 +54,50 @@ The calendar's rules are for the sensors that are on, and the older ones give wa
 
 ## Its rules, and what's proved
 
+The proofs cover the calculations in site/src/rules/, whenever those give an answer. It's only tested that the page hands them the right garden, day and sensors, and shows what they answer. The same goes for saving, undo, other tabs, the calendar file and what's on the printout. How that falls on sheets of paper isn't tested.
+
+### The forecast and the moves
+
 | Rule | Proved | Only tested |
 |-|-|-|
-| A suggested move uses only a link that's marked as working, and always improves the earliest failure date. | Both of those, and that the best is listed first. After the move, the full forecast silences no sensor before the promised date. Every move over a working link that makes no loop is tried, and is suggested if it helps. | That a move is judged again when you take it, and that none moves a sensor that's off, or goes under one. |
-| A sensor goes silent as soon as any relay above it dies. | On any day, a sensor is reporting just when it and every relay above it are on, and have some charge and a working link. The sensor that's blamed for a silence is on its route, and fails on that day in the way that's given. | Grouping the silences for the headline and the timeline. |
-| Every forwarded reading is counted at each hop. | On any day, a sensor's messages are exactly the readings that start at it or get as far as it. The readings that reach the house are exactly those of the sensors that are on and aren't silent. | The day's total of retries, and the timeline's bands. |
-| Batteries run down as "What it assumes" says. | The retries and each day's drain. Each morning's charge is the last one's less that drain, and a battery is empty, and at 0%, just from its flat day. | The other percentages. |
-| If you follow the calendar, no battery begins a day flat, except as a warning says. | That, for every sensor that's on and every day that's planned, at the drain that it has with no battery flat, and the links and switches as they are. A battery that you aren't warned of has charge on the morning that you're back. On every day at home, once its round is done, a battery has your days to spare, or half of its life if that's less. None is taken out with over half of a fresh one's life left, except on the eve of a trip that it wouldn't last. The rounds are in order, and list a sensor at most once. | That the plan covers the twelve months, that the list has every battery to buy, and the cost. |
-| No round falls on a day away. | That, and that the trips are planned as just their days, with those that overlap or touch as one. A trip is refused just when it ends before it begins or before today, or lasts over 365 days. | Whether a change that could do either moves to the eve or waits, the reason for a refusal, and the list and the marks in the months. |
-| You're warned only when no change at home could make a battery last. | That neither the battery that's in, nor one that's fitted on any day at home, would last. The date is that of a battery fitted on the eve, or of the one that's in if the trip has begun. The capacity would last, with its own leak, and 1 mAh less wouldn't. | The wording, the sensors that are cut off, and that each warning shows once. |
-| Changes fall on your weekday. | With no sharing, for every change after today that isn't on a trip's eve or your first day back, if a fresh battery lasts at least twice your days to spare, plus 12 days. With sharing, any other round that's off your weekday has a battery with a shorter life than that. | The weekday for shorter lives, that a change waits for the last of your days that will do, and which batteries share a round. |
-| Marking a whole round on its day leaves the later rounds as they were, unless a battery has gone flat. With no trips and no sharing, the rounds are as before. | Nothing. | Both, by living through generated gardens a day at a time. That only the ticked batteries are marked. |
-| A sensor that's off is never named as a failure, and is in no round. | It's given no silence, is blamed for none, never shows as flat or cut off, and is in no round and no trip's warning. The first silence is the earliest of those that are on, and there's none just when none is on. It sends and forwards nothing, and its battery loses just its leak. | That the headline, the timeline, "Sensors heard", the download, the warning about links and the lists of who is cut off leave it out. |
-| Switching a sensor off and on again on the same day leaves the garden as it was. | That, for the garden as it is today. Switching changes nothing but that sensor's switch. A form leaves the switch as it is, and a new sensor is on. | That the button switches the right sensor, today, and that old gardens open with every sensor on. |
-| With every sensor on, every answer is as before. | Nothing, beyond the other rules here. | By the earlier examples and models, whose answers are unchanged. |
-| Every sensor's route leads to the house, with no loops. | This is checked at run time, on every change and on every file that's read, and it's proved that no code gets round the check. | That a damaged file is refused. |
-| Telling the page late about a battery change gives the same charges, forecast and calendar as telling it on the day. | A change is taken just for a day from the garden's date up to today. On that day, the batteries that you name are full, and all the rest is as the passing days left it. No other battery gains any charge. | That the garden's date is that of its last change, after an Undo or in a copy too, and that the page then shows the same as if you'd told it on the day. |
-| A battery is never named as a kind that you didn't choose, except in a garden saved before kinds were kept. | A sensor's form opens on its kind. It saves the kind that you choose, and a new capacity alone leaves the kind as it is. Each line of the shopping list is the kind and capacity of a sensor in some round. | The wording of the names, the list's counts and order, and the kinds that old gardens get. |
-| An edit is never saved into a garden that replaced the one that you were editing. | Nothing. | All of it, for every form, and for each way of replacing the garden. |
-| An edit changes only what you asked for. | Adding, editing or moving a sensor alters no other. Removing one always works, takes just it and its links, and hands its sensors up. Setting or removing a link alters no other. Fitting batteries fills all those named, and changes nothing else. A form for a sensor or a link saves the fields that you changed, and leaves the others as they are by then. A full form with a free name and a relay that exists is never refused, unless it moves a sensor. | What a sensor's form opens with, apart from its kind of battery, that it can move a sensor, which names are free, that a refused form saves nothing, and the radio's form. |
-| The passing days only run the batteries down. | They change nothing but the date and the charges, which become those of the forecast and never rise. A clock that's set back before the garden's saved date changes nothing. | Reading today's date in your time zone, and that **Count from today** changes only the date. |
+| A suggested move uses only a link that's marked as working, and always improves the earliest failure date. | Both of those. After the move, no sensor goes silent before the promised date. Every move over a working link that would improve the date is suggested, best first. Only the first silence counts, so a move may bring a later one forward. | That a move is judged again when you take it, and that none moves a sensor that's off, or goes under one. |
+| A sensor goes silent as soon as any relay above it dies. | A sensor is heard on just the days when it and every relay above it are on, with some charge and a working link. The sensor that's blamed for a silence is on its route, and fails on the day and for the reason given. | Grouping the silences for the headline and the timeline. |
+| Every forwarded reading is counted at each hop. | Each day, a sensor sends exactly its own readings and those that reach it. The house gets exactly the readings of the sensors that are heard. | The day's total of retries, and the timeline's bands. |
+| Batteries run down as "What it assumes" says. | The retries, each day's drain and each morning's charge. A battery is at 0% from the day that it's said to be flat, and never before. | The other percentages. |
+| The passing days only run the batteries down. | They change nothing but the date and the charges, which follow the forecast and never rise. A clock that's set back before the garden's last change alters nothing. | Reading today's date in your time zone, and that **Count from today** changes only the date. |
 
-The proofs are about calls that return, and stop at site/src/rules/. So it's only tested that the page passes the rules the right garden, forecast, day and sensors, and draws their answers. The same goes for saving, undo, other tabs, the calendar file and what's on the printout. How that falls on sheets of paper isn't tested.
+### The calendar
+
+These proofs are about the sensors that are on, the days that are planned, and the trips whose eve is before the calendar's end. They take your links and switches to stay as they are, and every battery to drain as it does while none is flat. So a relay that you're warned of may last after all, if a sensor behind it dies first. And a sensor that's kept charged may still be silent, behind a broken link or a relay that's off.
+
+| Rule | Proved | Only tested |
+|-|-|-|
+| If you follow the calendar, no battery begins a day flat, except as a warning says. | All of it. A battery that you aren't warned of has charge on the morning that you're back. The rounds are in order, and each lists a sensor at most once. | That the plan covers the twelve months, that the shopping list has every battery, and the counts of rounds and batteries. |
+| A battery is changed in good time, but not wastefully. | On each day at home, after any round, it has your days to spare, or half of its life if that's less. None is taken out with over half of a fresh one's life left, except on the eve of a trip that it wouldn't last. | That a change waits for the last of your days that will do, and which batteries share a round. |
+| Changes fall on your weekday. | Apart from today, a trip's eve and your first day back, you're sent out on another weekday only for a short-lived battery. Others join that round only if you allow sharing. A battery is short-lived if a fresh one lasts less than 12 days plus twice your days to spare, which is 26 days if you keep 7. | The weekday for short-lived batteries. |
+| No round falls on a day away. | All of it, with trips that overlap or touch planned as one. A trip is refused just when it ends before it begins or before today, or lasts over 365 days. | Whether a change that could do either moves to the eve or waits, the reason for a refusal, the list of trips and the marks in the months. |
+| You're warned only when no change at home could make a battery last a trip. | Neither the battery that's in, nor a fresh one of its size fitted on any day at home, would last. The warning's date is when one fitted on the eve goes flat, or the one that's in if the trip has begun. The capacity that it gives would last, and 1 mAh less wouldn't. | The wording, the sensors that it says are cut off, and that each warning shows once. |
+| Marking a whole round on its day leaves the later rounds as they were, unless a battery has gone flat. | Nothing. | All of it, and that only the ticked batteries are marked. |
+| With no trips and no sharing, the rounds are as they were before the page had those. | Nothing. | All of it. |
+
+### Sensors that are off
+
+| Rule | Proved | Only tested |
+|-|-|-|
+| A sensor that's off is never named as a failure, and is in no round. | It never goes silent or is blamed for a silence, is in no round, and gets no trip's warning. The first silence is the earliest among the sensors that are on, and there always is one if any is on. A sensor that's off sends and forwards nothing, and its battery only leaks. | That the headline, the timeline, "Sensors heard", the download, the warning about links and the lists of who is cut off leave it out. Its card still says if its battery is flat. |
+| Switching a sensor off and on again on the same day leaves the garden as it was. | Today's charges, links and settings are as they were, but the rule stops there: afterward you can't date a battery change before today, unless you undo both. Switching changes no other sensor. A form leaves the switch alone, and a new sensor is on. | That the button switches the right sensor, today, and that old gardens open with every sensor on. |
+| With every sensor on, every answer is as it was before sensors had switches. | Nothing, beyond the other rules here. | That the earlier tests' answers are unchanged. |
+
+### Your edits
+
+| Rule | Proved | Only tested |
+|-|-|-|
+| An edit changes only what you asked for. | Adding, editing or moving a sensor alters no other, and the same goes for setting or removing a link. Removing a sensor always works, takes just it and its links, and hands its sensors to the relay above. Fitting batteries fills just those named. | Which names are free, that a refused form saves nothing, and the radio's form. |
+| A form saves just the fields that you changed. | That, for a sensor or a link, except that a new capacity also scales the charge. A sensor's form is never refused if it's filled in, its name is free and its relay exists, unless it moves the sensor. | What a sensor's form opens with, apart from its kind of battery, and that it can move a sensor. |
+| Telling the page late about a battery change gives the same charges, forecast and calendar as telling it on the day. | You can give just the days from the garden's saved date up to today. On that day, the batteries that you name are full, and all the rest is as the passing days left it. | That the saved date is that of the last change, after an Undo or in a copy too, and that the page then shows the same as if you'd told it on the day. |
+| A battery is never named as a kind that you didn't choose, except in a garden saved before kinds were kept. | A sensor's form opens on its kind and saves the one that you choose, whatever the capacity. Each line of the shopping list is the kind and capacity of a sensor in some round. | The wording of the names, the list's counts and order, and the kinds that old gardens get. |
+| Every sensor's route leads to the house, with no loops. | This is checked on every change and on every file that's read. It's proved that no code gets round the check. | That a damaged file is refused. |
+| An edit is never saved into a garden that replaced the one that you were editing. | Nothing. | All of it, for every form, and for each way of replacing the garden. |
 
 The tests also compare the forecast, the moves and the calendar with slow, plain models. They do that on generated gardens with any radio figures and starting weekday, whose sensors have been moved and removed, with and without trips, sharing and sensors that are off.
 
