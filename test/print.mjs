@@ -7,7 +7,8 @@ import { withChromium } from "./chromium.mjs";
 import { readPieces } from "./pdf.mjs";
 
 // Their widths and heights, in inches.
-const papers = { A4: [8.27, 11.69], Letter: [8.5, 11] };
+const usualPapers = { A4: [8.27, 11.69], Letter: [8.5, 11] };
+const otherPapers = { A5: [5.83, 8.27], "A4 sideways": [11.69, 8.27], Legal: [8.5, 14] };
 
 // A garden as the page saves it, with the small garden's radio.
 function garden(sensors, trips = []) {
@@ -51,11 +52,36 @@ const tomatoBeds = Array.from({ length: 30 }, (_, i) => i + 1).map((n) => ({
   quality: 60 + n,
 }));
 
+// These move the ends of the sheets about. Their months run from empty to several sheets long, and
+// their names and warnings from one line to many.
+function drawnCase(seed) {
+  let state = seed;
+  const below = (limit) => (state = (state * 48_271) % 2_147_483_647) % limit;
+  const count = [1, 3, 6, 12, 25, 60][seed % 6];
+  const sensors = Array.from({ length: count }, (_, i) => ({
+    name: `${["Bed", "Cold frame", "Seed trays by the north wall", "Chrysanthemum".repeat(3)][below(4)]} ${i}`,
+    relay: below(3) === 0 ? below(i + 1) : 0,
+    minutes: 2 + below(30),
+    battery: ["cr2032", "aaa", "other"][below(3)],
+    mah: 100 + below(300),
+    percent: below(101),
+    quality: 50 + below(51),
+  }));
+
+  const [name, size] = Object.entries(otherPapers)[below(3)];
+  return {
+    title: `garden ${seed}`,
+    garden: garden(sensors, below(2) === 0 ? [summerTrip] : []),
+    papers: { ...usualPapers, [name]: size },
+  };
+}
+
 // With no garden, the page shows the example.
 const cases = [
   { title: "the example", cost: "11 rounds and 15 batteries" },
   { title: "a trip", garden: garden(smallSensors, [summerTrip]), cost: "12 rounds and 13 batteries" },
   { title: "30 sensors", garden: garden(tomatoBeds), cost: "421 batteries" },
+  ...Array.from({ length: 12 }, (_, i) => drawnCase(i + 1)),
 ];
 
 async function openCalendar(tab, saved) {
@@ -117,7 +143,7 @@ async function checkSheets(tab, pieces) {
 
 await withChromium(async (openTab) => {
   const tab = await openTab();
-  for (const { title, garden, cost } of cases) {
+  for (const { title, garden, cost = "", papers = usualPapers } of cases) {
     await openCalendar(tab, garden);
     assert((await textsOf(tab, ".cost"))[0].endsWith(cost), `${title} doesn't have ${cost}`);
     for (const [paper, [paperWidth, paperHeight]] of Object.entries(papers)) {
