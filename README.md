@@ -4,7 +4,7 @@ Far greenhouse sensors reach the house by passing messages through nearer ones. 
 
     stet run --watch    # serves the page, and needs Node 22.15 or later
     stet prove          # proves its rules
-    stet test           # runs its tests, and needs Chromium
+    stet test --scripts # runs its tests, and needs Chromium
     stet release        # writes the site to site/dist
 
 ## Using it
@@ -54,7 +54,7 @@ The calendar's rules are for the sensors that are on, and the older ones give wa
 
 ## Its rules, and what's proved
 
-The proofs cover the calculations in site/src/rules/, whenever those give an answer. It's only tested that the page hands them the right garden, day and sensors, and shows what they answer. The same goes for saving, undo, other tabs, the calendar file and what's on the printout. How that falls on sheets of paper isn't tested.
+The proofs cover the calculations in site/src/rules/, whenever those give an answer. It's only tested that the page hands them the right garden, day and sensors, and shows what they answer. The same goes for saving, undo, other tabs, the calendar file and the printout. test/print.mjs prints the calendar to PDF, and checks that no text overlaps, that each round is under its month's name on the same sheet, and that the footnote comes last.
 
 ### The forecast and the moves
 
@@ -118,6 +118,7 @@ The brief leaves these open, and each has its limits.
 - A warning's capacity may be more than the form takes. It's left out if trips run on for about fifty years, in which any battery would leak away.
 - A trip that's over stays in the saved garden, unlisted, so its ending is no change to the garden. Adding the same trip twice lists it once.
 - The ticks start over after each marking, and whenever the next round's day or sensors change.
+- On paper, a row of months that doesn't fit starts a new sheet, and a month that's longer than a sheet runs on under its name.
 - The picture starts enlarged on a screen up to 640 pixels wide or 480 high. On a larger one it starts whole, however small the names.
 - The page can't see your calendar app, so a new file cancels none of the last one's events. Each event says when it was planned. Import the file into a calendar of its own, and empty that first.
 - A form saves only the fields that you changed, so one that's left open takes back neither the passing days nor another tab's edits. If both tabs change the same field, the later save wins. A new capacity keeps the battery's percentage.

@@ -49,6 +49,8 @@ h2, h3 { font-family: var(--font-heading); }
 @media print {
   :root { --paper: white; }
   .verdict, .workbench > .pile, .masthead button, [role="tablist"] { display: none !important; }
-  .page > main, .workbench { display: block; }
+  /* A grid doesn't grow when a grid inside it sends a row to the next sheet, so text would overlap. */
+  .page > main, .workbench, .panel, .pile { display: block; }
+  .pile > :not(:last-child) { margin-block-end: 1rem; }
   .panel { padding: 0; border: 0; }
 }

@@ -1,7 +1,8 @@
 // Serves the built site, and drives Chromium, for what a page test can't do.
 import { spawn } from "node:child_process";
 import { once } from "node:events";
-import { mkdtempSync, readFileSync, rmSync } from "node:fs";
+import { mkdtempSync, readFileSync } from "node:fs";
+import { rm } from "node:fs/promises";
 import { createServer } from "node:http";
 import { tmpdir } from "node:os";
 import { extname, join } from "node:path";
@@ -51,7 +52,9 @@ export async function withChromium(use) {
     browser.kill();
     await exited;
     server.close();
-    rmSync(profile, { recursive: true, force: true, maxRetries: 10 });
+
+    // Chromium's helpers may write to the profile for a moment more.
+    await rm(profile, { recursive: true, force: true, maxRetries: 10 });
   }
 }
 

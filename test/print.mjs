@@ -123,12 +123,13 @@ async function checkSheets(tab, pieces) {
   const body = pieces.slice(0, footnoteStart);
   assert(body.every((it) => isAbove(it, pieces[footnoteStart])), "the footnote isn't below the rest");
 
-  // She takes a line to belong to the nearest month's heading that's above it, in its column.
+  // She takes a line to belong to the nearest month's heading that's above it, in its column
+  // and on its sheet.
   const [titles, months] = [await textsOf(tab, ".month h3"), await textsOf(tab, ".month")];
   const headings = body.filter((it) => titles.includes(it.text));
   const columnOf = (piece) => Math.max(...headings.map((it) => it.left).filter((it) => it < piece.left + 1));
-  const headingOf = (piece) =>
-    headings.findLast((it) => Math.abs(it.left - columnOf(piece)) < 1 && isAbove(it, piece));
+  const headingOf = (piece) => headings.findLast((it) =>
+    it.sheet === piece.sheet && Math.abs(it.left - columnOf(piece)) < 1 && isAbove(it, piece));
 
   const lines = Map.groupBy(body.filter((it) => !headings.includes(it)), (it) => headingOf(it)?.text);
   for (const [i, title] of titles.entries()) {

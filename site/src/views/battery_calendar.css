@@ -31,4 +31,10 @@ h3 { margin: 0 0 0.4rem; font-size: 1rem; }
 
 @media print {
   .routine, .ticks, button { display: none; }
+
+  /* A month that runs on to another sheet has its name there too, as a table has its heading. */
+  .month { display: table; table-layout: fixed; width: 100%; }
+  h3 { display: table-header-group; break-inside: avoid; }
+  .days { margin-top: 0.4rem; }
+  .round { line-height: 1.25; break-inside: avoid; }
 }
