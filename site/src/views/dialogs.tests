@@ -1,8 +1,11 @@
-import test_tabs { BrowserTab, css, open_tab }
+import json
+import test_tabs { BrowserTab, css, open_blank_tab, open_tab }
 import ../pages {
-  edit_sensor, open_copy, open_small_garden, open_view, save_unheard, saved_garden, select_row,
+  edit_sensor, open_copy, open_small_garden, open_view, open_with, save_unheard, saved_garden,
+  select_row, sensor_names,
 }
-import ../rules/gardens { saved_without_kinds }
+import ../rules/gardens { fern, pond, saved_without_kinds }
+import ../rules/network { Link }
 
 with test_tabs
 
@@ -161,4 +164,118 @@ test "what she was typing outside a dialog doesn't pass to a new garden either" 
   replace_with_copy(other)
   tab.press("enter")
   expect tab.value(field) == fresh and tab.is_disabled("Undo")
+}
+
+// Opens the same garden where `tab` hears nothing of it, just as if `tab` were frozen.
+fn open_unheard(tab: BrowserTab) -> BrowserTab {
+  other = open_blank_tab(browser: "unheard")
+  other.store(:local, "greenhouse-network", json.encode(saved_garden(tab)))
+  other.visit("/")
+  other
+}
+
+fn wake(tab: BrowserTab, other: BrowserTab) {
+  tab.hide()
+  save_unheard(tab, saved_garden(other))
+  tab.show()
+}
+
+fn add_sensor(tab: BrowserTab, name: Str) {
+  tab.click("Add a sensor")
+  tab.type("Name", name)
+  tab.type("Reports to", "House")
+  tab.type("Link quality (%)", "90")
+  tab.click("Save")
+}
+
+fn swap_pond_for_well(tab: BrowserTab) {
+  remove_sensor(tab, "Pond")
+  add_sensor(tab, "Well")
+}
+
+fn begin_edits(tab: BrowserTab, name: Str) {
+  edit_sensor(tab, name)
+  tab.type("Minutes between readings", "5")
+  tab.type("Charge today (%)", "10")
+}
+
+fn last_sensor(tab: BrowserTab) -> Text {
+  sensor = saved_garden(tab).sensors.last() else panic("the garden isn't empty")
+  "{sensor.name}, {sensor.interval_minutes} minutes, {sensor.percent()}%"
+}
+
+test "Pond's form closes, and leaves Well alone, if they were swapped while its tab slept" {
+  set_time_limit(120s)
+  tab = open_small_garden()
+  other = open_unheard(tab)
+  begin_edits(tab, "Pond")
+  swap_pond_for_well(other)
+  if each(none, "Save", "Remove") is some(button) {
+    save_unheard(tab, saved_garden(other))
+    tab.click(button)
+  } else {
+    wake(tab, other)
+  }
+
+  expect tab.count(css("dialog")) == 0 and sensor_names(tab) == ["Shed", "Vine", "Fern", "Well"]
+  expect last_sensor(tab) == "Well, 15 minutes, 100%"
+}
+
+test "a form closes if adding its sensor was undone, and another added, while its tab slept" {
+  tab = open_small_garden()
+  other = open_unheard(tab)
+  add_sensor(other, "Moss")
+  wake(tab, other)
+  begin_edits(tab, "Moss")
+  other.click("Undo")
+  add_sensor(other, "Well")
+  wake(tab, other)
+  expect tab.count(css("dialog")) == 0 and last_sensor(tab) == "Well, 15 minutes, 100%"
+}
+
+test "a form stays open, and saves, if its sensor was only renamed while its tab slept" {
+  tab = open_small_garden()
+  other = open_unheard(tab)
+  begin_edits(tab, "Pond")
+  edit_sensor(other, "Pond")
+  other.type("Name", "Well")
+  other.click("Save")
+  wake(tab, other)
+  tab.click("Save")
+  expect last_sensor(tab) == "Well, 5 minutes, 10%"
+}
+
+test "a link's form makes no link to Well, if Pond was swapped for it while its tab slept" {
+  tab = open_with(it => {
+    expect it.set_link(fern, pond, Link { quality: 60, is_working: false })
+  })
+
+  other = open_unheard(tab)
+  open_view(tab, "Links")
+  tab.click("Edit Fern – Pond")
+  tab.click("This link works")
+  swap_pond_for_well(other)
+  wake(tab, other)
+  expect tab.count(css("dialog, .move")) == 0 and saved_garden(tab) == saved_garden(other)
+}
+
+test "a new sensor needs its relay chosen again, if that was swapped while its tab slept" {
+  tab = open_small_garden()
+  other = open_unheard(tab)
+  select_row(tab, "Pond")
+  tab.click("Add a sensor")
+  tab.type("Name", "Sage")
+  tab.type("Link quality (%)", "70")
+  swap_pond_for_well(other)
+  wake(tab, other)
+  tab.click("Save")
+  expect tab.texts(css("dialog .alert")) == ["That relay was changed in another tab. Choose again."]
+  expect saved_garden(tab) == saved_garden(other)
+
+  tab.type("Reports to", "Well")
+  tab.type("Link quality (%)", "80")
+  tab.click("Save")
+  saved = saved_garden(tab)
+  expect saved.sensors[3..].map(it => "{it.name}>{saved.name(it.relay)}")
+    == ["Well>House", "Sage>Well"]
 }
