@@ -53,6 +53,12 @@ pub fn Draft.save(self, edit network: Network) -> Bool {
   claim network.radio == (old network).radio and network.routine == (old network).routine
   claim identical(network.trips, (old network).trips)
 
+  // A form whose sensor or new relay has gone changes nothing.
+  claim if (@opened is some(it) and (old network).sensor(it.id) is none)
+      or (@relay != @opened?.relay and not has_place((old network).sensors, @relay)) {
+    not result and identical(network, old network)
+  }
+
   // A full form with a free name is saved, if it doesn't move a sensor.
   claim if @is_filled_in() and not @is_name_taken(old network) {
     match (old network).sensor(id) {

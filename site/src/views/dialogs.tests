@@ -1,4 +1,5 @@
 import json
+import random
 import test_tabs { BrowserTab, css, open_blank_tab, open_tab }
 import ../pages {
   edit_sensor, open_copy, open_small_garden, open_view, open_with, save_unheard, saved_garden,
@@ -6,6 +7,7 @@ import ../pages {
 }
 import ../rules/gardens { fern, pond, saved_without_kinds }
 import ../rules/network { Link }
+import ../rules/sensor { Id }
 
 with test_tabs
 
@@ -278,4 +280,84 @@ test "a new sensor needs its relay chosen again, if that was swapped while its t
   saved = saved_garden(tab)
   expect saved.sensors[3..].map(it => "{it.name}>{saved.name(it.relay)}")
     == ["Well>House", "Sage>Well"]
+}
+
+// Each way that a form can name Moss, and whether she only chose it there.
+table Mention  | is_chosen: Bool {
+  sensor       | false
+  link         | false
+  moved        | false
+  moved_under  | false
+  relay_of_new | true
+  relay_of_old | true
+  link_between | true
+  link_and     | true
+}
+
+fn fill_in_form(tab: BrowserTab, mention: Mention) {
+  open_view(tab, "Links")
+  match mention {
+    :sensor => edit_sensor(tab, "Moss")
+    :link => tab.click("Edit House – Moss")
+    :moved | :moved_under => {
+      select_row(tab, if mention == :moved { "Moss" } else { "Pond" })
+      if mention == :moved_under { tab.press("alt+shift+down") }
+      tab.press("alt+shift+right")
+    }
+    :relay_of_new | :relay_of_old => {
+      if mention == :relay_of_new { tab.click("Add a sensor") } else { edit_sensor(tab, "Fern") }
+      tab.type("Name", "Sage")
+      tab.type("Reports to", "Moss")
+    }
+    :link_between | :link_and => {
+      tab.click("Add a link")
+      tab.type("Between", if mention == :link_between { "Moss" } else { "Fern" })
+      tab.type("And", if mention == :link_and { "Moss" } else { "Fern" })
+    }
+  }
+
+  tab.type("Link quality (%)", "33")
+}
+
+test "no form saves anything once a sensor in it has gone, however it went and whatever came" {
+  set_time_limit(360s)
+  mention = Mention.all[each(0..Mention.all.size)]
+  tab = open_small_garden()
+  other = open_unheard(tab)
+  add_sensor(other, "Moss")
+  wake(tab, other)
+  fill_in_form(tab, mention)
+  if each(true, false) { remove_sensor(other, "Moss") } else { other.click("Undo") }
+
+  // The one that comes is like it in every way.
+  add_sensor(other, "Moss")
+  wake(tab, other)
+  if mention.is_chosen {
+    tab.click("Save")
+    expect tab.has_text(css("dialog"), "in another tab. Choose again.")
+  } else {
+    expect tab.count(css("dialog")) == 0
+  }
+
+  expect saved_garden(tab) == saved_garden(other)
+}
+
+test "an id never stands for two sensors, whatever she adds, removes and undoes in two tabs" {
+  set_time_limit(240s)
+  var dice = random.new(each(0..3)), names = Map<Id, Text>()
+  tabs = [open_small_garden(), open_tab("/")]
+  for step in 0..16 {
+    tab = tabs[step / 4 % 2]
+    shown = sensor_names(tab)
+    match dice.below(4) {
+      0 if shown.size > 1 => remove_sensor(tab, shown[dice.below(shown.size)])
+      1 if tab.is_enabled("Undo") => tab.click("Undo")
+      2 if tab.is_enabled("Redo") => tab.click("Redo")
+      else => add_sensor(tab, "Bed {step}")
+    }
+
+    for sensor in saved_garden(tab).sensors {
+      expect names.get_or_insert(sensor.id, sensor.name) == sensor.name
+    }
+  }
 }
