@@ -34,11 +34,14 @@ pub fn draft_of(network: Network, sensor: Sensor) -> Draft {
   }
 }
 
-fn Draft.id(self, network: Network) -> Id { @opened?.id else network.unused_id() }
+fn Draft.id(self, network: Network, skipped: u32) -> Id {
+  @opened?.id else network.unused_id(skipped)
+}
 
 // The link's fields follow the relay, so that one pair's quality is never saved as another's.
 pub fn Draft.with_relay(self, network: Network, relay: Id) -> Draft {
-  Draft { ..self, relay, link: LinkDraft(network.link(@id(network), relay)) }
+  link = if @opened is some(it) { network.link(it.id, relay) } else { none }
+  Draft { ..self, relay, link: LinkDraft(link) }
 }
 
 pub fn Draft.is_name_taken(self, network: Network) -> Bool {
@@ -46,9 +49,10 @@ pub fn Draft.is_name_taken(self, network: Network) -> Bool {
   network.places().any(id => id != @opened?.id and unicode.name_key(network.name(id)) == wanted)
 }
 
-// Returns false if a field is empty or wrong, or the relay has gone.
-pub fn Draft.save(self, edit network: Network) -> Bool {
-  spec id = @id(old network)
+// Returns false if a field is empty or wrong, or the sensor or its new relay has gone. A new
+// sensor's id skips `skipped` others, as `Network.unused_id` says.
+pub fn Draft.save(self, edit network: Network, skipped: u32) -> Bool {
+  spec id = @id(old network, skipped)
   claim network.id == (old network).id and network.date == (old network).date
   claim network.radio == (old network).radio and network.routine == (old network).routine
   claim identical(network.trips, (old network).trips)
@@ -62,7 +66,7 @@ pub fn Draft.save(self, edit network: Network) -> Bool {
   // A full form with a free name is saved, if it doesn't move a sensor.
   claim if @is_filled_in() and not @is_name_taken(old network) {
     match (old network).sensor(id) {
-      none => result == has_place((old network).sensors, @relay)
+      none => result == (@opened is none and has_place((old network).sensors, @relay))
       some(it) => result or it.relay != @relay
     }
   }
@@ -81,7 +85,7 @@ pub fn Draft.save(self, edit network: Network) -> Bool {
     ends == pair_of(id, @relay) or network.links.get(ends) == (old network).links.get(ends)
   }
 
-  sensor = @sensor(network) else return false
+  sensor = @sensor(network, @id(network, skipped)) else return false
   not @is_name_taken(network)
     and network.put(sensor)
     and @link.save(edit network, sensor.id, @relay)
@@ -123,10 +127,10 @@ spec fn Draft.is_saved_as(self, before: Sensor?, after: Sensor) -> Bool {
       }
 }
 
-fn Draft.sensor(self, network: Network) -> Sensor? {
-  (id, name) = (@id(network), try Name.of(unicode.trim(@name)))
+fn Draft.sensor(self, network: Network, id: Id) -> Sensor? {
+  name = try Name.of(unicode.trim(@name))
   (minutes, mah, percent) = (try @minutes, try @mah, try @percent)
-  (some(opened), some(current)) = (@opened, network.sensor(id)) else {
+  opened = @opened else {
     charge_nah = charge_at(mah, percent)
     return Sensor {
       id,
@@ -139,6 +143,7 @@ fn Draft.sensor(self, network: Network) -> Sensor? {
     }
   }
 
+  current = try network.sensor(id)
   capacity_mah = merged(opened.capacity_mah, mah, current.capacity_mah)
   Sensor {
     ..current,

@@ -21,7 +21,7 @@ pub fn plant(
   percent: Percent = 100,
   battery: Battery = :other,
 ) {
-  id = network.unused_id()
+  id = network.unused_id(0)
   charge_nah = charge_at(mah, percent)
   expect network.put(Sensor {
     id,
@@ -207,7 +207,7 @@ test "the everyday gardens are varied" {
   expect Set.of(gardens.map(it => it.date.weekday())).size == 7
   expect gardens.all(it => it.radio != Radio {})
   expect gardens.count(it => it.places() != it.places().sorted()) >= 30
-  expect gardens.count(it => it.unused_id() > it.places().size) >= 30
+  expect gardens.count(it => it.unused_id(0) > it.places().size) >= 30
   expect 30 <= gardens.count(is_connected) <= 70
 }
 

@@ -90,11 +90,14 @@ pub fn Network.name(self, id: Id) -> Text {
 // The house, and then every sensor.
 pub fn Network.places(self) -> List<Id> { [house] + @sensors.map(it => it.id) }
 
-pub fn Network.unused_id(self) -> Id {
+// The id for a new sensor. A form in another tab may still hold the id of one that has gone, so the
+// page skips a random number of ids. A count wouldn't do, since Undo would take it back.
+pub fn Network.unused_id(self, skipped: u32) -> Id {
   claim not has_place(@sensors, result)
 
-  // A file may have the largest id, and then the search starts from the bottom.
-  var id = Id.of((@sensors.map(it => it.id).max() else house) + 1) else house
+  // Ids go up, so that a link is named with its older end first. But a file may have the largest
+  // id, and then the search starts from the bottom.
+  var id = Id.of((@sensors.map(it => it.id).max() else house) + 1 + skipped) else Id(skipped)
   while has_place(@sensors, id) { id += 1 }
 
   id
@@ -221,7 +224,7 @@ pub fn Network.remove(edit self, id: Id) -> Bool {
     }
   }
 
-  // Just its own links go, so a new sensor that gets its id has none.
+  // Just its own links go.
   claim if result {
     every pair: Pair {
       @links.get(pair)

@@ -148,13 +148,13 @@ test "a sensor can be added to a file that has the largest id" {
   expect network.sensors.size == 5
 }
 
-test "there's an unused id, whichever ones are in use" (ids: List<Id>) {
+test "there's an unused id, whichever ones are in use" (ids: List<Id>, skipped: u32) {
   var network = small_garden()
   for id in ids.filter(it => it != house) {
     expect network.put(Sensor { ..network.sensors[0], id, relay: house })
   }
 
-  expect not network.places().has(network.unused_id())
+  expect not network.places().has(network.unused_id(skipped))
 }
 
 test "a garden from before kinds were kept reads back with the names that it showed" {

@@ -16,7 +16,7 @@ fn remove_sensor(tab: BrowserTab, name: Str) {
   tab.click("Remove")
 }
 
-test "a link's form doesn't pass to a new sensor that gets a removed one's id" {
+test "a link's form doesn't pass to a sensor that's added after its own is removed" {
   (tab, other) = (open_small_garden(), open_tab("/"))
   open_view(tab, "Links")
   tab.click("Edit House – Pond")

@@ -1,4 +1,5 @@
 // The form that adds or edits a sensor.
+import clock { random_id }
 import widgets/toasts
 import ../garden
 import ../rules/batteries { Battery }
@@ -7,12 +8,17 @@ import ../rules/edits { LinkDraft }
 import ../rules/sensor { Id }
 import ./dialogs { FormDialog }
 
+// A new sensor skips up to this many ids. That leaves some 500 sensors below 2^30, past which a
+// browser compares ids more slowly.
+const id_spread = 4_000_000
+
 pub view SensorForm(start: Draft) {
   var draft = start
   var was_refused = false
 
   fn save() {
-    @was_refused = not garden.try_change(it => @draft.save(edit it))
+    skipped = u32(random_id(id_spread))
+    @was_refused = not garden.try_change(it => @draft.save(edit it, skipped))
     if not @was_refused { dialogs.close() }
   }
 
