@@ -1,6 +1,9 @@
 import test_tabs { css, open_tab, role, wait }
-import ../pages { edit_sensor, headline, open_small_garden, open_with, select_row, sensor_names }
+import ../pages {
+  edit_sensor, headline, open_small_garden, open_with, saved_garden, select_row, sensor_names,
+}
 import ../rules/gardens { plant, pond }
+import ../rules/sensor { Sensor }
 
 with test_tabs
 
@@ -93,6 +96,27 @@ test "an edit to the charge or to the capacity is saved" {
     tab.click("Save")
     expect tab.texts(css(".countdown strong")) == [days]
   }
+}
+
+test "a new capacity keeps a battery's exact share, unless she changes the charge too" {
+  set_time_limit(120s)
+  (mah, percent, charge_nah, first) = each(
+    ("550", "1", 550_000, "Pond dies first, on Mar 3, 2027"),
+    ("1200", "1", 1_200_000, "Pond dies first, on Mar 4, 2027"),
+    ("550", "50", 275_000_000, "Vine dies first, on Apr 12, 2027"),
+  )
+
+  tab = open_with(it => {
+    expect it.put(Sensor { ..it.sensors[3], charge_nah: 600_000 })
+  })
+
+  expect headline(tab) == "Pond dies first, on Mar 3, 2027"
+  edit_sensor(tab, "Pond")
+  expect tab.value("Charge today (%)") == "1"
+  tab.type("Capacity (mAh)", mah)
+  tab.type("Charge today (%)", percent)
+  tab.click("Save")
+  expect headline(tab) == first and saved_garden(tab).sensor(pond)?.charge_nah == charge_nah
 }
 
 test "removing a relay can be undone and redone" {
