@@ -117,14 +117,18 @@ spec fn Draft.is_saved_as(self, before: Sensor?, after: Sensor) -> Bool {
     and after.battery == (if opened.battery == @battery { was.battery } else { @battery })
     and after.capacity_mah == (if opened.capacity_mah == mah { was.capacity_mah } else { mah })
     and after.is_off == was.is_off
-    and after.charge_nah
-      == if opened.percent() != percent {
-        after.capacity_mah * 10_000 * percent
-      } else if after.capacity_mah != was.capacity_mah {
-        after.capacity_mah * 10_000 * was.percent()
-      } else {
-        was.charge_nah
-      }
+    and if opened.percent() != percent {
+      after.charge_nah == after.capacity_mah * 10_000 * percent
+    } else {
+      has_same_share(was, after)
+    }
+}
+
+// Whether a battery is no fuller than it was, though it would be with one more nanoamp-hour.
+spec fn has_same_share(was: Sensor, after: Sensor) -> Bool {
+  after.charge_nah * was.capacity_mah
+    <= was.charge_nah * after.capacity_mah
+    < (after.charge_nah + 1) * was.capacity_mah
 }
 
 fn Draft.sensor(self, network: Network, id: Id) -> Sensor? {
