@@ -93,6 +93,7 @@ These proofs are about the sensors that are on, the days that are planned, and t
 | Rule | Proved | Only tested |
 |-|-|-|
 | An edit changes only what you asked for. | Adding, editing or moving a sensor alters no other, and the same goes for setting or removing a link. Removing a sensor always works, takes just it and its links, and hands its sensors to the relay above. Fitting batteries fills just those named. | Which names are free, that a refused form saves nothing, and the radio's form. |
+| Lowering only a battery's capacity never makes it last longer. | Unless you change the charge, saving a form leaves the battery with the same share of its capacity, rounded down to a millionth of a mAh. | That the day it goes flat is then no later. |
 | A form saves just the fields that you changed. | That, for a sensor or a link, except that a new capacity also scales the charge. A sensor's form is never refused if it's filled in, its name is free, and its sensor and its relay exist, unless it moves the sensor. | What a sensor's form opens with, apart from its kind of battery, and that it can move a sensor. |
 | Telling the page late about a battery change gives the same charges, forecast and calendar as telling it on the day. | You can give just the days from the garden's saved date up to today. On that day, the batteries that you name are full, and all the rest is as the passing days left it. | That the saved date is that of the last change, after an Undo or in a copy too, and that the page then shows the same as if you'd told it on the day. |
 | A battery is never named as a kind that you didn't choose, except in a garden saved before kinds were kept. | A sensor's form opens on its kind and saves the one that you choose, whatever the capacity. Each line of the shopping list is the kind and capacity of a sensor in some round. | The wording of the names, the list's counts and order, and the kinds that old gardens get. |
@@ -122,7 +123,7 @@ The brief leaves these open, and each has its limits.
 - On paper, a row of months that doesn't fit starts a new sheet, and a month that's longer than a sheet runs on under its name.
 - The picture starts enlarged on a screen up to 640 pixels wide or 480 high. On a larger one it starts whole, however small the names.
 - The page can't see your calendar app, so a new file cancels none of the last one's events. Each event says when it was planned. Import the file into a calendar of its own, and empty that first.
-- A form saves only the fields that you changed, so one that's left open takes back neither the passing days nor another tab's edits. If both tabs change the same field, the later save wins. A new capacity keeps the battery's percentage.
+- A form saves only the fields that you changed, so one that's left open takes back neither the passing days nor another tab's edits. If both tabs change the same field, the later save wins. Unless you also change the charge, a new capacity keeps the battery's exact share, never rounded up.
 - A form closes unsaved once its sensor has gone, by a removal or an Undo in any tab. If you only chose that sensor in the form, you choose again. A tab that sleeps through both a removal and its undoing keeps its form. Sensors are told apart by ids that are partly random, so the chance that a new one is taken for one that has gone is at most 1 in 4 million.
 - Replacing the garden, or undoing or redoing that, closes any open form unsaved, in every tab. A tab that sleeps through both a replacement and its undoing keeps its form, since it wakes to the same garden.
 - A tab that has missed another's save turns down your next change, shows the newer garden, and asks you to try again.

@@ -156,11 +156,11 @@ fn Draft.sensor(self, network: Network, id: Id) -> Sensor? {
     interval_minutes: merged(opened.interval_minutes, minutes, current.interval_minutes),
     battery: merged(opened.battery, @battery, current.battery),
     capacity_mah,
-    // A percentage is rounded, so it's only used if the battery has been edited.
-    charge_nah: if percent == opened.percent() and capacity_mah == current.capacity_mah {
-      current.charge_nah
+    // The percentage that the form opened with is rounded up, so it's only used if she changed it.
+    charge_nah: if percent == opened.percent() {
+      current.charge_nah * capacity_mah / current.capacity_mah
     } else {
-      charge_at(capacity_mah, merged(opened.percent(), percent, current.percent()))
+      charge_at(capacity_mah, percent)
     },
   }
 }
