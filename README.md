@@ -93,7 +93,7 @@ These proofs are about the sensors that are on, the days that are planned, and t
 | Rule | Proved | Only tested |
 |-|-|-|
 | An edit changes only what you asked for. | Adding, editing or moving a sensor alters no other, and the same goes for setting or removing a link. Removing a sensor always works, takes just it and its links, and hands its sensors to the relay above. Fitting batteries fills just those named. | Which names are free, that a refused form saves nothing, and the radio's form. |
-| Lowering only a battery's capacity never makes it last longer. | Unless you change the charge, saving a form leaves the battery with the same share of its capacity, rounded down to a millionth of a mAh. | That the day it goes flat is then no later. |
+| Lowering only a battery's capacity never makes it last longer. | Unless you change the charge, saving a form leaves the battery with the same share of its capacity, rounded down to a millionth of a mAh. | That the day it goes flat is then no later, and the form's notice about fitting. |
 | A form saves just the fields that you changed. | That, for a sensor or a link, except that a new capacity also scales the charge. A sensor's form is never refused if it's filled in, its name is free, and its sensor and its relay exist, unless it moves the sensor. | What a sensor's form opens with, apart from its kind of battery, and that it can move a sensor. |
 | Telling the page late about a battery change gives the same charges, forecast and calendar as telling it on the day. | You can give just the days from the garden's saved date up to today. On that day, the batteries that you name are full, and all the rest is as the passing days left it. | That the saved date is that of the last change, after an Undo or in a copy too, and that the page then shows the same as if you'd told it on the day. |
 | A battery is never named as a kind that you didn't choose, except in a garden saved before kinds were kept. | A sensor's form opens on its kind and saves the one that you choose, whatever the capacity. Each line of the shopping list is the kind and capacity of a sensor in some round. | The wording of the names, the list's counts and order, and the kinds that old gardens get. |
@@ -112,6 +112,7 @@ The brief leaves these open, and each has its limits.
 - **The browser's ordinary storage is enough.** A browser that's killed can lose the last minute's changes.
 - A link's quality is the share of tries that get through, and is the same both ways. A message is tried until it does. Over a link that isn't working, it's tried once and lost. That goes for the calendar too, which warns of it.
 - A battery pays for each try, for each message received and for sleeping, and leaks 2% of its capacity a year. Cold weather isn't modeled.
+- **A new kind or capacity counts as the battery that's in the sensor today,** since the page can't tell a plan from a correction. So if you enter a larger battery for a trip before you've fitted it, the calendar drops rounds that the present one needs. The form tells you to wait, for as long as its kind or capacity differs from what it opened with.
 - A battery is named by the kind that you chose, with its capacity if that isn't the usual one. In a garden or a copy from before kinds were kept, the kind is guessed from the capacity, and stays until you choose another.
 - A sensor that's cut off goes on sending, and never finds another relay by itself.
 - Time goes by whole days, and a sensor that's on works on any day that it begins with some charge. A sensor's readings a day are rounded down to a thousandth, which is 0.6% short for one that reports weekly.

@@ -44,6 +44,10 @@ pub fn Draft.with_relay(self, network: Network, relay: Id) -> Draft {
   Draft { ..self, relay, link: LinkDraft(link) }
 }
 
+pub fn Draft.changes_battery(self) -> Bool {
+  @opened is some(it) and (@battery != it.battery or @mah != it.capacity_mah)
+}
+
 pub fn Draft.is_name_taken(self, network: Network) -> Bool {
   wanted = unicode.name_key(unicode.trim(@name))
   network.places().any(id => id != @opened?.id and unicode.name_key(network.name(id)) == wanted)

@@ -102,4 +102,9 @@ view BatteryFields(edit draft: Draft) {
       "Charge today (%)" <input required inputmode="numeric" value={edit @draft.percent}/>
     </label>
   </div>
+  if @draft.changes_battery() {
+    <p class="alert warning" role="status">
+      "This counts as the battery that's in it today. If you haven't fitted it yet, wait until you have."
+    </p>
+  }
 }

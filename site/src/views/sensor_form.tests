@@ -119,6 +119,49 @@ test "a new capacity keeps a battery's exact share, unless she changes the charg
   expect headline(tab) == first and saved_garden(tab).sensor(pond)?.charge_nah == charge_nah
 }
 
+test "the largest battery's share is exact too" {
+  tab = open_with(it => {
+    expect it.put(Sensor { ..it.sensors[3], capacity_mah: 1_000_000, charge_nah: 999_999_000_001 })
+  })
+
+  edit_sensor(tab, "Pond")
+  tab.type("Capacity (mAh)", "999999")
+  tab.click("Save")
+  expect saved_garden(tab).sensor(pond)?.charge_nah == 999_998_000_001
+}
+
+const fitting_notice = "This counts as the battery that's in it today. If you haven't fitted it yet, wait until you have."
+
+test "a form says that another battery counts as fitted, while its kind or capacity differs" {
+  tab = open_small_garden()
+  edit_sensor(tab, "Pond")
+  for (field, text, shows) in [
+    ("Charge today (%)", "50", false),
+    ("Capacity (mAh)", "550", true),
+    ("Capacity (mAh)", "600", false),
+    ("Battery", "AA pair", true),
+    ("Capacity (mAh)", "600", true),
+    ("Battery", "CR2450", false),
+  ] {
+    tab.type(field, text)
+    expect tab.is_visible(fitting_notice) == shows
+  }
+
+  tab.click("Cancel")
+  tab.click("Add a sensor")
+  tab.type("Battery", "CR2032")
+  tab.type("Capacity (mAh)", "550")
+  expect not tab.is_visible(fitting_notice)
+}
+
+test "another tab's new battery doesn't bring up the notice about fitting" {
+  (tab, other) = (open_small_garden(), open_tab("/"))
+  for it in [tab, other] { edit_sensor(it, "Pond") }
+  other.type("Battery", "AA pair")
+  other.click("Save")
+  expect tab.count(css("dialog")) == 1 and not tab.is_visible(fitting_notice)
+}
+
 test "removing a relay can be undone and redone" {
   tab = open_small_garden()
   edit_sensor(tab, "Vine")
