@@ -362,3 +362,39 @@ test "a refused day keeps her ticks, and another garden doesn't" {
   tab.click("Replace")
   expect tab.is_checked(role(:checkbox, "Shed"))
 }
+
+fn relay_warning(names: Str) -> Text {
+  "A relay that's switched off cuts off {names}. "
+    + "Once that changes, some batteries may be due sooner than this calendar says."
+}
+
+fn alerts(tab: BrowserTab) -> List<Text> { tab.texts(css(".details .alert")) }
+
+test "the calendar warns of a relay that's off, on paper too, until it's on again" {
+  tab = open_tab("/")
+  select_row(tab, "Tomato house")
+  tab.click("Switch off")
+  open_view(tab, "Calendar")
+  for is_printing in [true, false] {
+    tab.set_printing(is_printing)
+    expect alerts(tab) == [relay_warning("Chili bench, Polytunnel, and Melon frame")]
+    listed = rounds(tab)
+    expect listed.size == 5 and listed[0].starts_with("Aug 14") and listed[4].starts_with("Jan 29")
+  }
+
+  tab.click("Switch on")
+  expect alerts(tab) == []
+}
+
+test "the warning about relays names no sensor that's off itself" {
+  tab = open_with(it => it.switch(fern, is_off: true))
+  open_view(tab, "Calendar")
+  expect alerts(tab) == []
+
+  for (name, button) in [("Fern", "Switch on"), ("Shed", "Switch off"), ("Vine", "Switch off")] {
+    select_row(tab, name)
+    tab.click(button)
+  }
+
+  expect alerts(tab) == [relay_warning("Fern")]
+}

@@ -1,6 +1,6 @@
 import test_tabs { BrowserTab, css }
 import ../pages { headline, open_view, open_with }
-import ../rules/gardens { fern, plant, pond, shed }
+import ../rules/gardens { fern, plant, pond, shed, vine }
 import ../rules/network { Link }
 
 with test_tabs
@@ -57,4 +57,22 @@ test "it says when a tie is why no move helps" {
   })
 
   expect tab.has_text(css(".no-moves"), "Several sensors fail on the same day")
+}
+
+const no_move = "No single move over a working link postpones the first silence."
+const tie = "Several sensors fail on the same day, and no single move saves them all."
+const relay_advice = "Switch on the relay that's off, or give the sensors behind it another relay."
+const battery_advice = "Try another link, a fresh or larger battery, or fewer readings."
+
+test "if a relay that's off is why no move helps, the advice is about that" {
+  (off, advice) = each((vine, relay_advice), (fern, battery_advice))
+  tab = open_with(it => it.switch(off, is_off: true))
+  expect tab.texts(css(".no-moves")) == ["{no_move} {advice}"]
+}
+
+test "a tie behind a relay that's off gets that advice too" {
+  tab = test_tabs.open_tab("/")
+  pages.select_row(tab, "Tomato house")
+  tab.click("Switch off")
+  expect tab.texts(css(".no-moves")) == ["{tie} {relay_advice}"]
 }
