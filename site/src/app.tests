@@ -1,6 +1,7 @@
+import locale
 import test_tabs { BrowserTab, css, open_blank_tab, open_tab, wait }
 import ./pages { cells, headline, open_small_garden, open_view, open_with, select_row }
-import ./rules/gardens { fern, plant, pond, shed, small_garden }
+import ./rules/gardens { fern, grow, plant, pond, route, shed, small_garden, switch_some_off }
 import ./rules/network { Link }
 import ./rules/sensor { house }
 
@@ -115,4 +116,32 @@ test "every view gives a failure its true date until that day, and then says Alr
     expect tab.texts(css(".sensor-card dd"))[0]
       == (date.map(it => "200 mAh, flat by {it}") else "200 mAh. Already flat")
   }
+}
+
+test "whatever silence no battery can end, the printout warns of it, and the advice fits it" {
+  set_time_limit(240s)
+  seed = u32(each(0..12))
+  var network = grow(:everyday(seed))
+  switch_some_off(edit network, seed)
+  network.set_charges(gardens.march_1, network.sensors.map(it => it.full_charge()))
+  on = network.sensors.filter(it => not it.is_off)
+  unlinked = on.filter(it => network.working_quality(it.id, it.relay) is none)
+  behind = on.filter(it => route(network, it.id).any(id => network.sensor(id)?.is_off == true))
+
+  tab = open_with(it => it = copy network)
+  advice = tab.texts(css(".no-moves")).join("")
+  if tab.count(css(".move")) == 0 {
+    expect advice.contains("Switch on the relay") == not behind.is_empty()
+    expect behind.is_empty() or not advice.contains("battery")
+  }
+
+  is_any_silent = tab.texts(css(".fate span")).has("Already")
+  open_view(tab, "Calendar")
+  tab.set_printing(true)
+  warnings = tab.texts(css(".details .alert")).map(it => Text(it.cut('.').0))
+  expect warnings.is_empty() == not is_any_silent
+  expect warnings
+    == [("There's no working link for", unlinked), ("A relay that's switched off cuts off", behind)]
+      .filter(((_, sensors)) => not sensors.is_empty())
+      .map(((words, sensors)) => "{words} {locale.list(sensors.map(it => Text(it.name)))}")
 }

@@ -215,6 +215,14 @@ fn is_connected(network: Network) -> Bool {
   network.sensors.all(it => network.working_quality(it.id, it.relay) is not none)
 }
 
+// A place, and then each relay on its way to the house.
+pub fn route(network: Network, start: Id) -> List<Id> {
+  var ids: List<Id> = [start]
+  while network.sensor(ids[ids.size - 1]) is some(sensor) { ids.push(sensor.relay) }
+
+  ids
+}
+
 // The house or a sensor. Small picks are the likeliest, and take the last, which makes trees deep.
 pub fn place(network: Network, pick: Pick) -> Id {
   places = network.places().reversed()

@@ -1,5 +1,5 @@
 import ./batteries { Battery }
-import ./gardens { Pick, Seeds, fern, grow, pond, saved_without_kinds, shed, small_garden, vine }
+import ./gardens { Pick, Seeds, fern, grow, pond, route, saved_without_kinds, shed, small_garden, vine }
 
 fn nesting(network: Network) -> List<Text> {
   network.sensors.map(it => "{it.name}>{network.name(it.relay)}")
@@ -22,14 +22,6 @@ test "a move is refused just when it makes a loop or names nothing" (
   while above != id and network.sensor(above) is some(sensor) { above = sensor.relay }
   is_possible = network.sensor(id) is not none and above == house
   expect network.move(id, relay) == is_possible
-}
-
-// A place, and then each relay on its way to the house.
-fn route(network: Network, start: Id) -> List<Id> {
-  var ids: List<Id> = [start]
-  while network.sensor(ids[ids.size - 1]) is some(sensor) { ids.push(sensor.relay) }
-
-  ids
 }
 
 test "a sensor can be moved or edited to any relay outside its branch" (seeds: Seeds) {
