@@ -21,7 +21,7 @@ Changes can be undone until you reload or edit in another tab, and the menu save
 
 ## Switching a sensor off
 
-**Open question: should a relay that's off still pass messages on?** The ticket doesn't say. Its battery loses only its leak, so the page takes it that it doesn't. The sensors behind it are silent from today, until you move them or switch it on. They go on sending, as they do behind a flat relay, and stay in the calendar. The silence is put down to the sensor just behind it, whose "relay is switched off", and the relay isn't named.
+A relay that's off passes nothing on. The sensors behind it are silent from today, until you move them or switch it on. They go on sending, as they do behind a flat relay, and stay in the calendar. The silence is put down to the sensor just behind it, whose "relay is switched off", and the relay isn't named. The calendar has one warning, on screen and on paper, that lists every sensor that's on and has a relay that's off anywhere above it. While there's such a sensor and no move to offer, the only advice is to switch the relay on or use another.
 
 **Switch off** and **Switch on** are on a sensor's card. Each is an edit that takes effect today, so enter any late battery changes first. While a sensor is off:
 
@@ -85,6 +85,7 @@ These proofs are about the sensors that are on, the days that are planned, and t
 | Rule | Proved | Only tested |
 |-|-|-|
 | A sensor that's off is never named as a failure, and is in no round. | It never goes silent or is blamed for a silence, is in no round, and gets no trip's warning. The first silence is the earliest among the sensors that are on, and there always is one if any is on. A sensor that's off sends and forwards nothing, and its battery only leaks. | That the headline, the timeline, "Sensors heard", the download, the warning about links and the lists of who is cut off leave it out. Its card still says if its battery is flat. |
+| The calendar warns of the sensors behind a relay that's off. | Its list has just the sensors that are on and have a relay that's off anywhere above them, once each. | The wording, that it shows on screen and on paper, and the moves' advice. |
 | Switching a sensor off and on again on the same day leaves the garden as it was. | Today's charges, links and settings are as they were, but the rule stops there: afterward you can't date a battery change before today, unless you undo both. Switching changes no other sensor. A form leaves the switch alone, and a new sensor is on. | That the button switches the right sensor, today, and that old gardens open with every sensor on. |
 | With every sensor on, every answer is as it was before sensors had switches. | Nothing, beyond the other rules here. | That the earlier tests' answers are unchanged. |
 

@@ -13,7 +13,7 @@ const otherPapers = { A5: [5.83, 8.27], "A4 sideways": [11.69, 8.27], Legal: [8.
 // A garden as the page saves it, with the small garden's radio.
 function garden(sensors, trips = []) {
   return {
-    sensors: sensors.map(({ name, relay = 0, minutes, battery, mah, percent = 100 }, i) => ({
+    sensors: sensors.map(({ name, relay = 0, minutes, battery, mah, percent = 100, isOff }, i) => ({
       stet_version: 2,
       id: i + 1,
       name,
@@ -22,6 +22,7 @@ function garden(sensors, trips = []) {
       battery,
       capacity_mah: mah,
       charge_nah: mah * percent * 10_000,
+      is_off: isOff,
     })),
     links: sensors.map(({ relay = 0, quality }, i) => [
       { low: relay, high: i + 1 },
@@ -66,6 +67,7 @@ function drawnCase(seed) {
     mah: 100 + below(300),
     percent: below(101),
     quality: 50 + below(51),
+    isOff: i % 8 === 1,
   }));
 
   const [name, size] = Object.entries(otherPapers)[below(3)];

@@ -1,4 +1,3 @@
-import locale
 import test_tabs { BrowserTab, css, open_blank_tab, open_tab, wait }
 import ./pages { cells, headline, open_small_garden, open_view, open_with, select_row }
 import ./rules/gardens { fern, grow, plant, pond, route, shed, small_garden, switch_some_off }
@@ -138,10 +137,11 @@ test "whatever silence no battery can end, the printout warns of it, and the adv
   is_any_silent = tab.texts(css(".fate span")).has("Already")
   open_view(tab, "Calendar")
   tab.set_printing(true)
-  warnings = tab.texts(css(".details .alert")).map(it => Text(it.cut('.').0))
+  warnings = tab.texts(css(".details .alert"))
+    .map(it => it.cut('.').0.replace(", and ", ", ").replace(" and ", ", "))
   expect warnings.is_empty() == not is_any_silent
   expect warnings
     == [("There's no working link for", unlinked), ("A relay that's switched off cuts off", behind)]
       .filter(((_, sensors)) => not sensors.is_empty())
-      .map(((words, sensors)) => "{words} {locale.list(sensors.map(it => Text(it.name)))}")
+      .map(((words, sensors)) => "{words} {sensors.map(it => Text(it.name)).join(", ")}")
 }

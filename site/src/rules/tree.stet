@@ -41,6 +41,26 @@ pub fn Tree.is_relay_off(self, position: Size) -> Bool {
   @nodes[position].relay is some(relay) and @nodes[relay].sensor.is_off
 }
 
+// The positions of the sensors that are on, and have a relay that's off anywhere above them.
+pub fn Tree.behind_relays_off(self) -> List<Size> {
+  claim every i, node in @nodes {
+    result.has(i) == (not node.sensor.is_off and any upper, hop in @nodes {
+      hop.sensor.is_off and is_above(self, upper, i)
+    })
+  }
+
+  claim every it in result { it < @nodes.size }
+  claim every k in 1..result.size { result[k - 1] < result[k] }
+
+  var found = List<Size>()
+  for i, node in @nodes {
+    if node.sensor.is_off { continue }
+    if @is_relay_off(i) or (node.relay is some(relay) and found.has(relay)) { found.push(i) }
+  }
+
+  found
+}
+
 // Whether `upper` is one of the relays between `lower` and the house.
 pub spec fn is_above(tree: Tree, upper: Int, lower: Int) -> Bool {
   decreases max(lower, 0)

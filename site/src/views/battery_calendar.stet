@@ -33,6 +33,7 @@ pub view BatteryCalendar() {
   </div>
   <Trips/>
   <LinkWarning/>
+  <RelayWarning/>
   for i, it in @shortfalls key i { <p class="alert warning shortfall">{warning(it)}</p> }
   if @rounds.first() is some(next) {
     // Her day and ticks for one round aren't kept for the next, even if it reads the same, or for
@@ -131,6 +132,16 @@ view LinkWarning() {
   <p class="alert warning">
     "There's no working link for {locale.list(unlinked)}. "
     "Once that's mended, some batteries may be due sooner than this calendar says."
+  </p>
+}
+
+view RelayWarning() {
+  cut_off = garden.tree.behind_relays_off().map(i => Text(garden.tree.nodes[i].sensor.name))
+  if cut_off.is_empty() { return }
+
+  <p class="alert warning">
+    "A relay that's switched off cuts off {locale.list(cut_off)}. "
+    "Once that changes, some batteries may be due sooner than this calendar says."
   </p>
 }
 

@@ -67,12 +67,21 @@ fn accept(shown: Suggestion) {
   toasts.show("Moved. The first silence is now on {words.date(suggestion.day)}.", kind: :success)
 }
 
-fn why_none() -> Str {
+fn why_none() -> Text {
   day = garden.first_silent_day else return "No sensor is on, so there's no silence to postpone."
   culprits = Set.of(garden.forecast.silences.filter(it => it?.day == day).map(it => it?.culprit))
-  if culprits.size > 1 {
-    return "Several sensors fail on the same day, and no single move saves them all."
+  is_tie = culprits.size > 1
+  reason = if is_tie {
+    "Several sensors fail on the same day, and no single move saves them all."
+  } else {
+    "No single move over a working link postpones the first silence."
   }
 
-  "No single move over a working link postpones the first silence. Try another link, a fresh or larger battery, or fewer readings."
+  if not garden.tree.behind_relays_off().is_empty() {
+    "{reason} Switch on the relay that's off, or give the sensors behind it another relay."
+  } else if is_tie {
+    reason
+  } else {
+    "{reason} Try another link, a fresh or larger battery, or fewer readings."
+  }
 }

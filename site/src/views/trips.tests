@@ -274,6 +274,8 @@ test "a sensor behind a relay that's off still gets batteries, and the relay isn
   open_view(tab, "Calendar")
   expect rounds(tab) == ["Mar 11 Shed, Fern"]
   expect tab.texts(css(".details .alert")) == [
+    "A relay that's switched off cuts off Fern. "
+      + "Once that changes, some batteries may be due sooner than this calendar says.",
     "Shed won't last your trip: flat by Mar 3, 2027.",
     "Fern won't last your trip: already flat.",
   ]
