@@ -4,7 +4,8 @@ import ../pages {
   open_view, rounds, save_copy, save_unheard, saved_garden, share,
 }
 import ../rules/gardens { fern, plant, pond, saved_without_trips, shed, trip, vine }
-import ../rules/network { Pair }
+import ../rules/network { Link, Pair }
+import ../rules/sensor { house }
 
 with test_tabs
 
@@ -278,5 +279,33 @@ test "a sensor behind a relay that's off still gets batteries, and the relay isn
       + "Once that changes, some batteries may be due sooner than this calendar says.",
     "Shed won't last your trip: flat by Mar 3, 2027.",
     "Fern won't last your trip: already flat.",
+  ]
+}
+
+test "a warning doesn't list a sensor that's silenced further up" {
+  set_time_limit(120s)
+  (is_off, is_working, losses) =
+    each((true, true, ""), (false, false, ""), (false, true, ", cutting off Fern"))
+  tab = open_with(it => {
+    it.switch(shed, is_off: is_off)
+    expect it.set_link(house, shed, Link { quality: 80, is_working })
+  })
+
+  open_view(tab, "Calendar")
+  add_trip(tab, "2027-07-01", "2027-08-31")
+  expect warnings(tab)
+    == ["Vine won't last your trip: flat by Aug 11, 2027{losses}. It needs at least 304 mAh."]
+}
+
+test "a warning doesn't list a sensor whose own link isn't working" {
+  tab = open_with(it => {
+    expect it.set_link(vine, fern, Link { quality: 100, is_working: false })
+  })
+
+  open_view(tab, "Calendar")
+  add_trip(tab, "2027-03-02", "2027-12-31")
+  expect warnings(tab) == [
+    "Shed won't last your trip: flat by Dec 12, 2027, cutting off Vine. It needs at least 430 mAh.",
+    "Vine won't last your trip: flat by Aug 14, 2027. It needs at least 374 mAh.",
   ]
 }
