@@ -1,5 +1,10 @@
 import ./batteries { Battery }
-import ./gardens { Pick, Seeds, fern, grow, pond, route, saved_without_kinds, shed, small_garden, vine }
+import ./forecast { Forecast }
+import ./gardens {
+  Pick, Seeds, fern, grow, pond, route, saved_without_kinds, shed, small_garden, vine,
+}
+import ./snapshot { snapshots_on }
+import ./tree { Tree }
 
 fn nesting(network: Network) -> List<Text> {
   network.sensors.map(it => "{it.name}>{network.name(it.relay)}")
@@ -39,18 +44,24 @@ test "a sensor can be moved or edited to any relay outside its branch" (seeds: S
   }
 }
 
-test "a sensor's dependents are those whose routes reach it with nobody off" (
+// The sensors that the forecast has the house hear today, if just the battery in `flat` is empty.
+fn heard_without(take network: Network, flat: Id?) -> List<Id> {
+  charges = network.sensors.map(it => if it.id == flat { 0 } else { it.full_charge() })
+  network.set_charges(network.date, charges)
+  tree = Tree(network)
+  snapshots_on(tree, Forecast(tree), 0).filter(it => it.status == :heard).map(it => it.id)
+}
+
+test "a sensor's dependents are the others that the house stops hearing if just it goes flat" (
   seeds: Seeds,
   switches: u32,
 ) {
   var network = grow(seeds)
   if each(false, true) { gardens.switch_some_off(edit network, switches) }
+  heard = heard_without(network, none)
   for relay in network.sensors {
-    expect network.dependents(relay.id) == network.places().filter(id => {
-      hops = route(network, id)
-      at = hops.find(relay.id) else return false
-      at > 0 and hops[..at].all(hop => network.sensor(hop)?.is_off == false)
-    })
+    left = heard_without(network, relay.id)
+    expect network.dependents(relay.id) == heard.filter(id => id != relay.id and not left.has(id))
   }
 }
 
