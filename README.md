@@ -27,7 +27,7 @@ A relay that's off passes nothing on. The sensors behind it are silent from toda
 
 - It takes no readings, and its battery loses only its leak. It keeps its place, its links and its settings, and you can still edit it and mark a fresh battery.
 - It's never a failure, even with a flat battery or no working link. The headline, the timeline and "Sensors heard" leave it out. The outline, the picture and Traffic's "Flat by" read "Off", and its card still says when its battery will have leaked away.
-- It's in no round, shopping list, warning or download, and the others are planned without its readings. A trip's warning doesn't list it, or those behind it, as cut off.
+- It's in no round, shopping list, warning or download, and the others are planned without its readings.
 - The forecast, the moves and the calendar take it to stay off. Switched on, it carries on with the charge that it has by then.
 
 Being off is saved, copied and undone with the garden. New sensors, and those of old gardens, are on.
@@ -36,7 +36,7 @@ Being off is saved, copied and undone with the garden. New sensors, and those of
 
 - **Trips** are added and removed in Calendar. One may last up to 365 days, and can't end before it begins or before today. Those that overlap or touch are listed apart, and planned as one. One that's over is neither listed nor marked in the months.
 - **No round falls on a day away.** A change that would moves to the eve, which is the day before the trip. It waits for your first day back instead if the trip has begun, if the battery is full on the eve, or if it will last the trip and has over half of a fresh one's life left on the eve. To last, it needs charge on the morning that you're back.
-- **A battery that won't last even so** is changed on your first day back too. The calendar warns of it, on screen and on paper, for each trip whose eve is in its twelve months. Until the trip begins, it gives the least capacity that would last if fitted on the eve.
+- **A battery that won't last even so** is changed on your first day back too. The calendar warns of it, on screen and on paper, for each trip whose eve is in its twelve months. It lists as cut off only the sensors that the house would hear if every battery had charge. Until the trip begins, it gives the least capacity that would last if fitted on the eve.
 - **Days early to share a round** is from 0 to 90. Rounds are planned earliest first, and a battery joins one if its own change, after any move for a trip, is at most that many days later, unless it has over half of a fresh one's life left. Its next change counts from that round. The cost is beside the shopping list.
 - **Marking** the next round changes only the batteries that are ticked.
 

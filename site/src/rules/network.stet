@@ -127,11 +127,14 @@ pub fn Network.branch(self, id: Id) -> List<Id> {
   ids
 }
 
-// The sensors in its branch that it would cut off, which are neither off nor behind one that is.
+// The sensors behind it that the house would hear if every battery had charge.
 pub fn Network.dependents(self, id: Id) -> List<Id> {
-  var ids = List<Id>()
+  var heard = Set.of([house]), ids = List<Id>()
   for sensor in @sensors {
-    if not sensor.is_off and (sensor.relay == id or ids.has(sensor.relay)) { ids.push(sensor.id) }
+    if sensor.is_off or not heard.has(sensor.relay) { continue }
+    if @working_quality(sensor.id, sensor.relay) is none { continue }
+    heard.add(sensor.id)
+    if sensor.relay == id or ids.has(sensor.relay) { ids.push(sensor.id) }
   }
 
   ids
