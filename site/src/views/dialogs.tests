@@ -272,7 +272,7 @@ test "a new sensor needs its relay chosen again, if that was swapped while its t
   wake(tab, other)
   tab.click("Save")
   expect tab.texts(css("dialog .alert")) == ["That relay was changed in another tab. Choose again."]
-  expect saved_garden(tab) == saved_garden(other)
+  expect tab.value("Reports to") == "" and saved_garden(tab) == saved_garden(other)
 
   tab.type("Reports to", "Well")
   tab.type("Link quality (%)", "80")
