@@ -44,9 +44,9 @@ pub fn Tree.is_relay_off(self, position: Size) -> Bool {
 // The positions of the sensors that are on, and have a relay that's off anywhere above them.
 pub fn Tree.behind_relays_off(self) -> List<Size> {
   claim every i, node in @nodes {
-    result.has(i) == (not node.sensor.is_off and any upper, hop in @nodes {
-      hop.sensor.is_off and is_above(self, upper, i)
-    })
+    result.has(i)
+      == (not node.sensor.is_off
+        and any upper, hop in @nodes { hop.sensor.is_off and is_above(self, upper, i) })
   }
 
   claim every it in result { it < @nodes.size }

@@ -137,6 +137,7 @@ view LinkWarning() {
 
 view RelayWarning() {
   cut_off = garden.tree.behind_relays_off().map(i => Text(garden.tree.nodes[i].sensor.name))
+
   if cut_off.is_empty() { return }
 
   <p class="alert warning">
