@@ -134,6 +134,13 @@ The brief leaves these open, and each has its limits.
 - A card's "Relays for" lists the sensor's whole branch, on or off, since each keeps its place.
 - Removing a relay hands its sensors to the one above, where they're silent unless they have a working link.
 
+## Known limits
+
+- A sensor that's already silent, even behind a relay that's off, takes the headline from the next battery to die.
+- The download has no trip warnings.
+- A deep outline squeezes the names, most of all on a phone.
+- A folded branch hides a sensor that's added under it, and may stay folded in the next garden.
+
 ## The code
 
 site/src/rules/ has the rules and their claims, with no vars or views, and its proofs/ has the longer lemmas. Beside it, garden.stet, playback.stet and selection.stet hold the state, and views/ draws it. test/ has the script that prints, with its helpers for Chromium and for reading a PDF.
