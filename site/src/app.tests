@@ -1,5 +1,5 @@
 import test_tabs { BrowserTab, css, open_blank_tab, open_tab, wait }
-import ./pages { cells, headline, open_small_garden, open_view, open_with, select_row }
+import ./pages { cells, headline, open_garden, open_small_garden, open_view, open_with, select_row }
 import ./rules/gardens { fern, grow, plant, pond, route, shed, small_garden, switch_some_off }
 import ./rules/network { Link }
 import ./rules/sensor { house }
@@ -127,7 +127,7 @@ test "whatever silence no battery can end, the printout warns of it, and the adv
   unlinked = on.filter(it => network.working_quality(it.id, it.relay) is none)
   behind = on.filter(it => route(network, it.id).any(id => network.sensor(id)?.is_off == true))
 
-  tab = open_with(it => it = copy network)
+  tab = open_garden(network)
   advice = tab.texts(css(".no-moves")).join("")
   if tab.count(css(".move")) == 0 {
     expect advice.contains("Switch on the relay") == not behind.is_empty()

@@ -1,10 +1,9 @@
-import json
 import random
 import test_tabs { BrowserTab, css, open_blank_tab, open_tab, wait }
 import time
 import ./pages {
-  date_change, edit_sensor, open_small_garden, open_view, open_with, save_unheard, saved_garden,
-  select_row, sensor_names,
+  date_change, edit_sensor, open_garden, open_small_garden, open_view, open_with, save_unheard,
+  saved_garden, select_row, sensor_names,
 }
 import ./rules/gardens { fern, grow, plant, pond, small_garden, vine }
 import ./rules/network { Link }
@@ -202,9 +201,7 @@ test "whatever she changes and when, telling the page late is the same as tellin
   seed = each(0..5)
   var dice = random.new(seed), start = grow(:everyday(u32(seed)))
   start.set_charges(time.date(Clock.now()), start.sensors.map(it => it.charge_nah))
-  for browser in ["prompt", "late"] {
-    open_blank_tab(browser: browser).store(:local, "greenhouse-network", json.encode(start))
-  }
+  for browser in ["prompt", "late"] { open_garden(start, browser: browser).close() }
 
   // In the late browser, she only looks at the page.
   var changes = List<(Text, Text)>()

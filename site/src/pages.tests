@@ -1,27 +1,48 @@
 // Helpers for the page tests. Their clock starts on March 1, 2027, which is a Monday.
 import json
-import test_tabs { BrowserTab, css, open_blank_tab, role }
+import test_tabs { BrowserTab, css, open_blank_tab, open_tab, role }
 import time
 import ./rules/gardens { friday, small_garden }
 import ./rules/network { Network }
+
+// This is written out apart from the page's own, since changing that would lose her garden.
+const storage_key = "greenhouse-network"
+
+// Opens the page in a browser that has stored this text as its garden.
+pub fn open_stored(saved: Str, browser: Str = "tab") -> BrowserTab {
+  tab = open_blank_tab(browser: browser)
+  tab.store(:local, storage_key, saved)
+  tab.visit("/")
+  tab
+}
+
+pub fn open_garden(network: Network, browser: Str = "tab") -> BrowserTab {
+  open_stored(json.encode(network), browser: browser)
+}
+
+// Opens a garden that an earlier version of the page saved. The test runs twice, with the garden
+// stored in the browser and with it in a copy.
+pub fn open_old_garden(saved: Str) -> BrowserTab {
+  if each(true, false) { return open_stored(saved) }
+  tab = open_tab("/")
+  open_copy(tab, saved.bytes)
+  tab
+}
 
 // Opens the page on the small garden, once `prepare` has changed it.
 pub fn open_with(prepare: fn(edit Network)) -> BrowserTab {
   var network = small_garden(time.date(Clock.now()))
   prepare(edit network)
-  tab = open_blank_tab()
-  tab.store(:local, "greenhouse-network", json.encode(network))
-  tab.visit("/")
-  tab
+  open_garden(network)
 }
 
 pub fn saved_garden(tab: BrowserTab) -> Network {
-  json.decode<Network>(tab.stored(:local, "greenhouse-network") else "")
+  json.decode<Network>(tab.stored(:local, storage_key) else "")
 }
 
 // Saves as another tab would while this one was frozen, so that it isn't told.
 pub fn save_unheard(tab: BrowserTab, network: Network) {
-  tab.store(:local, "greenhouse-network", json.encode(network), is_heard: false)
+  tab.store(:local, storage_key, json.encode(network), is_heard: false)
 }
 
 pub fn open_small_garden() -> BrowserTab {
@@ -29,7 +50,7 @@ pub fn open_small_garden() -> BrowserTab {
 }
 
 // The small garden, as it was saved with full batteries on January 8.
-pub fn open_january_garden() -> BrowserTab { open_with(it => it = small_garden(friday)) }
+pub fn open_january_garden() -> BrowserTab { open_garden(small_garden(friday)) }
 
 // Returns the file that's downloaded.
 pub fn save_copy(tab: BrowserTab) -> List<u8> {

@@ -1,7 +1,7 @@
-import test_tabs { BrowserTab, css, open_blank_tab, open_tab, role, wait }
+import test_tabs { BrowserTab, css, open_tab, role, wait }
 import ../pages {
-  cost, edit_sensor, headline, open_copy, open_small_garden, open_view, open_with, rounds,
-  save_copy, saved_garden, select_row, share,
+  cost, edit_sensor, headline, open_copy, open_old_garden, open_small_garden, open_view, open_with,
+  rounds, save_copy, saved_garden, select_row, share,
 }
 import ../rules/gardens { fern, plant, pond, saved_without_kinds, shed, small_garden, vine }
 import ../rules/network { Link, pair_of }
@@ -202,15 +202,7 @@ test "lithium AAs are listed as an AA pair" {
 
 test "an old garden keeps its batteries' names, and new kinds outlast a reload and a copy" {
   set_time_limit(120s)
-  tab = open_blank_tab()
-  if each(true, false) {
-    tab.store(:local, "greenhouse-network", saved_without_kinds)
-    tab.visit("/")
-  } else {
-    tab.visit("/")
-    open_copy(tab, saved_without_kinds.bytes)
-  }
-
+  tab = open_old_garden(saved_without_kinds)
   for (name, battery) in [("Vine", "200 mAh"), ("Fern", "AAA pair"), ("Pond", "CR2450")] {
     select_row(tab, name)
     expect tab.texts(css(".sensor-card dd"))[0].starts_with("{battery}, flat by")

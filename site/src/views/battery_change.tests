@@ -1,8 +1,8 @@
 import test_tabs { BrowserTab, css, open_tab, wait }
 import time { Date }
 import ../pages {
-  date_change, edit_sensor, headline, open_copy, open_january_garden, open_small_garden, open_view,
-  open_with, save_copy, saved_garden, select_row,
+  date_change, edit_sensor, headline, open_copy, open_january_garden, open_view, open_with,
+  save_copy, saved_garden, select_row,
 }
 import ../rules/gardens { friday, plant, pond, small_garden }
 

@@ -1,12 +1,14 @@
 import test_tabs { css }
 import time { Date }
-import ../pages { headline, open_with, saved_garden }
+import ../pages { headline, open_garden, open_with, saved_garden }
 import ../rules/gardens { grow, small_garden }
 
 with test_tabs
 
+const next_year = Date { year: 2028, month: 3, day: 1 }
+
 test "she can put right a garden that was saved while the clock was a year fast" {
-  tab = open_with(it => it = small_garden(Date { year: 2028, month: 3, day: 1 }))
+  tab = open_garden(small_garden(next_year))
   expect tab.has_text(
     css("main"),
     "This garden was saved on Mar 1, 2028, but this device says that it's Mar 1, 2027.",
@@ -26,8 +28,6 @@ test "the page warns her just when what it calls today isn't the clock's day" {
   }
 }
 
-const next_year = Date { year: 2028, month: 3, day: 1 }
-
 test "counting from today leaves half-used batteries half used" {
   tab = open_with(
     it => it.set_charges(next_year, it.sensors.map(sensor => sensor.full_charge() / 2))
@@ -42,7 +42,7 @@ test "counting from today changes nothing in a garden but its date" {
   var network = grow(:everyday(u32(each(0..3))))
   charges = network.sensors.map(it => it.charge_nah)
   network.set_charges(next_year, charges)
-  tab = open_with(it => it = copy network)
+  tab = open_garden(network)
   tab.click("Count from today")
   network.set_charges(Date { year: 2027, month: 3, day: 1 }, charges)
   expect saved_garden(tab) == network

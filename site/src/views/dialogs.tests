@@ -1,9 +1,8 @@
-import json
 import random
-import test_tabs { BrowserTab, css, open_blank_tab, open_tab }
+import test_tabs { BrowserTab, css, open_tab }
 import ../pages {
-  edit_sensor, open_copy, open_small_garden, open_view, open_with, save_unheard, saved_garden,
-  select_row, sensor_names,
+  edit_sensor, open_copy, open_garden, open_small_garden, open_view, open_with, save_unheard,
+  saved_garden, select_row, sensor_names,
 }
 import ../rules/gardens { fern, pond, saved_without_kinds }
 import ../rules/network { Link }
@@ -170,10 +169,7 @@ test "what she was typing outside a dialog doesn't pass to a new garden either" 
 
 // Opens the same garden where `tab` hears nothing of it, just as if `tab` were frozen.
 fn open_unheard(tab: BrowserTab) -> BrowserTab {
-  other = open_blank_tab(browser: "unheard")
-  other.store(:local, "greenhouse-network", json.encode(saved_garden(tab)))
-  other.visit("/")
-  other
+  open_garden(saved_garden(tab), browser: "unheard")
 }
 
 fn wake(tab: BrowserTab, other: BrowserTab) {

@@ -1,6 +1,6 @@
 import json
 import test_tabs { css, open_tab }
-import ../pages { headline, open_small_garden, sensor_names }
+import ../pages { headline, open_small_garden, open_stored, sensor_names }
 import ../rules/gardens { friday, small_garden }
 
 with test_tabs
@@ -32,31 +32,23 @@ test "her garden is replaced only if she agrees, and Undo brings it back" {
 }
 
 test "a saved copy opens in another browser, and a wrong file changes nothing" {
-  first = open_small_garden()
-  first.click("Garden")
-  first.click("Save a copy")
-
+  file = pages.save_copy(open_small_garden())
   tab = open_tab("/", browser: "phone")
-  tab.add_file("notes.json", "application/json", "[]".bytes)
-  tab.add_file("garden.json", "application/json", first.downloads()[0].body)
-  tab.type(css("input[type=file]"), "notes.json")
+  pages.open_copy(tab, "[]".bytes)
   expect tab.is_visible("That file isn't a saved garden, so nothing was changed.")
   expect tab.is_disabled("Undo")
-  tab.type(css("input[type=file]"), "garden.json")
+  pages.open_copy(tab, file)
   expect headline(tab) == "Vine dies first, on Apr 12, 2027"
 }
 
 test "an old copy's batteries have run down since it was saved" {
   // It's from January 8, so Vine was flat by February 19.
   tab = open_tab("/")
-  tab.add_file("garden.json", "application/json", json.encode(small_garden(friday)).bytes)
-  tab.type(css("input[type=file]"), "garden.json")
+  pages.open_copy(tab, json.encode(small_garden(friday)).bytes)
   expect tab.texts(css(".who small")) == ["24 a day", "Flat", "Cut off", "12 a day"]
 }
 
 test "she's told if what was saved can't be read" {
-  tab = open_small_garden()
-  tab.store(:local, "greenhouse-network", "weeds")
-  tab.reload()
+  tab = open_stored("weeds")
   expect tab.has_text(css(".example-notice"), "Your saved garden couldn't be read.")
 }

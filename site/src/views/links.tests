@@ -1,5 +1,5 @@
 import test_tabs { css }
-import ../pages { cells, headline, open_small_garden, open_view, open_with }
+import ../pages { cells, edit_sensor, headline, open_small_garden, open_view, open_with }
 import ../rules/gardens { fern, pond }
 import ../rules/network { Link }
 
@@ -51,7 +51,7 @@ test "the buttons aren't cut off on a small laptop" {
 
 test "a link that's switched off in a sensor's form stays off when its quality is edited" {
   tab = open_small_garden()
-  pages.edit_sensor(tab, "Vine")
+  edit_sensor(tab, "Vine")
   tab.click("This link works")
   tab.click("Save")
   expect headline(tab) == "Vine is silent"
@@ -67,7 +67,7 @@ test "a link that's switched off keeps its quality, and stays off when its senso
   tab = open_small_garden()
   open_view(tab, "Links")
   tab.click("Shed – Vine works")
-  pages.edit_sensor(tab, "Vine")
+  edit_sensor(tab, "Vine")
   tab.type("Name", "Grape")
   tab.click("Save")
   expect headline(tab) == "Grape is silent"

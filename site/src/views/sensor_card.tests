@@ -1,6 +1,6 @@
-import test_tabs { BrowserTab, css, open_blank_tab, open_tab, wait }
+import test_tabs { BrowserTab, css, open_tab, wait }
 import ../pages {
-  cells, cost, date_change, edit_sensor, headline, open_copy, open_january_garden,
+  cells, cost, date_change, edit_sensor, headline, open_copy, open_january_garden, open_old_garden,
   open_small_garden, open_view, open_with, rounds, save_copy, saved_garden, select_row,
 }
 import ../rules/gardens { fern, pond, saved_without_switches, shed, vine }
@@ -150,14 +150,7 @@ test "Undo switches it on again, and Redo off" {
 }
 
 test "a garden or a copy from before sensors could be switched off opens with every one on" {
-  tab = open_blank_tab()
-  is_copy = each(false, true)
-  if not is_copy {
-    tab.store(:local, "greenhouse-network", saved_without_switches)
-  }
-
-  tab.visit("/")
-  if is_copy { open_copy(tab, saved_without_switches) }
+  tab = open_old_garden(saved_without_switches)
   expect headline(tab) == "Vine dies first, on Apr 12, 2027"
   expect tab.texts(css(".player dd"))[1] == "4 of 4"
 }

@@ -1,4 +1,4 @@
-import test_tabs { css, open_tab, role, wait }
+import test_tabs { css, open_tab, wait }
 import ../pages {
   edit_sensor, headline, open_small_garden, open_with, saved_garden, select_row, sensor_names,
 }

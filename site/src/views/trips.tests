@@ -1,7 +1,7 @@
-import test_tabs { BrowserTab, css, open_blank_tab, open_tab, wait }
+import test_tabs { BrowserTab, css, open_tab, wait }
 import ../pages {
-  add_trip, cost, date_change, edit_sensor, headline, open_with, open_copy, open_small_garden,
-  open_view, rounds, save_copy, save_unheard, saved_garden, share,
+  add_trip, cost, date_change, edit_sensor, headline, open_copy, open_old_garden, open_small_garden,
+  open_view, open_with, rounds, save_copy, save_unheard, saved_garden, share,
 }
 import ../rules/gardens { fern, plant, pond, saved_without_trips, shed, trip, vine }
 import ../rules/network { Link, Pair }
@@ -143,11 +143,7 @@ test "trips and sharing are undone, saved, copied and replaced with the garden" 
 }
 
 test "a garden or a copy from before trips opens with none, no sharing and the same rounds" {
-  tab = open_blank_tab()
-  is_copy = each(true, false)
-  if not is_copy { tab.store(:local, "greenhouse-network", saved_without_trips) }
-  tab.visit("/")
-  if is_copy { open_copy(tab, saved_without_trips.bytes) }
+  tab = open_old_garden(saved_without_trips)
   open_view(tab, "Calendar")
   expect trips(tab) == [] and tab.value("Days early to share a round") == "0"
   expect rounds(tab)[..4] == ["Apr 3 Vine", "May 8 Vine", "May 29 Shed", "Jun 12 Vine"]
