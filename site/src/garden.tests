@@ -2,8 +2,9 @@ import random
 import test_tabs { BrowserTab, css, open_blank_tab, open_tab, wait }
 import time
 import ./pages {
-  date_change, edit_sensor, open_garden, open_small_garden, open_view, open_with, save_unheard,
-  saved_garden, select_row, sensor_names,
+  begin_new_sensor, choose_from_menu, date_change, edit_sensor, open_garden, open_small_garden,
+  open_view, open_with, remove_sensor, save_fields, save_unheard, saved_garden, select_row,
+  sensor_names,
 }
 import ./rules/gardens { fern, grow, plant, pond, small_garden, vine }
 import ./rules/network { Link }
@@ -49,11 +50,7 @@ fn begin(command: Command) -> BrowserTab {
   open_view(tab, "Links")
   match command {
     :take_advice | :switch_link => {}
-    :add_sensor => {
-      tab.click("Add a sensor")
-      tab.type("Name", "Sage")
-      tab.type("Link quality (%)", "90")
-    }
+    :add_sensor => begin_new_sensor(tab, "Sage")
     :remove_sensor => edit_sensor(tab, "Fern")
     :nest => {
       select_row(tab, "Fern")
@@ -71,10 +68,7 @@ fn begin(command: Command) -> BrowserTab {
       tab.click("Radio settings")
       tab.type("While asleep (µA)", "100")
     }
-    :load_example => {
-      tab.click("Garden")
-      tab.click("Load the example")
-    }
+    :load_example => choose_from_menu(tab, "Load the example")
     :undo | :redo => {
       tab.click("House – Pond works")
       if command == :redo { tab.click("Undo") }
@@ -171,11 +165,8 @@ test "yesterday's advice is taken only if it still helps, and then gives the rig
 
   wait_until_late()
   tab = begin(:take_advice)
-  edit_sensor(tab, "Reed")
-  tab.click("Remove")
-  edit_sensor(tab, "Vine")
-  tab.type("Charge today (%)", percent)
-  tab.click("Save")
+  remove_sensor(tab, "Reed")
+  save_fields(tab, "Vine", [("Charge today (%)", percent)])
   wait(10m)
   tab.click("Move Fern under Pond")
   expect tab.has_text(css("body"), message) and saved_garden(tab).sensor(fern)?.relay == relay

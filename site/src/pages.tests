@@ -52,10 +52,29 @@ pub fn open_small_garden() -> BrowserTab {
 // The small garden, as it was saved with full batteries on January 8.
 pub fn open_january_garden() -> BrowserTab { open_garden(small_garden(friday)) }
 
+pub fn open_calendar_with(prepare: fn(edit Network)) -> BrowserTab {
+  tab = open_with(prepare)
+  open_view(tab, "Calendar")
+  tab
+}
+
+pub fn open_calendar() -> BrowserTab {
+  open_calendar_with(_ => {})
+}
+
+pub fn choose_from_menu(tab: BrowserTab, command: Str) {
+  tab.click("Garden")
+  tab.click(command)
+}
+
+pub fn replace_garden(tab: BrowserTab, command: Str) {
+  choose_from_menu(tab, command)
+  tab.click("Replace")
+}
+
 // Returns the file that's downloaded.
 pub fn save_copy(tab: BrowserTab) -> List<u8> {
-  tab.click("Garden")
-  tab.click("Save a copy")
+  choose_from_menu(tab, "Save a copy")
   tab.downloads().last()?.body else panic("a file is downloaded")
 }
 
@@ -73,6 +92,43 @@ pub fn select_row(tab: BrowserTab, name: Str) { tab.click(css(".who b", text: na
 pub fn edit_sensor(tab: BrowserTab, name: Str) {
   select_row(tab, name)
   tab.click("Edit {name}")
+}
+
+// Types into some fields of a sensor's form, each given by its label, and presses Save.
+pub fn save_fields(tab: BrowserTab, name: Str, fields: [(Text, Text)]) {
+  edit_sensor(tab, name)
+  for (label, text) in fields { tab.type(label, text) }
+  tab.click("Save")
+}
+
+// Fills in the form for a new sensor under the selected row, and leaves it open.
+pub fn begin_new_sensor(tab: BrowserTab, name: Str, quality: Str = "90") {
+  tab.click("Add a sensor")
+  tab.type("Name", name)
+  tab.type("Link quality (%)", quality)
+}
+
+pub fn add_sensor(tab: BrowserTab, name: Str, relay: Str = "House") {
+  tab.click("Add a sensor")
+  tab.type("Name", name)
+  tab.type("Reports to", relay)
+  tab.type("Link quality (%)", "90")
+  tab.click("Save")
+}
+
+pub fn remove_sensor(tab: BrowserTab, name: Str) {
+  edit_sensor(tab, name)
+  tab.click("Remove")
+}
+
+pub fn switch_off(tab: BrowserTab, name: Str) {
+  select_row(tab, name)
+  tab.click("Switch off")
+}
+
+pub fn switch_on(tab: BrowserTab, name: Str) {
+  select_row(tab, name)
+  tab.click("Switch on")
 }
 
 // Marks a battery as changed on a day, such as "2027-02-06", from its sensor's card.

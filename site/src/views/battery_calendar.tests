@@ -1,7 +1,8 @@
 import test_tabs { BrowserTab, css, open_tab, role, wait }
 import ../pages {
-  cost, edit_sensor, headline, open_copy, open_old_garden, open_small_garden, open_view, open_with,
-  rounds, save_copy, saved_garden, select_row, share,
+  cost, edit_sensor, headline, open_calendar, open_calendar_with, open_copy, open_old_garden,
+  open_small_garden, open_view, open_with, rounds, save_copy, save_fields, saved_garden, select_row,
+  share, switch_off, switch_on,
 }
 import ../rules/gardens { fern, plant, pond, saved_without_kinds, shed, small_garden, vine }
 import ../rules/network { Link, pair_of }
@@ -11,8 +12,7 @@ import ../rules/settings { Routine, ShareDays }
 with test_tabs
 
 test "the calendar has each change, and the batteries to buy" {
-  tab = open_small_garden()
-  open_view(tab, "Calendar")
+  tab = open_calendar()
 
   // Vine would be flat on Monday, April 12, and is then due every five weeks. Shed would be flat on
   // Friday, June 11, and is then due every thirteen.
@@ -29,20 +29,18 @@ test "the calendar has each change, and the batteries to buy" {
 }
 
 test "a flat battery is due today, and a double click ticks off just that round" {
-  tab = open_with(it => {
+  tab = open_calendar_with(it => {
     plant(edit it, "Moss", pond, percent: 0)
     plant(edit it, "Reed", pond, percent: 10)
   })
 
-  open_view(tab, "Calendar")
   expect tab.texts(css(".next-round p")) == ["Due today: Moss"]
   tab.double_click("Mark as changed today")
   expect tab.texts(css(".next-round p")) == ["Saturday, March 13, 2027: Reed"]
 }
 
 test "the next change moves to whichever weekday she chooses" {
-  tab = open_small_garden()
-  open_view(tab, "Calendar")
+  tab = open_calendar()
 
   // Vine would be flat on Monday, April 12, so April 5 is the last day that leaves a week.
   choices = [
@@ -62,14 +60,11 @@ test "the next change moves to whichever weekday she chooses" {
 
 // Moss and Sage are due today, and Reed on March 13.
 fn open_round_of_two() -> BrowserTab {
-  tab = open_with(it => {
+  open_calendar_with(it => {
     plant(edit it, "Moss", pond, percent: 0)
     plant(edit it, "Reed", pond, percent: 10)
     plant(edit it, "Sage", pond, mah: 220, percent: 1, battery: :cr2032)
   })
-
-  open_view(tab, "Calendar")
-  tab
 }
 
 test "marking a round renews every battery in it, and no other" {
@@ -88,8 +83,7 @@ test "marking a round renews every battery in it, and no other" {
 
 test "a round can be marked early, even if one of its batteries is still full" {
   // Moss would be flat on April 12, as Vine would.
-  tab = open_with(it => plant(edit it, "Moss", pond, percent: 20))
-  open_view(tab, "Calendar")
+  tab = open_calendar_with(it => plant(edit it, "Moss", pond, percent: 20))
   expect tab.texts(css(".next-round p")) == ["Saturday, April 3, 2027: Vine and Moss"]
   tab.click("Mark as changed today")
   expect tab.texts(css(".next-round p")) == ["Saturday, April 3, 2027: Vine"]
@@ -97,13 +91,12 @@ test "a round can be marked early, even if one of its batteries is still full" {
 
 test "the calendar runs to the last day of its twelfth month, and no further" {
   // Moss lasts 179 / 0.4898 days and Reed 180 / 0.491, so they're due on February 29 and March 1.
-  tab = open_with(it => {
+  tab = open_calendar_with(it => {
     it.routine = Routine { change_day: :whenever, spare_days: 1 }
     plant(edit it, "Moss", house, mah: 179)
     plant(edit it, "Reed", house, mah: 200, percent: 90)
   })
 
-  open_view(tab, "Calendar")
   expect tab.texts(css(".month:last-child .round:last-child :is(time, li)"))
     == ["Tue 29", "Moss 179 mAh"]
 
@@ -132,8 +125,7 @@ test "every battery of a round is in its month, the shopping list and the downlo
 }
 
 test "the download has an event for each round" {
-  tab = open_small_garden()
-  open_view(tab, "Calendar")
+  tab = open_calendar()
   tab.click("Download .ics")
   [file] = tab.downloads() else panic("one file is downloaded")
   lines = file.text().lines()
@@ -149,11 +141,10 @@ test "the download has an event for each round" {
 
 test "the printout says that a broken link has left a relay's changes out of it" {
   // While it forwards nothing, Shed needs none of its four batteries.
-  tab = open_with(it => {
+  tab = open_calendar_with(it => {
     expect it.set_link(vine, shed, Link { quality: 50, is_working: false })
   })
 
-  open_view(tab, "Calendar")
   tab.set_printing(true)
   expect tab.texts(css(".shopping")) == ["To buy: 5 × 200 mAh"]
   expect tab.has_text(css(".details"), "There's no working link for Vine.")
@@ -163,39 +154,33 @@ test "the calendar names just the sensors whose links are off or missing" {
   set_time_limit(120s)
   (switched_off, removed, names) =
     each((0, 2, "Shed and Fern"), (3, 1, "Vine and Pond"), (1, 1, "Vine"))
-  tab = open_with(it => {
+  tab = open_calendar_with(it => {
     (one, other) = (it.sensors[switched_off], it.sensors[removed])
     expect it.set_link(one.id, one.relay, Link { quality: 50, is_working: false })
     it.forget_link(pair_of(other.id, other.relay) else panic("no sensor is its own relay"))
   })
 
-  open_view(tab, "Calendar")
   expect tab.has_text(css(".details .alert"), "There's no working link for {names}.")
 }
 
 test "the printout has the whole year and no controls, and no warning about a spare link" {
-  tab = open_with(it => {
+  tab = open_calendar_with(it => {
     expect it.set_link(vine, pond, Link { quality: 50, is_working: false })
   })
 
-  open_view(tab, "Calendar")
   on_screen = tab.texts(css(".month, .shopping"))
   tab.set_printing(true)
   expect on_screen.size == 13 and tab.texts(css(".month, .shopping")) == on_screen
   expect tab.texts(css("button, select, input, .verdict, .alert")) == []
 }
 
-fn fit(tab: BrowserTab, name: Str, kind: Str, mah: Str, percent: Str) {
-  edit_sensor(tab, name)
-  tab.type("Battery", kind)
-  tab.type("Capacity (mAh)", mah)
-  tab.type("Charge today (%)", percent)
-  tab.click("Save")
+fn battery_fields(kind: Text, mah: Text, percent: Text) -> List<(Text, Text)> {
+  [("Battery", kind), ("Capacity (mAh)", mah), ("Charge today (%)", percent)]
 }
 
 test "lithium AAs are listed as an AA pair" {
   tab = open_small_garden()
-  fit(tab, "Vine", "AA pair", "3000", "5")
+  save_fields(tab, "Vine", battery_fields("AA pair", "3000", "5"))
   open_view(tab, "Calendar")
   expect tab.texts(css(".shopping")) == ["To buy: 4 × 400 mAh, 1 × AA pair (3,000 mAh)"]
 }
@@ -208,9 +193,9 @@ test "an old garden keeps its batteries' names, and new kinds outlast a reload a
     expect tab.texts(css(".sensor-card dd"))[0].starts_with("{battery}, flat by")
   }
 
-  fit(tab, "Vine", "AA pair", "3000", "5")
-  fit(tab, "Fern", "18650 cell", "3000", "1")
-  fit(tab, "Pond", "Other", "3000", "1")
+  save_fields(tab, "Vine", battery_fields("AA pair", "3000", "5"))
+  save_fields(tab, "Fern", battery_fields("18650 cell", "3000", "1"))
+  save_fields(tab, "Pond", battery_fields("Other", "3000", "1"))
   phone = open_tab("/", browser: "phone")
   open_copy(phone, save_copy(tab))
   for (it, reloads) in [(tab, false), (tab, true), (phone, false)] {
@@ -233,8 +218,7 @@ test "an old garden keeps its batteries' names, and new kinds outlast a reload a
 test "every event ends with the day of its own plan, whenever the garden was saved" {
   set_time_limit(120s)
   days_ahead = each(-52, 0, 366)
-  tab = open_with(it => it = small_garden(it.date_of(days_ahead)))
-  open_view(tab, "Calendar")
+  tab = open_calendar_with(it => it = small_garden(it.date_of(days_ahead)))
   for i, today in [`Mar 1\, 2027`, `Mar 2\, 2027`] {
     tab.click("Download .ics")
     lines = tab.downloads()[i].text().replace("\r\n ", "").lines().map(it => Text(it))
@@ -246,8 +230,7 @@ test "every event ends with the day of its own plan, whenever the garden was sav
 }
 
 test "sharing saves rounds, and the cost is beside the shopping list" {
-  tab = open_small_garden()
-  open_view(tab, "Calendar")
+  tab = open_calendar()
   expect tab.value("Days early to share a round") == "0"
   expect rounds(tab)[..4] == ["Apr 3 Vine", "May 8 Vine", "May 29 Shed", "Jun 12 Vine"]
   expect cost(tab) == "14 rounds and 14 batteries"
@@ -276,12 +259,11 @@ test "sharing saves rounds, and the cost is beside the shopping list" {
 }
 
 test "one round and one battery are in the singular" {
-  tab = open_with(it => {
+  tab = open_calendar_with(it => {
     expect it.remove(fern) and it.remove(vine) and it.remove(shed)
     plant(edit it, "Moss", house, mah: 1000, percent: 0)
   })
 
-  open_view(tab, "Calendar")
   expect cost(tab) == "1 round and 1 battery"
 }
 
@@ -298,7 +280,7 @@ test "marking a round on its day leaves a shared round as it was" {
 
 // The small garden with these charges in Shed and Vine, open at its calendar.
 fn open_with_charges(in_shed: Percent, in_vine: Percent, share_days: ShareDays) -> BrowserTab {
-  tab = open_with(it => {
+  open_calendar_with(it => {
     it.routine.share_days = share_days
     it.set_charges(it.date, [
       charge_at(400, in_shed),
@@ -307,9 +289,6 @@ fn open_with_charges(in_shed: Percent, in_vine: Percent, share_days: ShareDays) 
       charge_at(600, 100),
     ])
   })
-
-  open_view(tab, "Calendar")
-  tab
 }
 
 fn percents(tab: BrowserTab) -> List<Int> { saved_garden(tab).sensors[..2].map(it => it.percent()) }
@@ -364,8 +343,7 @@ fn alerts(tab: BrowserTab) -> List<Text> { tab.texts(css(".details .alert")) }
 
 test "the calendar warns of a relay that's off, on paper too, until it's on again" {
   tab = open_tab("/")
-  select_row(tab, "Tomato house")
-  tab.click("Switch off")
+  switch_off(tab, "Tomato house")
   open_view(tab, "Calendar")
   for is_printing in [true, false] {
     tab.set_printing(is_printing)
@@ -379,14 +357,10 @@ test "the calendar warns of a relay that's off, on paper too, until it's on agai
 }
 
 test "the warning about relays names no sensor that's off itself" {
-  tab = open_with(it => it.switch(fern, is_off: true))
-  open_view(tab, "Calendar")
+  tab = open_calendar_with(it => it.switch(fern, is_off: true))
   expect alerts(tab) == []
 
-  for (name, button) in [("Fern", "Switch on"), ("Shed", "Switch off"), ("Vine", "Switch off")] {
-    select_row(tab, name)
-    tab.click(button)
-  }
-
+  switch_on(tab, "Fern")
+  for name in ["Shed", "Vine"] { switch_off(tab, name) }
   expect alerts(tab) == [relay_warning("Fern")]
 }

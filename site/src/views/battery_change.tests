@@ -1,8 +1,8 @@
 import test_tabs { BrowserTab, css, open_tab, wait }
 import time { Date }
 import ../pages {
-  date_change, edit_sensor, headline, open_copy, open_january_garden, open_view, open_with,
-  save_copy, saved_garden, select_row,
+  date_change, headline, open_calendar_with, open_copy, open_january_garden, open_view, open_with,
+  save_copy, save_fields, saved_garden, select_row,
 }
 import ../rules/gardens { friday, plant, pond, small_garden }
 
@@ -121,11 +121,7 @@ test "Undo takes a dated change back, so that she can give an earlier day" {
 
 test "any other edit is the garden's last change, unless it changed nothing or is undone" {
   tab = open_january_garden()
-  for name in ["Pond", "Pool"] {
-    edit_sensor(tab, "Pond")
-    tab.type("Name", name)
-    tab.click("Save")
-  }
+  for name in ["Pond", "Pool"] { save_fields(tab, "Pond", [("Name", name)]) }
 
   date_change(tab, "Vine", "2027-02-06")
   expect refusal(tab) == "You can only give Mar 1, 2027, since the garden was last changed today."
@@ -143,12 +139,11 @@ test "a saved copy allows the same days as its garden" {
 
 test "a double click on a dated round changes no other battery" {
   // Shed can't feed a working Vine past February 20, so it's then due today.
-  tab = open_with(it => {
+  tab = open_calendar_with(it => {
     it = small_garden(friday)
     it.set_charges(friday, [200_000_000, 100_000_000, 1_000_000_000, 600_000_000])
   })
 
-  open_view(tab, "Calendar")
   expect tab.texts(css(".next-round p")) == ["Due today: Vine"]
   tab.type("Day of the change", "2027-01-30")
   tab.double_click("Mark as changed on Jan 30, 2027")

@@ -1,8 +1,9 @@
 import random
 import test_tabs { BrowserTab, css, open_tab }
 import ../pages {
-  edit_sensor, open_copy, open_garden, open_small_garden, open_view, open_with, save_unheard,
-  saved_garden, select_row, sensor_names,
+  add_sensor, begin_new_sensor, edit_sensor, open_copy, open_garden, open_small_garden, open_view,
+  open_with, remove_sensor, replace_garden, save_fields, save_unheard, saved_garden, select_row,
+  sensor_names,
 }
 import ../rules/gardens { fern, pond, saved_without_kinds }
 import ../rules/network { Link }
@@ -10,20 +11,12 @@ import ../rules/sensor { Id }
 
 with test_tabs
 
-fn remove_sensor(tab: BrowserTab, name: Str) {
-  edit_sensor(tab, name)
-  tab.click("Remove")
-}
-
 test "a link's form doesn't pass to a sensor that's added after its own is removed" {
   (tab, other) = (open_small_garden(), open_tab("/"))
   open_view(tab, "Links")
   tab.click("Edit House – Pond")
   remove_sensor(other, "Pond")
-  other.click("Add a sensor")
-  other.type("Name", "Moss")
-  other.type("Link quality (%)", "90")
-  other.click("Save")
+  add_sensor(other, "Moss")
   expect tab.texts(css("dialog h2")) == []
 }
 
@@ -66,18 +59,9 @@ test "a move's form says so if it would now make a loop" {
   select_row(tab, "Pond")
   tab.press("alt+shift+right")
   expect tab.texts(css("dialog :is(h2, .alert)")) == ["Move Pond under Shed"]
-  edit_sensor(other, "Shed")
-  other.type("Reports to", "Pond")
-  other.type("Link quality (%)", "90")
-  other.click("Save")
+  save_fields(other, "Shed", [("Reports to", "Pond"), ("Link quality (%)", "90")])
   expect tab.texts(css("dialog .alert"))
     == ["After a change in another tab, this would make a loop."]
-}
-
-fn replace_garden(tab: BrowserTab, command: Str) {
-  tab.click("Garden")
-  tab.click(command)
-  tab.click("Replace")
 }
 
 test "a form closes unsaved when another tab loads the example" {
@@ -94,9 +78,7 @@ test "a form stays open, and saves, when another tab only renames a sensor" {
   (tab, other) = (open_small_garden(), open_tab("/"))
   edit_sensor(tab, "Vine")
   tab.type("Minutes between readings", "5")
-  edit_sensor(other, "Pond")
-  other.type("Name", "Pool")
-  other.click("Save")
+  save_fields(other, "Pond", [("Name", "Pool")])
   for command in ["Undo", "Redo"] { other.click(command) }
   tab.click("Save")
   expect saved_garden(tab).sensors.map(it => "{it.name} {it.interval_minutes}")
@@ -178,14 +160,6 @@ fn wake(tab: BrowserTab, other: BrowserTab) {
   tab.show()
 }
 
-fn add_sensor(tab: BrowserTab, name: Str) {
-  tab.click("Add a sensor")
-  tab.type("Name", name)
-  tab.type("Reports to", "House")
-  tab.type("Link quality (%)", "90")
-  tab.click("Save")
-}
-
 fn swap_pond_for_well(tab: BrowserTab) {
   remove_sensor(tab, "Pond")
   add_sensor(tab, "Well")
@@ -235,9 +209,7 @@ test "a form stays open, and saves, if its sensor was only renamed while its tab
   tab = open_small_garden()
   other = open_unheard(tab)
   begin_edits(tab, "Pond")
-  edit_sensor(other, "Pond")
-  other.type("Name", "Well")
-  other.click("Save")
+  save_fields(other, "Pond", [("Name", "Well")])
   wake(tab, other)
   tab.click("Save")
   expect last_sensor(tab) == "Well, 5 minutes, 10%"
@@ -261,9 +233,7 @@ test "a new sensor needs its relay chosen again, if that was swapped while its t
   tab = open_small_garden()
   other = open_unheard(tab)
   select_row(tab, "Pond")
-  tab.click("Add a sensor")
-  tab.type("Name", "Sage")
-  tab.type("Link quality (%)", "70")
+  begin_new_sensor(tab, "Sage", quality: "70")
   swap_pond_for_well(other)
   wake(tab, other)
   tab.click("Save")

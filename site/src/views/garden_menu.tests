@@ -1,6 +1,6 @@
 import json
 import test_tabs { css, open_tab }
-import ../pages { headline, open_small_garden, open_stored, sensor_names }
+import ../pages { choose_from_menu, headline, open_small_garden, open_stored, sensor_names }
 import ../rules/gardens { friday, small_garden }
 
 with test_tabs
@@ -21,8 +21,7 @@ test "she leaves the example, and plants her first sensor" {
 test "her garden is replaced only if she agrees, and Undo brings it back" {
   tab = open_small_garden()
   for (answer, count) in [("Cancel", 4), ("Replace", 10)] {
-    tab.click("Garden")
-    tab.click("Load the example")
+    choose_from_menu(tab, "Load the example")
     tab.click(answer)
     expect sensor_names(tab).size == count
   }

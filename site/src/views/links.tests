@@ -1,5 +1,7 @@
 import test_tabs { css }
-import ../pages { cells, edit_sensor, headline, open_small_garden, open_view, open_with }
+import ../pages {
+  cells, edit_sensor, headline, open_small_garden, open_view, open_with, save_fields,
+}
 import ../rules/gardens { fern, pond }
 import ../rules/network { Link }
 
@@ -67,9 +69,7 @@ test "a link that's switched off keeps its quality, and stays off when its senso
   tab = open_small_garden()
   open_view(tab, "Links")
   tab.click("Shed – Vine works")
-  edit_sensor(tab, "Vine")
-  tab.type("Name", "Grape")
-  tab.click("Save")
+  save_fields(tab, "Vine", [("Name", "Grape")])
   expect headline(tab) == "Grape is silent"
   tab.click("Shed – Grape works")
   expect headline(tab) == "Grape dies first, on Apr 12, 2027"

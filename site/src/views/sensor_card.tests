@@ -1,7 +1,8 @@
 import test_tabs { BrowserTab, css, open_tab, wait }
 import ../pages {
-  cells, cost, date_change, edit_sensor, headline, open_copy, open_january_garden, open_old_garden,
-  open_small_garden, open_view, open_with, rounds, save_copy, saved_garden, select_row,
+  cells, cost, date_change, edit_sensor, headline, open_calendar_with, open_copy,
+  open_january_garden, open_old_garden, open_small_garden, open_view, open_with, rounds, save_copy,
+  save_fields, saved_garden, select_row, switch_off, switch_on,
 }
 import ../rules/gardens { fern, pond, saved_without_switches, shed, vine }
 
@@ -31,11 +32,6 @@ test "a change that she reports late is planned from the day that she made it" {
   tab = open_january_garden()
   date_change(tab, "Vine", "2027-02-06")
   expect headline(tab) == "Vine dies first, on Mar 20, 2027"
-}
-
-fn switch_off(tab: BrowserTab, name: Str) {
-  select_row(tab, name)
-  tab.click("Switch off")
 }
 
 fn names_off(tab: BrowserTab) -> List<Text> { tab.texts(css(".sensor.is-off b")) }
@@ -68,8 +64,7 @@ test "once it's switched on, it carries on with the charge that it has by then" 
   tab.close()
   wait(24h * 92)
   june = open_tab("/")
-  select_row(june, "Fern")
-  june.click("Switch on")
+  switch_on(june, "Fern")
   expect saved_garden(june).sensors[1..3].map(it => it.charge_nah) == [88_588_000, 994_940_000]
   expect headline(june) == "Vine dies first, on Jun 20, 2027"
   expect loss(june).starts_with("Readings from Fern vanish too.")
@@ -88,7 +83,7 @@ test "switching off takes effect today, whatever day is showing, and gives no da
 }
 
 test "a flat battery is no failure while its sensor is off" {
-  tab = open_with(it => {
+  tab = open_calendar_with(it => {
     it.set_charges(it.date, it.sensors.map(sensor => if sensor.id == pond {
       0
     } else {
@@ -96,7 +91,6 @@ test "a flat battery is no failure while its sensor is off" {
     }))
   })
 
-  open_view(tab, "Calendar")
   expect tab.texts(css(".verdict h2, .next-round p")) == ["Pond is silent", "Due today: Pond"]
   switch_off(tab, "Pond")
   expect headline(tab) == "Vine dies first, on Apr 12, 2027"
@@ -126,9 +120,7 @@ test "in the example, switching Compost heap off spares Cold frame and leaves th
 test "it stays off through a new name, a fresh battery, a reload and a copy" {
   tab = open_small_garden()
   switch_off(tab, "Fern")
-  edit_sensor(tab, "Fern")
-  tab.type("Name", "Moss")
-  tab.click("Save")
+  save_fields(tab, "Fern", [("Name", "Moss")])
   wait(25h)
   tab.click("Fresh battery today")
   expect names_off(tab) == ["Moss"] and tab.is_disabled("Fresh battery today")

@@ -1,6 +1,7 @@
 import test_tabs { css, open_tab, wait }
 import ../pages {
-  edit_sensor, headline, open_small_garden, open_with, saved_garden, select_row, sensor_names,
+  begin_new_sensor, edit_sensor, headline, open_small_garden, open_with, remove_sensor, save_fields,
+  saved_garden, select_row, sensor_names,
 }
 import ../rules/gardens { plant, pond }
 import ../rules/sensor { Sensor }
@@ -10,9 +11,7 @@ with test_tabs
 test "a new sensor goes under the selected one, counts at every hop, and is saved" {
   tab = open_small_garden()
   select_row(tab, "Fern")
-  tab.click("Add a sensor")
-  tab.type("Name", " Moss ")
-  tab.type("Link quality (%)", "10")
+  begin_new_sensor(tab, " Moss ", quality: "10")
   tab.type("Battery", "CR2032")
   tab.type("Charge today (%)", "50")
   tab.click("Save")
@@ -36,9 +35,7 @@ test "a form with a mistake in it isn't saved" {
     ("Charge today (%)", "101"),
   ]
   for (field, text) in mistakes {
-    edit_sensor(tab, "Vine")
-    tab.type(field, text)
-    tab.click("Save")
+    save_fields(tab, "Vine", [(field, text)])
     tab.click("Cancel")
     expect tab.is_disabled("Undo")
   }
@@ -91,9 +88,7 @@ test "an edit to the charge or to the capacity is saved" {
   tab = open_small_garden()
   edits = [("Charge today (%)", "50", "21"), ("Capacity (mAh)", "100", "11")]
   for (field, text, days) in edits {
-    edit_sensor(tab, "Vine")
-    tab.type(field, text)
-    tab.click("Save")
+    save_fields(tab, "Vine", [(field, text)])
     expect tab.texts(css(".countdown strong")) == [days]
   }
 }
@@ -124,9 +119,7 @@ test "the largest battery's share is exact too" {
     expect it.put(Sensor { ..it.sensors[3], capacity_mah: 1_000_000, charge_nah: 999_999_000_001 })
   })
 
-  edit_sensor(tab, "Pond")
-  tab.type("Capacity (mAh)", "999999")
-  tab.click("Save")
+  save_fields(tab, "Pond", [("Capacity (mAh)", "999999")])
   expect saved_garden(tab).sensor(pond)?.charge_nah == 999_998_000_001
 }
 
@@ -164,8 +157,7 @@ test "another tab's new battery doesn't bring up the notice about fitting" {
 
 test "removing a relay can be undone and redone" {
   tab = open_small_garden()
-  edit_sensor(tab, "Vine")
-  tab.click("Remove")
+  remove_sensor(tab, "Vine")
   expect headline(tab) == "Fern is silent"
   expect tab.is_visible("The sensors under Vine now report to Shed.")
   tab.press("ctrl+z")
@@ -176,12 +168,7 @@ test "removing a relay can be undone and redone" {
 
 test "two tabs that add a sensor at once both keep theirs" {
   tabs = [open_small_garden(), open_tab("/")]
-  for i, tab in tabs {
-    tab.click("Add a sensor")
-    tab.type("Name", "Bed {i}")
-    tab.type("Link quality (%)", "90")
-  }
-
+  for i, tab in tabs { begin_new_sensor(tab, "Bed {i}") }
   for tab in tabs { tab.click("Save") }
   expect sensor_names(tabs[0]) == ["Shed", "Vine", "Fern", "Pond", "Bed 0", "Bed 1"]
   expect tabs[0].is_disabled("Undo")
@@ -190,8 +177,7 @@ test "two tabs that add a sensor at once both keep theirs" {
 test "a form closes for good when another tab removes its sensor" {
   (tab, other) = (open_small_garden(), open_tab("/"))
   edit_sensor(tab, "Pond")
-  edit_sensor(other, "Pond")
-  other.click("Remove")
+  remove_sensor(other, "Pond")
   other.click("Undo")
   expect sensor_names(tab).has("Pond") and tab.count(css("dialog")) == 0
 }
@@ -199,9 +185,7 @@ test "a form closes for good when another tab removes its sensor" {
 test "two tabs that edit different things about a sensor both keep theirs" {
   (tab, other) = (open_small_garden(), open_tab("/"))
   edit_sensor(tab, "Vine")
-  edit_sensor(other, "Vine")
-  other.type("Capacity (mAh)", "100")
-  other.click("Save")
+  save_fields(other, "Vine", [("Capacity (mAh)", "100")])
   tab.type("Name", "Grape")
   tab.click("Save")
   expect headline(tab) == "Grape dies first, on Mar 22, 2027"

@@ -1,5 +1,5 @@
 import test_tabs { BrowserTab, css }
-import ../pages { headline, open_view, open_with, select_row }
+import ../pages { headline, open_view, open_with, switch_off }
 import ../rules/gardens { fern, plant, pond, shed, vine }
 import ../rules/network { Link }
 
@@ -72,7 +72,6 @@ test "if a relay that's off is why no move helps, the advice is about that" {
 
 test "a tie behind a relay that's off gets that advice too" {
   tab = test_tabs.open_tab("/")
-  select_row(tab, "Tomato house")
-  tab.click("Switch off")
+  switch_off(tab, "Tomato house")
   expect tab.texts(css(".no-moves")) == ["{tie} {relay_advice}"]
 }

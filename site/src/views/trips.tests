@@ -1,19 +1,14 @@
 import test_tabs { BrowserTab, css, open_tab, wait }
 import ../pages {
-  add_trip, cost, date_change, edit_sensor, headline, open_copy, open_old_garden, open_small_garden,
-  open_view, open_with, rounds, save_copy, save_unheard, saved_garden, share,
+  add_trip, cost, date_change, headline, open_calendar, open_calendar_with, open_copy,
+  open_old_garden, open_view, open_with, replace_garden, rounds, save_copy, save_fields,
+  save_unheard, saved_garden, share,
 }
 import ../rules/gardens { fern, plant, pond, saved_without_trips, shed, trip, vine }
 import ../rules/network { Link, Pair }
 import ../rules/sensor { house }
 
 with test_tabs
-
-fn open_calendar() -> BrowserTab {
-  tab = open_small_garden()
-  open_view(tab, "Calendar")
-  tab
-}
 
 fn trips(tab: BrowserTab) -> List<Text> { tab.texts(css(".trips span")) }
 
@@ -138,7 +133,7 @@ test "trips and sharing are undone, saved, copied and replaced with the garden" 
     expect rounds(it) == eight
   }
 
-  for command in ["Garden", "Load the example", "Replace"] { tab.click(command) }
+  replace_garden(tab, "Load the example")
   expect trips(tab) == [] and cost(tab) == "11 rounds and 15 batteries"
 }
 
@@ -165,12 +160,6 @@ test "two tabs that add trips at once lose neither" {
   expect trips(other) == ["Away on Jun 1, 2027", "Away on Jun 5, 2027", "Away on Jun 9, 2027"]
 }
 
-fn edit_vine(tab: BrowserTab, field: Str, value: Str) {
-  edit_sensor(tab, "Vine")
-  tab.type(field, value)
-  tab.click("Save")
-}
-
 test "two trips that touch get one warning, on paper too, with the least capacity that would last" {
   set_time_limit(120s)
   tab = open_calendar()
@@ -193,17 +182,17 @@ test "two trips that touch get one warning, on paper too, with the least capacit
     .filter_map(it => it.strip_prefix("DTSTART;VALUE=DATE:").map(day => Text(day)))
   expect days.size == 12 and days[4..6] == ["20270630", "20270901"]
 
-  edit_vine(tab, "Capacity (mAh)", "303")
+  save_fields(tab, "Vine", [("Capacity (mAh)", "303")])
   expect warnings(tab) == [
     "Vine won't last your trip: flat by Sep 1, 2027, cutting off Fern. It needs at least 304 mAh.",
   ]
-  edit_vine(tab, "Capacity (mAh)", "304")
+  save_fields(tab, "Vine", [("Capacity (mAh)", "304")])
   expect warnings(tab) == []
 }
 
 test "a battery that won't last is changed on the eve, and the warning stays once it's marked" {
   tab = open_calendar()
-  edit_vine(tab, "Charge today (%)", "90")
+  save_fields(tab, "Vine", [("Charge today (%)", "90")])
   add_trip(tab, "2027-03-02", "2027-04-20")
   warning =
     "Vine won't last your trip: flat by Apr 12, 2027, cutting off Fern. It needs at least 246 mAh."
@@ -214,12 +203,11 @@ test "a battery that won't last is changed on the eve, and the warning stays onc
 }
 
 test "a warning names every sensor below, if any, even when she's away for the whole calendar" {
-  tab = open_with(it => {
+  tab = open_calendar_with(it => {
     plant(edit it, "Moss", pond, percent: 0)
     it.trips = Set.of([trip(it.date, -1, 200), trip(it.date, 100, 400)])
   })
 
-  open_view(tab, "Calendar")
   expect rounds(tab) == [] and tab.count(css(".next-round")) == 0
   expect warnings(tab)[0]
     == "Shed won't last your trip: flat by Jun 11, 2027, cutting off Vine and Fern."
@@ -252,8 +240,7 @@ test "a trip, its warning and the tick boxes fit a phone, even with a very long 
 }
 
 test "a sensor that's off is in no round and no warning" {
-  tab = open_with(it => it.switch(fern, is_off: true))
-  open_view(tab, "Calendar")
+  tab = open_calendar_with(it => it.switch(fern, is_off: true))
   add_trip(tab, "2027-03-02", "2027-09-30")
   expect rounds(tab) == ["Oct 1 Vine", "Dec 4 Shed"]
   expect warnings(tab)
@@ -261,14 +248,13 @@ test "a sensor that's off is in no round and no warning" {
 }
 
 test "a sensor behind a relay that's off still gets batteries, and the relay isn't warned of" {
-  tab = open_with(it => {
+  tab = open_calendar_with(it => {
     it.set_charges(it.date, [1_000_000, 0, 0, 600_000_000])
     it.forget_link(Pair { low: shed, high: vine })
     it.switch(vine, is_off: true)
     it.trips.add(trip(it.date, 0, 9))
   })
 
-  open_view(tab, "Calendar")
   expect rounds(tab) == ["Mar 11 Shed, Fern"]
   expect tab.texts(css(".details .alert")) == [
     "A relay that's switched off cuts off Fern. "
@@ -282,23 +268,21 @@ test "a warning doesn't list a sensor that's silenced further up" {
   set_time_limit(120s)
   (is_off, is_working, losses) =
     each((true, true, ""), (false, false, ""), (false, true, ", cutting off Fern"))
-  tab = open_with(it => {
+  tab = open_calendar_with(it => {
     it.switch(shed, is_off: is_off)
     expect it.set_link(house, shed, Link { quality: 80, is_working })
   })
 
-  open_view(tab, "Calendar")
   add_trip(tab, "2027-07-01", "2027-08-31")
   expect warnings(tab)
     == ["Vine won't last your trip: flat by Aug 11, 2027{losses}. It needs at least 304 mAh."]
 }
 
 test "a warning doesn't list a sensor whose own link isn't working" {
-  tab = open_with(it => {
+  tab = open_calendar_with(it => {
     expect it.set_link(vine, fern, Link { quality: 100, is_working: false })
   })
 
-  open_view(tab, "Calendar")
   add_trip(tab, "2027-03-02", "2027-12-31")
   expect warnings(tab) == [
     "Shed won't last your trip: flat by Dec 12, 2027, cutting off Vine. It needs at least 430 mAh.",
