@@ -140,8 +140,8 @@ pub fn date_change(tab: BrowserTab, name: Str, day: Str) {
 
 pub fn open_view(tab: BrowserTab, label: Str) { tab.click(role(:tab, label)) }
 
-// The calendar's rounds, such as "May 8 Shed, Vine".
-pub fn rounds(tab: BrowserTab) -> List<Text> {
+// The calendar's rounds, such as "May 8 Shed, Vine", or with their batteries, "Apr 3 Vine 200 mAh".
+pub fn rounds(tab: BrowserTab, with_batteries: Bool = false) -> List<Text> {
   var listed = List<Text>(), month = "", separator = ""
   batteries = tab.texts(css(".round small"))
   var seen = 0
@@ -154,7 +154,7 @@ pub fn rounds(tab: BrowserTab) -> List<Text> {
       separator = " "
     } else {
       name = line.strip_suffix(" {batteries[seen]}") else panic("a name comes before its battery")
-      listed[listed.size - 1] += separator + name
+      listed[listed.size - 1] += separator + if with_batteries { line } else { name }
       (separator, seen) = (", ", seen + 1)
     }
   }

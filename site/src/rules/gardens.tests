@@ -106,6 +106,19 @@ pub fn trip(start: Date, first: Int, last: Int) -> Trip {
   }
 }
 
+// The small garden on March 1, with a trip whose days are counted from then.
+pub fn away(first: Int, last: Int) -> Network {
+  var network = small_garden(march_1)
+  network.trips.add(trip(march_1, first, last))
+  network
+}
+
+// Whether a trip covers a day. The models use this, so it calls none of the trips' own code.
+pub fn is_out(network: Network, day: Int) -> Bool {
+  date = network.date_of(day)
+  network.trips.any(it => it.first <= date <= it.last)
+}
+
 // Adds some trips in the coming months. They often touch, or have one day between them, and the
 // first may have begun or be over.
 pub fn add_trips(edit network: Network, number: u32) {

@@ -2,7 +2,7 @@ import time
 import zone
 import ./forecast { aged_to }
 import ./gardens {
-  Seeds, add_trips, friday, grow, march_1, plant, small_garden, switch_some_off, trip,
+  Seeds, add_trips, away, friday, grow, is_out, march_1, plant, small_garden, switch_some_off, trip,
 }
 import ./sensor { Percent, house }
 import ./settings { ChangeDay, Radio }
@@ -79,11 +79,6 @@ fn days_to_wait(network: Network, left: Int, life: Int) -> Int {
   while 2 * (left - day) > life { day += 1 }
 
   day
-}
-
-fn is_out(network: Network, day: Int) -> Bool {
-  date = network.date_of(day)
-  network.trips.any(it => it.first <= date <= it.last)
 }
 
 // The same wait, once it has been moved out of any trip. She's at home today.
@@ -224,13 +219,6 @@ test "a battery may join a round from beyond the calendar's end" {
   var network = small_garden(march_1)
   network.routine.share_days = 21
   expect summary(network, 69) == ["2027-04-03 Vine", "2027-05-08 Shed Vine"]
-}
-
-// The small garden on March 1, with a trip whose days are counted from then.
-fn away(first: Int, last: Int) -> Network {
-  var network = small_garden(march_1)
-  network.trips.add(trip(march_1, first, last))
-  network
 }
 
 test "a change on a day away moves to the eve, unless the battery is over half full and will last" {

@@ -1,4 +1,6 @@
-import ./gardens { Seeds, add_trips, grow, march_1, small_garden, switch_some_off, trip, vine }
+import ./gardens {
+  Seeds, add_trips, away, grow, is_out, march_1, small_garden, switch_some_off, trip, vine,
+}
 import ./schedule { plan_rounds }
 import ./sensor { Capacity }
 import ./settings { Routine }
@@ -7,12 +9,6 @@ import ./tree { Tree }
 
 fn summary(network: Network, days: Size = 366) -> List<(Text, Int, Int?)> {
   find_shortfalls(network, days).map(it => (Text(it.sensor.name), it.flat_day, it.least_mah))
-}
-
-fn away(first: Int, last: Int) -> Network {
-  var network = small_garden(march_1)
-  network.trips.add(trip(march_1, first, last))
-  network
 }
 
 test "a battery lasts only if it has charge on the morning that she's back" {
@@ -42,10 +38,6 @@ test "no capacity is given for trips so long that any battery would leak away" {
   var network = small_garden(march_1)
   network.trips = Set.of(List.filled_by(50, i => trip(march_1, 1 + 365 * i, 365 * (i + 1))))
   expect summary(network).map(it => it.2) == [none, none, none, none]
-}
-
-fn is_out(network: Network, day: Int) -> Bool {
-  network.trips.any(it => it.first <= network.date_of(day) <= it.last)
 }
 
 fn drains(network: Network) -> List<Int> {

@@ -2,7 +2,7 @@ import test_tabs { BrowserTab, css, open_tab, wait }
 import time { Date }
 import ../pages {
   date_change, headline, open_calendar_with, open_copy, open_january_garden, open_view, open_with,
-  save_copy, save_fields, saved_garden, select_row,
+  rounds, save_copy, save_fields, saved_garden, select_row,
 }
 import ../rules/gardens { friday, plant, pond, small_garden }
 
@@ -13,17 +13,7 @@ fn outlook(tab: BrowserTab) -> List<Text> {
   open_view(tab, "Forecast")
   charges = tab.texts(css(".bud .percent"))
   open_view(tab, "Calendar")
-  months = tab.texts(css(".month:has(.round) :is(h3, .round)"))
-  var rounds = List<Text>(), month = ""
-  for line in months {
-    if line.ends_with("2027") or line.ends_with("2028") {
-      month = line.first_bytes(3)
-    } else {
-      rounds.push("{month} {line[4..]}")
-    }
-  }
-
-  charges[..2] + rounds[..3]
+  charges[..2] + rounds(tab, with_batteries: true)[..3]
 }
 
 const after_february_6: List<Text> = [
@@ -86,7 +76,7 @@ test "she enters two walks, oldest first, and is told which days are left" {
     "45%",
     "Mar 13 Vine 200 mAh",
     "Apr 17 Vine 200 mAh",
-    "May 22 Shed 400 mAh Vine 200 mAh",
+    "May 22 Shed 400 mAh, Vine 200 mAh",
   ]
 
   before = saved_garden(tab)
