@@ -1,5 +1,7 @@
 import test_tabs { BrowserTab, css, open_blank_tab, open_tab, wait }
-import ./pages { cells, headline, open_garden, open_small_garden, open_view, open_with, select_row }
+import ./pages {
+  alerts, cells, cost, headline, open_garden, open_small_garden, open_view, open_with, select_row,
+}
 import ./rules/gardens { fern, grow, plant, pond, route, shed, small_garden, switch_some_off }
 import ./rules/network { Link }
 import ./rules/sensor { house }
@@ -9,6 +11,18 @@ with test_tabs
 test "a first visit shows the example garden" {
   // The shed has 2,040 mAh, and uses 744 / 0.7 × 20 + 648 × 8 + 960 + 132 µAh a day.
   expect headline(open_tab("/")) == "Potting shed dies first, on May 15, 2027"
+}
+
+test "taking the example's best move changes its headline and its calendar" {
+  tab = open_tab("/")
+  expect tab.texts(css(".countdown, .move:first-child :is(strong, p:first-child)"))
+    == ["75 days to go", "+43 days", "Tomato house under Porch"]
+  tab.click("Move Tomato house under Porch")
+  expect tab.texts(css(".countdown")) == ["118 days to go"]
+  expect headline(tab) == "Tomato house dies first, on Jun 27, 2027"
+  open_view(tab, "Calendar")
+  expect tab.texts(css(".next-round p")) == ["Saturday, June 19, 2027: Porch and Tomato house"]
+  expect cost(tab) == "9 rounds and 12 batteries"
 }
 
 test "the countdown follows the days, and the date stays put" {
@@ -137,8 +151,7 @@ test "whatever silence no battery can end, the printout warns of it, and the adv
   is_any_silent = tab.texts(css(".fate span")).has("Already")
   open_view(tab, "Calendar")
   tab.set_printing(true)
-  warnings = tab.texts(css(".details .alert"))
-    .map(it => it.cut('.').0.replace(", and ", ", ").replace(" and ", ", "))
+  warnings = alerts(tab).map(it => it.cut('.').0.replace(", and ", ", ").replace(" and ", ", "))
   expect warnings.is_empty() == not is_any_silent
   expect warnings
     == [("There's no working link for", unlinked), ("A relay that's switched off cuts off", behind)]

@@ -85,6 +85,9 @@ pub fn open_copy(tab: BrowserTab, file: [u8]) {
 
 pub fn headline(tab: BrowserTab) -> Text { tab.texts(css(".verdict h2")).join("") }
 
+// The sentences under the headline.
+pub fn loss(tab: BrowserTab) -> Text { tab.texts(css(".loss")).join("") }
+
 pub fn sensor_names(tab: BrowserTab) -> List<Text> { tab.texts(css(".who b")) }
 
 pub fn select_row(tab: BrowserTab, name: Str) { tab.click(css(".who b", text: name)) }
@@ -163,6 +166,9 @@ pub fn rounds(tab: BrowserTab, with_batteries: Bool = false) -> List<Text> {
 }
 
 pub fn cost(tab: BrowserTab) -> Text { tab.texts(css(".cost")).join("") }
+
+// The calendar's warnings, of every kind.
+pub fn alerts(tab: BrowserTab) -> List<Text> { tab.texts(css(".details .alert")) }
 
 pub fn share(tab: BrowserTab, days: Str) {
   tab.type("Days early to share a round", days)

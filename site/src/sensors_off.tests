@@ -1,7 +1,7 @@
 // Switching sensors off and on, as the whole page shows it.
 import test_tabs { BrowserTab, css, open_tab, wait }
 import ./pages {
-  cells, cost, edit_sensor, headline, open_calendar_with, open_copy, open_january_garden,
+  cells, cost, edit_sensor, headline, loss, open_calendar_with, open_copy, open_january_garden,
   open_old_garden, open_small_garden, open_view, open_with, rounds, save_copy, save_fields,
   saved_garden, switch_off, switch_on,
 }
@@ -10,8 +10,6 @@ import ./rules/gardens { fern, pond, saved_without_switches, shed, vine }
 with test_tabs
 
 fn names_off(tab: BrowserTab) -> List<Text> { tab.texts(css(".sensor.is-off b")) }
-
-fn loss(tab: BrowserTab) -> Text { tab.texts(css(".loss")).join("") }
 
 test "a sensor that she switches off is left out everywhere, until she switches it on" {
   tab = open_small_garden()

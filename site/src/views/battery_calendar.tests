@@ -1,8 +1,8 @@
 import test_tabs { BrowserTab, css, open_tab, role, wait }
 import ../pages {
-  cost, edit_sensor, headline, open_calendar, open_calendar_with, open_copy, open_old_garden,
-  open_small_garden, open_view, open_with, rounds, save_copy, save_fields, saved_garden, select_row,
-  share, switch_off, switch_on,
+  add_trip, alerts, cost, edit_sensor, headline, open_calendar, open_calendar_with, open_copy,
+  open_old_garden, open_small_garden, open_view, open_with, rounds, save_copy, save_fields,
+  saved_garden, select_row, share, switch_off, switch_on,
 }
 import ../rules/gardens { fern, plant, pond, saved_without_kinds, shed, small_garden, vine }
 import ../rules/network { Link, pair_of }
@@ -339,8 +339,6 @@ fn relay_warning(names: Str) -> Text {
     + "Once that changes, some batteries may be due sooner than this calendar says."
 }
 
-fn alerts(tab: BrowserTab) -> List<Text> { tab.texts(css(".details .alert")) }
-
 test "the calendar warns of a relay that's off, on paper too, until it's on again" {
   tab = open_tab("/")
   switch_off(tab, "Tomato house")
@@ -363,4 +361,33 @@ test "the warning about relays names no sensor that's off itself" {
   switch_on(tab, "Fern")
   for name in ["Shed", "Vine"] { switch_off(tab, name) }
   expect alerts(tab) == [relay_warning("Fern")]
+}
+
+test "the warnings of links, relays and trips come in that order, on screen and on paper" {
+  tab = open_calendar_with(it => {
+    it.switch(shed, is_off: true)
+    expect it.set_link(shed, vine, Link { quality: 50, is_working: false })
+  })
+
+  add_trip(tab, "2027-07-01", "2027-09-30")
+  expect tab.texts(css(".fate small"))[0] == "no working link"
+  for is_printing in [false, true] {
+    tab.set_printing(is_printing)
+    expect alerts(tab) == [
+      "There's no working link for Vine. "
+        + "Once that's mended, some batteries may be due sooner than this calendar says.",
+      relay_warning("Vine and Fern"),
+      "Vine won't last your trip: flat by Sep 8, 2027. It needs at least 270 mAh.",
+    ]
+  }
+}
+
+test "with nothing to change it says so, and has its months but nothing to buy or download" {
+  tab = open_calendar_with(it => {
+    for id in [fern, vine, shed] { expect it.remove(id) }
+  })
+
+  expect tab.texts(css(".next-round")) == ["No battery needs changing in these twelve months."]
+  expect tab.count(css(".month")) == 12 and tab.count(css(".shopping, .cost")) == 0
+  expect tab.is_disabled("Download .ics")
 }

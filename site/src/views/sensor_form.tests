@@ -45,6 +45,15 @@ test "a form with a mistake in it isn't saved" {
   expect tab.texts(css("dialog .alert")) == ["That name is already in use."]
 }
 
+test "a name of only spaces is refused, with a message once she presses Save" {
+  tab = open_small_garden()
+  begin_new_sensor(tab, "  ")
+  expect tab.texts(css("dialog .alert")) == []
+  tab.click("Save")
+  expect tab.texts(css("dialog .alert")) == ["Give the sensor a name."]
+  expect saved_garden(tab).sensors.size == 4
+}
+
 test "the link's fields follow the relay, which can't be in the sensor's own branch" {
   tab = open_small_garden()
   edit_sensor(tab, "Vine")

@@ -1,8 +1,8 @@
 import test_tabs { css }
-import ../pages { open_small_garden, open_with }
+import ../pages { headline, open_small_garden, open_with }
 import ../rules/gardens { shed }
 import ../rules/network { Link }
-import ../rules/sensor { house }
+import ../rules/sensor { Sensor, house }
 
 with test_tabs
 
@@ -40,6 +40,19 @@ test "a link that isn't working is blamed for every sensor behind it" {
   expect tab.texts(css(".losses li:first-child > *"))
     == ["Already", "Shed has no working link, cutting off Vine and Fern", "−216 a day"]
   expect tab.texts(css(".who small")) == ["Cut off", "Cut off", "Cut off", "12 a day"]
+}
+
+test "two faults on one route that both begin today are each a loss of their own" {
+  tab = open_with(it => {
+    expect it.put(Sensor { ..it.sensors[1], charge_nah: 0 })
+    expect it.set_link(house, shed, Link { quality: 80, is_working: false })
+  })
+
+  expect headline(tab) == "Shed and Vine are silent"
+  expect tab.texts(css(".losses li > *"))[..6] == [
+    "Already", "Shed has no working link", "−24 a day",
+    "Already", "Vine dies, cutting off Fern", "−192 a day",
+  ]
 }
 
 test "looking less far ahead spreads out the first months, until she goes past them" {

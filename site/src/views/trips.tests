@@ -1,8 +1,8 @@
 import test_tabs { BrowserTab, css, open_tab, wait }
 import ../pages {
-  add_trip, cost, date_change, headline, open_calendar, open_calendar_with, open_copy,
+  add_trip, alerts, cost, date_change, headline, open_calendar, open_calendar_with, open_copy,
   open_old_garden, open_view, open_with, replace_garden, rounds, save_copy, save_fields,
-  save_unheard, saved_garden, share,
+  save_unheard, saved_garden, select_row, share,
 }
 import ../rules/gardens { fern, plant, pond, saved_without_trips, shed, trip, vine }
 import ../rules/network { Link, Pair }
@@ -256,7 +256,7 @@ test "a sensor behind a relay that's off still gets batteries, and the relay isn
   })
 
   expect rounds(tab) == ["Mar 11 Shed, Fern"]
-  expect tab.texts(css(".details .alert")) == [
+  expect alerts(tab) == [
     "A relay that's switched off cuts off Fern. "
       + "Once that changes, some batteries may be due sooner than this calendar says.",
     "Shed won't last your trip: flat by Mar 3, 2027.",
@@ -288,4 +288,16 @@ test "a warning doesn't list a sensor whose own link isn't working" {
     "Shed won't last your trip: flat by Dec 12, 2027, cutting off Vine. It needs at least 430 mAh.",
     "Vine won't last your trip: flat by Aug 14, 2027. It needs at least 374 mAh.",
   ]
+}
+
+test "a card lists a sensor's whole branch, but its warning only those that it would cut off" {
+  tab = open_calendar_with(it => it.switch(fern, is_off: true))
+  add_trip(tab, "2027-03-02", "2027-12-31")
+  for (name, relays_for) in [("Shed", "Vine and Fern"), ("Pond", "No other sensor")] {
+    select_row(tab, name)
+    expect tab.texts(css(".sensor-card dd"))[2] == relays_for
+  }
+
+  expect warnings(tab)[0]
+    == "Shed won't last your trip: flat by Dec 12, 2027, cutting off Vine. It needs at least 430 mAh."
 }
