@@ -41,6 +41,23 @@ pub fn Tree.is_relay_off(self, position: Size) -> Bool {
   @nodes[position].relay is some(relay) and @nodes[relay].sensor.is_off
 }
 
+// The positions of the sensors that are on, and have no working link to their relay.
+pub fn Tree.unlinked(self) -> List<Size> {
+  claim every i, node in @nodes {
+    result.has(i) == (not node.sensor.is_off and node.quality is none)
+  }
+
+  claim every it in result { it < @nodes.size }
+  claim every k in 1..result.size { result[k - 1] < result[k] }
+
+  var found = List<Size>()
+  for i, node in @nodes {
+    if node.quality is none and not node.sensor.is_off { found.push(i) }
+  }
+
+  found
+}
+
 // The positions of the sensors that are on, and have a relay that's off anywhere above them.
 pub fn Tree.behind_relays_off(self) -> List<Size> {
   claim every i, node in @nodes {

@@ -8,8 +8,9 @@ import ../rules/icalendar { DayEvent }
 import ../rules/schedule { Round, battery_count, plan_rounds, plan_without_sharing, shopping_list }
 import ../rules/sensor { Id }
 import ../rules/settings { ChangeDay }
-import ../rules/shortfalls { Shortfall, find_shortfalls }
+import ../rules/shortfalls { find_shortfalls }
 import ./battery_change { BatteryChange }
+import ./calendar_warnings { CalendarWarnings }
 import ./trips { Trips }
 import ./words
 
@@ -32,14 +33,12 @@ pub view BatteryCalendar() {
     </p>
   </div>
   <Trips/>
-  <LinkWarning/>
-  <RelayWarning/>
-  for i, it in @shortfalls key i { <p class="alert warning shortfall">{warning(it)}</p> }
+  <CalendarWarnings shortfalls={@shortfalls}/>
   if @rounds.first() is some(next) {
     // Her day and ticks for one round aren't kept for the next, even if it reads the same, or for
     // another garden's.
     <NextRound
-      key="{garden.network.id} {@times_marked} {next.date} {names(next)}"
+      key="{garden.network.id} {@times_marked} {next.date} {words.names(next.sensors)}"
       round={next}
       on.mark={@times_marked += 1}
     />
@@ -65,14 +64,12 @@ fn download(rounds: [Round]) {
   planned = "Planned on {locale.date(garden.today)}"
   events = rounds.map(round => DayEvent {
     date: round.date,
-    summary: "Change batteries: {names(round)}",
+    summary: "Change batteries: {words.names(round.sensors)}",
     description: round.sensors.map(it => "{it.name}: {words.battery(it)}\n").join("") + planned,
   })
 
   Files.download(File([icalendar.write(events, garden.network.date)], "battery-changes.ics"))
 }
-
-fn names(round: Round) -> Text { locale.list(round.sensors.map(sensor => Text(sensor.name))) }
 
 view RoutineFields() {
   routine = garden.network.routine
@@ -122,44 +119,6 @@ view Shopping(rounds: [Round], days: Size) {
   </div>
 }
 
-view LinkWarning() {
-  unlinked = garden.tree.nodes
-    .filter(it => it.quality is none and not it.sensor.is_off)
-    .map(it => Text(it.sensor.name))
-
-  if unlinked.is_empty() { return }
-
-  <p class="alert warning">
-    "There's no working link for {locale.list(unlinked)}. "
-    "Once that's mended, some batteries may be due sooner than this calendar says."
-  </p>
-}
-
-view RelayWarning() {
-  cut_off = garden.tree.behind_relays_off().map(i => Text(garden.tree.nodes[i].sensor.name))
-
-  if cut_off.is_empty() { return }
-
-  <p class="alert warning">
-    "A relay that's switched off cuts off {locale.list(cut_off)}. "
-    "Once that changes, some batteries may be due sooner than this calendar says."
-  </p>
-}
-
-fn warning(shortfall: Shortfall) -> Text {
-  (network, sensor) = (garden.network, shortfall.sensor)
-  when = if shortfall.flat_day == 0 {
-    "already flat"
-  } else {
-    "flat by {words.date(shortfall.flat_day)}"
-  }
-
-  below = network.dependents(sensor.id).map(id => network.name(id))
-  losses = if below.is_empty() { "" } else { ", cutting off {locale.list(below)}" }
-  advice = shortfall.least_mah.map(it => " It needs at least {it.with_commas()} mAh.") else ""
-  "{sensor.name} won't last your trip: {when}{losses}.{advice}"
-}
-
 view NextRound(round: Round, on.mark) {
   var unticked = Set<Id>()
 
@@ -170,7 +129,7 @@ view NextRound(round: Round, on.mark) {
   }
 
   <div class="next-round">
-    <p><b>"{when}: "</b> {names(round)}</p>
+    <p><b>"{when}: "</b> {words.names(round.sensors)}</p>
     <div class="ticks" role="group" aria-label="Batteries to mark">
       for sensor in round.sensors {
         <label>

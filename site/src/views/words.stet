@@ -1,7 +1,9 @@
-// How dates and amounts are written, wherever they show.
+// How names, dates and amounts are written, wherever they show.
 import locale
 import ../garden
 import ../rules/sensor { Sensor, parts_per_message }
+
+pub fn names(sensors: [Sensor]) -> Text { locale.list(sensors.map(it => Text(it.name))) }
 
 pub fn date(day: Int) -> Text { locale.date(garden.network.date_of(day)) }
 
