@@ -2,7 +2,7 @@
 import json
 import test_tabs { BrowserTab, css, open_blank_tab, open_tab, role }
 import time
-import ./rules/gardens { friday, small_garden }
+import ./rules/gardens { friday, plant, pond, small_garden }
 import ./rules/network { Network }
 
 // This is written out apart from the page's own, since changing that would lose her garden.
@@ -60,6 +60,15 @@ pub fn open_calendar_with(prepare: fn(edit Network)) -> BrowserTab {
 
 pub fn open_calendar() -> BrowserTab {
   open_calendar_with(_ => {})
+}
+
+// In this calendar, Moss and Sage are due today, and Reed on March 13.
+pub fn open_round_of_two() -> BrowserTab {
+  open_calendar_with(it => {
+    plant(edit it, "Moss", pond, percent: 0)
+    plant(edit it, "Reed", pond, percent: 10)
+    plant(edit it, "Sage", pond, mah: 220, percent: 1, battery: :cr2032)
+  })
 }
 
 pub fn choose_from_menu(tab: BrowserTab, command: Str) {

@@ -1,13 +1,13 @@
-import test_tabs { BrowserTab, css, open_tab, role, wait }
+import test_tabs { css, open_tab }
 import ../pages {
-  cost, edit_sensor, headline, open_calendar, open_calendar_with, open_copy, open_old_garden,
-  open_small_garden, open_view, open_with, rounds, save_copy, save_fields, saved_garden, select_row,
-  share,
+  cost, edit_sensor, open_calendar, open_calendar_with, open_copy, open_old_garden,
+  open_round_of_two, open_small_garden, open_view, rounds, save_copy, save_fields, saved_garden,
+  select_row, share,
 }
-import ../rules/gardens { fern, plant, pond, saved_without_kinds, shed, small_garden, vine }
+import ../rules/gardens { fern, plant, pond, saved_without_kinds, shed, vine }
 import ../rules/network { Link }
-import ../rules/sensor { Percent, charge_at, house }
-import ../rules/settings { Routine, ShareDays }
+import ../rules/sensor { house }
+import ../rules/settings { Routine }
 
 with test_tabs
 
@@ -28,17 +28,6 @@ test "the calendar has each change, and the batteries to buy" {
   expect tab.texts(css(".next-round p")) == ["Friday, April 9, 2027: Vine"]
 }
 
-test "a flat battery is due today, and a double click ticks off just that round" {
-  tab = open_calendar_with(it => {
-    plant(edit it, "Moss", pond, percent: 0)
-    plant(edit it, "Reed", pond, percent: 10)
-  })
-
-  expect tab.texts(css(".next-round p")) == ["Due today: Moss"]
-  tab.double_click("Mark as changed today")
-  expect tab.texts(css(".next-round p")) == ["Saturday, March 13, 2027: Reed"]
-}
-
 test "the next change moves to whichever weekday she chooses" {
   tab = open_calendar()
 
@@ -56,37 +45,6 @@ test "the next change moves to whichever weekday she chooses" {
     tab.type("Change batteries on", choice)
     expect tab.texts(css(".next-round p")) == ["{date}, 2027: Vine"]
   }
-}
-
-// Moss and Sage are due today, and Reed on March 13.
-fn open_round_of_two() -> BrowserTab {
-  open_calendar_with(it => {
-    plant(edit it, "Moss", pond, percent: 0)
-    plant(edit it, "Reed", pond, percent: 10)
-    plant(edit it, "Sage", pond, mah: 220, percent: 1, battery: :cr2032)
-  })
-}
-
-test "marking a round renews every battery in it, and no other" {
-  tab = open_round_of_two()
-  expect tab.texts(css(".next-round p")) == ["Due today: Moss and Sage"]
-  tab.click("Mark as changed today")
-  expect tab.texts(css(".next-round p")) == ["Saturday, March 13, 2027: Reed"]
-
-  tab.reload()
-  expect tab.texts(css(".sensor:has([aria-label='100% charged']) b"))
-    == ["Shed", "Vine", "Fern", "Pond", "Moss", "Sage"]
-
-  // Reed still has 10 mAh, and uses 0.4855 a day.
-  expect headline(tab) == "Reed dies first, on Mar 22, 2027"
-}
-
-test "a round can be marked early, even if one of its batteries is still full" {
-  // Moss would be flat on April 12, as Vine would.
-  tab = open_calendar_with(it => plant(edit it, "Moss", pond, percent: 20))
-  expect tab.texts(css(".next-round p")) == ["Saturday, April 3, 2027: Vine and Moss"]
-  tab.click("Mark as changed today")
-  expect tab.texts(css(".next-round p")) == ["Saturday, April 3, 2027: Vine"]
 }
 
 test "the calendar runs to the last day of its twelfth month, and no further" {
@@ -122,21 +80,6 @@ test "every battery of a round is in its month, the shopping list and the downlo
 
   // A calendar app would keep only one of two events that had the same id.
   expect Set.of(lines.filter(it => it.starts_with("UID:"))).size == tab.count(css(".round"))
-}
-
-test "the download has an event for each round" {
-  tab = open_calendar()
-  tab.click("Download .ics")
-  [file] = tab.downloads() else panic("one file is downloaded")
-  lines = file.text().lines()
-  expect file.name == "battery-changes.ics"
-  expect lines.count(it => it == "BEGIN:VEVENT") == tab.count(css(".round"))
-  expect lines[6..9] == [
-    "DTSTART;VALUE=DATE:20270403",
-    "SUMMARY:Change batteries: Vine",
-    `DESCRIPTION:Vine: 200 mAh\nPlanned on Mar 1\, 2027`,
-  ]
-  expect tab.has_text(css(".details"), "into a calendar of its own, and empty that calendar first")
 }
 
 test "the printout has the whole year and no controls, and no warning about a spare link" {
@@ -191,20 +134,6 @@ test "an old garden keeps its batteries' names, and new kinds outlast a reload a
   expect tab.downloads()[1].text().contains(`Vine: AA pair (3\,000 mAh)`)
 }
 
-test "every event ends with the day of its own plan, whenever the garden was saved" {
-  set_time_limit(120s)
-  days_ahead = each(-52, 0, 366)
-  tab = open_calendar_with(it => it = small_garden(it.date_of(days_ahead)))
-  for i, today in [`Mar 1\, 2027`, `Mar 2\, 2027`] {
-    tab.click("Download .ics")
-    lines = tab.downloads()[i].text().replace("\r\n ", "").lines().map(it => Text(it))
-    expect lines.count(
-      it => it.starts_with("DESCRIPTION:") and it.ends_with("\\nPlanned on {today}")
-    ) == tab.count(css(".round"))
-    wait(24h)
-  }
-}
-
 test "sharing saves rounds, and the cost is beside the shopping list" {
   tab = open_calendar()
   expect tab.value("Days early to share a round") == "0"
@@ -241,73 +170,6 @@ test "one round and one battery are in the singular" {
   })
 
   expect cost(tab) == "1 round and 1 battery"
-}
-
-test "marking a round on its day leaves a shared round as it was" {
-  tab = open_with(it => it.routine.share_days = 21)
-  tab.close()
-  wait(33 * 24h)
-  later = open_tab("/")
-  open_view(later, "Calendar")
-  expect later.texts(css(".next-round p")) == ["Due today: Vine"]
-  later.click("Mark as changed today")
-  expect later.texts(css(".next-round p")) == ["Saturday, May 8, 2027: Shed and Vine"]
-}
-
-// The small garden with these charges in Shed and Vine, open at its calendar.
-fn open_with_charges(in_shed: Percent, in_vine: Percent, share_days: ShareDays) -> BrowserTab {
-  open_calendar_with(it => {
-    it.routine.share_days = share_days
-    it.set_charges(it.date, [
-      charge_at(400, in_shed),
-      charge_at(200, in_vine),
-      charge_at(1000, 100),
-      charge_at(600, 100),
-    ])
-  })
-}
-
-fn percents(tab: BrowserTab) -> List<Int> { saved_garden(tab).sensors[..2].map(it => it.percent()) }
-
-test "marking changes only the ticked batteries, and is off if none is" {
-  tab = open_with_charges(40, 0, 56)
-  expect tab.texts(css(".next-round p")) == ["Due today: Shed and Vine"]
-  for name in ["Shed", "Vine"] {
-    expect tab.is_checked(role(:checkbox, name)) and not tab.is_disabled("Mark as changed today")
-    tab.click(role(:checkbox, name))
-  }
-
-  expect tab.is_disabled("Mark as changed today")
-  tab.type("Day of the change", "2027-02-28")
-  expect tab.is_disabled("Mark as changed on Feb 28, 2027")
-  tab.type("Day of the change", "2027-03-01")
-
-  tab.click(role(:checkbox, "Vine"))
-  tab.click("Mark as changed today")
-  expect percents(tab) == [40, 100]
-  expect tab.texts(css(".next-round p")) == ["Saturday, April 3, 2027: Shed and Vine"]
-  expect tab.is_checked(role(:checkbox, "Shed")) and tab.is_checked(role(:checkbox, "Vine"))
-}
-
-test "the ticks start over if the next round reads the same, and a double click marks no more" {
-  tab = open_with_charges(40, 99, 0)
-  round: List<Text> = ["Saturday, April 3, 2027: Shed and Vine"]
-  expect tab.texts(css(".next-round p")) == round
-  tab.click(role(:checkbox, "Shed"))
-  tab.double_click("Mark as changed today")
-  expect percents(tab) == [40, 100]
-  expect tab.texts(css(".next-round p")) == round and tab.is_checked(role(:checkbox, "Shed"))
-}
-
-test "a refused day keeps her ticks, and another garden doesn't" {
-  tab = open_with_charges(40, 0, 56)
-  tab.click(role(:checkbox, "Shed"))
-  tab.type("Day of the change", "2027-02-28")
-  tab.click("Mark as changed on Feb 28, 2027")
-  expect percents(tab) == [40, 0] and not tab.is_checked(role(:checkbox, "Shed"))
-  open_copy(tab, save_copy(tab))
-  tab.click("Replace")
-  expect tab.is_checked(role(:checkbox, "Shed"))
 }
 
 test "with nothing to change it says so, and has its months but nothing to buy or download" {
