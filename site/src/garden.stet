@@ -7,6 +7,7 @@ import extra/undo
 import widgets/toasts
 import ./rules/example { example }
 import ./rules/forecast { Forecast, aged_to, first_silence, fitted_on }
+import ./rules/losses { losses_of }
 import ./rules/network { Network, StartDate }
 import ./rules/sensor { Id }
 import ./rules/tree { Tree }
@@ -24,6 +25,8 @@ pub live network = aged_to(@as_last_changed, @today)
 pub live tree = Tree(@network)
 pub live forecast = Forecast(@tree)
 pub live first_silent_day = first_silence(@tree)
+pub live losses = losses_of(@tree, @forecast)
+pub live first_losses = @losses.filter(it => it.day == @first_silent_day)
 
 pub live is_untouched = @saved.found is none
 pub live is_unreadable = @saved.is_unreadable

@@ -1,45 +1,18 @@
-// What the timeline shows: a band for each sensor's readings, the losses, and the months.
+// What the timeline shows: a band for each sensor's readings, and the months.
 import time { Date }
-import ./forecast { Fault }
+import ./losses { Loss }
 import ./sensor { Id }
-import ./snapshot { Snapshot }
 
 // A band is as thick as its sensor's rate, and lies on `below` readings from the others.
 pub data Band { key id: Id, rate: Int, below: Int, silent_day: Int, loss_number: Int }
 
-// The sensors that go silent together, because of one fault.
-pub data Loss { key culprit: Id, day: Int, fault: Fault, cut_off: List<Id>, rate: Int }
-
-// The earliest comes first.
-pub fn losses_of(snapshots: [Snapshot]) -> List<Loss> {
-  fates = snapshots.filter(it => it.fate?.culprit == it.id).filter_map(it => it.fate)
-  fates.sorted_by(it => it.silent_day).map(fate => {
-    silenced = snapshots.filter(it => it.fate?.culprit == fate.culprit)
-    Loss {
-      culprit: fate.culprit,
-      day: fate.silent_day,
-      fault: fate.fault,
-      cut_off: silenced.map(it => it.id).filter(id => id != fate.culprit),
-      rate: silenced.sum(it => it.sensor.rate()),
-    }
-  })
-}
-
 // The longest-lived are at the bottom, so the top edge of the pile is the readings that arrive.
-pub fn bands_of(snapshots: [Snapshot]) -> List<Band> {
+pub fn bands_of(losses: [Loss]) -> List<Band> {
   var bands = List<Band>(), below = 0
-  for loss_number, loss in reverse losses_of(snapshots) {
-    for it in snapshots {
-      if it.fate?.culprit != loss.culprit { continue }
-      bands.push(Band {
-        id: it.id,
-        rate: it.sensor.rate(),
-        below,
-        silent_day: loss.day,
-        loss_number,
-      })
-
-      below += it.sensor.rate()
+  for loss_number, loss in reverse losses {
+    for it in [loss.culprit] + loss.cut_off {
+      bands.push(Band { id: it.id, rate: it.rate(), below, silent_day: loss.day, loss_number })
+      below += it.rate()
     }
   }
 

@@ -68,9 +68,8 @@ fn accept(shown: Suggestion) {
 }
 
 fn why_none() -> Text {
-  day = garden.first_silent_day else return "No sensor is on, so there's no silence to postpone."
-  culprits = Set.of(garden.forecast.silences.filter(it => it?.day == day).map(it => it?.culprit))
-  is_tie = culprits.size > 1
+  if garden.losses.is_empty() { return "No sensor is on, so there's no silence to postpone." }
+  is_tie = garden.first_losses.size > 1
   reason = if is_tie {
     "Several sensors fail on the same day, and no single move saves them all."
   } else {

@@ -2,16 +2,15 @@
 import locale
 import ../garden
 import ../playback { Span }
-import ../rules/snapshot { snapshots_on }
-import ../rules/timeline { Band, Loss, bands_of, losses_of, month_marks }
+import ../rules/losses { Loss }
+import ../rules/timeline { Band, bands_of, month_marks }
 import ../selection
 import ./words
 
 const color_count = 6
 
 pub view Timeline() {
-  live today = snapshots_on(garden.tree, garden.forecast, 0)
-  live total = @today.sum(it => it.sensor.rate())
+  live total = garden.network.sensors.sum(it => it.rate())
 
   <figure>
     <div
@@ -19,7 +18,7 @@ pub view Timeline() {
       role="img"
       aria-label="The readings that reach the house. Each loss is listed below."
     >
-      for band in bands_of(@today) { <BandBar band={band} total={@total}/> }
+      for band in bands_of(garden.losses) { <BandBar band={band} total={@total}/> }
       <div class="past" style.width="{along(playback.day)}%"></div>
     </div>
     <div class="months" aria-hidden="true">
@@ -37,7 +36,7 @@ pub view Timeline() {
     </figcaption>
   </figure>
   <ol class="losses">
-    for number, loss in losses_of(@today) { <LossRow loss={loss} number={number}/> }
+    for number, loss in garden.losses key loss.culprit.id { <LossRow loss={loss} number={number}/> }
   </ol>
 }
 
@@ -58,17 +57,15 @@ view LossRow(loss: Loss, number: Int) {
   <li class="color-{number % color_count}" class.passed={loss.day <= playback.day}>
     <button class="link" on.click={playback.go_to(loss.day)}>{words.failure_date(loss.day)}</button>
     <span>
-      <b>{garden.network.name(loss.culprit)}</b>
+      <b>{loss.culprit.name}</b>
       match loss.fault {
         :battery => " dies"
         :link => " has no working link"
         :relay_off => "'s relay is switched off"
       }
-      if not loss.cut_off.is_empty() {
-        ", cutting off {locale.list(loss.cut_off.map(id => garden.network.name(id)))}"
-      }
+      if not loss.cut_off.is_empty() { ", cutting off {words.names(loss.cut_off)}" }
     </span>
-    <small>"−{words.messages(loss.rate)} a day"</small>
+    <small>"−{words.messages(loss.rate())} a day"</small>
   </li>
 }
 

@@ -1,11 +1,8 @@
 // The answer that she came for: who goes first, and which readings go with it.
-import locale
 import ../garden
-import ../rules/forecast { Fault }
+import ../rules/losses { Loss, cut_off_by }
 import ../rules/sensor { Sensor }
 import ./words
-
-data Silenced { sensor: Sensor, fault: Fault }
 
 pub view Verdict() {
   <section
@@ -23,8 +20,8 @@ pub view Verdict() {
 }
 
 view FirstSilence(day: Int) {
-  culprits = silenced_on(day, by_own_fault: true)
-  cut_off = silenced_on(day, by_own_fault: false)
+  culprits = garden.first_losses.map(it => it.culprit)
+  cut_off = cut_off_by(garden.tree, garden.first_losses)
   total = garden.network.sensors.sum(it => it.rate())
   lost = total - garden.forecast.arriving(garden.tree, day)
 
@@ -39,38 +36,24 @@ view FirstSilence(day: Int) {
   <div>
     <h2>{headline(culprits, day)}</h2>
     <p class="loss">
-      if day == 0 { {culprits.map(fault_now).join("")} }
-      if not cut_off.is_empty() { "Readings from " <b>{names(cut_off)}</b> " vanish too. " }
+      if day == 0 { {garden.first_losses.map(fault_now).join("")} }
+      if not cut_off.is_empty() {
+        "Readings from " <b>{words.names(cut_off)}</b> " vanish too. "
+      }
       "The house loses {words.messages(lost)} of its {words.messages(total)} readings a day."
     </p>
   </div>
 }
 
-fn silenced_on(day: Int, by_own_fault: Bool) -> List<Silenced> {
-  var silenced = List<Silenced>()
-  for i, found in garden.forecast.silences {
-    if found is some(silence) and silence.day == day and (silence.culprit == i) == by_own_fault {
-      silenced.push(Silenced { sensor: garden.tree.nodes[i].sensor, fault: silence.fault })
-    }
-  }
-
-  silenced
+fn headline(culprits: [Sensor], day: Int) -> Text {
+  (names, is_one) = (words.names(culprits), culprits.size == 1)
+  if day == 0 { return "{names} {if is_one { "is" } else { "are" }} silent" }
+  "{names} {if is_one { "dies" } else { "die" }} first, on {words.date(day)}"
 }
 
-fn names(silenced: [Silenced]) -> Text { locale.list(silenced.map(it => Text(it.sensor.name))) }
-
-fn headline(culprits: [Silenced], day: Int) -> Text {
-  is_one = culprits.size == 1
-  if day == 0 {
-    return "{names(culprits)} {if is_one { "is" } else { "are" }} silent"
-  }
-
-  "{names(culprits)} {if is_one { "dies" } else { "die" }} first, on {words.date(day)}"
-}
-
-fn fault_now(culprit: Silenced) -> Text {
-  sensor = culprit.sensor
-  match culprit.fault {
+fn fault_now(loss: Loss) -> Text {
+  sensor = loss.culprit
+  match loss.fault {
     :battery => "{sensor.name} has a flat battery. "
     :link => "{sensor.name} has no working link to {garden.network.name(sensor.relay)}. "
     :relay_off => "{sensor.name}'s relay is switched off. "
