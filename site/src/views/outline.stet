@@ -115,9 +115,5 @@ view RowButtons(id: Id, name: Str) {
 
 fn cause(id: Id, fate: Fate) -> Text {
   if fate.culprit != id { return "with {garden.network.name(fate.culprit)}" }
-  match fate.fault {
-    :battery => "own battery"
-    :link => "no working link"
-    :relay_off => "relay is off"
-  }
+  words.fault_label(fate.fault)
 }

@@ -58,11 +58,7 @@ view LossRow(loss: Loss, number: Int) {
     <button class="link" on.click={playback.go_to(loss.day)}>{words.failure_date(loss.day)}</button>
     <span>
       <b>{loss.culprit.name}</b>
-      match loss.fault {
-        :battery => " dies"
-        :link => " has no working link"
-        :relay_off => "'s relay is switched off"
-      }
+      {words.fault_after_name(loss.fault)}
       if not loss.cut_off.is_empty() { ", cutting off {words.names(loss.cut_off)}" }
     </span>
     <small>"−{words.messages(loss.rate())} a day"</small>

@@ -1,6 +1,6 @@
 // The answer that she came for: who goes first, and which readings go with it.
 import ../garden
-import ../rules/losses { Loss, cut_off_by }
+import ../rules/losses { cut_off_by }
 import ../rules/sensor { Sensor }
 import ./words
 
@@ -36,7 +36,9 @@ view FirstSilence(day: Int) {
   <div>
     <h2>{headline(culprits, day)}</h2>
     <p class="loss">
-      if day == 0 { {garden.first_losses.map(fault_now).join("")} }
+      if day == 0 {
+        {garden.first_losses.map(it => words.fault_sentence(it) + " ").join("")}
+      }
       if not cut_off.is_empty() {
         "Readings from " <b>{words.names(cut_off)}</b> " vanish too. "
       }
@@ -49,13 +51,4 @@ fn headline(culprits: [Sensor], day: Int) -> Text {
   (names, is_one) = (words.names(culprits), culprits.size == 1)
   if day == 0 { return "{names} {if is_one { "is" } else { "are" }} silent" }
   "{names} {if is_one { "dies" } else { "die" }} first, on {words.date(day)}"
-}
-
-fn fault_now(loss: Loss) -> Text {
-  sensor = loss.culprit
-  match loss.fault {
-    :battery => "{sensor.name} has a flat battery. "
-    :link => "{sensor.name} has no working link to {garden.network.name(sensor.relay)}. "
-    :relay_off => "{sensor.name}'s relay is switched off. "
-  }
 }
