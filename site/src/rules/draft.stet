@@ -1,7 +1,8 @@
 // What's in the form for a sensor, which may be half filled.
 import unicode
 import ./batteries { Battery }
-import ./edits { LinkDraft, merged }
+import ./edits { merged }
+import ./link_draft { LinkDraft }
 import ./network { Network, Pair, has_place, pair_of }
 import ./sensor { Capacity, Id, Minutes, Name, Percent, Sensor, charge_at }
 

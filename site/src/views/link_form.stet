@@ -1,10 +1,10 @@
 // The forms that add or edit a link.
 import ../garden
-import ../rules/edits { LinkDraft }
+import ../rules/link_draft { LinkDraft }
 import ../rules/network { Link, Pair }
 import ../rules/sensor { Id, house }
 import ./dialogs { FormDialog }
-import ./sensor_form { LinkFields, PlaceOptions }
+import ./form_fields { LinkFields, PlaceOptions }
 
 pub view NewLinkForm(sensor: Id) {
   var one = sensor

@@ -4,9 +4,9 @@ import widgets/toasts
 import ../garden
 import ../rules/batteries { Battery }
 import ../rules/draft { Draft }
-import ../rules/edits { LinkDraft }
 import ../rules/sensor { Id }
 import ./dialogs { FormDialog }
+import ./form_fields { LinkFields, PlaceOptions }
 
 // A new sensor skips up to this many ids. That leaves some 500 sensors below 2^30, past which a
 // browser compares ids more slowly.
@@ -69,24 +69,6 @@ fn remove(id: Id) {
 fn possible_relays(id: Id?) -> List<Id> {
   branch = id.map(it => garden.network.branch(it)) else []
   garden.network.places().filter(it => not branch.has(it))
-}
-
-pub view PlaceOptions(ids: [Id]) {
-  for id in ids { <option value="{id}">{garden.network.name(id)}</option> }
-}
-
-pub view LinkFields(edit draft: LinkDraft) {
-  <div class="fields">
-    <label>
-      "Link quality (%)" <input required inputmode="numeric" value={edit @draft.quality}/>
-    </label>
-    <label>
-      <input type="checkbox" role="switch" checked={edit @draft.is_working}/>"This link works"
-    </label>
-    <p class="hint">
-      "Quality is the share of tries that get through. At 50%, a message takes two."
-    </p>
-  </div>
 }
 
 view BatteryFields(edit draft: Draft) {
