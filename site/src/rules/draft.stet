@@ -54,8 +54,8 @@ pub fn Draft.is_name_taken(self, network: Network) -> Bool {
   network.places().any(id => id != @opened?.id and unicode.name_key(network.name(id)) == wanted)
 }
 
-// Returns false if a field is empty or wrong, or the sensor or its new relay has gone. A new
-// sensor's id skips `skipped` others, as `Network.unused_id` says.
+// Returns false if a field is empty or wrong, or the sensor or its new relay has gone.
+// `skipped` is the random part of a new sensor's id, which `id_spread` in network.stet explains.
 pub fn Draft.save(self, edit network: Network, skipped: u32) -> Bool {
   spec id = @id(old network, skipped)
   claim network.id == (old network).id and network.date == (old network).date

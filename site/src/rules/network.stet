@@ -90,8 +90,17 @@ pub fn Network.name(self, id: Id) -> Text {
 // The house, and then every sensor.
 pub fn Network.places(self) -> List<Id> { [house] + @sensors.map(it => it.id) }
 
-// The id for a new sensor. A form in another tab may still hold the id of one that has gone, so the
-// page skips a random number of ids. A count wouldn't do, since Undo would take it back.
+// Why a new sensor's id is random: a form in a sleeping tab may still hold the id of a sensor that
+// has gone, and would save into any new one that was given that id. Counting the ids that have been
+// used wouldn't do, since Undo would take the count back. So the page skips a random number of ids
+// below this spread, and hits a given old id at most 1 time in 4 million.
+//
+// A wider spread would be safer, but slower. Each sensor raises the highest id by 2 million on
+// average, so it takes about 500 to reach 2^30, or 1,074 million. Larger ids still work, but a
+// browser compares them more slowly.
+pub const id_spread = 4_000_000
+
+// The id for a new sensor, which leaves `skipped` ids unused after the highest.
 pub fn Network.unused_id(self, skipped: u32) -> Id {
   claim not has_place(@sensors, result)
 

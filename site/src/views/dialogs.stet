@@ -26,8 +26,8 @@ pub fn open(chosen: Form) {
 
 pub fn close() { @form = none }
 
-// A form lasts only as long as its garden and the sensors that it's about. Within a garden, an id
-// stays with one sensor, so this holds however many changes the tab has slept through.
+// A form lasts only as long as its garden and the sensors that it's about. Their ids are enough
+// to go by, however long the tab has slept, as `id_spread` in network.stet explains.
 fn is_orphaned(current: Form) -> Bool {
   subjects: List<Id> = match current {
     :sensor(id) => [id]

@@ -4,13 +4,10 @@ import widgets/toasts
 import ../garden
 import ../rules/batteries { Battery }
 import ../rules/draft { Draft }
+import ../rules/network { id_spread }
 import ../rules/sensor { Id }
 import ./dialogs { FormDialog }
 import ./form_fields { LinkFields, PlaceOptions }
-
-// A new sensor skips up to this many ids. That leaves some 500 sensors below 2^30, past which a
-// browser compares ids more slowly.
-const id_spread = 4_000_000
 
 pub view SensorForm(start: Draft) {
   var draft = start
