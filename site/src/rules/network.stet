@@ -136,8 +136,9 @@ pub fn Network.branch(self, id: Id) -> List<Id> {
   ids
 }
 
-// The sensors behind it that the house would hear if every battery had charge.
-pub fn Network.dependents(self, id: Id) -> List<Id> {
+// Those that a sensor's flat battery would cut off: the sensors behind it that the house would hear
+// if every battery had charge.
+pub fn Network.cut_off_if_flat(self, id: Id) -> List<Id> {
   var heard = Set.of([house]), ids = List<Id>()
   for sensor in @sensors {
     if sensor.is_off or not heard.has(sensor.relay) { continue }

@@ -52,7 +52,7 @@ fn heard_without(take network: Network, flat: Id?) -> List<Id> {
   snapshots_on(tree, Forecast(tree), 0).filter(it => it.status == :heard).map(it => it.id)
 }
 
-test "a sensor's dependents are the others that the house stops hearing if just it goes flat" (
+test "a flat battery cuts off just the other sensors that the house then stops hearing" (
   seeds: Seeds,
   switches: u32,
 ) {
@@ -61,7 +61,8 @@ test "a sensor's dependents are the others that the house stops hearing if just 
   heard = heard_without(network, none)
   for relay in network.sensors {
     left = heard_without(network, relay.id)
-    expect network.dependents(relay.id) == heard.filter(id => id != relay.id and not left.has(id))
+    expect network.cut_off_if_flat(relay.id)
+      == heard.filter(id => id != relay.id and not left.has(id))
   }
 }
 

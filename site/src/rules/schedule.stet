@@ -61,22 +61,22 @@ pub fn plan_rounds(network: Network, days: Size) -> List<Round> {
     absences: absences_of(network.trips, network.date),
   }
 
-  var cells: List<Cell?> = List.filled_by(traffic.size, i => {
+  var fitted: List<FittedBattery?> = List.filled_by(traffic.size, i => {
     sensor = network.sensors[i]
-    if sensor.is_off { none } else { diary.first_cell(sensor, traffic[i].drain_nah) }
+    if sensor.is_off { none } else { diary.first_battery(sensor, traffic[i].drain_nah) }
   })
 
   var rounds = List<Round>()
   for day in 0..days {
-    invariant are_on_track(network, diary, traffic, rounds, cells, day)
+    invariant are_on_track(network, diary, traffic, rounds, fitted, day)
 
     spec earlier = rounds
-    spec before = cells
-    if cells.any(it => it?.due_day == day) {
-      rounds.push(diary.go_round(network, edit cells, day))
-      proof all_go_round(network, diary, traffic, earlier, rounds, before, cells, day)
+    spec before = fitted
+    if fitted.any(it => it?.due_day == day) {
+      rounds.push(diary.go_round(network, edit fitted, day))
+      proof all_go_round(network, diary, traffic, earlier, rounds, before, fitted, day)
     } else {
-      proof all_rest(network, diary, traffic, rounds, cells, day)
+      proof all_rest(network, diary, traffic, rounds, fitted, day)
     }
   }
 
@@ -224,30 +224,30 @@ pub fn full_traffic(network: Network) -> List<Traffic> {
 
 // The battery that's in a sensor that's on, once the rounds so far are done. A fresh one lasts
 // `life` days, and `due_day` is that of its own change.
-data Cell { life: Int, flat_day: Int, due_day: Int }
+data FittedBattery { life: Int, flat_day: Int, due_day: Int }
 
 // When she can go out, and when she'd like to. Day 0 falls on `weekday`.
 data Diary { routine: Routine, weekday: Int, absences: List<Absence> }
 
-fn Diary.first_cell(self, sensor: Sensor, drain: Int) -> Cell {
+fn Diary.first_battery(self, sensor: Sensor, drain: Int) -> FittedBattery {
   proved require drain > 0 and are_in_order(@absences)
   claim result.life == life_of(sensor, drain)
     and result.flat_day == days_in(sensor.charge_nah, drain)
   claim 0 <= result.flat_day <= result.life and result.is_well_timed(self)
 
   life = days_lasting(sensor.full_charge(), drain)
-  if sensor.charge_nah == sensor.full_charge() { return @fresh_cell(life, 0) }
-  @cell(life, days_lasting(sensor.charge_nah, drain), none)
+  if sensor.charge_nah == sensor.full_charge() { return @fresh_battery(life, 0) }
+  @battery(life, days_lasting(sensor.charge_nah, drain), none)
 }
 
-fn Diary.fresh_cell(self, life: Int, day: Size) -> Cell {
+fn Diary.fresh_battery(self, life: Int, day: Size) -> FittedBattery {
   proved require life >= 1 and are_in_order(@absences)
 
-  @cell(life, day + life, day)
+  @battery(life, day + life, day)
 }
 
 // `full_day` is the day on whose morning the battery is full, if there is one.
-fn Diary.cell(self, life: Int, flat_day: Int, full_day: Int?) -> Cell {
+fn Diary.battery(self, life: Int, flat_day: Int, full_day: Int?) -> FittedBattery {
   proved require life >= 1 and flat_day >= 0 and are_in_order(@absences)
   proved require if full_day is some(day) { day >= 0 and flat_day == day + life }
   claim result.life == life and result.flat_day == flat_day and result.is_well_timed(self)
@@ -255,38 +255,38 @@ fn Diary.cell(self, life: Int, flat_day: Int, full_day: Int?) -> Cell {
 
   usual = max(flat_day - days_early(life, @routine, @weekday + flat_day), 0)
   trip = @absences.first_where(it => it.covers(usual))
-    else return Cell { life, flat_day, due_day: usual }
+    else return FittedBattery { life, flat_day, due_day: usual }
 
   can_wait = flat_day > trip.back and 2 * (flat_day - trip.eve) > life
   waits = trip.has_begun() or full_day == trip.eve or can_wait
-  Cell { life, flat_day, due_day: if waits { trip.back } else { trip.eve } }
+  FittedBattery { life, flat_day, due_day: if waits { trip.back } else { trip.eve } }
 }
 
 // Changes the batteries that are due on `day`, and those that can share their round.
-fn Diary.go_round(self, network: Network, edit cells: List<Cell?>, day: Size) -> Round {
-  proved require cells.size == network.sensors.size
+fn Diary.go_round(self, network: Network, edit fitted: List<FittedBattery?>, day: Size) -> Round {
+  proved require fitted.size == network.sensors.size
     and are_in_order(@absences)
     and not @is_away(day)
-  proved require every it in cells {
-    if it is some(cell) { cell.life >= 1 }
+  proved require every it in fitted {
+    if it is some(battery) { battery.life >= 1 }
   }
 
-  claim @is_round(network, old cells, result, cells, day)
+  claim @is_round(network, old fitted, result, fitted, day)
 
-  spec before = cells
+  spec before = fitted
   var sensors = List<Sensor>()
   for i, sensor in network.sensors {
     invariant every j, other in network.sensors {
       if j < i {
-        @is_step(before[j], sensors.has(other), cells[j], day)
+        @is_step(before[j], sensors.has(other), fitted[j], day)
       } else {
-        cells[j] == before[j] and not sensors.has(other)
+        fitted[j] == before[j] and not sensors.has(other)
       }
     }
 
-    if cells[i] is some(cell) and cell.joins(day, @routine.share_days) {
+    if fitted[i] is some(battery) and battery.joins(day, @routine.share_days) {
       sensors.push(sensor)
-      cells[i] = @fresh_cell(cell.life, day)
+      fitted[i] = @fresh_battery(battery.life, day)
     }
   }
 
@@ -294,7 +294,7 @@ fn Diary.go_round(self, network: Network, edit cells: List<Cell?>, day: Size) ->
 }
 
 // Whether it's changed in a round on `day`.
-fn Cell.joins(self, day: Int, share_days: ShareDays) -> Bool {
+fn FittedBattery.joins(self, day: Int, share_days: ShareDays) -> Bool {
   @due_day == day or (@due_day - day <= share_days and 2 * (@flat_day - day) <= @life)
 }
 

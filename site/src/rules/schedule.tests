@@ -163,7 +163,7 @@ fn expect_as_walked(take network: Network) {
   expect printed.is_empty()
 }
 
-// Whether she would change this battery today, by the rule from before trips and sharing.
+// Whether she would change this battery today, if she has no trips and shares no rounds.
 fn is_due(network: Network, sensor: Sensor, drain: Int) -> Bool {
   left = (sensor.charge_nah + drain - 1) / drain
   life = (sensor.capacity_mah * 1_000_000 + drain - 1) / drain
@@ -174,7 +174,10 @@ fn is_due(network: Network, sensor: Sensor, drain: Int) -> Bool {
   left <= network.routine.spare_days and 2 * left <= life
 }
 
-test "with no trips and no sharing, the rounds are as before" (seeds: Seeds, routine: Routine) {
+test "with no trips and no sharing, each battery is changed on just the days that it's due" (
+  seeds: Seeds,
+  routine: Routine,
+) {
   var network = grow(seeds)
   network.routine = Routine { ..routine, share_days: 0 }
   drains = daily_traffic(Tree(network), network.sensors.map(_ => 1)).map(it => it.drain_nah)

@@ -11,8 +11,6 @@ pub data Traffic { own: Int = 0, forwarded: Int = 0, retries: Int = 0, drain_nah
 
 pub fn Traffic.messages(self) -> Int { @own + @forwarded }
 
-pub fn Traffic.tries(self) -> Int { @messages() + @retries }
-
 // Whether a reading that's at `start` goes on to be sent by `hop`. It stops at a flat battery,
 // at a sensor that's off, or at a link that isn't working.
 pub spec fn is_sent_by(tree: Tree, charges: [Size], start: Int, hop: Int) -> Bool {

@@ -36,8 +36,8 @@ fn trip_warning(shortfall: Shortfall) -> Text {
     "flat by {words.date(shortfall.flat_day)}"
   }
 
-  below = network.dependents(sensor.id).map(id => network.name(id))
-  losses = if below.is_empty() { "" } else { ", cutting off {locale.list(below)}" }
+  cut_off = network.cut_off_if_flat(sensor.id).map(id => network.name(id))
+  effect = if cut_off.is_empty() { "" } else { ", cutting off {locale.list(cut_off)}" }
   advice = shortfall.least_mah.map(it => " It needs at least {it.with_commas()} mAh.") else ""
-  "{sensor.name} won't last your trip: {when}{losses}.{advice}"
+  "{sensor.name} won't last your trip: {when}{effect}.{advice}"
 }

@@ -1,4 +1,4 @@
-// What the selected sensor does on the day that's showing, and what depends on it.
+// What the selected sensor does on the day that's showing, and whom it relays for.
 import icons { Icon }
 import locale
 import ../garden
@@ -9,7 +9,7 @@ import ./words
 
 pub view SensorCard(now: Snapshot) {
   (sensor, traffic) = (now.sensor, now.traffic)
-  dependents = garden.network.branch(now.id)[1..].map(id => garden.network.name(id))
+  relays_for = garden.network.branch(now.id)[1..].map(id => garden.network.name(id))
 
   <article class="sensor-card" aria-label={sensor.name}>
     <header>
@@ -40,7 +40,7 @@ pub view SensorCard(now: Snapshot) {
       </dd>
       <dt>"Relays for"</dt>
       <dd>
-        if dependents.is_empty() { "No other sensor" } else { {locale.list(dependents)} }
+        if relays_for.is_empty() { "No other sensor" } else { {locale.list(relays_for)} }
       </dd>
     </dl>
     <BatteryChange key="{garden.network.id} {now.id}" sensors={[sensor]} label="Fresh battery"/>

@@ -5,7 +5,7 @@ import ../pages {
 
 with test_tabs
 
-test "the card has the sensor's sums, and everyone who depends on it" {
+test "the card has the sensor's sums, and its whole branch" {
   tab = open_small_garden()
   select_row(tab, "Shed")
   expect tab.texts(css(".sensor-card dd"))

@@ -10,7 +10,7 @@ spec fn Diary.is_of(self, network: Network) -> Bool {
 spec fn Diary.is_away(self, day: Int) -> Bool { is_covered(@absences, day) }
 
 // All that the rounds need of the day on which a battery is due.
-spec fn Cell.is_well_timed(self, diary: Diary) -> Bool {
+spec fn FittedBattery.is_well_timed(self, diary: Diary) -> Bool {
   opaque
 
   (routine, margin) = (diary.routine, min(diary.routine.spare_days, @life / 2))
@@ -30,8 +30,15 @@ spec fn Cell.is_well_timed(self, diary: Diary) -> Bool {
       or @life < 2 * (routine.spare_days + 6))
 }
 
-// What a round on `day` does to one battery. It passes by a sensor that's off, which has no cell.
-spec fn Diary.is_step(self, was: Cell?, is_listed: Bool, now: Cell?, day: Int) -> Bool {
+// What a round on `day` does to one battery. It passes by a sensor that's off, which has none
+// fitted.
+spec fn Diary.is_step(
+  self,
+  was: FittedBattery?,
+  is_listed: Bool,
+  now: FittedBattery?,
+  day: Int,
+) -> Bool {
   (some(before), some(after)) = (was, now) else return was == now and not is_listed
   is_listed
       == (before.due_day == day
@@ -50,9 +57,9 @@ spec fn Diary.is_step(self, was: Cell?, is_listed: Bool, now: Cell?, day: Int) -
 spec fn Diary.is_round(
   self,
   network: Network,
-  before: [Cell?],
+  before: [FittedBattery?],
   round: Round,
-  after: [Cell?],
+  after: [FittedBattery?],
   day: Int,
 ) -> Bool {
   round.day(network) == day
@@ -64,29 +71,29 @@ spec fn Diary.is_round(
     }
 }
 
-// Whether the rounds serve a sensor on the days before `next`, and leave `fitted` in it.
+// Whether the rounds serve a sensor on the days before `next`, and leave `left_in` in it.
 spec fn is_on_track(
   network: Network,
   diary: Diary,
   rounds: [Round],
   sensor: Sensor,
   drain: Int,
-  fitted: Cell?,
+  left_in: FittedBattery?,
   next: Int,
 ) -> Bool {
   opaque
 
-  cell = fitted else return sensor.is_off
+  battery = left_in else return sensor.is_off
   first_flat_day = days_in(sensor.charge_nah, drain)
   not sensor.is_off
-    and cell.life == life_of(sensor, drain)
-    and cell.due_day >= next
-    and cell.is_well_timed(diary)
-    and first_flat_day <= cell.flat_day <= next + cell.life
-    and lasts(network, rounds, sensor, drain, next, cell.flat_day - 1)
+    and battery.life == life_of(sensor, drain)
+    and battery.due_day >= next
+    and battery.is_well_timed(diary)
+    and first_flat_day <= battery.flat_day <= next + battery.life
+    and lasts(network, rounds, sensor, drain, next, battery.flat_day - 1)
     and (every round in rounds {
       round.day(network) < next
-        and if round.sensors.has(sensor) { round.day(network) + cell.life <= cell.flat_day }
+        and if round.sensors.has(sensor) { round.day(network) + battery.life <= battery.flat_day }
     })
     and stays_charged(network, rounds, sensor, drain, next, 0)
     and is_ready_for_trips(network, rounds, sensor, drain, next)
@@ -99,14 +106,14 @@ spec fn are_on_track(
   diary: Diary,
   traffic: [Traffic],
   rounds: [Round],
-  cells: [Cell?],
+  fitted: [FittedBattery?],
   next: Int,
 ) -> Bool {
   traffic.size == network.sensors.size
-    and cells.size == network.sensors.size
+    and fitted.size == network.sensors.size
     and are_proper(network, traffic, rounds, next)
     and every i, sensor in network.sensors {
-      is_on_track(network, diary, rounds, sensor, traffic[i].drain_nah, cells[i], next)
+      is_on_track(network, diary, rounds, sensor, traffic[i].drain_nah, fitted[i], next)
     }
 }
 
@@ -127,12 +134,12 @@ proof fn one_rests(
   rounds: [Round],
   sensor: Sensor,
   drain: Int,
-  cell: Cell?,
+  battery: FittedBattery?,
   day: Size,
 ) {
-  require diary.is_of(network) and cell?.due_day != day
-  require is_on_track(network, diary, rounds, sensor, drain, cell, day)
-  claim is_on_track(network, diary, rounds, sensor, drain, cell, day + 1)
+  require diary.is_of(network) and battery?.due_day != day
+  require is_on_track(network, diary, rounds, sensor, drain, battery, day)
+  claim is_on_track(network, diary, rounds, sensor, drain, battery, day + 1)
 }
 
 proof fn one_goes_round(
@@ -143,8 +150,8 @@ proof fn one_goes_round(
   rounds: [Round],
   sensor: Sensor,
   drain: Int,
-  before: Cell?,
-  after: Cell?,
+  before: FittedBattery?,
+  after: FittedBattery?,
   day: Size,
 ) {
   require diary.is_of(network) and rounds == earlier + [round] and round.day(network) == day
@@ -158,17 +165,17 @@ proof fn all_rest(
   diary: Diary,
   traffic: [Traffic],
   rounds: [Round],
-  cells: [Cell?],
+  fitted: [FittedBattery?],
   day: Size,
 ) {
-  require diary.is_of(network) and are_on_track(network, diary, traffic, rounds, cells, day)
-  require every it in cells { it?.due_day != day }
-  claim are_on_track(network, diary, traffic, rounds, cells, day + 1)
+  require diary.is_of(network) and are_on_track(network, diary, traffic, rounds, fitted, day)
+  require every it in fitted { it?.due_day != day }
+  claim are_on_track(network, diary, traffic, rounds, fitted, day + 1)
 
   prove every i, sensor in network.sensors {
-    is_on_track(network, diary, rounds, sensor, traffic[i].drain_nah, cells[i], day + 1)
+    is_on_track(network, diary, rounds, sensor, traffic[i].drain_nah, fitted[i], day + 1)
   } by {
-    one_rests(network, diary, rounds, sensor, traffic[i].drain_nah, cells[i], day)
+    one_rests(network, diary, rounds, sensor, traffic[i].drain_nah, fitted[i], day)
   }
 }
 
@@ -178,8 +185,8 @@ proof fn all_go_round(
   traffic: [Traffic],
   earlier: [Round],
   rounds: [Round],
-  before: [Cell?],
-  after: [Cell?],
+  before: [FittedBattery?],
+  after: [FittedBattery?],
   day: Size,
 ) {
   require diary.is_of(network) and are_on_track(network, diary, traffic, earlier, before, day)
