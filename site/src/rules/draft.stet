@@ -5,6 +5,7 @@ import ./edits { merged }
 import ./link_draft { LinkDraft }
 import ./network { Network, Pair, has_place, pair_of }
 import ./sensor { Capacity, Id, Minutes, Name, Percent, Sensor, charge_at }
+import ./stated
 
 pub data Draft {
   // The sensor as it was when its form opened, or none for a new one.
@@ -112,7 +113,7 @@ spec fn Draft.is_saved_as(self, before: Sensor?, after: Sensor) -> Bool {
       and after.interval_minutes == minutes
       and after.battery == @battery
       and after.capacity_mah == mah
-      and after.charge_nah == mah * 10_000 * percent
+      and after.charge_nah == stated.charge_nah(mah, percent)
       and not after.is_off
 
   (if opened.name == name { after.name == was.name } else { after.name == name })
@@ -123,7 +124,7 @@ spec fn Draft.is_saved_as(self, before: Sensor?, after: Sensor) -> Bool {
     and after.capacity_mah == (if opened.capacity_mah == mah { was.capacity_mah } else { mah })
     and after.is_off == was.is_off
     and if opened.percent() != percent {
-      after.charge_nah == after.capacity_mah * 10_000 * percent
+      after.charge_nah == stated.charge_nah(after.capacity_mah, percent)
     } else {
       has_same_share(was, after)
     }

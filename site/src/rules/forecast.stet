@@ -2,7 +2,8 @@
 // date, and a sensor that's on works on any day that it begins with some charge.
 import time { Date }
 import ./network { Network, StartDate }
-import ./sensor { Id, Sensor, nah_per_mah }
+import ./sensor { Id, Sensor }
+import ./stated
 import ./traffic {
   Traffic, daily_traffic, depends_on_who_lives, ignores_who_is_off, is_sent_by, is_traffic_of,
   readings_through,
@@ -415,7 +416,7 @@ pub fn fitted_on(network: Network, ids: [Id], day: Date, today: StartDate) -> Ne
       and (fitted.id, fitted.radio, fitted.routine) == (aged.id, aged.radio, aged.routine)
       and fitted.sensors.size == aged.sensors.size
       and every i, it in aged.sensors {
-        fresh = Sensor { ..it, charge_nah: it.capacity_mah * nah_per_mah }
+        fresh = Sensor { ..it, charge_nah: stated.full_nah(it.capacity_mah) }
         fitted.sensors[i] == if ids.has(it.id) { fresh } else { it }
       }
   }

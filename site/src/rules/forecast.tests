@@ -63,7 +63,8 @@ test "the largest battery, with a radio that draws nothing, leaks away in fifty 
 }
 
 // The model lives through one day, by ids, and shares no sums with the forecast. It takes the day's
-// cost from the charges, and returns the ids that the house heard.
+// cost from the charges, and returns the ids that the house heard. It keeps its own copies of the
+// figures that stated.stet explains.
 fn live_a_day(network: Network, edit charges: Map<Int, Int>) -> List<Int> {
   var heard = List<Int>(), handled = Map<Int, Int>()
   for source in network.sensors {

@@ -1,8 +1,9 @@
 // What the gardener has entered: her sensors, how they nest, and the links between them.
 import json { Json }
 import time { Date }
-import ./sensor { Id, Sensor, house, nah_per_mah }
+import ./sensor { Id, Sensor, house }
 import ./settings { Radio, Routine }
+import ./stated
 import ./trips { Trip }
 
 part proofs/network
@@ -287,7 +288,7 @@ pub fn Network.fit_batteries(edit self, ids: [Id]) {
   claim identical(self, Network { ..old self, sensors: @sensors })
   claim @sensors.size == old @sensors.size
   claim every i, it in old @sensors {
-    fresh = Sensor { ..it, charge_nah: it.capacity_mah * nah_per_mah }
+    fresh = Sensor { ..it, charge_nah: stated.full_nah(it.capacity_mah) }
     @sensors[i] == if ids.has(it.id) { fresh } else { it }
   }
 

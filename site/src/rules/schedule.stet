@@ -5,8 +5,9 @@ import time { Date, epoch_day }
 import ./batteries { Battery }
 import ./forecast { days_lasting }
 import ./network { Network }
-import ./sensor { Capacity, Sensor, nah_per_mah }
+import ./sensor { Capacity, Sensor }
 import ./settings { Routine, ShareDays }
+import ./stated
 import ./traffic { Traffic, daily_traffic, is_traffic_of }
 import ./tree { Tree }
 import ./trips { Absence, absences_of, are_in_order, is_away, is_covered }
@@ -161,7 +162,8 @@ spec fn keeps_routine(
 }
 
 // A battery's own change is on her weekday, unless it's due today, she's away on the day before or
-// after, or waiting for her weekday might waste over half of it.
+// after, or waiting for her weekday might waste over half of it. Her weekday can be up to 6 days
+// before the last day that leaves her days to spare.
 spec fn is_fair_day(network: Network, day: Int, life: Int) -> Bool {
   network.routine.change_day.allows(network.date.weekday() + day)
     or day == 0
@@ -208,7 +210,7 @@ spec fn may_go(network: Network, day: Int, flat_day: Int, life: Int) -> Bool {
 pub spec fn days_in(charge: Int, drain: Int) -> Int { charge.ceil_div(max(drain, 1)) }
 
 pub spec fn life_of(sensor: Sensor, drain: Int) -> Int {
-  days_in(sensor.capacity_mah * nah_per_mah, drain)
+  days_in(stated.full_nah(sensor.capacity_mah), drain)
 }
 
 pub spec fn Round.day(self, network: Network) -> Int { epoch_day(@date) - epoch_day(network.date) }
@@ -217,7 +219,9 @@ pub spec fn Round.day(self, network: Network) -> Int { epoch_day(@date) - epoch_
 pub fn full_traffic(network: Network) -> List<Traffic> {
   claim is_traffic_of(Tree(network), network.sensors.map(it => it.full_charge()), result)
   claim result.size == network.sensors.size and every it in result { it.drain_nah > 0 }
-  claim every i, it in result { it.drain_nah >= network.sensors[i].capacity_mah * 55 }
+  claim every i, it in result {
+    it.drain_nah >= stated.daily_leak_nah(network.sensors[i].capacity_mah)
+  }
 
   daily_traffic(Tree(network), network.sensors.map(it => it.full_charge()))
 }

@@ -6,6 +6,7 @@ import ./schedule {
   stays_charged,
 }
 import ./sensor { Sensor, nah_per_mah }
+import ./stated
 import ./traffic { leak_nah_per_mah }
 import ./trips { Absence, absences_of }
 
@@ -65,7 +66,7 @@ spec fn Shortfall.is_right(self, drain: Int) -> Bool {
   @flat_day == latest_flat_day(@sensor, drain, @trip)
     and @flat_day <= @trip.back
     and match @least_mah {
-      none => @trip.eve < 0 or away * 55 >= nah_per_mah
+      none => @trip.eve < 0 or stated.leaks_away_in(away)
       some(mah) => @trip.eve >= 0
         and would_last(@sensor, drain, mah, away)
         and not would_last(@sensor, drain, mah - 1, away)
@@ -74,7 +75,7 @@ spec fn Shortfall.is_right(self, drain: Int) -> Bool {
 
 // Whether a fresh battery of another capacity, with its own leak, has charge after `days` days.
 spec fn would_last(sensor: Sensor, drain: Int, mah: Int, days: Int) -> Bool {
-  days * (drain + (mah - sensor.capacity_mah) * 55) < mah * nah_per_mah
+  days * (drain + stated.daily_leak_nah(mah - sensor.capacity_mah)) < stated.full_nah(mah)
 }
 
 // Whether neither the battery that's in, nor one that's fitted on any day at home, would have
@@ -165,7 +166,9 @@ spec fn has_all_of(
 }
 
 fn shortfall_of(sensor: Sensor, drain: Int, trip: Absence) -> Shortfall? {
-  proved require drain > 0 and drain >= sensor.capacity_mah * 55 and trip.eve < trip.back
+  proved require drain > 0
+    and drain >= stated.daily_leak_nah(sensor.capacity_mah)
+    and trip.eve < trip.back
   claim match result {
     none => sensor.is_off or latest_flat_day(sensor, drain, trip) > trip.back
     some(it) => not sensor.is_off
@@ -195,9 +198,9 @@ fn shortfall_of(sensor: Sensor, drain: Int, trip: Absence) -> Shortfall? {
 // The least capacity that has some charge after `days` days. A larger battery leaks more, and in
 // fifty years any battery leaks away.
 fn least_capacity(sensor: Sensor, drain: Int, days: Int) -> Int? {
-  proved require drain >= sensor.capacity_mah * 55 and days > 0
+  proved require drain >= stated.daily_leak_nah(sensor.capacity_mah) and days > 0
   claim match result {
-    none => days * 55 >= nah_per_mah
+    none => stated.leaks_away_in(days)
     some(mah) =>
       would_last(sensor, drain, mah, days) and not would_last(sensor, drain, mah - 1, days)
   }

@@ -1,6 +1,7 @@
 // Adds up the messages and retries that each sensor handles in a day, and what they cost.
 import ./network { Quality }
 import ./settings { MicroampHours, Radio }
+import ./stated
 import ./tree { Node, Tree }
 
 // A battery loses about 2% of its capacity a year by itself, which is this much a day.
@@ -52,18 +53,19 @@ pub spec fn is_traffic_of(tree: Tree, charges: [Size], traffic: [Traffic]) -> Bo
 spec fn is_costed(node: Node, radio: Radio, day: Traffic) -> Bool {
   opaque
 
+  leak = stated.daily_leak_nah(node.sensor.capacity_mah)
   if node.sensor.is_off {
-    return (day.own, day.forwarded, day.retries) == (0, 0, 0)
-      and day.drain_nah == node.sensor.capacity_mah * 55
+    return (day.own, day.forwarded, day.retries) == (0, 0, 0) and day.drain_nah == leak
   }
 
+  // A link's quality is in percent, and the radio's costs are in hundredths of a microamp-hour.
   messages = day.own + day.forwarded
   tries = messages + day.retries
   quality = node.quality else 100
   awake = tries * radio.send_uah.units / 100 + day.forwarded * radio.receive_uah.units / 100
-  day.own == 1_440_000 / node.sensor.interval_minutes
+  day.own == stated.daily_readings(node.sensor.interval_minutes)
     and (tries - 1) * quality < messages * 100 <= tries * quality
-    and day.drain_nah == awake + radio.sleep_ua * 24_000 + node.sensor.capacity_mah * 55
+    and day.drain_nah == awake + stated.daily_sleep_nah(radio.sleep_ua) + leak
 }
 
 // A battery that's nearly flat sends as much as a full one.

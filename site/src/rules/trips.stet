@@ -1,6 +1,7 @@
 // The days that she's away, and can change no battery.
 import json { Json }
 import time { Date, epoch_day }
+import ./stated
 
 pub const longest_trip = 365
 
@@ -14,7 +15,8 @@ pub type TripError = ends_before_it_begins | is_over | is_too_long
 
 pub fn new_trip(first: Date, last: Date, today: Date) -> Trip {
   spec length = epoch_day(last) - epoch_day(first) + 1
-  claim succeeds == (1 <= length <= 365 and epoch_day(last) >= epoch_day(today))
+  claim succeeds
+    == (1 <= length <= stated.longest_trip_days() and epoch_day(last) >= epoch_day(today))
   claim if succeeds { result.first == first and result.last == last }
 
   days = last.day_number() - first.day_number() + 1
