@@ -1,148 +1,127 @@
 # Greenhouse Relay Tree
 
-Far greenhouse sensors reach the house by passing messages through nearer ones. This page shows whose battery dies first, and which readings vanish with it. It runs in the browser with no server, and keeps your garden there. It's written in Stet, whose pages are experimental, and has only been tried in Chromium.
+Far greenhouse sensors reach the house by passing messages through nearer ones. This page shows whose battery dies first and which readings vanish with it, suggests moves that postpone that day, and plans a year of battery changes. It runs in your browser with no server, and keeps your garden there. It's written in Stet, whose pages are experimental, and has only been tried in Chromium.
 
-    stet run --watch     # serves the page, and needs Node 22.15 or later
-    stet prove           # proves its rules
-    stet test --scripts  # runs its tests, and needs Chromium
-    stet release         # writes the site to site/dist
+## Your first forecast
 
-## Using it
+Run this, which needs Node 22.15 or later, and open the address that it prints.
 
-It opens on an example. Play with that, or choose **Start your own**.
+    stet run --watch
 
-- **Add a sensor** with its battery, its reporting interval and the quality of its link. To nest it, drag it onto its relay, press Alt, Shift and an arrow, or change **Reports to**. While its bed is empty, switch it off on its card.
-- **Forecast** plays the months forward, as batteries die and traffic drops. On a phone, its picture starts large enough to read the names, so you may have to pan.
-- **Traffic** has each sensor's forwarded messages, retries and drain. Set **Radio settings** there from your sensors' data sheet, since the starting figures are only guesses.
-- **Links** has every pair that you've tried. Spare links that work give you **Moves that buy time**.
-- **Calendar** plans a year of battery changes on the weekday that suits you, and around your trips, to print or download. When you change one, tell the page, here or on the sensor's card, and give the day if it wasn't today. Otherwise it runs the batteries down as the days pass.
+The page opens on an example garden, which gives these figures on whatever day you first open it.
 
-Changes can be undone until you reload or edit in another tab, and the menu saves a copy to a file.
+1. The top of the page says "75 days to go", and that Potting shed dies first.
+2. Under **Moves that buy time**, the first move is "Tomato house under Porch", for "+43 days". Press its **Move** button.
+3. There are now "118 days to go", and Tomato house dies first.
+4. Open **Calendar** to see when to change each battery, and what to buy.
 
-## Switching a sensor off
+## Your own garden
 
-A relay that's off passes nothing on. The sensors behind it are silent from today, until you move them or switch it on. They go on sending, as they do behind a flat relay, and stay in the calendar. The silence is put down to the sensor just behind it, whose "relay is switched off", and the relay isn't named. The calendar has one warning, on screen and on paper, that lists every sensor that's on and has a relay that's off anywhere above it. While there's such a sensor and no move to offer, the only advice is to switch the relay on or use another.
+1. Choose **Start your own**, or **Start an empty garden** in the menu.
+2. Add each sensor with its battery, its reporting interval and the quality of its link. To nest it, drag it onto its relay, press Alt, Shift and an arrow, or change **Reports to**.
+3. In **Traffic**, which has each sensor's messages, retries and drain, copy **Radio settings** from your sensors' data sheet. The starting figures are only guesses.
+4. In **Links**, add the spare links that you've tried, so that the page has moves to suggest.
+5. In **Forecast**, press **Play** to watch batteries die and traffic drop.
+6. In **Calendar**, choose your weekday and add your trips, and then print or download the plan. Each round is one walk to change batteries.
+7. When you change a battery, tell the page, in Calendar or on the sensor's card, and give the day if it wasn't today. Otherwise it runs the batteries down as the days pass.
 
-**Switch off** and **Switch on** are on a sensor's card. Each is an edit that takes effect today, so enter any late battery changes first. While a sensor is off:
+Click a sensor to see its card, where you can also switch it off while its bed is empty. You can undo changes until you reload or edit in another tab, and the menu saves a copy to a file.
 
-- It takes no readings, and its battery loses only its leak. It keeps its place, its links and its settings, and you can still edit it and mark a fresh battery.
-- It's never a failure, even with a flat battery or no working link. The headline, the timeline and "Sensors heard" leave it out. The outline, the picture and Traffic's "Flat by" read "Off", and its card still says when its battery will have leaked away.
-- It's in no round, shopping list, warning or download, and the others are planned without its readings.
-- The forecast, the moves and the calendar take it to stay off. Switched on, it carries on with the charge that it has by then.
+## Rules that always hold, and what's proved
 
-Being off is saved, copied and undone with the garden. New sensors, and those of old gardens, are on.
-
-## Trips, sharing and marking
-
-- **Trips** are added and removed in Calendar. One may last up to 365 days, and can't end before it begins or before today. Those that overlap or touch are listed apart, and planned as one. One that's over is neither listed nor marked in the months.
-- **No round falls on a day away.** A change that would moves to the eve, which is the day before the trip. It waits for your first day back instead if the trip has begun, if the battery is full on the eve, or if it will last the trip and has over half of a fresh one's life left on the eve. To last, it needs charge on the morning that you're back.
-- **A battery that won't last even so** is changed on your first day back too. The calendar warns of it, on screen and on paper, for each trip whose eve is in its twelve months. It lists as cut off only the sensors that the house would hear if every battery had charge. Until the trip begins, it gives the least capacity that would last if fitted on the eve.
-- **Days early to share a round** is from 0 to 90. Rounds are planned earliest first, and a battery joins one if its own change, after any move for a trip, is at most that many days later, unless it has over half of a fresh one's life left. Its next change counts from that round. The cost is beside the shopping list.
-- **Marking** the next round changes only the batteries that are ticked.
-
-Trips and sharing are saved, copied, undone and replaced with the garden. The forecast and the moves ignore them, and you can still date a change on a day away.
-
-The calendar's rules are for the sensors that are on, and the older ones give way like this. With no trips and no sharing, the rounds are as they always were.
-
-| Rule | Gives way |
-|-|-|
-| No battery begins a day flat. | Only as a warning says, from its date until you're back. |
-| A battery has your days to spare. | While you're away, up to the change on your first day back. And as before, when a change is overdue, or the margin is over half of the battery's life. |
-| Changes fall on your weekday. | On a trip's eve and your first day back, and for a battery that joins a round that's off your weekday. And as before, when a change is overdue, or your weekday would waste over half of the battery. |
-| A change waits for the last of your days that will do. | When it moves for a trip, or joins an earlier round. |
-| No battery is taken out with over half of its life left. | Only on the eve of a trip that it wouldn't last. Never for sharing. |
-
-## Its rules, and what's proved
-
-The proofs cover the calculations in site/src/rules/, whenever those give an answer. It's only tested that the page hands them the right garden, day and sensors, and shows what they answer. The same goes for saving, undo, other tabs, the calendar file and the printout. test/print.mjs prints the calendar to PDF, and checks that no text overlaps, that each round is under its month's name on the same sheet, and that the footnote comes last.
+The proofs cover the calculations, whenever those give an answer. It's only tested that the page hands them the right garden, day and sensors, and shows and words what they answer. The same goes for saving, undo, other tabs, the download and the printout. Tests also compare the forecast, the moves and the calendar with slow, plain models, on generated gardens.
 
 ### The forecast and the moves
 
-| Rule | Proved | Only tested |
-|-|-|-|
-| A suggested move uses only a link that's marked as working, and always improves the earliest failure date. | Both of those. After the move, no sensor goes silent before the promised date. Every move over a working link that would improve the date is suggested, best first. Only the first silence counts, so a move may bring a later one forward. | That a move is judged again when you take it, and that none moves a sensor that's off, or goes under one. |
-| A sensor goes silent as soon as any relay above it dies. | A sensor is heard on just the days when it and every relay above it are on, with some charge and a working link. The sensor that's blamed for a silence is on its route, and fails on the day and for the reason given. | Grouping the silences for the headline and the timeline. |
-| Every forwarded reading is counted at each hop. | Each day, a sensor sends exactly its own readings and those that reach it. The house gets exactly the readings of the sensors that are heard. | The day's total of retries, and the timeline's bands. |
-| Batteries run down as "What it assumes" says. | The retries, each day's drain and each morning's charge. A battery is at 0% from the day that it's said to be flat, and never before. | The other percentages. |
-| The passing days only run the batteries down. | They change nothing but the date and the charges, which follow the forecast and never rise. A clock that's set back before the garden's last change alters nothing. | Reading today's date in your time zone, and that **Count from today** changes only the date. |
+- **A suggested move uses only a link that's marked as working, and always improves the earliest failure date.** That's proved. So is that no sensor then goes silent before the promised date, and that every such move is suggested, best first. It's only tested that a move is judged again when you take it, and that none moves a sensor that's off or goes under one.
+- **A sensor goes silent as soon as any relay above it dies.** It's proved to be heard on just the days when it and every relay above it are on, with some charge and a working link. The sensor that's blamed is proved to be on its route, and to fail on the day and for the reason given. Grouping the silences for the headline, the timeline and the moves' advice is only tested.
+- **Every forwarded reading is counted at each hop.** It's proved that a sensor sends exactly its own readings and those that reach it, and that the house gets exactly those of the sensors that are heard. The day's total of retries and the timeline's bands are only tested.
+- **Batteries run down as [Batteries and links](#batteries-and-links) says.** The retries, each day's drain and each morning's charge are proved. So is that a battery reads 0% from the day that it's said to be flat, and never before. The other percentages are only tested.
+- **The passing days only run the batteries down.** It's proved that they change nothing but the date and the charges, which follow the forecast and never rise, and that a clock set back before the garden's last change alters nothing. Reading today's date in your time zone is only tested, and so is **Count from today**.
+- **A sensor that's off is never a failure, even with a flat battery or no working link.** It's proved that it sends and forwards nothing, only leaks, never goes silent or takes the blame, is in no round, and gets no trip's warning. The first silence is proved to be the earliest among the sensors that are on, and to exist if any is on. It's only tested that the headline, the timeline, "Sensors heard", the download and the lists of who is cut off leave it out.
 
 ### The calendar
 
-These proofs are about the sensors that are on, the days that are planned, and the trips whose eve is before the calendar's end. They take your links and switches to stay as they are, and every battery to drain as it does while none is flat. So a relay that you're warned of may last after all, if a sensor behind it dies first. And a sensor that's kept charged may still be silent, behind a broken link or a relay that's off.
+These proofs are about the sensors that are on, the days that are planned, and the trips whose eve, the day before you leave, is before the calendar's end. They take your links and switches to stay as they are, and every battery to drain as it does while none is flat. So a relay that you're warned of may last after all, if a sensor behind it dies first.
 
-| Rule | Proved | Only tested |
-|-|-|-|
-| If you follow the calendar, no battery begins a day flat, except as a warning says. | All of it. A battery that you aren't warned of has charge on the morning that you're back. The rounds are in order, and each lists a sensor at most once. | That the plan covers the twelve months, that the shopping list has every battery, and the counts of rounds and batteries. |
-| A battery is changed in good time, but not wastefully. | On each day at home, after any round, it has your days to spare, or half of its life if that's less. None is taken out with over half of a fresh one's life left, except on the eve of a trip that it wouldn't last. | That a change waits for the last of your days that will do, and which batteries share a round. |
-| Changes fall on your weekday. | Apart from today, a trip's eve and your first day back, you're sent out on another weekday only for a short-lived battery. Others join that round only if you allow sharing. A battery is short-lived if a fresh one lasts less than 12 days plus twice your days to spare, which is 26 days if you keep 7. | The weekday for short-lived batteries. |
-| No round falls on a day away. | All of it, with trips that overlap or touch planned as one. A trip is refused just when it ends before it begins or before today, or lasts over 365 days. | Whether a change that could do either moves to the eve or waits, the reason for a refusal, the list of trips and the marks in the months. |
-| You're warned only when no change at home could make a battery last a trip. | Neither the battery that's in, nor a fresh one of its size fitted on any day at home, would last. The warning's date is when one fitted on the eve goes flat, or the one that's in if the trip has begun. The capacity that it gives would last, and 1 mAh less wouldn't. | The wording, the sensors that it says are cut off, and that each warning shows once. |
-| Marking a whole round on its day leaves the later rounds as they were, unless a battery has gone flat. | Nothing. | All of it, and that only the ticked batteries are marked. |
-| With no trips and no sharing, the rounds are as they were before the page had those. | Nothing. | All of it. |
-
-### Sensors that are off
-
-| Rule | Proved | Only tested |
-|-|-|-|
-| A sensor that's off is never named as a failure, and is in no round. | It never goes silent or is blamed for a silence, is in no round, and gets no trip's warning. The first silence is the earliest among the sensors that are on, and there always is one if any is on. A sensor that's off sends and forwards nothing, and its battery only leaks. | That the headline, the timeline, "Sensors heard", the download, the warning about links and the lists of who is cut off leave it out. Its card still says if its battery is flat. |
-| The calendar warns of the sensors behind a relay that's off. | Its list has just the sensors that are on and have a relay that's off anywhere above them, once each. | The wording, that it shows on screen and on paper, and the moves' advice. |
-| Switching a sensor off and on again on the same day leaves the garden as it was. | Today's charges, links and settings are as they were, but the rule stops there: afterward you can't date a battery change before today, unless you undo both. Switching changes no other sensor. A form leaves the switch alone, and a new sensor is on. | That the button switches the right sensor, today, and that old gardens open with every sensor on. |
-| With every sensor on, every answer is as it was before sensors had switches. | Nothing, beyond the other rules here. | That the earlier tests' answers are unchanged. |
+- **If you follow the calendar, no battery begins a day flat,** except as a warning says, from its date until you're back. That's proved, and so is that any other battery has charge on the morning that you're back, and that the rounds are in order and list a sensor at most once each. It's only tested that the plan covers the twelve months, and that the shopping list and the cost count every battery.
+- **A battery is changed in good time, but not wastefully.** It's proved that on each day at home, after any round, it has your days to spare, or half of its life if that's less. It's also proved that none is taken out with over half of a fresh one's life left, except on the eve of a trip that it wouldn't last. Its exact day, and which batteries share a round, are only tested.
+- **Changes fall on your weekday.** It's proved that apart from today, a trip's eve and your first day back, you're sent out on another weekday only for a short-lived battery, and that others join that round only if you allow sharing. A battery is short-lived if a fresh one lasts less than 12 days plus twice your days to spare. The weekday for those is only tested.
+- **No round falls on a day away.** That's proved, and so is that a trip is refused just when it ends before it begins or before today, or lasts over 365 days. The list of trips, their marks in the months, and whether a change that could do either moves to the eve or waits are only tested.
+- **You're warned of a trip only when no change at home could make a battery last it.** That's proved. So is the warning's date, which is when a battery fitted on the eve goes flat, or the one that's in if the trip has begun. Until then it gives a capacity, and it's proved that this would last and 1 mAh less wouldn't. Whom it lists as cut off, and that it shows once, are only tested.
+- **You're warned if a link or a switch silences a sensor,** since no battery would help. One warning lists those that are on and have no working link. The next lists those that are on and have a relay that's off anywhere above them. Each list is proved to have just those sensors, once each.
+- **Marking a whole round on its day leaves the later rounds as they were,** unless a battery has gone flat. This is only tested.
 
 ### Your edits
 
-| Rule | Proved | Only tested |
-|-|-|-|
-| An edit changes only what you asked for. | Adding, editing or moving a sensor alters no other, and the same goes for setting or removing a link. Removing a sensor always works, takes just it and its links, and hands its sensors to the relay above. Fitting batteries fills just those named. | Which names are free, that a refused form saves nothing, and the radio's form. |
-| Lowering only a battery's capacity never makes it last longer. | Unless you change the charge, saving a form leaves the battery with the same share of its capacity, rounded down to a millionth of a mAh. | That the day it goes flat is then no later, and the form's notice about fitting. |
-| A form saves just the fields that you changed. | That, for a sensor or a link, except that a new capacity also scales the charge. A sensor's form is never refused if it's filled in, its name is free, and its sensor and its relay exist, unless it moves the sensor. | What a sensor's form opens with, apart from its kind of battery, and that it can move a sensor. |
-| Telling the page late about a battery change gives the same charges, forecast and calendar as telling it on the day. | You can give just the days from the garden's saved date up to today. On that day, the batteries that you name are full, and all the rest is as the passing days left it. | That the saved date is that of the last change, after an Undo or in a copy too, and that the page then shows the same as if you'd told it on the day. |
-| A battery is never named as a kind that you didn't choose, except in a garden saved before kinds were kept. | A sensor's form opens on its kind and saves the one that you choose, whatever the capacity. Each line of the shopping list is the kind and capacity of a sensor in some round. | The wording of the names, the list's counts and order, and the kinds that old gardens get. |
-| Every sensor's route leads to the house, with no loops. | This is checked on every change and on every file that's read. It's proved that no code gets round the check. | That a damaged file is refused. |
-| A form never changes, removes or links to a sensor other than the one that you opened or chose. | A sensor's form changes no sensor with another id, and changes nothing if its sensor or its new relay has gone. A link's form changes no other pair's link. | That a new sensor doesn't get the id of one that has gone, that the form closes or asks you to choose again, and **Remove**. |
-| An edit is never saved into a garden that replaced the one that you were editing. | Nothing. | All of it, for every form, and for each way of replacing the garden. |
+- **An edit changes only what you asked for.** It's proved that adding, editing, moving or switching a sensor alters no other, that the same goes for setting or removing a link, and that fitting batteries fills just those named. Removing a sensor is proved always to work, to take just it and its links, and to hand its sensors to the relay above. Which names are free, and that a refused form saves nothing, are only tested.
+- **A form saves just the fields that you changed,** so one that's left open takes back neither the passing days nor another tab's edits. That's proved for a sensor or a link, except that a new capacity also scales the charge. It's also proved that a form leaves the switch alone, and that a new sensor is on. A sensor's form is proved never to be refused if it's filled in, its name is free, and its sensor and its relay exist, unless it moves the sensor. Such a move, the radio's form, and what a form opens with, apart from its kind of battery, are only tested.
+- **Lowering only a battery's capacity never makes it last longer.** It's proved that unless you change the charge, the battery keeps its share of its capacity, rounded down to a millionth of a mAh. That it then goes flat no later is only tested.
+- **Telling the page late about a battery change gives the same answers as telling it on the day.** It's proved that you can give just the days from the garden's saved date up to today, and that on that day the batteries that you name are full and the rest is as the passing days left it. It's only tested that the saved date is that of the last change, and that the page then shows the same.
+- **Switching a sensor off and on again on the same day leaves today's charges, links and settings as they were.** That's proved.
+- **A battery is never named as a kind that you didn't choose,** except in an old garden. It's proved that a sensor's form opens on its kind and saves the one that you choose, and that each line of the shopping list is the kind and capacity of a sensor in some round. The list's order is only tested.
+- **Every sensor's route leads to the house, with no loops.** This is checked on every change and on every file that's read, and it's proved that no code gets round the check. That a damaged file is refused is only tested.
+- **A form never changes, removes or links to a sensor other than the one that you opened or chose.** It's proved that a sensor's form changes no sensor with another id, and nothing if its sensor or its new relay has gone, and that a link's form changes no other link. The rest, including **Remove**, is only tested. Ids are partly random, so a new sensor is taken for one that has gone at most 1 time in 4 million.
+- **An edit is never saved into a garden that replaced the one that you were editing.** This is only tested.
+- **Old gardens and copies still open.** One that was saved without switches, trips or sharing has every sensor on, no trips and no sharing. One without kinds of battery has each kind guessed from its capacity, until you choose another. This is only tested.
 
-The tests also compare the forecast, the moves and the calendar with slow, plain models. They do that on generated gardens with any radio figures and starting weekday, whose sensors have been moved and removed, with and without trips, sharing and sensors that are off.
+## The other rules
 
-## What it assumes
+### Batteries and links
 
-The brief leaves these open, and each has its limits.
+- Time goes by whole days, and a sensor that's on works on any day that it begins with some charge. Its readings a day are rounded down to a thousandth.
+- A battery pays for each try, for each message received and for sleeping, and leaks 2% of its capacity a year.
+- A link's quality is the share of tries that get through, both ways. A message is tried until it does, but over a link that isn't working it's tried once and lost.
+- A sensor that's cut off goes on sending, stays in the calendar, and never finds another relay by itself. If you remove a relay, its sensors are silent unless they have a working link to the one above.
+- A battery is named by its kind, with its capacity if that isn't the usual one. A new kind or capacity counts as the battery that's in the sensor today, so entering one too soon drops rounds that the present one needs. While either differs from what the form opened with, it tells you to wait until you've fitted it.
 
-- **The earliest failure is the first silence,** whether from a flat battery, a link that isn't working or a relay that's off. So a move that reconnects a silent sensor is suggested even if its new relay then dies much sooner. If two sensors fail on the same day, a move that saves only one isn't suggested.
-- **A date is the first whole day of silence,** which is the day after a battery runs out. So with one day to spare, a battery may run out some hours before its change. Nor can the calendar keep up with one that lasts under a day. A failure that has begun by today reads "Already".
-- **The browser's ordinary storage is enough.** A browser that's killed can lose the last minute's changes.
-- A link's quality is the share of tries that get through, and is the same both ways. A message is tried until it does. Over a link that isn't working, it's tried once and lost. That goes for the calendar too, which warns of it.
-- A battery pays for each try, for each message received and for sleeping, and leaks 2% of its capacity a year. Cold weather isn't modeled.
-- **A new kind or capacity counts as the battery that's in the sensor today,** since the page can't tell a plan from a correction. So if you enter a larger battery for a trip before you've fitted it, the calendar drops rounds that the present one needs. The form tells you to wait, for as long as its kind or capacity differs from what it opened with.
-- A battery is named by the kind that you chose, with its capacity if that isn't the usual one. In a garden or a copy from before kinds were kept, the kind is guessed from the capacity, and stays until you choose another.
-- A sensor that's cut off goes on sending, and never finds another relay by itself.
-- Time goes by whole days, and a sensor that's on works on any day that it begins with some charge. A sensor's readings a day are rounded down to a thousandth, which is 0.6% short for one that reports weekly.
-- **A battery change can be dated from the garden's last change up to today,** since the page keeps no earlier past. A dated change counts as made on its own day, and any other edit on the day that you make it. Opening the page or saving a copy is no change. So enter late walks first, oldest first. Undo brings the earlier days back, until you reload or edit in another tab.
-- **Full on the eve** means that the battery has lost nothing since it was fitted. So one that reads 99%, or that rounds up to 100%, is still changed on the eve of a trip that it won't last.
-- A warning's capacity may be more than the form takes. It's left out if trips run on for about fifty years, in which any battery would leak away.
-- A trip that's over stays in the saved garden, unlisted, so its ending is no change to the garden. Adding the same trip twice lists it once.
-- The ticks start over after each marking, and whenever the next round's day or sensors change.
-- On paper, a row of months that doesn't fit starts a new sheet, and a month that's longer than a sheet runs on under its name.
-- The picture starts enlarged on a screen up to 640 pixels wide or 480 high. On a larger one it starts whole, however small the names.
-- The page can't see your calendar app, so a new file cancels none of the last one's events. Each event says when it was planned. Import the file into a calendar of its own, and empty that first.
-- A form saves only the fields that you changed, so one that's left open takes back neither the passing days nor another tab's edits. If both tabs change the same field, the later save wins. Unless you also change the charge, a new capacity keeps the battery's exact share, never rounded up.
-- A form closes unsaved once its sensor has gone, by a removal or an Undo in any tab. If you only chose that sensor in the form, you choose again. A tab that sleeps through both a removal and its undoing keeps its form. Sensors are told apart by ids that are partly random, so the chance that a new one is taken for one that has gone is at most 1 in 4 million.
-- Replacing the garden, or undoing or redoing that, closes any open form unsaved, in every tab. A tab that sleeps through both a replacement and its undoing keeps its form, since it wakes to the same garden.
-- A tab that has missed another's save turns down your next change, shows the newer garden, and asks you to try again.
-- If the garden is dated after today, the page warns you, there's no day for a battery change, and the calendar plans from the garden's date. **Count from today** keeps its charges and changes its date.
-- Switching a sensor off and on again still counts as a change, so afterward you can't date a battery change before that day. Undo brings the earlier days back.
-- A card's "Relays for" lists the sensor's whole branch, on or off, since each keeps its place.
-- Removing a relay hands its sensors to the one above, where they're silent unless they have a working link.
+### Failures and dates
+
+- The earliest failure is the first silence, whether from a flat battery, a link that isn't working or a relay that's off. Only that counts for a move, so one may bring a later silence forward, and one that saves only one of two sensors that fail on the same day isn't suggested.
+- A date is the first whole day of silence, which is the day after a battery runs out. A failure that has begun by today reads "Already".
+- You can date a battery change from the garden's last change up to today, even on a day away. A dated change counts as made on its own day, and any other edit on the day that you make it, even switching a sensor off and on again. Opening the page or saving a copy is no change. So enter late changes first, oldest first, or use Undo to bring the earlier days back.
+- If the garden is dated after today, the page warns you, takes no battery change, and plans from the garden's date. **Count from today** changes only its date.
+
+### Sensors that are off
+
+- Switching takes effect today. The forecast, the moves and the calendar take a sensor to stay off, and once it's on again it carries on with the charge that it has by then.
+- It keeps its place, its links and its settings, and you can still edit it and mark a fresh battery. A card's "Relays for" lists the whole branch, on or off.
+- The outline, the picture and Traffic's "Flat by" read "Off", and its card still says when its battery will have leaked away.
+- The sensors behind it are silent from today. That's put down to the sensor just behind it, whose "relay is switched off", and the relay isn't named. While there's such a sensor and no move to offer, the only advice is to switch the relay on or use another.
+
+### Rounds and trips
+
+- A change waits for the last of your weekdays that leaves your days to spare, or is due today if that has passed. If this would waste over half of the battery, your weekday gives way, and the days to spare are cut to half of its life at most.
+- A change that would fall on a day away moves to the eve. It waits for your first day back instead if the trip has begun, if the battery has lost nothing at all by the eve, or if it will last the trip and has over half of a fresh one's life left on the eve. To last, it needs charge on the morning that you're back.
+- A battery that won't last even so is changed on your first day back too. Its warning lists as cut off only the sensors that the house would hear if every battery had charge. Its capacity may be more than the form takes, and is left out if trips run on for about fifty years, in which any battery leaks away.
+- Trips that overlap or touch are listed apart, and planned as one. The same trip added twice is listed once. One that's over stays in the saved garden, neither listed nor marked, so its ending is no change. The forecast and the moves ignore trips and sharing.
+- **Days early to share a round** is from 0 to 90. Rounds are planned earliest first, and a battery joins one if its own change, after any move for a trip, is at most that many days later, unless it has over half of a fresh one's life left. Its next change counts from that round. The cost is beside the shopping list.
+- Marking the next round changes only the batteries that are ticked. The ticks start over after each marking, and whenever that round's day or sensors change.
+- The calendar's warnings show on screen and on paper. On paper, no text overlaps and the footnote comes last. A row of months that doesn't fit starts a new sheet, and a month that's longer than a sheet runs on under its name.
+- A new download cancels none of the last one's events, though each says when it was planned. So import it into a calendar of its own, and empty that first.
+
+### Saving, forms and other tabs
+
+- Switches, trips and sharing are saved, copied, undone and replaced with the garden.
+- If two tabs change the same field, the later save wins. A tab that has missed another's save turns down your next change, shows the newer garden, and asks you to try again.
+- A form closes unsaved, in every tab, once its sensor has gone or the garden has been replaced, even by Undo or Redo. If you only chose that sensor in the form, you choose again. A tab that sleeps through both such a change and its undoing keeps its form.
 
 ## Known limits
 
 - A sensor that's already silent, even behind a relay that's off, takes the headline from the next battery to die.
 - The download has no trip warnings.
+- With one day to spare, a battery may run out some hours before its change, and the calendar can't keep up with one that lasts under a day. Cold weather isn't modeled.
 - A deep outline squeezes the names, most of all on a phone.
 - A folded branch hides a sensor that's added under it, and may stay folded in the next garden.
+- The picture starts enlarged on a screen up to 640 pixels wide or 480 high, so you may have to pan. On a larger one it starts whole, however small the names.
+- A browser that's killed can lose the last minute's changes.
 
 ## The code
 
-site/src/rules/ has the rules and their claims, with no vars or views, and its proofs/ has the longer lemmas. Beside it, garden.stet, playback.stet and selection.stet hold the state, and views/ draws it. test/ has the script that prints, with its helpers for Chromium and for reading a PDF.
+    stet prove           # proves the rules
+    stet test --scripts  # runs the tests, and needs Chromium
+    stet release         # writes the site to site/dist
+
+site/src/rules/ has the calculations and their claims, with no vars or views. Its stated.stet has the figures that the claims go by, and its proofs/ has the longer lemmas. Beside it, garden.stet, playback.stet and selection.stet hold the state, and views/ draws it. The tests share their page helpers in pages.tests, and their gardens in rules/gardens.tests. test/print.mjs prints the calendar to PDF, and reads where the text lands.
 
 The page uses Stet's look, tree_view, data_table, zoomable, undo, uploads, icons, dialog, toasts, tabs, menus, tooltips and shortcuts. It leaves out sortable, since tree_view does the dragging; panes, since the page scrolls as a whole and becomes one column on a phone; and combobox, since a plain select suits a garden's short list of sensors. Stet has no part for charts, so the timeline is drawn here.

@@ -13,12 +13,24 @@ test "a first visit shows the example garden" {
   expect headline(open_tab("/")) == "Potting shed dies first, on May 15, 2027"
 }
 
-test "taking the example's best move changes its headline and its calendar" {
+test "README.md's first forecast gives its figures on whatever day she first opens the page" {
+  set_time_limit(120s)
+
+  // The blank tab is there because a wait before the first tab puts a page's clock ahead.
+  _ = open_blank_tab()
+  wait(24h * each(0, 5, 305, 365))
   tab = open_tab("/")
+  expect headline(tab).starts_with("Potting shed dies first")
   expect tab.texts(css(".countdown, .move:first-child :is(strong, p:first-child)"))
     == ["75 days to go", "+43 days", "Tomato house under Porch"]
   tab.click("Move Tomato house under Porch")
   expect tab.texts(css(".countdown")) == ["118 days to go"]
+  expect headline(tab).starts_with("Tomato house dies first")
+}
+
+test "taking the example's best move changes its headline and its calendar" {
+  tab = open_tab("/")
+  tab.click("Move Tomato house under Porch")
   expect headline(tab) == "Tomato house dies first, on Jun 27, 2027"
   open_view(tab, "Calendar")
   expect tab.texts(css(".next-round p")) == ["Saturday, June 19, 2027: Porch and Tomato house"]
